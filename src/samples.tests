@@ -1,0 +1,49 @@
+// Planets for the tests of several modules.
+import ./kepler { Elements }
+import ./planets { Planet }
+import ./scene { Choices, Scene }
+
+// Day 0 is the start of 1 January 2027, UT.
+pub const solar_system: Str = embed "../examples/solar-system.csv"
+
+pub fn from_earth(watched: List<Text>, first_day: F64, days: F64) -> Scene {
+  Scene(planets.parse(solar_system), Choices { home: "Earth", watched, first_day, days })
+}
+
+// A flat, round orbit that obeys Kepler's third law, with a period of 360 days at size 1.
+pub fn circle(size: F64, start: F64) -> Elements {
+  Elements { size, shape: 0.0, tilt: 0.0, period: 360.0 * size.pow(1.5), start }
+}
+
+pub fn pair(home: Elements, neighbor: Elements, days: F64?) -> Scene {
+  table = [
+    Planet { name: "Home", color: "#5cb8ff", elements: home },
+    Planet { name: "Other", color: "#ff8266", elements: neighbor },
+  ]
+
+  Scene(table, Choices { home: "Home", days })
+}
+
+type Tenths = Int where 4 <= it <= 40
+type Percent = Int where 0 <= it <= 90
+type Angle = Int where -180 <= it <= 180
+
+// An orbit for a test to generate.
+pub data AnyOrbit {
+  size: Tenths,
+  shape: Percent,
+  tilt: Angle,
+  node: Angle,
+  perihelion: Angle,
+  start: Angle,
+}
+
+pub fn AnyOrbit.elements(self) -> Elements {
+  Elements {
+    ..circle(F64(@size) / 10.0, F64(@start)),
+    shape: F64(@shape) / 100.0,
+    tilt: F64(@tilt),
+    node: F64(@node),
+    perihelion: F64(@perihelion),
+  }
+}

@@ -1,0 +1,122 @@
+// The planets and the days that are to be shown, seen from above the home planet's orbit.
+import math { tau }
+import ./kepler { Magnitude, Motion, Orbit }
+import ./planets { Planet }
+
+// The days shown are cut into ticks. A browser keeps an animation's times to about seven digits, so
+// it couldn't tell finer ones apart.
+pub const last_tick = 10_000_000
+pub type Tick = Int where 0 <= it <= last_tick
+
+// With fewer ticks than this in a step, a reversal couldn't be located within the step.
+const min_step = 10
+
+// A planet goes at most sqrt(2) times this far around the Sun in a step, which is 3.2 degrees.
+const step_radians = 0.04
+
+pub data Body { name: Text, color: Text, orbit: Orbit }
+
+// Every orbit here counts its days from `first_day`, and the home planet's lies in the plane z = 0,
+// where it goes counterclockwise.
+pub data Scene { home: Body, neighbors: List<Body>, first_day: F64, days: F64 }
+
+pub data Choices {
+  home: Text,
+  watched: List<Text> = [],  // every other planet, if it's empty
+  first_day: F64 = 0.0,
+  days: Magnitude? = none,
+}
+
+pub type SceneError =
+  | no_such_planet(Text)
+  | home_is_watched(Text)
+  | no_neighbor(Text)
+  | too_fast(Text)
+  | collision(Text, Text)
+
+pub SceneError is Shown {
+  fn text(self) -> Text {
+    match self {
+      :no_such_planet(name) => "no planet is called {name}"
+      :home_is_watched(name) => "{name} is home, so it isn't in the sky to watch"
+      :no_neighbor(name) => "{name} has no neighbor to watch"
+      :too_fast(name) => "{name} moves too fast to follow for so many days. Try fewer --days"
+      :collision(a, b) => "{a} and {b} are in the same place. Give one of them another start"
+    }
+  }
+}
+
+fn find_planet(table: [Planet], name: Str) -> Planet {
+  table.first_where(planet => planet.is_called(name)) else fail SceneError.no_such_planet(name)
+}
+
+// One planet laps the other once in each synodic period, and they pass for less than half of it. So
+// one and a half of those hold a whole loop. Planets with nearly the same period may take almost
+// forever to lap, so they get a few orbits.
+fn days_for_a_loop(home_period: F64, neighbor_period: F64) -> F64 {
+  synodic_period = 1.0 / (1.0 / home_period - 1.0 / neighbor_period).abs()
+  min(1.5 * synodic_period, 8.0 * min(home_period, neighbor_period))
+}
+
+pub fn Scene.new(table: [Planet], choices: Choices) -> Scene {
+  home = find_planet(table, choices.home)
+  for name in choices.watched {
+    if find_planet(table, name).name == home.name { fail SceneError.home_is_watched(home.name) }
+  }
+
+  neighbors = table.filter(
+    planet => planet.name != home.name
+      and (choices.watched.is_empty() or choices.watched.any(name => planet.is_called(name)))
+  )
+  if neighbors.is_empty() { fail SceneError.no_neighbor(home.name) }
+
+  var loop_days = 0.0
+  for neighbor in neighbors {
+    loop_days = max(loop_days, days_for_a_loop(home.elements.period, neighbor.elements.period))
+  }
+
+  Scene {
+    home: seen_from_above(home, home, choices.first_day),
+    neighbors: neighbors.map(neighbor => seen_from_above(neighbor, home, choices.first_day)),
+    first_day: choices.first_day,
+    days: choices.days else loop_days,
+  }
+}
+
+fn seen_from_above(planet: Planet, home: Planet, first_day: F64) -> Body {
+  orbit = Orbit(planet.elements).tilted(home.elements.node, -home.elements.tilt)
+  Body { name: planet.name, color: planet.color, orbit: orbit.starting_on(first_day) }
+}
+
+pub fn Scene.bodies(self) -> List<Body> { [@home] + @neighbors }
+
+fn Scene.days_gone(self, tick: Tick) -> F64 { @days * F64(tick) / F64(last_tick) }
+
+// Returns the day as the user counts it.
+pub fn Scene.day(self, tick: Tick) -> F64 { @first_day + @days_gone(tick) }
+
+pub fn Scene.motion(self, body: Body, tick: Tick) -> Motion { body.orbit.motion(@days_gone(tick)) }
+
+// Steps shrink as a planet nears the Sun, so that none skips over a comet's quick swing.
+fn Scene.step_size(self, body: Body, tick: Tick) -> Int {
+  claim if succeeds { min_step <= result <= last_tick }
+
+  distance_in_sizes = @motion(body, tick).position.length() / body.orbit.size
+  step_days = step_radians * body.orbit.period / tau * distance_in_sizes.pow(1.5)
+  ticks = (step_days / @days * F64(last_tick)).to_int_clamped(0, last_tick)
+  if ticks < min_step { fail SceneError.too_fast(body.name) }
+  ticks
+}
+
+// Returns ticks from the first to the last, between which none of these bodies goes far.
+pub fn Scene.steps(self, bodies: [Body]) -> List<Tick> {
+  var ticks: List<Tick> = [0], tick: Tick = 0
+  while tick < last_tick {
+    var step = last_tick - tick
+    for body in bodies { step = min(step, @step_size(body, tick)) }
+    tick += step
+    ticks.push(tick)
+  }
+
+  ticks
+}

@@ -1,0 +1,61 @@
+import ./kepler { Elements }
+import ./samples { AnyOrbit, circle, pair, solar_system }
+
+fn choose(choices: Choices) -> Scene { Scene(planets.parse(solar_system), choices) }
+
+test "every other planet is watched, unless some are named" {
+  expect choose(Choices { home: "mars" }).bodies().map(body => body.name).join(" ")
+    == "Mars Mercury Venus Earth Jupiter Saturn"
+  scene = choose(Choices { home: "Earth", watched: ["mars", "Venus", "Mars"] })
+  expect scene.neighbors.map(body => body.name).join(" ") == "Venus Mars"
+  expect scene.days.is_near(1.5 * 779.94, 0.1)
+}
+
+test "a choice of planets that leaves nothing to see is refused" {
+  expect choose(Choices { home: "Vulcan" }) fails SceneError.no_such_planet("Vulcan")
+  expect choose(Choices { home: "Earth", watched: ["X"] }) fails SceneError.no_such_planet("X")
+  expect choose(Choices { home: "Earth", watched: ["earth"] }) fails SceneError.home_is_watched(
+    "Earth"
+  )
+  expect Scene(planets.parse(solar_system)[..1], Choices {
+    home: "Mercury",
+  }) fails SceneError.no_neighbor("Mercury")
+}
+
+test "planets with the same period get a few orbits" {
+  expect pair(circle(1.0, 0.0), circle(1.0, 60.0), none).days == 8.0 * 360.0
+}
+
+test "home goes counterclockwise in a flat orbit, and distances are kept" (
+  home: AnyOrbit,
+  other: AnyOrbit,
+  tick: Tick,
+) {
+  scene = pair(home.elements(), other.elements(), 1000.0)
+  motion = scene.motion(scene.home, tick)
+  expect motion.position.z.abs() < 1e-12
+  expect motion.position.cross(motion.velocity).z > 0.0
+
+  day = scene.day(tick)
+  apart = Orbit(other.elements()).motion(day).position - Orbit(home.elements()).motion(day).position
+  seen = scene.motion(scene.neighbors[0], tick).position - motion.position
+  expect seen.length().is_near(apart.length(), 1e-9)
+}
+
+test "no step takes a planet more than 3.5 degrees around the Sun" (orbit: AnyOrbit) {
+  scene = pair(circle(1.0, 0.0), orbit.elements(), 400.0)
+  ticks = scene.steps(scene.bodies())
+  expect ticks.first() == 0 and ticks.last() == last_tick
+  for body in scene.bodies() {
+    directions = ticks.map(tick => scene.motion(body, tick).position.normalize_or_zero())
+    for i in 1..ticks.size {
+      expect ticks[i - 1] < ticks[i]
+      expect directions[i - 1].dot(directions[i]) > F64(3.5).to_radians().cos()
+    }
+  }
+}
+
+test "a planet that's too fast for the ticks is refused, and not skipped over" {
+  scene = pair(circle(1.0, 0.0), Elements { ..circle(2.0, 0.0), period: 0.001 }, 1000.0)
+  expect scene.steps(scene.bodies()) fails SceneError.too_fast("Other")
+}
