@@ -1,0 +1,191 @@
+// Finds the instants at which a neighbor seems to reverse course.
+//
+// Nothing here works with a longitude. The sight line's swing comes from a cross product, which has
+// no seam, so the edge of the sky map can't look like a reversal.
+import ./scene { Body, Scene, Tick }
+
+// Forward is eastward, the way that the Sun goes, and counterclockwise from overhead.
+pub type Heading = forward | backward
+
+// `heading` is the way that the neighbor goes from this tick on.
+pub data Turn { tick: Tick, heading: Heading }
+
+pub data Course { first_heading: Heading, turns: List<Turn> }
+
+// `neighbor` is a position in the scene's neighbors.
+pub data Reversal { number: Int, neighbor: Size, tick: Tick, heading: Heading }
+
+// A swing under this share of the planets' own motion may be just rounding, as it is when the sight
+// line never moves at all.
+const noise = 1e-10
+
+// Returns none while the neighbor stands still.
+fn heading_at(scene: Scene, neighbor: Body, tick: Tick) -> Heading? {
+  (home, other) = (scene.motion(scene.home, tick), scene.motion(neighbor, tick))
+  swing = (other.position - home.position).cross(other.velocity - home.velocity).z
+  threshold = noise * (other.position.length() + home.position.length())
+    * (other.velocity.length() + home.velocity.length())
+
+  if swing > threshold { :forward } else if swing < -threshold { :backward } else { none }
+}
+
+// Whether the swing in `heading_at` is growing.
+fn is_swing_rising(scene: Scene, neighbor: Body, tick: Tick) -> Bool {
+  (home, other) = (scene.motion(scene.home, tick), scene.motion(neighbor, tick))
+  (other.position - home.position).cross(other.acceleration - home.acceleration).z > 0.0
+}
+
+// Returns a tick at which `has_changed` becomes true.
+fn bisect(before: Tick, after: Tick, has_changed: fn(Tick) -> Bool) -> Tick {
+  require before < after
+  claim before < result <= after
+  claim if has_changed(after) { has_changed(result) }
+  claim if not has_changed(before) { not has_changed(result - 1) }
+
+  var low = before, high = after
+  while high - low > 1 {
+    invariant before <= low < high <= after
+    invariant high == after or has_changed(high)
+    invariant low == before or not has_changed(low)
+
+    middle = (low + high) / 2
+    if has_changed(middle) { high = middle } else { low = middle }
+  }
+
+  high
+}
+
+// A neighbor may turn and turn back within one step. The swing has a peak or a trough between those
+// turns, so those are sampled too.
+fn ticks_to_sample(scene: Scene, neighbor: Body) -> List<Tick> {
+  steps = scene.steps([scene.home, neighbor])
+  is_rising = steps.map(tick => is_swing_rising(scene, neighbor, tick))
+  var ticks: List<Tick> = [0]
+  for i in 1..steps.size {
+    if is_rising[i] != is_rising[i - 1] {
+      extreme = bisect(
+        steps[i - 1],
+        steps[i],
+        tick => is_swing_rising(scene, neighbor, tick) == is_rising[i],
+      )
+
+      if extreme < steps[i] { ticks.push(extreme) }
+    }
+
+    ticks.push(steps[i])
+  }
+
+  ticks
+}
+
+spec fn alternates(turns: [Turn]) -> Bool {
+  every i in 1..turns.size {
+    turns[i - 1].tick < turns[i].tick and turns[i - 1].heading != turns[i].heading
+  }
+}
+
+spec fn has_turn_between(turns: [Turn], after: Int, until: Int) -> Bool {
+  any turn in turns { after < turn.tick <= until }
+}
+
+// Finds a turn wherever the samples, which are in order, show a new heading. A pause isn't a turn.
+fn trace_course(samples: [Tick], heading: fn(Tick) -> Heading?) -> Course {
+  require samples.is_sorted()
+
+  // Each turn is at a tick where its heading begins.
+  claim every turn in result.turns {
+    turn.tick > 0 and heading(turn.tick) == turn.heading and heading(turn.tick - 1) != turn.heading
+  }
+
+  // A neighbor never turns backward twice without turning forward in between, or the reverse.
+  claim alternates(result.turns)
+
+  // No change of heading that the samples show is missed.
+  claim every a in samples {
+    every b in samples {
+      if a < b and heading(a) is some(from) and heading(b) is some(to) and from != to {
+        has_turn_between(result.turns, a, b)
+      }
+    }
+  }
+
+  var first_heading: Heading? = none, turns = List<Turn>()
+  var latest: Turn? = none  // the latest sample at which it was moving
+  for done, tick in samples {
+    invariant alternates(turns)
+    invariant if latest is some(seen) {
+      heading(seen.tick) == seen.heading
+        and done > 0
+        and seen.tick <= samples[done - 1]
+        and if turns.last() is some(turn) {
+          turn.tick <= seen.tick and turn.heading == seen.heading
+        }
+    } else {
+      turns.is_empty()
+    }
+
+    invariant every a in samples[..done] {
+      if heading(a) is some(from) {
+        latest is some(seen)
+          and a <= seen.tick
+          and (from == seen.heading or has_turn_between(turns, a, seen.tick))
+      }
+    }
+
+    invariant every a in samples[..done] {
+      every b in samples[..done] {
+        if a < b and heading(a) is some(from) and heading(b) is some(to) and from != to {
+          has_turn_between(turns, a, b)
+        }
+      }
+    }
+
+    now = heading(tick) else continue
+    if latest is some(earlier) {
+      if earlier.heading != now {
+        turns.push(Turn { tick: bisect(earlier.tick, tick, t => heading(t) == now), heading: now })
+      }
+    } else {
+      first_heading = now
+    }
+
+    latest = Turn { tick, heading: now }
+  }
+
+  Course { first_heading: first_heading else :forward, turns }
+}
+
+// Returns each neighbor's course.
+pub fn find_courses(scene: Scene) -> List<Course> {
+  scene.neighbors.map(neighbor => {
+    trace_course(ticks_to_sample(scene, neighbor), tick => heading_at(scene, neighbor, tick))
+  })
+}
+
+// Numbers all the turns from 1, in order of time. A tie goes to the neighbor that's listed first.
+pub fn numbered(courses: [Course]) -> List<Reversal> {
+  claim result.size == courses.sum(course => course.turns.size)
+  claim every i, reversal in result { reversal.number == i + 1 }
+  claim every i in 1..result.size { result[i - 1].tick <= result[i].tick }
+  claim every reversal in result {
+    reversal.neighbor < courses.size and courses[reversal.neighbor].turns.has(reversal.turn())
+  }
+
+  claim every neighbor, course in courses {
+    every turn in course.turns {
+      any reversal in result { reversal.neighbor == neighbor and reversal.turn() == turn }
+    }
+  }
+
+  var reversals = List<Reversal>()
+  for neighbor, course in courses {
+    reversals.append(course.turns.map(turn => {
+      Reversal { number: 0, neighbor, tick: turn.tick, heading: turn.heading }
+    }))
+  }
+
+  reversals.sort_by(reversal => reversal.tick)
+  List.filled_by(reversals.size, i => Reversal { ..reversals[i], number: i + 1 })
+}
+
+spec fn Reversal.turn(self) -> Turn { Turn { tick: @tick, heading: @heading } }
