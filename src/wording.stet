@@ -1,0 +1,41 @@
+// What the command says about reversals, in the picture and in the list.
+import printf
+import ./reversals { Reversal }
+import ./scene { Scene }
+
+// Gives a number without trailing zeros, and never as -0.
+pub fn rounded(number: F64, places: Int) -> Text {
+  text = number.to_fixed(places)
+  short = if places > 0 { text.trim_end_chars("0").trim_suffix(".") } else { text[..] }
+  if short == "-0" { "0" } else { short }
+}
+
+// Returns how many decimal places it takes to tell apart numbers that differ by `step`.
+pub fn places_for(step: F64) -> Int { (-step.log10()).ceil().to_int_clamped(0, 100) }
+
+pub fn sentence(scene: Scene, reversal: Reversal) -> Text {
+  day = scene.day(reversal.tick).to_fixed(places_for(scene.days / 10_000.0))
+  "Day {day}: {scene.neighbors[reversal.neighbor].name} stops and turns {reversal.heading.name}"
+}
+
+pub fn no_reversals(scene: Scene) -> Text {
+  "Seen from {scene.home.name}, no neighbor reverses in these days"
+}
+
+pub fn listing(scene: Scene, all: [Reversal]) -> Text {
+  lines = if all.is_empty() {
+    [no_reversals(scene)]
+  } else {
+    all.map(reversal => "{reversal.number}. {sentence(scene, reversal)}")
+  }
+
+  lines.map(line => "{printf.replace_control_chars(line)}\n").join("")
+}
+
+test rounded {
+  100.0, 0  => "100"
+  100.0, 2  => "100"
+  1.256, 2  => "1.26"
+  0.5, 3    => "0.5"
+  -0.001, 2 => "0"
+}
