@@ -2,9 +2,9 @@
 import cli
 import io
 import system
+import ./film { Film }
 import ./kepler { Magnitude }
 import ./planets
-import ./reversals
 import ./scene { Choices, Scene }
 import ./wording
 
@@ -35,8 +35,8 @@ fn make(options: Options) -> Text {
     days: options.days,
   }
 
-  scene = Scene(table, choices)
-  wording.listing(scene, reversals.numbered(reversals.find_courses(scene)))
+  film = Film(Scene(table, choices), 5)
+  wording.listing(film.scene, film.reversals)
 }
 
 fn report(exit_code: u8, message: Str) -> u8 {

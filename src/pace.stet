@@ -5,7 +5,7 @@ import ./scene { Tick, last_tick }
 pub type Slowdown = Int where 2 <= it <= 100, "must be from 2 to 100"
 
 // Playing time is counted in beats, and one tick takes this many at full speed.
-const full_speed = 1000
+pub const full_speed = 1000
 
 // How many frames it takes to slow down, or to speed up again.
 const easing_frames = 12
@@ -13,7 +13,7 @@ const easing_frames = 12
 type Reach = Int where 1 <= it <= last_tick
 
 // The film is slowed within `reach` ticks of a reversal.
-pub type Pace { reversals: List<Tick>, reach: Reach, slowdown: Slowdown }
+pub type Pace { pub readonly reversals: List<Tick>, reach: Reach, pub readonly slowdown: Slowdown }
   claim @reversals.is_sorted()
 
 pub fn Pace.new(reversals: [Tick], slowdown: Slowdown) -> Pace {

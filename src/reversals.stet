@@ -15,17 +15,19 @@ pub data Course { first_heading: Heading, turns: List<Turn> }
 // `neighbor` is a position in the scene's neighbors.
 pub data Reversal { number: Int, neighbor: Size, tick: Tick, heading: Heading }
 
-// A swing under this share of the planets' own motion may be just rounding, as it is when the sight
-// line never moves at all.
-const noise = 1e-10
+// A generous bound on the relative error in a planet's position or velocity.
+const rounding = 1e-12
 
 // Returns none while the neighbor stands still.
 fn heading_at(scene: Scene, neighbor: Body, tick: Tick) -> Heading? {
   (home, other) = (scene.motion(scene.home, tick), scene.motion(neighbor, tick))
-  swing = (other.position - home.position).cross(other.velocity - home.velocity).z
-  threshold = noise * (other.position.length() + home.position.length())
-    * (other.velocity.length() + home.velocity.length())
+  (sight, sight_velocity) = (other.position - home.position, other.velocity - home.velocity)
+  swing = sight.cross(sight_velocity).z
 
+  // A smaller swing may be just rounding, as it is when the sight line never moves at all.
+  position_error = rounding * (other.position.length() + home.position.length())
+  velocity_error = rounding * (other.velocity.length() + home.velocity.length())
+  threshold = position_error * sight_velocity.length() + velocity_error * sight.length()
   if swing > threshold { :forward } else if swing < -threshold { :backward } else { none }
 }
 

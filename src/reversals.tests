@@ -1,8 +1,9 @@
 import math { pi, tau }
 import time
+import ./film { Film }
 import ./kepler { Elements }
 import ./samples { AnyOrbit, circle, from_earth, pair }
-import ./scene { last_tick }
+import ./scene { SceneError, last_tick }
 
 fn turns_of(scene: Scene) -> List<Turn> { find_courses(scene)[0].turns }
 
@@ -62,10 +63,25 @@ test "a loop that's much shorter than a step is found" {
   expect 99.8 < days[0] < 100.0 < days[1] < 100.2
 }
 
+test "a neighbor on almost the same orbit turns when its longitude does" {
+  home = Elements { ..circle(0.4, 0.0), shape: 0.01, perihelion: 172.0 }
+  scene = pair(home, Elements { ..home, perihelion: 173.0 }, 100.0)
+  tick = turns_of(scene)[0].tick
+  [before, at, after] = [tick - 500, tick, tick + 500].map(t => {
+    sight = scene.motion(scene.neighbors[0], t).position - scene.motion(scene.home, t).position
+    sight.y.atan2(sight.x)
+  }) else panic("there are three")
+
+  expect (at - before) * (after - at) < 0.0
+}
+
 // This watches the neighbor's longitude, as an observer would, and uses no velocities.
 test "the course agrees with watching the sky night by night" (home: AnyOrbit, other: AnyOrbit) {
   scene = pair(home.elements(), other.elements(), 500.0)
-  course = find_courses(scene)[0]
+
+  // The command refuses planets that run into each other.
+  film = Film(scene, 5) catch SceneError.collision(_, _) { return }
+  course = film.courses[0]
   night = last_tick / 500
   longitudes = List.filled_by(501, i => {
     sight = scene.motion(scene.neighbors[0], i * night).position
@@ -77,7 +93,7 @@ test "the course agrees with watching the sky night by night" (home: AnyOrbit, o
     drift = (longitudes[i + 1] - longitudes[i] + pi).floor_mod(tau) - pi
     has_turn = course.turns.any(turn => i * night < turn.tick <= (i + 1) * night)
 
-    // A planet that passes straight overhead, or through home, jumps by half a circle.
+    // A planet that passes straight overhead jumps by half a circle.
     if has_turn or not 1e-9 < drift.abs() < 3.0 { continue }
     heading =
       course.turns.last_where(turn => turn.tick <= i * night)?.heading else course.first_heading

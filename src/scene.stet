@@ -41,7 +41,7 @@ pub SceneError is Shown {
       :home_is_watched(name) => "{name} is home, so it isn't in the sky to watch"
       :no_neighbor(name) => "{name} has no neighbor to watch"
       :too_fast(name) => "{name} moves too fast to follow for so many days. Try fewer --days"
-      :collision(a, b) => "{a} and {b} are in the same place. Give one of them another start"
+      :collision(a, b) => "{a} and {b} run into each other. Change a size or a start"
     }
   }
 }

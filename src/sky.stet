@@ -1,7 +1,7 @@
 // Directions in the home planet's sky, and how a path through them crosses a map's edge.
 import vectors { Vec3 }
 import ./kepler { Vector }
-import ./scene { Body, Scene, SceneError, Tick }
+import ./scene { Body, Scene, SceneError, Tick, last_tick }
 
 // Longitudes are whole millionths of a degree, so that arithmetic around the circle is exact.
 pub const degree = 1_000_000
@@ -28,11 +28,12 @@ pub fn sun_direction(scene: Scene, tick: Tick) -> Direction {
 }
 
 pub fn direction(scene: Scene, neighbor: Body, tick: Tick) -> Direction {
-  home = scene.motion(scene.home, tick).position
-  sight = scene.motion(neighbor, tick).position - home
+  (home, other) = (scene.motion(scene.home, tick), scene.motion(neighbor, tick))
+  sight = other.position - home.position
 
-  // A sight line this short could be all rounding, and point anywhere.
-  if sight.length() <= 1e-12 * home.length() {
+  // A sight line has no direction to show if it could flip within a tick, or be all rounding.
+  one_tick = (other.velocity - home.velocity).length() * scene.days / F64(last_tick)
+  if sight.length() <= one_tick + 1e-12 * home.position.length() {
     fail SceneError.collision(scene.home.name, neighbor.name)
   }
 

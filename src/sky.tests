@@ -1,6 +1,5 @@
 import vectors { vec3 }
 import ./samples { circle, from_earth, pair }
-import ./scene { last_tick }
 
 // Returns each leg's first frame and its offsets, for a map from 0 to 360. Angles are in degrees.
 fn legs_of(path: [Int]) -> Text {

@@ -1,0 +1,102 @@
+// The one list of frames that every view is drawn from, and when each is shown.
+import ./pace { Pace, Slowdown, full_speed, is_rising }
+import ./reversals { Course, Heading, Reversal }
+import ./scene { Body, Scene, SceneError, Tick, last_tick }
+import ./sky { Direction }
+
+// Even when the planets hardly move, there are this many steps, so that a close-up is smooth.
+const min_steps = 200
+
+// The browser goes straight from frame to frame, so a step has to be small in the sky as well.
+const max_step_degrees = 2.0
+
+pub type Film {
+  pub readonly scene: Scene,
+  pub readonly courses: List<Course>,
+  pub readonly reversals: List<Reversal>,
+  pub readonly frames: List<Tick>,
+  pub readonly beats: List<Int>,  // the playing time at which each frame is shown
+}
+  claim @beats.size == @frames.size and is_rising(@beats)
+
+// The frames from one of a neighbor's turns to the next, or to an end of the film.
+pub data Stretch { first: Size, last: Size, heading: Heading }
+
+fn is_leap(scene: Scene, from: Tick, to: Tick) -> Bool {
+  scene.neighbors.any(neighbor => {
+    (a, b) = (sky.direction(scene, neighbor, from), sky.direction(scene, neighbor, to))
+    sky.to_degrees(sky.drift(a.longitude, b.longitude)).hypot(b.latitude - a.latitude)
+      > max_step_degrees
+  })
+}
+
+// Adds ticks between two others, wherever a close pass whips a neighbor across the sky.
+fn subdivide(scene: Scene, from: Tick, to: Tick, edit ticks: List<Tick>) fails SceneError {
+  if to - from < 2 or not is_leap(scene, from, to) { return }
+  middle = (from + to) / 2
+  ticks.push(middle)
+  subdivide(scene, from, middle, edit ticks)
+  subdivide(scene, middle, to, edit ticks)
+}
+
+fn in_order(take ticks: List<Tick>) -> List<Tick> {
+  ticks.sort()
+  ticks.dedup()
+  ticks
+}
+
+fn choose_frames(scene: Scene, pace: Pace) -> List<Tick> {
+  even: List<Tick> = List.filled_by(min_steps, i => i * last_tick / min_steps)
+  coarse = in_order(scene.steps(scene.bodies()) + even + pace.ticks_to_show())
+  var extra = List<Tick>()
+  for i in 1..coarse.size { subdivide(scene, coarse[i - 1], coarse[i], edit extra) }
+  in_order(coarse + extra)
+}
+
+pub fn Film.new(scene: Scene, slowdown: Slowdown) -> Film {
+  // The steps into and out of each reversal are slowed in full.
+  claim if succeeds {
+    every reversal in result.reversals {
+      every i in 1..result.frames.size {
+        if result.frames[i - 1] <= reversal.tick <= result.frames[i] {
+          result.beats[i] - result.beats[i - 1]
+            == (result.frames[i] - result.frames[i - 1]) * (slowdown * full_speed)
+        }
+      }
+    }
+  }
+
+  courses = reversals.find_courses(scene)
+  numbered = reversals.numbered(courses)
+  pace = Pace(numbered.map(reversal => reversal.tick), slowdown)
+  frames = choose_frames(scene, pace)
+  Film { scene, courses, reversals: numbered, frames, beats: pace.schedule(frames) }
+}
+
+pub fn Film.last_frame(self) -> Size { @frames.size - 1 }
+
+// Returns the frame that shows a turn.
+pub fn Film.frame_at(self, tick: Tick) -> Size {
+  frame = @frames.partition_point(shown => shown < tick)
+  if @frames[frame] != tick { panic("every turn has a frame") }
+  frame
+}
+
+pub fn Film.stretches(self, neighbor: Size) -> List<Stretch> {
+  course = @courses[neighbor]
+  var stretches = List<Stretch>(), first: Size = 0, heading = course.first_heading
+  for turn in course.turns {
+    last = @frame_at(turn.tick)
+    stretches.push(Stretch { first, last, heading })
+    first = last
+    heading = turn.heading
+  }
+
+  stretches.push(Stretch { first, last: @last_frame(), heading })
+  stretches
+}
+
+// Returns where a neighbor is in the sky, in each frame.
+pub fn Film.sky_path(self, neighbor: Body) -> List<Direction> {
+  @frames.map(tick => sky.direction(@scene, neighbor, tick))
+}
