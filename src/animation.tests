@@ -1,0 +1,30 @@
+import vectors { vec2 }
+import ./player { Track, attribute }
+import ./samples { from_earth }
+
+fn four_frames() -> Animator {
+  Animator { key_times: ["0", "0.2", "0.6", "0.8"], seconds: 15 }
+}
+
+test "something that moves for some of the frames waits before and after them" {
+  svg = four_frames().move("a", 1, [vec2(0.0, 0.0), vec2(4.0, -8.0)], "").xml()
+  track = Track(svg)
+  expect track.at(0.1) == [0.0, 0.0] and track.at(0.7) == [4.0, -8.0]
+  expect track.at(0.3)[1].is_near(-2.0, 1e-9)
+  expect attribute(svg, "transform") == "translate(4,-8)" and attribute(svg, "dur") == "15s"
+}
+
+test "a spell that reaches the last frame lasts through the rest" {
+  animator = four_frames()
+  svg = animator.show("a", [animator.spell(0, 1), animator.spell(2, 3)], "").xml()
+  track = Track(svg)
+  expect [0.0, 0.1, 0.2, 0.5, 0.6, 0.9].map(time => track.is_shown(time))
+    == [true, true, false, false, true, true]
+  expect attribute(svg, "display") == "inline"
+}
+
+test "the film plays for the seconds asked for, and then rests" {
+  animator = Animator(Film(from_earth(["Mars"], 0.0, 200.0), 5), 27)
+  expect animator.seconds == 30
+  expect animator.key_times.first() == "0" and animator.key_times.last() == "0.9"
+}

@@ -1,0 +1,38 @@
+// Plays back the animation elements in an SVG's text, as a browser does, so that tests can ask what
+// the viewer sees. A time is a share of one showing.
+
+pub data Track { times: List<F64>, values: List<Text> }
+
+// Returns the value of the first attribute with this name.
+pub fn attribute(svg: Str, name: Str) -> Str {
+  (_, some(rest)) = svg.cut_text(" {name}=\"") else panic("there's no such attribute")
+  rest.cut('"').0
+}
+
+// Returns what follows each `marker`, up to the next one.
+pub fn parts(svg: Str, marker: Str) -> List<Str> { copy svg.split_text(marker).list()[1..] }
+
+pub fn numbers(text: Str) -> List<F64> {
+  text.split_in(ascii_set("M, ;()")).filter_map(word => word.to_float())
+}
+
+// Reads the first animation in `svg`. A browser would ignore one that broke these expectations.
+pub fn Track.new(svg: Str) -> Track {
+  times = numbers(attribute(svg, "keyTimes"))
+  values: List<Text> = attribute(svg, "values").split(';').map(value => "{value}")
+  expect times.size == values.size and times[0] == 0.0 and times[times.size - 1] <= 1.0
+  for i in 1..times.size { expect times[i - 1] <= times[i] }
+  Track { times, values }
+}
+
+fn Track.key_before(self, time: F64) -> Int { @times.partition_point(key => key <= time) - 1 }
+
+pub fn Track.is_shown(self, time: F64) -> Bool { @values[@key_before(time)] == "inline" }
+
+pub fn Track.at(self, time: F64) -> List<F64> {
+  expect @times.last() == 1.0
+  key = @key_before(time)
+  share = (time - @times[key]) / (@times[key + 1] - @times[key])
+  (from, to) = (numbers(@values[key]), numbers(@values[key + 1]))
+  List.filled_by(from.size, i => from[i] + share * (to[i] - from[i]))
+}
