@@ -2,21 +2,28 @@
 import cli
 import io
 import system
+import ./animation { Seconds }
 import ./film { Film }
 import ./kepler { Magnitude }
+import ./pace { Slowdown }
+import ./picture
 import ./planets
 import ./scene { Choices, Scene }
 import ./wording
 
 type Day = F64 where -1e30 <= it <= 1e30, "must be from -1e30 to 1e30"
 
-// Shows why planets seem to go backward among the stars.
+// Writes an animated SVG that shows why planets seem to go backward among the stars.
 data Options {
-  orbits: cli.File,   // a CSV file with the columns name, size, shape, tilt and period
-  home: Text,         // the planet to look from
-  watch: List<Text>,  // a neighbor to show, in place of all of them
-  from: Day = 0.0,    // the first day
-  days: Magnitude?,   // how many days to show (default: enough for a loop of each neighbor)
+  orbits: cli.File,    // a CSV file with the columns name, size, shape, tilt and period
+  home: Text,          // the planet to look from
+  watch: List<Text>,   // a neighbor to show, in place of all of them
+  from: Day = 0.0,     // the first day
+  days: Magnitude?,    // how many days to show (default: enough for a loop of each neighbor)
+  seconds: Seconds?,   // how long the film plays (default: 18, and 3 more for each reversal)
+  slow: Slowdown = 5,  // how many times slower it plays at a reversal
+  list: Bool,          // write the numbered reversals as text, in place of the picture
+  out: cli.File?,      // the file to write (default: standard output)
 }
 
 Options is cli.Cli {
@@ -24,10 +31,19 @@ Options is cli.Cli {
   home as "--home NAME"
   watch as "--watch NAME"
   from as "--from DAY"
+  out as "-o --out FILE"
+}
+
+data OutputIsInput {}
+
+OutputIsInput is Shown {
+  fn text(self) -> Text { "--out would overwrite the orbits" }
 }
 
 fn make(options: Options) -> Text {
-  table = planets.parse(io.read_text(options.orbits.path()))
+  orbits = options.orbits.path()
+  if options.out is some(out) and io.is_same_file(orbits, out.path()) { fail OutputIsInput {} }
+  table = planets.parse(io.read_text(orbits))
   choices = Choices {
     home: options.home,
     watched: options.watch,
@@ -35,8 +51,9 @@ fn make(options: Options) -> Text {
     days: options.days,
   }
 
-  film = Film(Scene(table, choices), 5)
-  wording.listing(film.scene, film.reversals)
+  film = Film(Scene(table, choices), options.slow)
+  if options.list { return wording.listing(film.scene, film.reversals) }
+  picture.draw(film, options.seconds)
 }
 
 fn report(exit_code: u8, message: Str) -> u8 {
@@ -46,6 +63,6 @@ fn report(exit_code: u8, message: Str) -> u8 {
 fn main() -> u8 {
   options = cli.read<Options>("backward") catch e { return cli.report(e) }
   output = make(options) catch e { return report(2, "{e}") }
-  io.with_stdout(add => add(output)) catch e { return report(3, "{e}") }
+  io.save_or_print(options.out?.path(), add => add(output)) catch e { return report(3, "{e}") }
   0
 }

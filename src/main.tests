@@ -1,5 +1,5 @@
 // These tests run the real main on a simulated machine.
-import server/scenarios { CommandResult, run_command }
+import server/scenarios { CommandResult, read_file, run_command }
 import ./samples { solar_system }
 
 const open_orbit = "name,size,shape,tilt,period\nA,1,0,0,1\nB,1,1.2,0,1\n"
@@ -24,9 +24,10 @@ const early_2027 = """
 
 test "the reversals are listed in order" with scenarios {
   with_tool(() => {
-    expect run_command("solar.csv --home Earth --watch Mars --watch Jupiter --from -30 --days 200")
-      == CommandResult { stdout: early_2027 }
-    expect run_command("solar.csv --home Earth --watch Venus --days 10")
+    expect run_command(
+      "solar.csv --home Earth --watch Mars --watch Jupiter --from -30 --days 200 --list"
+    ) == CommandResult { stdout: early_2027 }
+    expect run_command("solar.csv --home Earth --watch Venus --days 10 --list")
       == CommandResult { stdout: "Seen from Earth, no neighbor reverses in these days\n" }
   })
 }
@@ -39,8 +40,22 @@ test "a mistake is explained, and exits with 2" with scenarios {
       == refusal("shape: must be at least 0 and less than 1, on line 3")
     expect run_command("solar.csv --home Earth --days 1e9")
       == refusal("Earth moves too fast to follow for so many days. Try fewer --days")
-    for options in ["--days 0", "--days NaN", "--from inf"] {
+    for options in ["--days 0", "--days NaN", "--from inf", "--slow 1", "--seconds 0"] {
       expect run_command("solar.csv --home Earth {options}").exit_code == 2
     }
+  })
+}
+
+test "the picture is printed or saved, and a refusal leaves files alone" with scenarios {
+  with_tool(() => {
+    command = "solar.csv --home Earth --watch Mars --days 200"
+    printed = run_command(command).stdout
+    expect printed.starts_with("<svg") and printed.ends_with("</svg>\n")
+    expect run_command("{command} -o a.svg") == CommandResult {}
+    expect run_command("solar.csv --home Vulcan -o a.svg").exit_code == 2
+    expect read_file("a.svg") == printed
+    expect run_command("{command} -o solar.csv") == refusal("--out would overwrite the orbits")
+    expect read_file("solar.csv") == solar_system
+    expect run_command("{command} -o missing/a.svg").exit_code == 3
   })
 }

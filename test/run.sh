@@ -24,8 +24,11 @@ Home,1,0.02,0,365,-90
 Red,1.52,0.09,1.9,687,-48
 END
 
-expect_exit 0 "$PROGRAM" orbits.csv --home Home
+expect_exit 0 "$PROGRAM" orbits.csv --home Home --list
 expect_text out 'Red stops and turns backward'
+
+expect_exit 0 "$PROGRAM" orbits.csv --home Home -o film.svg
+expect_text film.svg '</svg>'
 
 expect_exit 2 "$PROGRAM" missing --home Home
 expect_text err 'no such file or folder'

@@ -1,0 +1,118 @@
+// The orrery: the orbits from above, to scale, with a sight line to each neighbor.
+import markup
+import math { tau }
+import vectors { Vec3, vec2 }
+import ./animation { Animator }
+import ./drawing { Point, label, px, through }
+import ./film { Film }
+import ./kepler { Vector }
+import ./scene { Body, Scene, Tick }
+
+const sun_at: Point = vec2(380.0, 475.0)
+const radius = 335.0
+
+// Names on orbits that are smaller than this would pile up on the Sun.
+const min_named_radius = 45.0
+
+pub type Overhead { pixels_per_unit: F64 }
+
+// Fits every orbit, except for a part that's far beyond anywhere its planet goes in this film.
+pub fn Overhead.new(film: Film) -> Overhead {
+  var extent = 0.0
+  for body in film.scene.bodies() {
+    var visited = 0.0
+    for tick in film.frames {
+      visited = max(visited, film.scene.motion(body, tick).position.length())
+    }
+
+    extent = max(extent, min(body.orbit.size * (1.0 + body.orbit.shape), 1.25 * visited))
+  }
+
+  Overhead { pixels_per_unit: 0.86 * radius / extent }
+}
+
+fn Overhead.project(self, position: Vector) -> Point {
+  sun_at + vec2(position.x, -position.y).scale(@pixels_per_unit)
+}
+
+fn Overhead.place(self, scene: Scene, body: Body, tick: Tick) -> Point {
+  @project(scene.motion(body, tick).position)
+}
+
+// Runs from home through the neighbor, and on past the rim, since the stars are far beyond it.
+fn Overhead.sight_line(self, scene: Scene, neighbor: Body, tick: Tick) -> (Point, Point) {
+  home = @place(scene, scene.home, tick)
+  (home, home + (@place(scene, neighbor, tick) - home).normalize_or_zero().scale(2.0 * radius))
+}
+
+// The line is bolder while its neighbor goes backward.
+fn Overhead.draw_sight_line(self, film: Film, animator: Animator, index: Size) -> Html {
+  neighbor = film.scene.neighbors[index]
+  ends = film.frames.map(tick => @sight_line(film.scene, neighbor, tick))
+  spells = film.stretches(index)
+    .filter(stretch => stretch.heading == :backward)
+    .map(stretch => animator.spell(stretch.first, stretch.last))
+  bold = animator.show("swinging-back", spells, """
+    <use href="#sight-{index}"/>
+    """)
+
+  """
+    <g stroke="{neighbor.color}"><g class="sight">{animator.line("sight-{index}", ends)}</g>{bold}</g>
+    """
+}
+
+fn Overhead.draw_orbit(self, body: Body) -> Html {
+  points = List.filled_by(360, i => @project(body.orbit.point(tau * F64(i) / 360.0)))
+  """
+    <path class="orbit" stroke="{body.color}" d="{through(points)}Z"/>
+    """
+}
+
+fn Overhead.draw_planet(self, film: Film, animator: Animator, body: Body) -> Html {
+  is_roomy = body.orbit.size * @pixels_per_unit >= min_named_radius
+  is_home = body.name == film.scene.home.name
+  name: Html = if is_roomy or is_home { label("name", vec2(0.0, -14.0), body.name) } else { "" }
+  ring: Html = if is_home {
+    "<circle class=\"home\" r=\"{if is_roomy { 11 } else { 6 }}\"/>"
+  } else {
+    ""
+  }
+
+  globe: Html = """
+    <g fill="{body.color}"><circle r="{if is_roomy { 7 } else { 3 }}"/>{ring}{name}</g>
+    """
+
+  animator.move("planet", 0, film.frames.map(tick => @place(film.scene, body, tick)), globe)
+}
+
+// These say which way each of the sky map's longitudes is, from anywhere in the view.
+fn draw_compass() -> List<Html> {
+  [(1.0, 0.0, "0° →"), (0.0, -1.0, "↑ 90°"), (-1.0, 0.0, "← 180°"), (0.0, 1.0, "↓ 270°")].map(
+    ((x, y, words)) => {
+      label("axis middle", sun_at + vec2(x * (radius - 26.0), y * (radius - 14.0) + 4.0), words)
+    }
+  )
+}
+
+pub fn Overhead.draw(self, film: Film, animator: Animator) -> Html {
+  bodies = film.scene.bodies()
+  innermost = bodies.map(body => body.orbit.size * (1.0 - body.orbit.shape)).min()
+    else panic("there's a home planet")
+  sun_radius = (0.4 * innermost * @pixels_per_unit).clamp(2.0, 13.0)
+  (x, y) = (px(sun_at.x), px(sun_at.y))
+  """
+    <g id="overhead">
+    {label("heading", vec2(40.0, 124.0), "From above")}
+    <clipPath id="rim"><circle cx="{x}" cy="{y}" r="{radius}"/></clipPath>
+    <circle class="panel" cx="{x}" cy="{y}" r="{radius}"/>
+    <g clip-path="url(#rim)">
+    {draw_compass()}
+    <circle cx="{x}" cy="{y}" r="{px(4.0 * sun_radius)}" fill="url(#glow)"/>
+    <circle class="sun" cx="{x}" cy="{y}" r="{px(sun_radius)}"/>
+    {bodies.map(body => @draw_orbit(body))}
+    {List.filled_by(film.scene.neighbors.size, index => @draw_sight_line(film, animator, index))}
+    {bodies.map(body => @draw_planet(film, animator, body))}
+    </g>
+    </g>
+    """
+}

@@ -1,0 +1,33 @@
+// Lays the views out in one SVG file.
+import markup
+import vectors { vec2 }
+import ./animation { Animator, Seconds }
+import ./drawing { Area, label }
+import ./film { Film }
+import ./overhead { Overhead }
+
+const style: Html = embed "style.svg"
+
+const explanation = "No planet really turns around. When one overtakes another, the sight line between them swings the other way for a while."
+
+// Each reversal adds time, so that a busy film isn't rushed.
+fn default_seconds(film: Film) -> Seconds { 18 + 3 * film.reversals.size }
+
+pub fn draw(film: Film, seconds: Seconds?) -> Text {
+  animator = Animator(film, seconds else default_seconds(film))
+  title = "Why planets go backward, as seen from {film.scene.home.name}"
+  page = Area { left: 0.0, top: 0.0, width: 1600.0, height: 900.0 }
+  svg: Html = """
+    <svg xmlns="http://www.w3.org/2000/svg" viewBox="0 0 {page.width} {page.height}">
+    <title>{title}</title>
+    {style}
+    {page.rect("backdrop")}
+    {label("title", vec2(40.0, 54.0), title)}
+    {label("subtitle", vec2(40.0, 82.0), explanation)}
+    {Overhead(film).draw(film, animator)}
+    </svg>
+
+    """
+
+  svg.xml()
+}

@@ -1,0 +1,20 @@
+<style>
+svg { font-family: "Helvetica Neue", Arial, sans-serif; font-size: 15px; fill: #dfe6f7 }
+path { fill: none; stroke-linejoin: round }
+.backdrop { fill: #0d1226 }
+.panel { fill: #04060f; stroke: #2b3558 }
+.title { font-size: 32px; font-weight: bold }
+.heading { font-size: 19px; font-weight: bold }
+.note { fill: #9aa7cb }
+.subtitle { font-size: 17px; fill: #9aa7cb }
+.axis { font-size: 12px; fill: #8390b6 }
+.middle { text-anchor: middle }
+.end { text-anchor: end }
+.name { text-anchor: middle; stroke: #04060f; stroke-width: 3px; paint-order: stroke }
+.sun { fill: #ffe9a3 }
+.home { fill: none; stroke: #fff; stroke-width: 1.2px }
+.orbit { stroke-width: 1.2px; opacity: .45 }
+.sight { stroke-width: 1.2px; opacity: .6 }
+.swinging-back { stroke-width: 3px }
+</style>
+<radialGradient id="glow"><stop stop-color="#ffd25e" stop-opacity=".7"/><stop offset="1" stop-color="#ffd25e" stop-opacity="0"/></radialGradient>
