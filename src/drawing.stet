@@ -11,6 +11,10 @@ pub fn Area.right(self) -> F64 { @left + @width }
 pub fn Area.bottom(self) -> F64 { @top + @height }
 pub fn Area.center(self) -> Point { vec2(@left + @width / 2.0, @top + @height / 2.0) }
 
+pub fn Area.contains(self, point: Point) -> Bool {
+  @left <= point.x <= @right() and @top <= point.y <= @bottom()
+}
+
 pub fn Area.rect(self, class: Str) -> Html {
   """
     <rect class="{class}" x="{px(@left)}" y="{px(@top)}" width="{px(@width)}" height="{px(@height)}"/>
@@ -30,3 +34,20 @@ pub fn label(class: Str, at: Point, words: Str) -> Html {
     <text class="{class}" x="{px(at.x)}" y="{px(at.y)}">{words}</text>
     """
 }
+
+// Returns a spacing for an axis: 1, 2 or 5 times a power of ten, and no less than `least`.
+pub fn round_step(least: F64) -> F64 {
+  power = F64(10).pow(least.log10().floor())
+  power * ([1.0, 2.0, 5.0].first_where(factor => factor * power >= least) else 10.0)
+}
+
+expect [2.0, 2.1, 51.0, 0.3].map(least => round_step(least)) == [2.0, 5.0, 100.0, 0.5]
+
+// Returns the multiples of `step` from `low` to `high`.
+pub fn multiples(step: F64, low: F64, high: F64) -> List<F64> {
+  first = (low / step).ceil()
+  count = ((high / step).floor() - first + 1.0).to_int() else panic("an axis has a few steps")
+  List.filled_by(count, i => (first + F64(i)) * step)
+}
+
+expect multiples(5.0, -7.0, 10.0) == [-5.0, 0.0, 5.0, 10.0]

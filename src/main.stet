@@ -9,6 +9,7 @@ import ./pace { Slowdown }
 import ./picture
 import ./planets
 import ./scene { Choices, Scene }
+import ./stars
 import ./wording
 
 type Day = F64 where -1e30 <= it <= 1e30, "must be from -1e30 to 1e30"
@@ -22,6 +23,7 @@ data Options {
   days: Magnitude?,    // how many days to show (default: enough for a loop of each neighbor)
   seconds: Seconds?,   // how long the film plays (default: 18, and 3 more for each reversal)
   slow: Slowdown = 5,  // how many times slower it plays at a reversal
+  seed: Int = 1,       // chooses the stars
   list: Bool,          // write the numbered reversals as text, in place of the picture
   out: cli.File?,      // the file to write (default: standard output)
 }
@@ -53,7 +55,7 @@ fn make(options: Options) -> Text {
 
   film = Film(Scene(table, choices), options.slow)
   if options.list { return wording.listing(film.scene, film.reversals) }
-  picture.draw(film, options.seconds)
+  picture.draw(film, stars.scatter(options.seed), options.seconds)
 }
 
 fn report(exit_code: u8, message: Str) -> u8 {

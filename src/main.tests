@@ -59,3 +59,17 @@ test "the picture is printed or saved, and a refusal leaves files alone" with sc
     expect run_command("{command} -o missing/a.svg").exit_code == 3
   })
 }
+
+test "a picture repeats exactly, and the seed changes only its stars" with scenarios {
+  with_tool(() => {
+    command = "solar.csv --home Earth --watch Mars --days 200"
+    (first, reseeded) = (run_command(command).stdout, run_command("{command} --seed 2").stdout)
+    expect run_command("{command} --seed 1").stdout == first
+    expect reseeded != first
+    expect without_stars(reseeded) == without_stars(first)
+  })
+}
+
+fn without_stars(svg: Str) -> Text {
+  svg.lines().filter(line => not line.starts_with(`<g class="stars">`)).join("\n")
+}

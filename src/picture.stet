@@ -5,6 +5,8 @@ import ./animation { Animator, Seconds }
 import ./drawing { Area, label }
 import ./film { Film }
 import ./overhead { Overhead }
+import ./sky { Direction }
+import ./sky_map
 
 const style: Html = embed "style.svg"
 
@@ -13,7 +15,7 @@ const explanation = "No planet really turns around. When one overtakes another, 
 // Each reversal adds time, so that a busy film isn't rushed.
 fn default_seconds(film: Film) -> Seconds { 18 + 3 * film.reversals.size }
 
-pub fn draw(film: Film, seconds: Seconds?) -> Text {
+pub fn draw(film: Film, stars: [Direction], seconds: Seconds?) -> Text {
   animator = Animator(film, seconds else default_seconds(film))
   title = "Why planets go backward, as seen from {film.scene.home.name}"
   page = Area { left: 0.0, top: 0.0, width: 1600.0, height: 900.0 }
@@ -25,6 +27,7 @@ pub fn draw(film: Film, seconds: Seconds?) -> Text {
     {label("title", vec2(40.0, 54.0), title)}
     {label("subtitle", vec2(40.0, 82.0), explanation)}
     {Overhead(film).draw(film, animator)}
+    {sky_map.draw(film, stars)}
     </svg>
 
     """

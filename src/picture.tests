@@ -12,7 +12,7 @@ fn orbiting(svg: Str, planet: Size, time: F64) -> Point {
 
 test "the orrery is to scale, and turns counterclockwise" {
   // Nothing reverses in this quarter of a year, so the pace is even.
-  svg = draw(Film(pair(circle(1.0, 0.0), circle(4.0, 180.0), 90.0), 5), 27)
+  svg = draw(Film(pair(circle(1.0, 0.0), circle(4.0, 180.0), 90.0), 5), [], 27)
   (sun, unit) = (vec2(380.0, 475.0), 72.025)
   expect (orbiting(svg, 0, 0.0) - sun - vec2(unit, 0.0)).length() < 0.02
   expect (orbiting(svg, 1, 0.0) - sun - vec2(-4.0 * unit, 0.0)).length() < 0.02
@@ -21,7 +21,7 @@ test "the orrery is to scale, and turns counterclockwise" {
 }
 
 test "a sight line always runs from home through its neighbor" {
-  svg = draw(Film(from_earth(["Venus", "Mars"], 0.0, 600.0), 5), none)
+  svg = draw(Film(from_earth(["Venus", "Mars"], 0.0, 600.0), 5), [], none)
   neighbor = each(0..2)
   line = Track(parts(svg, `<path id="sight-`)[neighbor])
   for i in 0..20 {

@@ -13,6 +13,8 @@ path { fill: none; stroke-linejoin: round }
 .name { text-anchor: middle; stroke: #04060f; stroke-width: 3px; paint-order: stroke }
 .sun { fill: #ffe9a3 }
 .home { fill: none; stroke: #fff; stroke-width: 1.2px }
+.grid { stroke: #18203c }
+.stars { opacity: .8 }
 .orbit { stroke-width: 1.2px; opacity: .45 }
 .sight { stroke-width: 1.2px; opacity: .6 }
 .swinging-back { stroke-width: 3px }
