@@ -3,7 +3,7 @@
 // A view says what it shows in which frame, and only this module turns a frame into a time. So all
 // the views run on one clock, and show the same instant.
 import markup
-import ./drawing { Point, pair, through }
+import ./drawing { Point, pair, px, through }
 import ./film { Film }
 import ./wording
 
@@ -56,6 +56,22 @@ pub fn Animator.line(self, id: Str, ends: [(Point, Point)]) -> Html {
   motion = @glide(`animate attributeName="d"`, 0, shapes)
   """
     <path id="{id}" d="{shapes[shapes.size - 1]}">{motion}</path>
+    """
+}
+
+// Draws a path bit by bit, so that its tip is at one point in each frame from `first` on.
+pub fn Animator.trace(self, class: Str, first: Size, points: [Point]) -> Html {
+  var drawn: List<F64> = [0.0]
+  for i in 1..points.size {
+    drawn.push(drawn[i - 1] + (points[i] - points[i - 1]).length())
+  }
+
+  // The path is one long dash, which slides onto it.
+  dash = drawn[drawn.size - 1] + 1.0
+  offsets = drawn.map(length => px(dash - length))
+  growth = @glide(`animate attributeName="stroke-dashoffset"`, first, offsets)
+  """
+    <path class="{class}" d="{through(points)}" stroke-dasharray="{px(dash)}">{growth}</path>
     """
 }
 

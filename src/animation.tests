@@ -28,3 +28,9 @@ test "the film plays for the seconds asked for, and then rests" {
   expect animator.seconds == 30
   expect animator.key_times.first() == "0" and animator.key_times.last() == "0.9"
 }
+
+test "a trail's tip keeps up with its frames" {
+  svg = four_frames().trace("a", 1, [vec2(0.0, 0.0), vec2(3.0, 4.0), vec2(3.0, 6.0)]).xml()
+  expect attribute(svg, "stroke-dasharray") == "8"
+  expect [0.1, 0.6, 0.9].map(time => 8.0 - Track(svg).at(time)[0]) == [0.0, 5.0, 7.0]
+}

@@ -27,7 +27,7 @@ pub fn draw(film: Film, stars: [Direction], seconds: Seconds?) -> Text {
     {label("title", vec2(40.0, 54.0), title)}
     {label("subtitle", vec2(40.0, 82.0), explanation)}
     {Overhead(film).draw(film, animator)}
-    {sky_map.draw(film, stars)}
+    {sky_map.draw(film, animator, stars)}
     </svg>
 
     """

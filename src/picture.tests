@@ -1,8 +1,10 @@
 // These tests play the finished SVG, and look at what it shows.
+import math { pi, tau }
 import vectors { vec2 }
 import ./drawing { Point }
-import ./player { Track, parts }
-import ./samples { circle, from_earth, pair }
+import ./player { Track, attribute, numbers, parts }
+import ./samples { AnyOrbit, circle, from_earth, pair }
+import ./scene { SceneError }
 
 // Returns where a planet is in the overhead view. Home is planet 0.
 fn orbiting(svg: Str, planet: Size, time: F64) -> Point {
@@ -32,4 +34,76 @@ test "a sight line always runs from home through its neighbor" {
     expect (from - orbiting(svg, 0, time)).length() < 0.02
     expect along.cross(sight).abs() < 0.2 and along.dot(sight) > 0.0
   }
+}
+
+fn view(svg: Str, id: Str) -> Text { parts(svg, "<g id=\"{id}\"")[0].cut_text("<g id=").0 }
+
+// Returns each place in a chart where a neighbor's globe is shown, even if it's off the edge.
+fn globes(chart: Str, neighbor: Size, time: F64) -> List<Point> {
+  parts(parts(chart, `<g class="globes"`)[neighbor], `<g class="going`)
+    .filter(globe => Track(globe).is_shown(time))
+    .map(globe => {
+      position = Track(parts(globe, `class="traveler"`)[0]).at(time)
+      vec2(position[0], position[1])
+    })
+}
+
+// The map is 770 pixels wide, with longitude 0 at its right.
+fn map_radians(point: Point) -> F64 { (1560.0 - point.x) / 770.0 * tau }
+
+fn expect_same_instant(svg: Str, neighbor: Size, time: F64) {
+  sight = orbiting(svg, neighbor + 1, time) - orbiting(svg, 0, time)
+  shown = globes(view(svg, "sky-map"), neighbor, time)
+  expect shown.any(point => 789.99 <= point.x <= 1560.01)
+  for point in shown {
+    error = (map_radians(point) - (-sight.y).atan2(sight.x) + pi).floor_mod(tau) - pi
+
+    // Between frames, the overhead view cuts corners by up to a fifth of a pixel.
+    expect error.abs() <= 0.002 + 0.2 / sight.length()
+  }
+}
+
+test "the sky shows each neighbor where the overhead view's sight line points" {
+  svg = draw(Film(from_earth(["Mercury", "Venus", "Mars"], 0.0, 500.0), 5), [], none)
+  neighbor = each(0..3)
+  for i in 0..23 { expect_same_instant(svg, neighbor, F64(i) / 23.0) }
+}
+
+type Thousandths = Int where 0 <= it < 1000
+
+test "both views show the same instant, whatever the orbits" (
+  home: AnyOrbit,
+  other: AnyOrbit,
+  time: Thousandths,
+) {
+  film = Film(pair(home.elements(), other.elements(), 200.0), 5) catch SceneError.collision(_, _) {
+    return
+  }
+
+  expect_same_instant(draw(film, [], none), 0, F64(time) / 1000.0)
+}
+
+// Returns each of the map's trails, as its heading and the way it runs, which has to be one way.
+fn trails_on_map(svg: Str) -> List<Text> {
+  parts(view(svg, "sky-map"), `<path class="trail `).map(trail => {
+    xs = numbers(attribute(trail, "d")).chunks(2).map(point => point[0])
+    steps = List.filled_by(xs.size - 1, i => xs[i + 1] - xs[i])
+    expect steps.all(step => step.abs() < 5.0)
+    expect steps.all(step => step <= 0.0) or steps.all(step => step >= 0.0)
+    "{trail.cut('"').0} {if xs[0] > xs[xs.size - 1] { "left" } else { "right" }}"
+  })
+}
+
+test "a planet that only crosses the map's edge goes off one side and on at the other" {
+  film = Film(pair(circle(1.0, 0.0), circle(1.0, 60.0), 720.0), 5)
+  expect film.reversals.is_empty()
+  expect trails_on_map(draw(film, [], none)) == ["forward left", "forward left", "forward left"]
+}
+
+test "a loop that straddles the edge crosses it three times, and reverses only twice" {
+  // The planets pass at longitude 0 on day 160.
+  film = Film(pair(circle(1.0, -160.0), circle(4.0, -20.0), 320.0), 5)
+  expect film.reversals.size == 2
+  expect trails_on_map(draw(film, [], none)).join(", ")
+    == "forward left, forward left, backward right, backward right, forward left, forward left"
 }

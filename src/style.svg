@@ -18,5 +18,8 @@ path { fill: none; stroke-linejoin: round }
 .orbit { stroke-width: 1.2px; opacity: .45 }
 .sight { stroke-width: 1.2px; opacity: .6 }
 .swinging-back { stroke-width: 3px }
+.trail.forward { stroke-width: 1.3px; opacity: .7 }
+.trail.backward { stroke-width: 3.2px }
+.arrow { fill: inherit }
 </style>
 <radialGradient id="glow"><stop stop-color="#ffd25e" stop-opacity=".7"/><stop offset="1" stop-color="#ffd25e" stop-opacity="0"/></radialGradient>

@@ -1,0 +1,71 @@
+// What moves on a chart: each neighbor with the trail that it leaves, and the Sun.
+import markup
+import vectors { vec2 }
+import ./animation { Animator }
+import ./chart { Chart }
+import ./drawing { Point, label }
+import ./film { Film, Stretch }
+import ./reversals { Heading }
+import ./scene { Body }
+import ./sky { Direction }
+
+// One leg of a path, with a point for each frame from `first` on.
+data Stroke { first: Size, points: List<Point> }
+
+// `path` begins at the frame `first`.
+fn strokes(chart: Chart, first: Size, path: [Direction]) -> List<Stroke> {
+  sky.legs(path.map(direction => direction.longitude), chart.middle.longitude).map(leg => Stroke {
+    first: first + leg.first,
+    points: List.filled_by(leg.offsets.size, i => {
+      chart.project(leg.offsets[i], path[leg.first + i].latitude)
+    }),
+  })
+}
+
+// Each stroke has its own copy of the traveler, so none has to jump from one edge to the other.
+fn Stroke.carry(self, animator: Animator, class: Str, traveler: Html) -> Html {
+  spell = animator.spell(@first, @first + @points.size - 1)
+  animator.show(class, [spell], animator.move("traveler", @first, @points, traveler))
+}
+
+fn globe(neighbor: Body, heading: Heading) -> Html {
+  arrow = if heading == :forward { "M-10,-5 -18,0 -10,5Z" } else { "M10,-5 18,0 10,5Z" }
+  """
+    <circle r="6"/><path class="arrow" d="{arrow}"/>{label("name", vec2(0.0, -13.0), neighbor.name)}
+    """
+}
+
+// The two are separate so that one neighbor's trail never covers another's globe.
+pub data Layers { trails: Html, globes: Html }
+
+// Draws a neighbor during some stretches. `path` has its direction in every frame of the film.
+pub fn draw_neighbor(
+  chart: Chart,
+  animator: Animator,
+  neighbor: Body,
+  path: [Direction],
+  stretches: [Stretch],
+) -> Layers {
+  var trails = List<Html>(), globes = List<Html>()
+  for stretch in stretches {
+    way = stretch.heading.name
+    for stroke in strokes(chart, stretch.first, path[stretch.first..stretch.last + 1]) {
+      trails.push(animator.trace("trail {way}", stroke.first, stroke.points))
+      globes.push(stroke.carry(animator, "going {way}", globe(neighbor, stretch.heading)))
+    }
+  }
+
+  Layers {
+    trails: "<g class=\"trails\" stroke=\"{neighbor.color}\">{trails}</g>\n",
+    globes: "<g class=\"globes\" fill=\"{neighbor.color}\">{globes}</g>\n",
+  }
+}
+
+pub fn draw_sun(chart: Chart, animator: Animator, film: Film) -> List<Html> {
+  path = film.frames.map(tick => sky.sun_direction(film.scene, tick))
+  sun: Html = """
+    <circle r="22" fill="url(#glow)"/><circle class="sun" r="7"/>
+    """
+
+  strokes(chart, 0, path).map(stroke => stroke.carry(animator, "sunlight", sun))
+}
