@@ -11,6 +11,15 @@ pub fn Area.right(self) -> F64 { @left + @width }
 pub fn Area.bottom(self) -> F64 { @top + @height }
 pub fn Area.center(self) -> Point { vec2(@left + @width / 2.0, @top + @height / 2.0) }
 
+pub fn Area.shrunk(self, margin: F64) -> Area {
+  Area {
+    left: @left + margin,
+    top: @top + margin,
+    width: @width - 2.0 * margin,
+    height: @height - 2.0 * margin,
+  }
+}
+
 pub fn Area.contains(self, point: Point) -> Bool {
   @left <= point.x <= @right() and @top <= point.y <= @bottom()
 }

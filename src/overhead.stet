@@ -2,10 +2,11 @@
 import markup
 import math { tau }
 import vectors { Vec3, vec2 }
-import ./animation { Animator }
-import ./drawing { Point, label, px, through }
+import ./animation { Animator, Spell }
+import ./drawing { Area, Point, label, px, through }
 import ./film { Film }
 import ./kepler { Vector }
+import ./marks
 import ./scene { Body, Scene, Tick }
 
 const sun_at: Point = vec2(380.0, 475.0)
@@ -85,6 +86,36 @@ fn Overhead.draw_planet(self, film: Film, animator: Animator, body: Body) -> Htm
   animator.move("planet", 0, film.frames.map(tick => @place(film.scene, body, tick)), globe)
 }
 
+// Leaves the sight line of each turn in place until the neighbor's next loop, so that the swing
+// between a loop's two turns can be seen.
+fn Overhead.draw_turning_lines(self, film: Film, animator: Animator, index: Size) -> List<Html> {
+  (neighbor, turns) = (film.scene.neighbors[index], film.courses[index].turns)
+  List.filled_by(turns.size, i => {
+    next_loop = turns[i + 1..].first_where(turn => turn.heading == :backward)
+    until = next_loop.map(turn => film.frame_at(turn.tick))
+    (home, far) = @sight_line(film.scene, neighbor, turns[i].tick)
+    line: Html = """
+      <path stroke="{neighbor.color}" d="{through([home, far])}"/><circle cx="{px(home.x)}" cy="{px(home.y)}" r="3" fill="{film.scene.home.color}"/>
+      """
+
+    animator.show("turning-line", [Spell { first: film.frame_at(turns[i].tick), until }], line)
+  })
+}
+
+fn Overhead.draw_marks(self, film: Film, animator: Animator) -> List<Html> {
+  square = Area {
+    left: sun_at.x - radius,
+    top: sun_at.y - radius,
+    width: 2.0 * radius,
+    height: 2.0 * radius,
+  }
+
+  marks.draw(film, animator, film.reversals, square, reversal => {
+    at = @place(film.scene, film.scene.neighbors[reversal.neighbor], reversal.tick)
+    marks.Spot { at, outward: (at - sun_at).normalize() else vec2(1.0, 0.0) }
+  })
+}
+
 // These say which way each of the sky map's longitudes is, from anywhere in the view.
 fn draw_compass() -> List<Html> {
   [(1.0, 0.0, "0° →"), (0.0, -1.0, "↑ 90°"), (-1.0, 0.0, "← 180°"), (0.0, 1.0, "↓ 270°")].map(
@@ -99,6 +130,7 @@ pub fn Overhead.draw(self, film: Film, animator: Animator) -> Html {
   innermost = bodies.map(body => body.orbit.size * (1.0 - body.orbit.shape)).min()
     else panic("there's a home planet")
   sun_radius = (0.4 * innermost * @pixels_per_unit).clamp(2.0, 13.0)
+  indexes: List<Size> = List.filled_by(film.scene.neighbors.size, index => index)
   (x, y) = (px(sun_at.x), px(sun_at.y))
   """
     <g id="overhead">
@@ -110,9 +142,11 @@ pub fn Overhead.draw(self, film: Film, animator: Animator) -> Html {
     <circle cx="{x}" cy="{y}" r="{px(4.0 * sun_radius)}" fill="url(#glow)"/>
     <circle class="sun" cx="{x}" cy="{y}" r="{px(sun_radius)}"/>
     {bodies.map(body => @draw_orbit(body))}
-    {List.filled_by(film.scene.neighbors.size, index => @draw_sight_line(film, animator, index))}
-    {bodies.map(body => @draw_planet(film, animator, body))}
+    {indexes.flat_map(index => @draw_turning_lines(film, animator, index))}
+    {indexes.map(index => @draw_sight_line(film, animator, index))}
     </g>
+    {@draw_marks(film, animator)}
+    {bodies.map(body => @draw_planet(film, animator, body))}
     </g>
     """
 }

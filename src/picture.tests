@@ -2,6 +2,7 @@
 import math { pi, tau }
 import vectors { vec2 }
 import ./drawing { Point }
+import ./pace { Slowdown }
 import ./player { Track, attribute, numbers, parts }
 import ./samples { AnyOrbit, circle, from_earth, pair }
 import ./scene { SceneError }
@@ -106,4 +107,50 @@ test "a loop that straddles the edge crosses it three times, and reverses only t
   expect film.reversals.size == 2
   expect trails_on_map(draw(film, [], none)).join(", ")
     == "forward left, forward left, backward right, backward right, forward left, forward left"
+}
+
+data SeenMark { number: Text, time: F64, spot: Point }
+
+fn marks_in(view: Str) -> List<SeenMark> {
+  parts(view, `<g class="mark"`).map(mark => {
+    spot = parts(mark, `class="spot"`)[0]
+    SeenMark {
+      number: parts(mark, "<text")[0].cut('<').0.cut('>').1 else panic("it has a number"),
+      time: Track(mark).times[1],
+      spot: vec2(numbers(attribute(spot, "cx"))[0], numbers(attribute(spot, "cy"))[0]),
+    }
+  })
+}
+
+test "each reversal has one mark in each view, which appears under the planet as it turns" {
+  film = Film(from_earth(["Mercury", "Venus", "Mars"], 0.0, 600.0), 5)
+  svg = draw(film, [], none)
+  map = view(svg, "sky-map")
+  (on_orbits, in_sky) = (marks_in(view(svg, "overhead")), marks_in(map))
+  expect film.reversals.size == 14 and on_orbits.size == 14 and in_sky.size == 14
+  for i, reversal in film.reversals {
+    (above, seen) = (on_orbits[i], in_sky[i])
+    expect above.number == "{i + 1}" and seen.number == "{i + 1}" and above.time == seen.time
+    expect (orbiting(svg, reversal.neighbor + 1, above.time) - above.spot).length() < 0.02
+    expect globes(map, reversal.neighbor, seen.time).map(at => (at - seen.spot).length() < 0.02)
+      == [true]
+  }
+}
+
+// Home's orbit is round, so its speed on the screen is the speed of playback.
+test "the film plays as many times slower as was asked when a mark appears" {
+  slowdown: Slowdown = each(2, 5, 20)
+  svg = draw(Film(pair(circle(1.0, -120.0), circle(1.5, -65.0), 600.0), slowdown), [], none)
+  seen = marks_in(view(svg, "overhead"))
+  expect seen.size == 2
+  for mark in seen {
+    expect (home_speed(svg, 0.01) / home_speed(svg, mark.time)).is_near(
+      F64(slowdown),
+      0.04 * F64(slowdown),
+    )
+  }
+}
+
+fn home_speed(svg: Str, time: F64) -> F64 {
+  (orbiting(svg, 0, time + 0.003) - orbiting(svg, 0, time - 0.003)).length()
 }

@@ -31,6 +31,7 @@ pub fn draw(film: Film, animator: Animator, stars: [Direction]) -> Html {
   content: Html = """
     {trails.draw_sun(chart, animator, film)}
     {layers.map(layer => layer.trails)}
+    {trails.draw_marks(chart, animator, film, film.reversals, paths)}
     {layers.map(layer => layer.globes)}
     """
 

@@ -21,5 +21,11 @@ path { fill: none; stroke-linejoin: round }
 .trail.forward { stroke-width: 1.3px; opacity: .7 }
 .trail.backward { stroke-width: 3.2px }
 .arrow { fill: inherit }
+.turning-line { stroke-dasharray: 3 5; opacity: .65 }
+.spot { fill: #fff }
+.number { font-size: 12px; font-weight: bold; text-anchor: middle; dominant-baseline: central }
+.small { font-size: 8px }
+.badge circle { stroke-width: 1.5px }
+.badge.backward text, .badge.forward circle { fill: #04060f }
 </style>
 <radialGradient id="glow"><stop stop-color="#ffd25e" stop-opacity=".7"/><stop offset="1" stop-color="#ffd25e" stop-opacity="0"/></radialGradient>

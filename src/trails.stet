@@ -5,7 +5,8 @@ import ./animation { Animator }
 import ./chart { Chart }
 import ./drawing { Point, label }
 import ./film { Film, Stretch }
-import ./reversals { Heading }
+import ./marks
+import ./reversals { Heading, Reversal }
 import ./scene { Body }
 import ./sky { Direction }
 
@@ -68,4 +69,18 @@ pub fn draw_sun(chart: Chart, animator: Animator, film: Film) -> List<Html> {
     """
 
   strokes(chart, 0, path).map(stroke => stroke.carry(animator, "sunlight", sun))
+}
+
+// A loop's left end is where it turns backward, so that badge goes to the left.
+pub fn draw_marks(
+  chart: Chart,
+  animator: Animator,
+  film: Film,
+  reversals: [Reversal],
+  paths: [List<Direction>],
+) -> List<Html> {
+  marks.draw(film, animator, reversals, chart.area, reversal => marks.Spot {
+    at: chart.place(paths[reversal.neighbor][film.frame_at(reversal.tick)]),
+    outward: vec2(if reversal.heading == :backward { -1.0 } else { 1.0 }, 0.0),
+  })
 }
