@@ -1,7 +1,7 @@
 // The one list of frames that every view is drawn from, and when each is shown.
 import ./pace { Pace, Slowdown, full_speed, is_rising }
 import ./reversals { Course, Heading, Reversal }
-import ./scene { Body, Scene, SceneError, Tick, last_tick }
+import ./scene { Scene, SceneError, Tick, last_tick }
 import ./sky { Direction }
 
 // Even when the planets hardly move, there are this many steps, so that a close-up is smooth.
@@ -15,7 +15,8 @@ pub type Film {
   pub readonly courses: List<Course>,
   pub readonly reversals: List<Reversal>,
   pub readonly frames: List<Tick>,
-  pub readonly beats: List<Int>,  // the playing time at which each frame is shown
+  pub readonly beats: List<Int>,                  // the playing time at which each frame is shown
+  pub readonly sky_paths: List<List<Direction>>,  // where each neighbor is, in each frame
 }
   claim @beats.size == @frames.size and is_rising(@beats)
 
@@ -70,7 +71,9 @@ pub fn Film.new(scene: Scene, slowdown: Slowdown) -> Film {
   numbered = reversals.numbered(courses)
   pace = Pace(numbered.map(reversal => reversal.tick), slowdown)
   frames = choose_frames(scene, pace)
-  Film { scene, courses, reversals: numbered, frames, beats: pace.schedule(frames) }
+  sky_paths =
+    scene.neighbors.map(neighbor => frames.map(tick => sky.direction(scene, neighbor, tick)))
+  Film { scene, courses, reversals: numbered, frames, beats: pace.schedule(frames), sky_paths }
 }
 
 pub fn Film.last_frame(self) -> Size { @frames.size - 1 }
@@ -94,9 +97,4 @@ pub fn Film.stretches(self, neighbor: Size) -> List<Stretch> {
 
   stretches.push(Stretch { first, last: @last_frame(), heading })
   stretches
-}
-
-// Returns where a neighbor is in the sky, in each frame.
-pub fn Film.sky_path(self, neighbor: Body) -> List<Direction> {
-  @frames.map(tick => sky.direction(@scene, neighbor, tick))
 }

@@ -14,7 +14,7 @@ test "a neighbor's stretches run from turn to turn, and cover the film" {
 test "a close pass gets enough frames to follow it across the sky" {
   flyby = Elements { ..circle(1.001, 200.0), tilt: 180.0 }
   film = Film(pair(circle(1.0, 100.0), flyby, 100.0), 5)
-  path = film.sky_path(film.scene.neighbors[0])
+  path = film.sky_paths[0]
   for i in 1..path.size {
     expect sky.drift(path[i - 1].longitude, path[i].longitude).abs() <= 2 * sky.degree
   }
@@ -36,7 +36,7 @@ test "in every step, a neighbor moves the way that its stretch says" (
     return
   }
 
-  path = film.sky_path(film.scene.neighbors[0])
+  path = film.sky_paths[0]
   for stretch in film.stretches(0) {
     for i in stretch.first..stretch.last {
       // A turn is somewhere inside a step of one tick, and so is a jump over the pole.

@@ -2,6 +2,7 @@
 import markup
 import vectors { vec2 }
 import ./animation { Animator, Seconds }
+import ./close_ups
 import ./drawing { Area, label }
 import ./film { Film }
 import ./overhead { Overhead }
@@ -17,6 +18,7 @@ fn default_seconds(film: Film) -> Seconds { 18 + 3 * film.reversals.size }
 
 pub fn draw(film: Film, stars: [Direction], seconds: Seconds?) -> Text {
   animator = Animator(film, seconds else default_seconds(film))
+  loops = close_ups.plan(film)
   title = "Why planets go backward, as seen from {film.scene.home.name}"
   page = Area { left: 0.0, top: 0.0, width: 1600.0, height: 900.0 }
   svg: Html = """
@@ -27,7 +29,8 @@ pub fn draw(film: Film, stars: [Direction], seconds: Seconds?) -> Text {
     {label("title", vec2(40.0, 54.0), title)}
     {label("subtitle", vec2(40.0, 82.0), explanation)}
     {Overhead(film).draw(film, animator)}
-    {sky_map.draw(film, animator, stars)}
+    {sky_map.draw(film, animator, stars, loops)}
+    {close_ups.draw(loops, film, animator, stars)}
     </svg>
 
     """

@@ -154,3 +154,18 @@ test "the film plays as many times slower as was asked when a mark appears" {
 fn home_speed(svg: Str, time: F64) -> F64 {
   (orbiting(svg, 0, time + 0.003) - orbiting(svg, 0, time - 0.003)).length()
 }
+
+test "as a neighbor turns, the one close-up on show has it on its mark" {
+  film = Film(from_earth(["Mars", "Jupiter", "Saturn"], -30.0, 500.0), 5)
+  svg = draw(film, [], none)
+  charts = parts(view(svg, "close-ups"), `<g class="close-up"`)
+  on_map = marks_in(view(svg, "sky-map"))
+  expect on_map.size == 8
+  for mark in on_map {
+    shown = charts.filter(chart => Track(chart).is_shown(mark.time))
+    expect shown.size == 1
+    twins = marks_in(shown[0]).filter(twin => twin.number == mark.number)
+    expect twins.map(twin => twin.time) == [mark.time]
+    expect globes(shown[0], 0, mark.time).map(at => (at - twins[0].spot).length() < 0.02) == [true]
+  }
+}

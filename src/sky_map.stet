@@ -2,6 +2,7 @@
 import markup
 import ./animation { Animator }
 import ./chart { Chart }
+import ./close_ups { CloseUp }
 import ./drawing { Area, label }
 import ./film { Film }
 import ./sky { Direction, half_circle }
@@ -21,17 +22,32 @@ fn fit(paths: [List<Direction>]) -> Chart {
   Chart { area, middle, width: 360.0, height: 2.0 * min(1.3 * highest, 100.0) }
 }
 
-pub fn draw(film: Film, animator: Animator, stars: [Direction]) -> Html {
-  paths = film.scene.neighbors.map(neighbor => film.sky_path(neighbor))
-  chart = fit(paths)
-  layers = List.filled_by(paths.size, i => {
-    trails.draw_neighbor(chart, animator, film.scene.neighbors[i], paths[i], film.stretches(i))
+// Outlines a close-up's part of the sky, at both ends of the map if it straddles the edge.
+fn draw_viewfinder(chart: Chart, animator: Animator, close_up: CloseUp) -> Html {
+  center = chart.place(close_up.chart.middle)
+  width = area.width * close_up.chart.width / chart.width
+  height = area.height * close_up.chart.height / chart.height
+  boxes = [-area.width, 0.0, area.width].map(shift => {
+    Area { left: center.x + shift - width / 2.0, top: center.y - height / 2.0, width, height }
+  })
+
+  outlines = boxes
+    .filter(box => box.left < area.right() and box.right() > area.left)
+    .map(box => box.rect("viewfinder"))
+  animator.show("viewfinders", close_up.spells, "{outlines}")
+}
+
+pub fn draw(film: Film, animator: Animator, stars: [Direction], loops: [CloseUp]) -> Html {
+  chart = fit(film.sky_paths)
+  layers = List.filled_by(film.scene.neighbors.size, i => {
+    trails.draw_neighbor(chart, animator, film, i, film.stretches(i))
   })
 
   content: Html = """
+    {loops.map(close_up => draw_viewfinder(chart, animator, close_up))}
     {trails.draw_sun(chart, animator, film)}
     {layers.map(layer => layer.trails)}
-    {trails.draw_marks(chart, animator, film, film.reversals, paths)}
+    {trails.draw_marks(chart, animator, film, film.reversals)}
     {layers.map(layer => layer.globes)}
     """
 

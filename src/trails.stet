@@ -39,14 +39,15 @@ fn globe(neighbor: Body, heading: Heading) -> Html {
 // The two are separate so that one neighbor's trail never covers another's globe.
 pub data Layers { trails: Html, globes: Html }
 
-// Draws a neighbor during some stretches. `path` has its direction in every frame of the film.
+// Draws a neighbor during some stretches.
 pub fn draw_neighbor(
   chart: Chart,
   animator: Animator,
-  neighbor: Body,
-  path: [Direction],
+  film: Film,
+  index: Size,
   stretches: [Stretch],
 ) -> Layers {
+  (neighbor, path) = (film.scene.neighbors[index], film.sky_paths[index])
   var trails = List<Html>(), globes = List<Html>()
   for stretch in stretches {
     way = stretch.heading.name
@@ -77,10 +78,9 @@ pub fn draw_marks(
   animator: Animator,
   film: Film,
   reversals: [Reversal],
-  paths: [List<Direction>],
 ) -> List<Html> {
   marks.draw(film, animator, reversals, chart.area, reversal => marks.Spot {
-    at: chart.place(paths[reversal.neighbor][film.frame_at(reversal.tick)]),
+    at: chart.place(film.sky_paths[reversal.neighbor][film.frame_at(reversal.tick)]),
     outward: vec2(if reversal.heading == :backward { -1.0 } else { 1.0 }, 0.0),
   })
 }

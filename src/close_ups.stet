@@ -1,0 +1,134 @@
+// A loop is small on the whole map, so a second chart enlarges whichever is nearest in time.
+import markup
+import ./animation { Animator, Spell }
+import ./chart { Chart }
+import ./drawing { Area, label }
+import ./film { Film, Stretch }
+import ./reversals { Heading, Reversal }
+import ./sky { Direction }
+import ./trails
+import ./wording
+
+const area = Area { left: 790.0, top: 475.0, width: 770.0, height: 315.0 }
+const star_count = 160
+const min_width_degrees = 2.0
+
+// A flat loop is stretched to fill the chart, but by no more than this.
+const max_stretch = 10.0
+
+pub data CloseUp {
+  neighbor: Size,
+  chart: Chart,
+  stretches: List<Stretch>,  // the loop, and those that lead into it and out of it
+  reversals: List<Reversal>,
+  spells: List<Spell>,
+}
+
+// Returns how far east a stretch goes in all, which may be more than once around.
+fn sweep(path: [Direction], stretch: Stretch) -> Int {
+  var total = 0
+  for i in stretch.first..stretch.last {
+    total += sky.drift(path[i].longitude, path[i + 1].longitude)
+  }
+
+  total
+}
+
+// Fits a chart to a loop, in which the frames `from` to `to` are drawn.
+fn frame_loop(path: [Direction], stretch: Stretch, from: Size, to: Size, width: F64) -> Chart {
+  longitude = sky.wrapped(path[stretch.first].longitude + sweep(path, stretch) / 2)
+
+  // The height also has to fit the way in and the way out, as far as the chart's sides.
+  var first = stretch.first, last = stretch.last
+  while first > from and is_near(path[first - 1], longitude, width) { first -= 1 }
+  while last < to and is_near(path[last + 1], longitude, width) { last += 1 }
+  var south = 90.0, north = -90.0
+  for direction in path[first..last + 1] {
+    south = min(south, direction.latitude)
+    north = max(north, direction.latitude)
+  }
+
+  height = max(1.4 * (north - south), width * area.height / area.width / max_stretch)
+  Chart { area, middle: Direction { longitude, latitude: (south + north) / 2.0 }, width, height }
+}
+
+fn is_near(direction: Direction, middle: sky.Longitude, width: F64) -> Bool {
+  sky.to_degrees(sky.drift(middle, direction.longitude).abs()) <= width / 2.0
+}
+
+// Returns the frame that's shown halfway between two reversals.
+fn cut_between(film: Film, earlier: Reversal, later: Reversal) -> Size {
+  halfway = (film.beats[film.frame_at(earlier.tick)] + film.beats[film.frame_at(later.tick)]) / 2
+  film.beats.partition_point(beat => beat < halfway)
+}
+
+// Returns when this reversal is the nearest one.
+fn spell_for(film: Film, reversal: Reversal) -> Spell {
+  (earlier, later) = (film.reversals.get(reversal.number - 2), film.reversals.get(reversal.number))
+  Spell {
+    first: earlier.map(other => cut_between(film, other, reversal)) else 0,
+    until: later.map(other => cut_between(film, reversal, other)),
+  }
+}
+
+fn plan_loops(film: Film, neighbor: Size) -> List<CloseUp> {
+  (stretches, path) = (film.stretches(neighbor), film.sky_paths[neighbor])
+  turns = film.reversals.filter(reversal => reversal.neighbor == neighbor)
+  if turns.is_empty() { return [] }
+
+  // A neighbor that orbits the wrong way goes backward most of the time, and loops forward.
+  goes_backward = stretches.sum(stretch => sweep(path, stretch)) < -sky.half_circle
+  looping: Heading = if goes_backward { :forward } else { :backward }
+
+  // They all have one scale, which also suits a loop that the film's start or end cuts short.
+  sweeps = stretches
+    .filter(stretch => stretch.heading == looping)
+    .map(stretch => sweep(path, stretch).abs())
+  widest = sweeps.max() else panic("a turn has each heading on one side of it")
+  width = (2.2 * sky.to_degrees(widest)).clamp(min_width_degrees, 360.0)
+
+  var loops = List<CloseUp>()
+  for i, stretch in stretches {
+    if stretch.heading != looping { continue }
+    (first, last) = (max(i - 1, 0), min(i + 1, turns.size))
+    around = stretches[first..last + 1]
+    loops.push(CloseUp {
+      neighbor,
+      chart: frame_loop(path, stretch, around[0].first, around[around.size - 1].last, width),
+      stretches: around,
+      reversals: turns[first..last],
+      spells: turns[first..last].map(reversal => spell_for(film, reversal)),
+    })
+  }
+
+  loops
+}
+
+pub fn plan(film: Film) -> List<CloseUp> {
+  var close_ups = List<CloseUp>()
+  for neighbor in 0..film.scene.neighbors.size { close_ups.append(plan_loops(film, neighbor)) }
+  close_ups
+}
+
+fn CloseUp.draw(self, id: Int, film: Film, animator: Animator, stars: [Direction]) -> Html {
+  layers = trails.draw_neighbor(@chart, animator, film, @neighbor, @stretches)
+  content: Html = """
+    {layers.trails}
+    {trails.draw_marks(@chart, animator, film, @reversals)}
+    {layers.globes}
+    """
+
+  heading = @chart.draw_heading("Close-up of {film.scene.neighbors[@neighbor].name}'s loop")
+  animator.show("close-up", @spells, "{heading}{@chart.draw(id, stars, star_count, content)}")
+}
+
+pub fn draw(close_ups: [CloseUp], film: Film, animator: Animator, stars: [Direction]) -> Html {
+  if close_ups.is_empty() {
+    return label("subtitle middle", area.center(), wording.no_reversals(film.scene))
+  }
+
+  charts = List.filled_by(close_ups.size, i => close_ups[i].draw(i + 1, film, animator, stars))
+  """
+    <g id="close-ups">{charts}</g>
+    """
+}
