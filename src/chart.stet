@@ -1,7 +1,7 @@
 // A rectangle of the sky, with its stars and grid. East is to the left, as it is overhead at night.
 import markup
 import vectors { vec2 }
-import ./drawing { Area, Point, label, px, through }
+import ./drawing { Area, Point, grid_line, label, px }
 import ./sky { Direction, Longitude, degree }
 import ./wording
 
@@ -59,12 +59,6 @@ fn Chart.draw_parallels(self) -> List<Html> {
     words = label("axis end", vec2(@area.left - 6.0, y + 4.0), "{wording.rounded(latitude, 2)}°")
     grid_line(vec2(@area.left, y), vec2(@area.right(), y), words)
   })
-}
-
-fn grid_line(from: Point, to: Point, words: Html) -> Html {
-  """
-    <path class="grid" d="{through([from, to])}"/>{words}
-    """
 }
 
 pub fn Chart.draw_heading(self, words: Str) -> Html {

@@ -44,6 +44,12 @@ pub fn label(class: Str, at: Point, words: Str) -> Html {
     """
 }
 
+pub fn grid_line(from: Point, to: Point, words: Html) -> Html {
+  """
+    <path class="grid" d="{through([from, to])}"/>{words}
+    """
+}
+
 // Returns a spacing for an axis: 1, 2 or 5 times a power of ten, and no less than `least`.
 pub fn round_step(least: F64) -> F64 {
   power = F64(10).pow(least.log10().floor())

@@ -8,6 +8,7 @@ import ./film { Film }
 import ./overhead { Overhead }
 import ./sky { Direction }
 import ./sky_map
+import ./timeline
 
 const style: Html = embed "style.svg"
 
@@ -20,7 +21,7 @@ pub fn draw(film: Film, stars: [Direction], seconds: Seconds?) -> Text {
   animator = Animator(film, seconds else default_seconds(film))
   loops = close_ups.plan(film)
   title = "Why planets go backward, as seen from {film.scene.home.name}"
-  page = Area { left: 0.0, top: 0.0, width: 1600.0, height: 900.0 }
+  page = Area { left: 0.0, top: 0.0, width: 1600.0, height: timeline.bottom(film) }
   svg: Html = """
     <svg xmlns="http://www.w3.org/2000/svg" viewBox="0 0 {page.width} {page.height}">
     <title>{title}</title>
@@ -31,6 +32,7 @@ pub fn draw(film: Film, stars: [Direction], seconds: Seconds?) -> Text {
     {Overhead(film).draw(film, animator)}
     {sky_map.draw(film, animator, stars, loops)}
     {close_ups.draw(loops, film, animator, stars)}
+    {timeline.draw(film, animator)}
     </svg>
 
     """

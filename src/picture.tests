@@ -169,3 +169,14 @@ test "as a neighbor turns, the one close-up on show has it on its mark" {
     expect globes(shown[0], 0, mark.time).map(at => (at - twins[0].spot).length() < 0.02) == [true]
   }
 }
+
+test "as a mark appears, the caption names it and the needle is on its day" {
+  svg = draw(Film(from_earth(["Mars"], -50.0, 200.0), 5), [], none)
+  strip = view(svg, "timeline")
+  (index, day, words) = each((0, 9.53, "backward"), (1, 90.51, "forward"))
+  time = marks_in(view(svg, "sky-map"))[index].time
+  shown = parts(strip, `<g class="caption"`).filter(caption => Track(caption).is_shown(time))
+  expect shown.size == 1 and shown[0].contains(">Day {day}: Mars stops and turns {words}<")
+  needle = Track(parts(strip, `<g class="today"`)[0]).at(time)[0]
+  expect ((needle - 150.0) / 1410.0 * 200.0 - 50.0).is_near(day, 0.01)
+}

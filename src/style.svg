@@ -28,5 +28,8 @@ path { fill: none; stroke-linejoin: round }
 .badge circle { stroke-width: 1.5px }
 .badge.backward text, .badge.forward circle { fill: #04060f }
 .viewfinder { fill: #fff; fill-opacity: .07; stroke: #8390b6 }
+.bar.forward { opacity: .5 }
+.bar.backward { stroke-width: 9px }
+.needle { fill: #fff }
 </style>
 <radialGradient id="glow"><stop stop-color="#ffd25e" stop-opacity=".7"/><stop offset="1" stop-color="#ffd25e" stop-opacity="0"/></radialGradient>
