@@ -3,11 +3,11 @@ import markup
 import math { tau }
 import vectors { vec2 }
 import ./animation { Animator, Spell }
-import ./drawing { Area, Point, label, px, through }
+import ./drawing { Point, label, px, through }
 import ./film { Film }
 import ./reversals { Reversal }
 
-const badge_radius = 10.0
+pub const badge_radius = 10.0
 
 // Where a reversal happens in a view, and the unit vector toward where its badge would best go.
 pub data Spot { at: Point, outward: Point }
@@ -15,33 +15,46 @@ pub data Spot { at: Point, outward: Point }
 data Mark { reversal: Reversal, spot: Spot, badge: Point }
 
 // Tries rings around the spot, from the inside out, and each from its outward side.
-fn find_room(spot: Spot, area: Area, taken: [Point]) -> Point? {
-  for ring in 1..=6 {
+fn find_room(spot: Spot, is_free: fn(Point) -> Bool) -> Point? {
+  for ring in 1..=8 {
     for step in 0..16 {
       angle = tau / 16.0 * F64(if step % 2 == 0 { step / 2 } else { -(step + 1) / 2 })
       way = spot.outward.rotate(vec2(angle.cos(), angle.sin()))
       badge = spot.at + way.scale(2.3 * badge_radius * F64(ring))
-      is_clear =
-        taken.all(other => (other - badge).length_squared() >= (2.2 * badge_radius).powi(2))
-      if is_clear and area.shrunk(badge_radius).contains(badge) { return badge }
+      if is_free(badge) { return badge }
     }
   }
 
   none
 }
 
-// Places each badge near its spot, clear of the others. Where there's no room left, they overlap,
-// since leaving one out would leave its twin alone.
-fn arrange(reversals: [Reversal], area: Area, locate: fn(Reversal) -> Spot) -> List<Mark> {
+fn is_clear(badge: Point, others: [Point], distance: F64) -> Bool {
+  others.all(other => (other - badge).length_squared() >= distance * distance)
+}
+
+// Places each badge near its spot, where the view `allows` it, and clear of other badges and spots.
+// Where there's no room left, they overlap, since leaving one out would leave its twin alone.
+fn arrange(
+  reversals: [Reversal],
+  allows: fn(Point) -> Bool,
+  locate: fn(Reversal) -> Spot,
+) -> List<Mark> {
   claim result.size == reversals.size
   claim every i, mark in result {
     mark.reversal == reversals[i] and identical(mark.spot, locate(reversals[i]))
   }
 
+  spots = reversals.map(reversal => locate(reversal))
+  points = spots.map(spot => spot.at)
   var marks = List<Mark>(), taken = List<Point>()
-  for reversal in reversals {
-    spot = locate(reversal)
-    room = find_room(spot, area, taken)
+  for i, reversal in reversals {
+    spot = spots[i]
+    room = find_room(spot, badge => {
+      allows(badge)
+        and is_clear(badge, taken, 2.2 * badge_radius)
+        and is_clear(badge, points, 1.3 * badge_radius)
+    })
+
     if room is some(badge) { taken.push(badge) }
     marks.push(Mark { reversal, spot, badge: room else spot.at })
   }
@@ -58,15 +71,16 @@ pub fn badge(film: Film, reversal: Reversal, at: Point) -> Html {
     """
 }
 
-// Each mark appears as its reversal happens, and stays.
+// Each mark appears as its reversal happens, and stays. The later ones are drawn first, because
+// their leaders reach farther, and would otherwise cross out the numbers of earlier ones.
 pub fn draw(
   film: Film,
   animator: Animator,
   reversals: [Reversal],
-  area: Area,
+  allows: fn(Point) -> Bool,
   locate: fn(Reversal) -> Spot,
 ) -> List<Html> {
-  arrange(reversals, area, reversal => locate(reversal)).map(mark => {
+  arrange(reversals, allows, locate).reversed().map(mark => {
     (reversal, at) = (mark.reversal, mark.spot.at)
     color = film.scene.neighbors[reversal.neighbor].color
     toward_badge = mark.badge - at

@@ -1,3 +1,5 @@
+import ./drawing { Area }
+
 const room = Area { left: 0.0, top: 0.0, width: 400.0, height: 200.0 }
 
 // Returns the badges of some reversals that all happen near the room's right edge.
@@ -7,7 +9,8 @@ fn crowd(count: Size) -> List<Point> {
   })
 
   spot = Spot { at: vec2(360.0, 100.0), outward: vec2(1.0, 0.0) }
-  arrange(reversals, room, _ => spot).map(mark => mark.badge)
+  arrange(reversals, badge => room.shrunk(badge_radius).contains(badge), _ => spot)
+    .map(mark => mark.badge)
 }
 
 test "badges for one spot keep apart, and inside the view" {

@@ -3,7 +3,7 @@ import markup
 import math { tau }
 import vectors { Vec3, vec2 }
 import ./animation { Animator, Spell }
-import ./drawing { Area, Point, label, px, through }
+import ./drawing { Point, label, px, through }
 import ./film { Film }
 import ./kepler { Vector }
 import ./marks
@@ -102,15 +102,13 @@ fn Overhead.draw_turning_lines(self, film: Film, animator: Animator, index: Size
   })
 }
 
-fn Overhead.draw_marks(self, film: Film, animator: Animator) -> List<Html> {
-  square = Area {
-    left: sun_at.x - radius,
-    top: sun_at.y - radius,
-    width: 2.0 * radius,
-    height: 2.0 * radius,
-  }
+// Badges keep out of the middle, where they would bury the small orbits.
+fn allows_badge(at: Point) -> Bool {
+  80.0 <= (at - sun_at).length() <= radius - marks.badge_radius
+}
 
-  marks.draw(film, animator, film.reversals, square, reversal => {
+fn Overhead.draw_marks(self, film: Film, animator: Animator) -> List<Html> {
+  marks.draw(film, animator, film.reversals, allows_badge, reversal => {
     at = @place(film.scene, film.scene.neighbors[reversal.neighbor], reversal.tick)
     marks.Spot { at, outward: (at - sun_at).normalize() else vec2(1.0, 0.0) }
   })

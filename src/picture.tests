@@ -112,7 +112,7 @@ test "a loop that straddles the edge crosses it three times, and reverses only t
 data SeenMark { number: Text, time: F64, spot: Point }
 
 fn marks_in(view: Str) -> List<SeenMark> {
-  parts(view, `<g class="mark"`).map(mark => {
+  parts(view, `<g class="mark"`).reversed().map(mark => {
     spot = parts(mark, `class="spot"`)[0]
     SeenMark {
       number: parts(mark, "<text")[0].cut('<').0.cut('>').1 else panic("it has a number"),

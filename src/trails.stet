@@ -79,8 +79,15 @@ pub fn draw_marks(
   film: Film,
   reversals: [Reversal],
 ) -> List<Html> {
-  marks.draw(film, animator, reversals, chart.area, reversal => marks.Spot {
-    at: chart.place(film.sky_paths[reversal.neighbor][film.frame_at(reversal.tick)]),
-    outward: vec2(if reversal.heading == :backward { -1.0 } else { 1.0 }, 0.0),
-  })
+  inside = chart.area.shrunk(marks.badge_radius)
+  marks.draw(
+    film,
+    animator,
+    reversals,
+    badge => inside.contains(badge),
+    reversal => marks.Spot {
+      at: chart.place(film.sky_paths[reversal.neighbor][film.frame_at(reversal.tick)]),
+      outward: vec2(if reversal.heading == :backward { -1.0 } else { 1.0 }, 0.0),
+    },
+  )
 }
