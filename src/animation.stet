@@ -94,6 +94,14 @@ pub fn Animator.show(self, class: Str, spells: [Spell], content: Html) -> Html {
     """
 }
 
+// Dims `content` from a frame on.
+pub fn Animator.fade(self, frame: Size, content: Html) -> Html {
+  opening = `animate attributeName="opacity" calcMode="discrete"`
+  """
+    <g opacity="0.35">{@element(opening, ["0", @key_times[frame]], ["1", "0.35"])}{content}</g>
+    """
+}
+
 // Returns the spell from one frame to another, which lasts through the rest if that's the last.
 pub fn Animator.spell(self, first: Size, last: Size) -> Spell {
   Spell { first, until: if last == @key_times.size - 1 { none } else { last } }

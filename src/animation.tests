@@ -34,3 +34,8 @@ test "a trail's tip keeps up with its frames" {
   expect attribute(svg, "stroke-dasharray") == "8"
   expect [0.1, 0.6, 0.9].map(time => 8.0 - Track(svg).at(time)[0]) == [0.0, 5.0, 7.0]
 }
+
+test "something that fades is bright until its frame" {
+  track = Track(four_frames().fade(2, "").xml())
+  expect track == Track { times: [0.0, 0.6], values: ["1", "0.35"] }
+}

@@ -19,6 +19,7 @@ const max_stretch = 10.0
 pub data CloseUp {
   neighbor: Size,
   chart: Chart,
+  subject: Stretch,          // the loop
   stretches: List<Stretch>,  // the loop, and those that lead into it and out of it
   reversals: List<Reversal>,
   spells: List<Spell>,
@@ -95,6 +96,7 @@ fn plan_loops(film: Film, neighbor: Size) -> List<CloseUp> {
     loops.push(CloseUp {
       neighbor,
       chart: frame_loop(path, stretch, around[0].first, around[around.size - 1].last, width),
+      subject: stretch,
       stretches: around,
       reversals: turns[first..last],
       spells: turns[first..last].map(reversal => spell_for(film, reversal)),
@@ -113,6 +115,7 @@ pub fn plan(film: Film) -> List<CloseUp> {
 fn CloseUp.draw(self, id: Int, film: Film, animator: Animator, stars: [Direction]) -> Html {
   layers = trails.draw_neighbor(@chart, animator, film, @neighbor, @stretches)
   content: Html = """
+    {trails.draw_preview(@chart, film, @neighbor, @subject)}
     {layers.trails}
     {trails.draw_marks(@chart, animator, film, @reversals)}
     {layers.globes}

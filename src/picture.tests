@@ -177,6 +177,7 @@ test "as a mark appears, the caption names it and the needle is on its day" {
   time = marks_in(view(svg, "sky-map"))[index].time
   shown = parts(strip, `<g class="caption"`).filter(caption => Track(caption).is_shown(time))
   expect shown.size == 1 and shown[0].contains(">Day {day}: Mars stops and turns {words}<")
+  expect parts(strip, `<g class="caption"`).all(caption => not Track(caption).is_shown(0.99))
   needle = Track(parts(strip, `<g class="today"`)[0]).at(time)[0]
   expect ((needle - 150.0) / 1410.0 * 200.0 - 50.0).is_near(day, 0.01)
 }

@@ -2,7 +2,7 @@
 // neighbor.
 import markup
 import vectors { vec2 }
-import ./animation { Animator, Spell }
+import ./animation { Animator }
 import ./drawing { Area, label, through }
 import ./film { Film }
 import ./marks
@@ -15,6 +15,9 @@ const caption_y = 842.0
 const top = 866.0
 const row_height = 20.0
 
+// A caption goes after this long, so that its day isn't taken for the current one.
+const caption_ticks = last_tick / 12
+
 fn rows_bottom(film: Film) -> F64 { top + row_height * F64(film.scene.neighbors.size) }
 
 pub fn bottom(film: Film) -> F64 { rows_bottom(film) + 36.0 }
@@ -23,11 +26,14 @@ fn x_at(tick: Tick) -> F64 { left + width * F64(tick) / F64(last_tick) }
 
 fn draw_captions(film: Film, animator: Animator) -> List<Html> {
   film.reversals.map(reversal => {
-    until = film.reversals.get(reversal.number).map(next => film.frame_at(next.tick))
+    next_tick = film.reversals.get(reversal.number)?.tick else last_tick
+    stale_at = min(next_tick, reversal.tick + caption_ticks)
+    last = film.frames.partition_point(tick => tick < stale_at)
+    spell = animator.spell(film.frame_at(reversal.tick), last)
     words =
       label("heading", vec2(left + 30.0, caption_y + 7.0), wording.sentence(film.scene, reversal))
     caption: Html = "{marks.badge(film, reversal, vec2(left + 10.0, caption_y))}{words}"
-    animator.show("caption", [Spell { first: film.frame_at(reversal.tick), until }], caption)
+    animator.show("caption", [spell], caption)
   })
 }
 

@@ -3,7 +3,7 @@ import markup
 import vectors { vec2 }
 import ./animation { Animator }
 import ./chart { Chart }
-import ./drawing { Point, label }
+import ./drawing { Point, label, through }
 import ./film { Film, Stretch }
 import ./marks
 import ./reversals { Heading, Reversal }
@@ -49,10 +49,14 @@ pub fn draw_neighbor(
 ) -> Layers {
   (neighbor, path) = (film.scene.neighbors[index], film.sky_paths[index])
   var trails = List<Html>(), globes = List<Html>()
-  for stretch in stretches {
+  for i, stretch in stretches {
     way = stretch.heading.name
+
+    // Only the latest three stretches are bright, so that a busy map still shows a loop clearly.
+    fades_at = stretches.get(i + 3)?.first
     for stroke in strokes(chart, stretch.first, path[stretch.first..stretch.last + 1]) {
-      trails.push(animator.trace("trail {way}", stroke.first, stroke.points))
+      trail = animator.trace("trail {way}", stroke.first, stroke.points)
+      trails.push(if fades_at is some(frame) { animator.fade(frame, trail) } else { trail })
       globes.push(stroke.carry(animator, "going {way}", globe(neighbor, stretch.heading)))
     }
   }
@@ -61,6 +65,14 @@ pub fn draw_neighbor(
     trails: "<g class=\"trails\" stroke=\"{neighbor.color}\">{trails}</g>\n",
     globes: "<g class=\"globes\" fill=\"{neighbor.color}\">{globes}</g>\n",
   }
+}
+
+// Dots in a stretch before the neighbor gets there.
+pub fn draw_preview(chart: Chart, film: Film, index: Size, stretch: Stretch) -> List<Html> {
+  (color, path) = (film.scene.neighbors[index].color, film.sky_paths[index])
+  strokes(chart, stretch.first, path[stretch.first..stretch.last + 1]).map(stroke => {
+    "<path class=\"preview\" stroke=\"{color}\" d=\"{through(stroke.points)}\"/>"
+  })
 }
 
 pub fn draw_sun(chart: Chart, animator: Animator, film: Film) -> List<Html> {
