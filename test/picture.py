@@ -1,0 +1,52 @@
+#!/usr/bin/env python3
+"""Reads what the built program, $PROGRAM, draws with a real XML parser."""
+import os
+import subprocess
+import xml.etree.ElementTree as xml
+
+SVG = "{http://www.w3.org/2000/svg}"
+HEADER = "name,size,shape,tilt,period,start\n"
+
+
+def draw(rows, *options):
+    with open("orbits.csv", "w", encoding="utf-8") as file:
+        file.write(HEADER + rows)
+    command = [os.environ["PROGRAM"], "orbits.csv", "--home", "Home", *options]
+    output = subprocess.run(command, check=True, stdout=subprocess.PIPE).stdout
+    assert b"NaN" not in output and b"Infinity" not in output
+    svg = xml.fromstring(output)
+
+    # Every animation has to be on the one clock, and be one that a browser accepts.
+    animations = [element for element in svg.iter() if "keyTimes" in element.attrib]
+    assert len({element.get("dur") for element in animations}) == 1
+    for element in animations:
+        times = [float(time) for time in element.get("keyTimes").split(";")]
+        assert len(times) == element.get("values").count(";") + 1
+        assert times == sorted(times) and times[0] == 0 and times[-1] <= 1
+        assert times[-1] == 1 or element.get("calcMode") == "discrete"
+
+    ids = [element.get("id") for element in svg.iter() if "id" in element.attrib]
+    assert len(ids) == len(set(ids))
+    return svg
+
+
+def mark_numbers(svg, view):
+    marks = svg.findall(f"{SVG}g[@id='{view}']//{SVG}g[@class='mark']")
+    return sorted(int(mark.find(f".//{SVG}text").text) for mark in marks)
+
+
+# A name is only ever text.
+svg = draw('Home,1,0,0,365,0\n"<script>&""é\x01",1.5,0.1,2,687,50\n')
+assert not svg.findall(f".//{SVG}script")
+assert '<script>&"é\ufffd' in [text.text for text in svg.iter(f"{SVG}text")]
+
+# The ends of the allowed ranges still give a picture.
+draw("Home,1e-30,0,0,1e-30,5\nFar,1e30,0.5,90,2e-30,1\n", "--seconds", "1", "--slow", "100")
+draw("Home,1e30,0.5,90,1e29,1\nNear,1e-30,0,0,1e30,5\n", "--from", "-1e30")
+draw("Home,1,0,0,365,5\nComet,10,0.999,20,11000,0\n")
+draw("Home,1,0,0,365,5\nOther,2,0,0,900,0\n", "--days", "1e-30")
+
+# A century has 315 loops of a planet like Mercury, and far more marks than there's room for.
+svg = draw("Home,1,0,0,365.25,0\nQuick,0.39,0.2,7,88,180\n", "--days", "36518")
+for view in ["overhead", "sky-map", "close-ups"]:
+    assert mark_numbers(svg, view) == list(range(1, 631)), view
