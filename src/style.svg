@@ -1,5 +1,5 @@
 <style>
-svg { font-family: "Helvetica Neue", Arial, sans-serif; font-size: 15px; fill: #dfe6f7 }
+svg { background: #0d1226; font-family: "Helvetica Neue", Arial, sans-serif; font-size: 15px; fill: #dfe6f7 }
 path { fill: none; stroke-linejoin: round }
 .backdrop { fill: #0d1226 }
 .panel { fill: #04060f; stroke: #2b3558 }
