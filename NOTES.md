@@ -15,3 +15,23 @@
 5. Each numbered mark on an orbit has exactly one twin on the sky map, for the same reversal.
 6. Playback slows around every reversal, and time never stops or runs backward on the way.
 7. The same orbits, options and seed give the same picture, and the seed changes only the stars.
+
+## Other rules
+- The overhead view looks straight down on the home planet's orbit, in which home goes
+  counterclockwise. Sky latitudes are measured from that plane too.
+- East is to the left in the sky, and the map's edge is at longitude 0. Heights are stretched to
+  fit, and each chart says by how much. The stars are invented.
+- Periods are used as given, even if they don't fit Kepler's third law.
+- A neighbor that only pauses doesn't reverse. One that's already going backward on the first day
+  gets no mark until it turns.
+- Reversals at the same instant are numbered in the order of the file's rows.
+- Without `--days`, the film is long enough for a whole loop of each neighbor, but no neighbor asks
+  for more than eight orbits of the faster of itself and home.
+- The film rests on its last frame for three seconds after `--seconds`, and then starts again. A
+  viewer that doesn't animate shows that last frame.
+- Time is cut into ten million ticks, about as fine as a browser's animation clock, and reversals
+  are located to one tick. So a planet that goes more than about a quarter of a degree around the
+  Sun in a tick is refused, as is a neighbor that passes home within one tick's travel.
+- Where there's no room left for a mark's number, it overlaps others and isn't left out.
+- Names of planets and columns ignore the case of ASCII letters. A repeated name, an unknown column
+  and an `--out` that would overwrite the orbits are refused.
