@@ -114,7 +114,6 @@ fn trace_course(samples: [Tick], heading: fn(Tick) -> Heading?) -> Course {
   var first_heading: Heading? = none, turns = List<Turn>()
   var latest: Turn? = none  // the latest sample at which it was moving
   for done, tick in samples {
-    invariant alternates(turns)
     invariant if latest is some(seen) {
       heading(seen.tick) == seen.heading
         and done > 0

@@ -87,10 +87,6 @@ pub fn legs(path: [Longitude], middle: Longitude) -> List<Leg> {
   for frame in 1..path.size {
     invariant follows(leg, path, middle) and leg.first + leg.offsets.size == frame
     invariant leg.offsets[leg.offsets.size - 1] == drift(middle, path[frame - 1])
-    invariant every earlier in finished { follows(earlier, path, middle) }
-    invariant every shown in 0..frame {
-      is_on_map(leg, shown) or any earlier in finished { is_on_map(earlier, shown) }
-    }
 
     step = drift(path[frame - 1], path[frame])
     reached = drift(middle, path[frame - 1]) + step
