@@ -48,7 +48,8 @@ These are about the numbers from which the picture is drawn.
 - **Marks.** Every turn gets one number, from 1 in order of time. Laying out a view's marks drops
   none and adds none, however crowded it is.
 - **Pace.** The steps into and out of a reversal play `--slow` times slower than full speed, steps
-  far from every reversal play at full speed, and each frame comes later than the one before.
+  that are over 4% of the days from every reversal play at full speed, and each frame comes later
+  than the one before.
 
 ## What's only tested
 - Positions, against published solutions of Kepler's equation and against Newton's law.
