@@ -15,13 +15,16 @@ pub fn circle(size: F64, start: F64) -> Elements {
   Elements { size, shape: 0.0, tilt: 0.0, period: 360.0 * size.pow(1.5), start }
 }
 
-pub fn pair(home: Elements, neighbor: Elements, days: F64?) -> Scene {
-  table = [
-    Planet { name: "Home", color: "#5cb8ff", elements: home },
-    Planet { name: "Other", color: "#ff8266", elements: neighbor },
-  ]
+// Makes planets of up to three orbits. The first is Home.
+pub fn table_of(orbits: [Elements]) -> List<Planet> {
+  looks = [("Home", "#5cb8ff"), ("Other", "#ff8266"), ("Third", "#8fe3b0")]
+  List.filled_by(orbits.size, i => {
+    Planet { name: looks[i].0, color: looks[i].1, elements: orbits[i] }
+  })
+}
 
-  Scene(table, Choices { home: "Home", days })
+pub fn pair(home: Elements, neighbor: Elements, days: F64?) -> Scene {
+  Scene(table_of([home, neighbor]), Choices { home: "Home", days })
 }
 
 type Tenths = Int where 4 <= it <= 40

@@ -1,5 +1,6 @@
+import ./almanac
 import ./kepler { Elements }
-import ./samples { AnyOrbit, circle, pair, solar_system }
+import ./samples { AnyOrbit, circle, pair, solar_system, table_of }
 
 fn choose(choices: Choices) -> Scene { Scene(planets.parse(solar_system), choices) }
 
@@ -40,6 +41,22 @@ test "home goes counterclockwise in a flat orbit, and distances are kept" (
   apart = Orbit(other.elements()).motion(day).position - Orbit(home.elements()).motion(day).position
   seen = scene.motion(scene.neighbors[0], tick).position - motion.position
   expect seen.length().is_near(apart.length(), 1e-9)
+}
+
+test "every planet is where the textbook puts it, whatever the first day" (
+  home: AnyOrbit,
+  other: AnyOrbit,
+  first_day: i16,
+  tick: Tick,
+) {
+  table = table_of([home.elements(), other.elements()])
+  scene = Scene(table, Choices { home: "Home", first_day: F64(first_day), days: 1000.0 })
+  day = F64(first_day) + F64(tick) / 10_000.0
+  expect scene.day(tick).is_near(day, 1e-9)
+  for i, body in scene.bodies() {
+    expected = almanac.from_above(home.elements(), table[i].elements, day)
+    expect (scene.motion(body, tick).position - expected).length() < 1e-9
+  }
 }
 
 test "no step takes a planet more than 3.5 degrees around the Sun" (orbit: AnyOrbit) {
