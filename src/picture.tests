@@ -3,7 +3,7 @@ import math { pi, tau }
 import vectors { vec2 }
 import ./drawing { Point }
 import ./pace { Slowdown }
-import ./player { Track, attribute, numbers, parts }
+import ./player { Track, attribute, marks_in, numbers, parts, view }
 import ./samples { AnyOrbit, circle, from_earth, pair }
 import ./scene { SceneError }
 
@@ -36,8 +36,6 @@ test "a sight line always runs from home through its neighbor" {
     expect along.cross(sight).abs() < 0.2 and along.dot(sight) > 0.0
   }
 }
-
-fn view(svg: Str, id: Str) -> Text { parts(svg, "<g id=\"{id}\"")[0].cut_text("<g id=").0 }
 
 // Returns each place in a chart where a neighbor's globe is shown, even if it's off the edge.
 fn globes(chart: Str, neighbor: Size, time: F64) -> List<Point> {
@@ -107,19 +105,6 @@ test "a loop that straddles the edge crosses it three times, and reverses only t
   expect film.reversals.size == 2
   expect trails_on_map(draw(film, [], none)).join(", ")
     == "forward left, forward left, backward right, backward right, forward left, forward left"
-}
-
-data SeenMark { number: Text, time: F64, spot: Point }
-
-fn marks_in(view: Str) -> List<SeenMark> {
-  parts(view, `<g class="mark"`).reversed().map(mark => {
-    spot = parts(mark, `class="spot"`)[0]
-    SeenMark {
-      number: parts(mark, "<text")[0].cut('<').0.cut('>').1 else panic("it has a number"),
-      time: Track(mark).times[1],
-      spot: vec2(numbers(attribute(spot, "cx"))[0], numbers(attribute(spot, "cy"))[0]),
-    }
-  })
 }
 
 test "each reversal has one mark in each view, which appears under the planet as it turns" {

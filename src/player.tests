@@ -1,5 +1,7 @@
 // Plays back the animation elements in an SVG's text, as a browser does, so that tests can ask what
 // the viewer sees. A time is a share of one showing.
+import vectors { vec2 }
+import ./drawing { Point }
 
 pub data Track { times: List<F64>, values: List<Text> }
 
@@ -13,8 +15,25 @@ pub fn attribute(svg: Str, name: Str) -> Str {
 pub fn parts(svg: Str, marker: Str) -> List<Str> { copy svg.split_text(marker).list()[1..] }
 
 pub fn numbers(text: Str) -> List<F64> {
-  text.split_in(ascii_set("M, ;()")).filter_map(word => word.to_float())
+  text.split_in(ascii_set("MZ, ;()")).filter_map(word => word.to_float())
 }
+
+pub fn number(svg: Str, name: Str) -> F64 { numbers(attribute(svg, name))[0] }
+
+fn points(coordinates: [F64]) -> List<Point> { coordinates.chunks(2).map(xy => vec2(xy[0], xy[1])) }
+
+// Returns the points of the first path.
+pub fn path(svg: Str) -> List<Point> { points(numbers(attribute(svg, "d"))) }
+
+// Returns the center of the first circle.
+pub fn center(svg: Str) -> Point { vec2(number(svg, "cx"), number(svg, "cy")) }
+
+// Returns the words of the first label.
+pub fn words(svg: Str) -> Str {
+  parts(svg, "<text")[0].cut('<').0.cut('>').1 else panic("it has words")
+}
+
+pub fn view(svg: Str, id: Str) -> Text { parts(svg, "<g id=\"{id}\"")[0].cut_text("<g id=").0 }
 
 // Reads the first animation in `svg`. A browser would ignore one that broke these expectations.
 pub fn Track.new(svg: Str) -> Track {
@@ -35,4 +54,23 @@ pub fn Track.at(self, time: F64) -> List<F64> {
   share = (time - @times[key]) / (@times[key + 1] - @times[key])
   (from, to) = (numbers(@values[key]), numbers(@values[key + 1]))
   List.filled_by(from.size, i => from[i] + share * (to[i] - from[i]))
+}
+
+pub fn Track.points_at(self, time: F64) -> List<Point> { points(@at(time)) }
+
+pub data SeenMark { number: Text, time: F64, spot: Point, color: Text, is_forward: Bool }
+
+// Returns a view's marks, from the first to appear to the last. Each has to stay once it's there.
+pub fn marks_in(svg: Str) -> List<SeenMark> {
+  parts(svg, `<g class="mark"`).reversed().map(mark => {
+    (track, badge) = (Track(mark), parts(mark, `<g class="badge `)[0])
+    expect track.values == ["none", "inline"]
+    SeenMark {
+      number: words(badge),
+      time: track.times[1],
+      spot: center(parts(mark, `class="spot"`)[0]),
+      color: attribute(badge, "fill"),
+      is_forward: badge.starts_with("forward"),
+    }
+  })
 }

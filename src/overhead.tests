@@ -1,0 +1,136 @@
+// These tests play the overhead view of a finished picture, and hold it against the almanac.
+import ./player { Track, attribute, center, marks_in, parts, path }
+import ./screening { AnyFilm, Sample, Screening }
+
+// Coordinates are written to a hundredth of a pixel, and so is the one that the scale is read from.
+const rounding = 0.02
+
+// The view as a viewer finds it.
+data Orrery { svg: Text, sun: Point, scale: F64, planets: List<Track> }
+
+// Takes the scale from the farthest that any planet gets from the Sun.
+fn Orrery.new(show: Screening) -> Orrery {
+  svg = show.view("overhead")
+  sun = center(parts(svg, `class="sun"`)[0])
+  planets = parts(svg, `<g class="planet"`).map(planet => Track(planet))
+  expect planets.size == show.planets.size
+  var pixels = 0.0, units = 0.0
+  for i, planet in planets {
+    for frame in show.frames {
+      pixels = max(pixels, (planet.points_at(frame.time)[0] - sun).length())
+      units = max(units, show.from_above(i, frame.day).xy().length())
+    }
+  }
+
+  expect pixels < center_to_rim(svg)
+  Orrery { svg, sun, scale: pixels / units, planets }
+}
+
+fn center_to_rim(svg: Str) -> F64 { player.number(parts(svg, `id="rim"`)[0], "r") }
+
+// Returns where a planet belongs.
+fn Orrery.spot(self, show: Screening, planet: Size, day: F64) -> Point {
+  position = show.from_above(planet, day)
+  @sun + vec2(position.x, -position.y).scale(@scale)
+}
+
+fn Orrery.expect_planets_in_place(self, show: Screening) {
+  for i, planet in parts(@svg, `<g class="planet"`) {
+    expect attribute(planet, "fill") == show.planets[i].color
+    for frame in show.frames {
+      expect (@planets[i].points_at(frame.time)[0] - @spot(show, i, frame.day)).length() < rounding
+    }
+  }
+}
+
+fn distance_to_loop(point: Point, corners: [Point]) -> F64 {
+  var nearest = F64.infinity()
+  for i, from in corners {
+    side = corners[(i + 1) % corners.size] - from
+    share = ((point - from).dot(side) / max(side.length_squared(), 1e-12)).clamp(0.0, 1.0)
+    nearest = min(nearest, (from + side.scale(share) - point).length())
+  }
+
+  nearest
+}
+
+// An orbit has to pass under its planet, and under wherever else in the view the planet would go.
+fn Orrery.expect_planets_on_orbits(self, show: Screening) {
+  orbits = parts(@svg, `<path class="orbit"`)
+  expect orbits.size == show.planets.size
+  for i, orbit in orbits {
+    expect attribute(orbit, "stroke") == show.planets[i].color
+    (corners, period) = (path(orbit), show.planets[i].elements.period)
+    for twelfths in 0..12 {
+      for day in [
+        show.first_day + show.days * F64(twelfths) / 12.0,
+        period * F64(twelfths) / 12.0,
+      ] {
+        if show.from_above(i, day).length() * @scale > center_to_rim(@svg) { continue }
+        expect distance_to_loop(@spot(show, i, day), corners) < 0.05
+      }
+    }
+  }
+}
+
+// The line has to start at home, and pass through the neighbor.
+fn Orrery.expect_sight_line(self, show: Screening, planet: Size, day: F64, ends: [Point]) {
+  expect ends.size == 2 and (ends[0] - @spot(show, 0, day)).length() < rounding
+  expect distance_to_loop(@spot(show, planet, day), ends) < 2.0 * rounding
+}
+
+fn Orrery.expect_sight_lines(self, show: Screening) {
+  lines = parts(@svg, `<path id="sight-`).map(line => Track(line))
+  bold = parts(@svg, `<g class="swinging-back"`)
+  expect lines.size == show.planets.size - 1 and bold.size == lines.size
+  for i, line in lines {
+    for frame in show.frames {
+      @expect_sight_line(show, i + 1, frame.day, line.points_at(frame.time))
+    }
+
+    expect attribute(bold[i], "href") == "#sight-{i}"
+    boldness = Track(bold[i])
+    for step in show.steps(i + 1) { expect boldness.is_shown(step.time) == not step.is_forward }
+  }
+}
+
+// Each turn leaves a mark on the neighbor, and a dashed line through it until its next loop.
+fn Orrery.expect_turns(self, show: Screening) {
+  (all_marks, all_lines) = (marks_in(@svg), parts(@svg, `<g class="turning-line"`))
+  expect all_marks.size == show.film.reversals.size and all_lines.size == all_marks.size
+  for planet in 1..show.planets.size {
+    color = show.planets[planet].color
+    own_marks = all_marks.filter(mark => mark.color == color)
+    lines = all_lines.filter(line => attribute(line, "stroke") == color)
+    expect own_marks.size == show.film.courses[planet - 1].turns.size
+      and lines.size == own_marks.size
+    for i, mark in own_marks {
+      day = show.frame_at(mark.time).day
+      expect (mark.spot - @spot(show, planet, day)).length() < rounding
+      @expect_sight_line(show, planet, day, path(lines[i]))
+      expect center(lines[i]) == path(lines[i])[0]
+
+      next_loop = own_marks[i + 1..]
+        .filter(later => not later.is_forward)
+        .first_items(1)
+        .map(later => later.time)
+      expect Track(lines[i]).times == [0.0, mark.time] + next_loop
+    }
+  }
+}
+
+fn expect_true_orrery(show: Screening) {
+  orrery = Orrery(show)
+  orrery.expect_planets_in_place(show)
+  orrery.expect_planets_on_orbits(show)
+  orrery.expect_sight_lines(show)
+  orrery.expect_turns(show)
+}
+
+test "planets, orbits, sight lines and marks are where the almanac puts them" {
+  expect_true_orrery(each(Sample.all).screening())
+}
+
+test "the overhead view agrees with the almanac, whatever the orbits" (film: AnyFilm) {
+  if film.screening() is some(show) { expect_true_orrery(show) }
+}

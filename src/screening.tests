@@ -1,0 +1,108 @@
+// A finished picture, beside what the almanac says that it should show at each instant.
+import vectors { Vec3 }
+import ./almanac { Bearing, east_of }
+import ./film { Film }
+import ./kepler { Elements, Magnitude }
+import ./picture
+import ./planets { Planet }
+import ./player { Track, parts }
+import ./samples { AnyOrbit, circle, solar_system, table_of }
+import ./scene { Choices, Scene, SceneError, last_tick }
+
+// `time` is a share of one showing.
+pub data Instant { time: F64, day: F64 }
+
+// One step between frames, in which a neighbor goes one way. `time` is halfway through it.
+pub data Step { time: F64, is_forward: Bool }
+
+// Home is planet 0. The tests take only the frames' ticks from `film`, and timeline.tests checks
+// that the needle is on those days.
+pub data Screening {
+  planets: List<Planet>,
+  first_day: F64,
+  days: F64,
+  film: Film,
+  svg: Text,
+  frames: List<Instant>,
+}
+
+pub fn Screening.new(table: [Planet], first_day: F64, days: F64) -> Screening {
+  magnitude = Magnitude.of(days) else panic("a test asks for some days")
+  film = Film(Scene(table, Choices { home: table[0].name, first_day, days: magnitude }), 5)
+  svg = picture.draw(film, [], none)
+  times = Track(parts(svg, `<g class="today"`)[0]).times
+  expect times.size == film.frames.size + 2
+  frames = List.filled_by(film.frames.size, i => {
+    Instant { time: times[i + 1], day: first_day + days * F64(film.frames[i]) / F64(last_tick) }
+  })
+
+  Screening { planets: table, first_day, days, film, svg, frames }
+}
+
+pub fn solar(names: [Str]) -> List<Planet> {
+  table = planets.parse(solar_system)
+  names.map(name => table.first_where(planet => planet.name == name) else panic("it's a planet"))
+}
+
+pub type Sample =
+  | inner_planets
+  | invented   // a tilted home, a narrow orbit, and a neighbor that orbits the wrong way
+  | edge_loop  // a loop across the map's edge
+  | mid_loop   // a film that starts and ends while a neighbor goes backward
+  | no_reversal
+
+const invented: Str = embed "../examples/invented.csv"
+
+pub fn Sample.screening(self) -> Screening {
+  match self {
+    :inner_planets => Screening(solar(["Earth", "Mercury", "Venus", "Mars"]), -120.0, 300.0)
+    :invented => Screening(planets.parse(invented), 40.0, 700.0)
+    :edge_loop => {
+      tilted = Elements { ..circle(4.0, -20.0), tilt: 5.0, node: -40.0 }
+      Screening(table_of([circle(1.0, -160.0), tilted]), 0.0, 320.0)
+    }
+    :mid_loop => Screening(solar(["Mars", "Earth"]), 50.0, 760.0)
+    :no_reversal => Screening(table_of([circle(1.0, 0.0), circle(1.0, 60.0)]), 0.0, 720.0)
+  }
+}
+
+// A film for a test to generate.
+pub data AnyFilm { home: AnyOrbit, other: AnyOrbit, first_day: i16 }
+
+// Returns none if the planets run into each other, which the command refuses.
+pub fn AnyFilm.screening(self) -> Screening? {
+  table = table_of([@home.elements(), @other.elements()])
+  Screening(table, F64(@first_day), 200.0) catch SceneError.collision(_, _) { return none }
+}
+
+pub fn Screening.view(self, id: Str) -> Text { player.view(@svg, id) }
+
+pub fn Screening.from_above(self, planet: Size, day: F64) -> Vec3<F64> {
+  almanac.from_above(@planets[0].elements, @planets[planet].elements, day)
+}
+
+pub fn Screening.in_sky(self, planet: Size, day: F64) -> Bearing {
+  almanac.in_sky(@planets[0].elements, @planets[planet].elements, day)
+}
+
+// Returns the frame at whose time something appears.
+pub fn Screening.frame_at(self, time: F64) -> Instant {
+  @frames.first_where(frame => frame.time == time) else panic("it appears between frames")
+}
+
+// Returns the steps in which a neighbor plainly moves. A turn is somewhere inside a step of one
+// tick, and so is a jump over the pole, so those are left out.
+pub fn Screening.steps(self, planet: Size) -> List<Step> {
+  longitudes = @frames.map(frame => @in_sky(planet, frame.day).longitude)
+  var steps = List<Step>()
+  for i in 1..@frames.size {
+    drift = east_of(longitudes[i - 1], longitudes[i])
+    if @film.frames[i] - @film.frames[i - 1] == 1 or drift.abs() < 1e-8 { continue }
+    steps.push(Step {
+      time: (@frames[i - 1].time + @frames[i].time) / 2.0,
+      is_forward: drift > 0.0,
+    })
+  }
+
+  steps
+}
