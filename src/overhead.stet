@@ -1,6 +1,5 @@
 // The orrery: the orbits from above, to scale, with a sight line to each neighbor.
 import markup
-import math { tau }
 import vectors { Vec3, vec2 }
 import ./animation { Animator, Spell }
 import ./drawing { Point, label, px, through }
@@ -62,8 +61,16 @@ fn Overhead.draw_sight_line(self, film: Film, animator: Animator, index: Size) -
     """
 }
 
+// An orbit that fits has a corner at each degree. A far larger one, such as a comet's, needs finer
+// steps near the Sun, or its sides would cut inside the planet.
 fn Overhead.draw_orbit(self, body: Body) -> Html {
-  points = List.filled_by(360, i => @project(body.orbit.point(tau * F64(i) / 360.0)))
+  var points = List<Point>(), degrees = -180.0
+  while degrees < 180.0 {
+    position = body.orbit.point(degrees.to_radians())
+    points.push(@project(position))
+    degrees += min(max(position.length(), radius / @pixels_per_unit) / body.orbit.size, 1.0).sqrt()
+  }
+
   """
     <path class="orbit" stroke="{body.color}" d="{through(points)}Z"/>
     """

@@ -1,5 +1,7 @@
 // These tests play the overhead view of a finished picture, and hold it against the almanac.
+import ./kepler { Elements }
 import ./player { Track, attribute, center, marks_in, parts, path }
+import ./samples { circle, table_of }
 import ./screening { AnyFilm, Sample, Screening }
 
 // Coordinates are written to a hundredth of a pixel, and so is the one that the scale is read from.
@@ -133,4 +135,10 @@ test "planets, orbits, sight lines and marks are where the almanac puts them" {
 
 test "the overhead view agrees with the almanac, whatever the orbits" (film: AnyFilm) {
   if film.screening() is some(show) { expect_true_orrery(show) }
+}
+
+test "a comet stays on its orbit, though almost all of that is out of view" {
+  (size, shape) = each((10.0, 0.9), (1e3, 0.999), (1e4, 0.9999), (1e7, 0.9999999))
+  passing = Elements { ..circle(size, 0.0), shape, tilt: 20.0 }
+  expect_true_orrery(Screening(table_of([circle(1.0, 100.0), passing]), -70.0, 200.0))
 }
