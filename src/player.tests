@@ -1,7 +1,7 @@
 // Plays back the animation elements in an SVG's text, as a browser does, so that tests can ask what
 // the viewer sees. A time is a share of one showing.
 import vectors { vec2 }
-import ./drawing { Point }
+import ./drawing { Area, Point }
 
 pub data Track { times: List<F64>, values: List<Text> }
 
@@ -27,6 +27,12 @@ pub fn path(svg: Str) -> List<Point> { points(numbers(attribute(svg, "d"))) }
 
 // Returns the center of the first circle.
 pub fn center(svg: Str) -> Point { vec2(number(svg, "cx"), number(svg, "cy")) }
+
+// Returns the first rectangle.
+pub fn rect(svg: Str) -> Area {
+  (left, top) = (number(svg, "x"), number(svg, "y"))
+  Area { left, top, width: number(svg, "width"), height: number(svg, "height") }
+}
 
 // Returns the words of the first label.
 pub fn words(svg: Str) -> Str {

@@ -12,8 +12,8 @@ import ./scene { Choices, Scene, SceneError, last_tick }
 // `time` is a share of one showing.
 pub data Instant { time: F64, day: F64 }
 
-// One step between frames, in which a neighbor goes one way. `time` is halfway through it.
-pub data Step { time: F64, is_forward: Bool }
+// The instant halfway through a step between frames, and the way that a neighbor goes in that step.
+pub data Step { time: F64, day: F64, is_forward: Bool }
 
 // Home is planet 0. The tests take only the frames' ticks from `film`, and timeline.tests checks
 // that the needle is on those days.
@@ -98,10 +98,9 @@ pub fn Screening.steps(self, planet: Size) -> List<Step> {
   for i in 1..@frames.size {
     drift = east_of(longitudes[i - 1], longitudes[i])
     if @film.frames[i] - @film.frames[i - 1] == 1 or drift.abs() < 1e-8 { continue }
-    steps.push(Step {
-      time: (@frames[i - 1].time + @frames[i].time) / 2.0,
-      is_forward: drift > 0.0,
-    })
+    (from, to) = (@frames[i - 1], @frames[i])
+    (time, day) = ((from.time + to.time) / 2.0, (from.day + to.day) / 2.0)
+    steps.push(Step { time, day, is_forward: drift > 0.0 })
   }
 
   steps

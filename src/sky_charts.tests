@@ -1,0 +1,181 @@
+// These tests play the sky map and the close-ups of a finished picture. They read each chart by its
+// own labeled grid, as a viewer would, and hold what it shows against the almanac.
+import ./almanac { Bearing, east_of }
+import ./drawing { Area, Point }
+import ./player { Track, attribute, marks_in, parts, path, rect, words }
+import ./screening { AnyFilm, Sample, Screening }
+
+// In pixels. Coordinates are written to a hundredth of one, and so is the grid that they're read
+// by.
+const rounding = 0.05
+
+data GridLine { pixel: F64, degrees: F64 }
+data Axis { first: GridLine, pixels_per_degree: F64 }
+
+// The lines have to be evenly spaced. East is to the left and north is up, so the pixels fall.
+fn Axis.new(lines: [GridLine]) -> Axis {
+  var span = 0.0
+  for i in 1..lines.size { span += east_of(lines[i - 1].degrees, lines[i].degrees) }
+  pixels_per_degree = (lines[lines.size - 1].pixel - lines[0].pixel) / span
+  axis = Axis { first: lines[0], pixels_per_degree }
+  expect pixels_per_degree < 0.0
+  for line in lines { expect axis.error(line.pixel, line.degrees) < rounding }
+  axis
+}
+
+fn Axis.read(self, pixel: F64) -> F64 {
+  @first.degrees + (pixel - @first.pixel) / @pixels_per_degree
+}
+
+// Returns how many pixels this one is from where these degrees belong.
+fn Axis.error(self, pixel: F64, degrees: F64) -> F64 {
+  (east_of(@read(pixel), degrees) * @pixels_per_degree).abs()
+}
+
+// A chart as a viewer finds it.
+data SkyChart { svg: Text, area: Area, across: Axis, up: Axis }
+
+fn SkyChart.new(svg: Str) -> SkyChart {
+  var meridians = List<GridLine>(), parallels = List<GridLine>()
+  for line in parts(svg, `<path class="grid"`) {
+    ends = path(line)
+    degrees = words(line).trim_suffix("°").to_float() else panic("it's labeled in degrees")
+    if ends[0].x == ends[1].x {
+      meridians.push(GridLine { pixel: ends[0].x, degrees })
+    } else {
+      parallels.push(GridLine { pixel: ends[0].y, degrees })
+    }
+  }
+
+  area = rect(parts(svg, `<rect class="panel"`)[0])
+  expect rect(parts(svg, `<rect class="frame"`)[0]) == area
+  SkyChart { svg, area, across: Axis(meridians), up: Axis(parallels) }
+}
+
+fn SkyChart.read(self, point: Point) -> Bearing {
+  Bearing { longitude: @across.read(point.x), latitude: @up.read(point.y) }
+}
+
+fn SkyChart.is_at(self, point: Point, bearing: Bearing) -> Bool {
+  @across.error(point.x, bearing.longitude) < rounding
+    and @up.error(point.y, bearing.latitude) < rounding
+}
+
+fn SkyChart.covers(self, bearing: Bearing) -> Bool {
+  middle = @read(@area.center())
+  @across.error(@area.center().x, bearing.longitude) <= @area.width / 2.0 + rounding
+    and (bearing.latitude - middle.latitude).abs() * -@up.pixels_per_degree <= @area.height / 2.0
+}
+
+// One copy of a planet or of the Sun, which travels one unbroken stroke.
+data Traveler { svg: Text, display: Track, motion: Track }
+
+fn travelers(svg: Str, class: Str) -> List<Traveler> {
+  parts(svg, "<g class=\"{class}").map(part => {
+    Traveler { svg: part, display: Track(part), motion: Track(parts(part, `class="traveler"`)[0]) }
+  })
+}
+
+fn shown_at(copies: [Traveler], time: F64) -> List<Point> {
+  copies.filter_map(it => if it.display.is_shown(time) {
+    it.motion.points_at(time)[0]
+  } else {
+    none
+  })
+}
+
+// A body has to be shown if it's in the chart's part of the sky, and never anywhere else.
+fn SkyChart.expect_in_place(self, shown: [Point], bearing: Bearing) {
+  in_view = shown.filter(point => @area.shrunk(-2.0 * rounding).contains(point))
+  expect in_view.all(point => @is_at(point, bearing))
+  if @covers(bearing) { expect not in_view.is_empty() }
+}
+
+// Between frames a body goes straight, so it may stray a little. One that streaked across the map
+// would be far off.
+fn SkyChart.expect_near(self, shown: [Point], bearing: Bearing, degrees: F64) {
+  expect not shown.is_empty()
+  for seen in shown.map(point => @read(point)) {
+    expect east_of(seen.longitude, bearing.longitude).hypot(seen.latitude - bearing.latitude)
+      < degrees
+  }
+}
+
+fn SkyChart.expect_sun(self, show: Screening) {
+  (suns, home) = (travelers(@svg, "sunlight"), show.planets[0].elements)
+  for frame in show.frames {
+    @expect_in_place(shown_at(suns, frame.time), almanac.sun_in_sky(home, frame.day))
+  }
+
+  for step in show.steps(1) {
+    @expect_near(shown_at(suns, step.time), almanac.sun_in_sky(home, step.day), 0.1)
+  }
+}
+
+// The arrow is a triangle beside the globe, and its middle corner is its tip.
+fn Traveler.points_left(self) -> Bool {
+  corners = path(parts(@svg, `class="arrow"`)[0])
+  expect corners[1].x.abs() > corners[0].x.abs() and corners[1].x * corners[0].x > 0.0
+  corners[1].x < 0.0
+}
+
+// `layer` is the neighbor's position among those that this chart shows.
+fn SkyChart.globes(self, show: Screening, layer: Size, planet: Size) -> List<Traveler> {
+  group = parts(@svg, `<g class="globes"`)[layer]
+  expect attribute(group, "fill") == show.planets[planet].color
+  globes = travelers(group, "going ")
+  expect globes.all(globe => words(globe.svg) == show.planets[planet].name)
+  globes
+}
+
+fn expect_arrows(show: Screening, planet: Size, globes: [Traveler]) {
+  steps = show.steps(planet)
+  for globe in globes {
+    points_left = globe.points_left()
+    for step in steps {
+      if globe.display.is_shown(step.time) { expect points_left == step.is_forward }
+    }
+  }
+}
+
+fn SkyChart.expect_marks_in_place(self, show: Screening) {
+  for mark in marks_in(@svg) {
+    planet = show.planets.find_where(it => it.color == mark.color) else panic("it's a planet's")
+    expect @area.contains(mark.spot)
+    expect @is_at(mark.spot, show.in_sky(planet, show.frame_at(mark.time).day))
+  }
+}
+
+fn SkyChart.expect_true_map(self, show: Screening) {
+  expect @read(@area.center()).longitude.is_near(180.0, 0.01)
+  expect (@area.width / @across.pixels_per_degree).is_near(-360.0, 0.01)
+  @expect_sun(show)
+  @expect_marks_in_place(show)
+  for planet in 1..show.planets.size {
+    globes = @globes(show, planet - 1, planet)
+    for frame in show.frames {
+      bearing = show.in_sky(planet, frame.day)
+      expect @covers(bearing)
+      @expect_in_place(shown_at(globes, frame.time), bearing)
+    }
+
+    for step in show.steps(planet) {
+      @expect_near(shown_at(globes, step.time), show.in_sky(planet, step.day), 1.0)
+    }
+
+    expect_arrows(show, planet, globes)
+  }
+}
+
+fn expect_true_sky(show: Screening) {
+  map = SkyChart(show.view("sky-map"))
+  map.expect_true_map(show)
+}
+
+test "the Sun, the neighbors, their arrows and their marks are where the almanac puts them" {
+  expect_true_sky(each(Sample.all).screening())
+}
+
+test "the sky agrees with the almanac, whatever the orbits" (film: AnyFilm) {
+  if film.screening() is some(show) { expect_true_sky(show) }
+}
