@@ -3,7 +3,7 @@
 // A view says what it shows in which frame, and only this module turns a frame into a time. So all
 // the views run on one clock, and show the same instant.
 import markup
-import ./drawing { Point, pair, px, through }
+import ./drawing { Point, as_written, pair, px, through }
 import ./film { Film }
 import ./wording
 
@@ -61,9 +61,11 @@ pub fn Animator.line(self, id: Str, ends: [(Point, Point)]) -> Html {
 
 // Draws a path bit by bit, so that its tip is at one point in each frame from `first` on.
 pub fn Animator.trace(self, class: Str, first: Size, points: [Point]) -> Html {
+  // Rounding makes a staircase of many tiny steps, which is longer than the curve that it follows.
+  corners = points.map(point => as_written(point))
   var drawn: List<F64> = [0.0]
-  for i in 1..points.size {
-    drawn.push(drawn[i - 1] + (points[i] - points[i - 1]).length())
+  for i in 1..corners.size {
+    drawn.push(drawn[i - 1] + (corners[i] - corners[i - 1]).length())
   }
 
   // The path is one long dash, which slides onto it.
@@ -71,7 +73,7 @@ pub fn Animator.trace(self, class: Str, first: Size, points: [Point]) -> Html {
   offsets = drawn.map(length => px(dash - length))
   growth = @glide(`animate attributeName="stroke-dashoffset"`, first, offsets)
   """
-    <path class="{class}" d="{through(points)}" stroke-dasharray="{px(dash)}">{growth}</path>
+    <path class="{class}" d="{through(corners)}" stroke-dasharray="{px(dash)}">{growth}</path>
     """
 }
 

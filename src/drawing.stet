@@ -33,6 +33,9 @@ pub fn Area.rect(self, class: Str) -> Html {
 // Two places keep a planet that's barely moving from jittering.
 pub fn px(length: F64) -> Text { wording.rounded(length, 2) }
 
+// Returns the point that a browser reads where this one is written.
+pub fn as_written(point: Point) -> Point { point.map(length => (length * 100.0).round() / 100.0) }
+
 pub fn pair(point: Point) -> Text { "{px(point.x)},{px(point.y)}" }
 
 // Returns the `d` of a path through these points.

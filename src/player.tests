@@ -80,3 +80,31 @@ pub fn marks_in(svg: Str) -> List<SeenMark> {
     }
   })
 }
+
+// A path that a sliding dash reveals. `lengths` says how far along it each corner is.
+pub data Trail { corners: List<Point>, lengths: List<F64>, dash: F64, offset: Track }
+
+// Measures the path as it's written, since that's all that a browser has.
+pub fn Trail.new(svg: Str) -> Trail {
+  corners = path(svg)
+  var lengths: List<F64> = [0.0]
+  for i in 1..corners.size {
+    lengths.push(lengths[i - 1] + (corners[i] - corners[i - 1]).length())
+  }
+
+  // A shorter dash would leave the end of the path undrawn, or repeat on it.
+  dash = number(svg, "stroke-dasharray")
+  expect dash >= lengths[lengths.size - 1]
+  Trail { corners, lengths, dash, offset: Track(svg) }
+}
+
+pub fn Trail.drawn_length(self, time: F64) -> F64 { @dash - @offset.at(time)[0] }
+
+pub fn Trail.tip(self, time: F64) -> Point {
+  drawn = @drawn_length(time)
+  expect drawn >= 0.0
+  next = @lengths.partition_point(length => length <= drawn)
+  if next == @corners.size { return @corners[next - 1] }
+  share = (drawn - @lengths[next - 1]) / (@lengths[next] - @lengths[next - 1])
+  @corners[next - 1].mix(@corners[next], share)
+}

@@ -2,7 +2,9 @@
 // own labeled grid, as a viewer would, and hold what it shows against the almanac.
 import ./almanac { Bearing, east_of }
 import ./drawing { Area, Point }
-import ./player { Track, attribute, marks_in, parts, path, rect, words }
+import ./kepler { Elements }
+import ./player { Track, Trail, attribute, marks_in, parts, path, rect, words }
+import ./samples { circle, table_of }
 import ./screening { AnyFilm, Sample, Screening }
 
 // In pixels. Coordinates are written to a hundredth of one, and so is the grid that they're read
@@ -138,6 +140,29 @@ fn expect_arrows(show: Screening, planet: Size, globes: [Traveler]) {
   }
 }
 
+// Each copy of a neighbor draws one trail. That's empty until the copy sets out, and whole once
+// it's gone, and in between its tip is under the globe.
+fn SkyChart.expect_trails(self, show: Screening, layer: Size, planet: Size) {
+  (group, globes) = (parts(@svg, `<g class="trails"`)[layer], @globes(show, layer, planet))
+  expect attribute(group, "stroke") == show.planets[planet].color
+  drawings = parts(group, `<path class="trail `)
+  expect drawings.size == globes.size
+  times = show.frames.map(frame => frame.time) + show.steps(planet).map(step => step.time)
+  for i, globe in globes {
+    expect drawings[i].starts_with(if globe.points_left() { "forward" } else { "backward" })
+    trail = Trail(drawings[i])
+    for time in times {
+      if globe.display.is_shown(time) {
+        expect (trail.tip(time) - globe.motion.points_at(time)[0]).length() < rounding
+      } else {
+        whole = trail.lengths[trail.lengths.size - 1]
+        is_ahead = time < globe.display.times[1]
+        expect trail.drawn_length(time).is_near(if is_ahead { 0.0 } else { whole }, rounding)
+      }
+    }
+  }
+}
+
 fn SkyChart.expect_marks_in_place(self, show: Screening) {
   for mark in marks_in(@svg) {
     planet = show.planets.find_where(it => it.color == mark.color) else panic("it's a planet's")
@@ -164,6 +189,7 @@ fn SkyChart.expect_true_map(self, show: Screening) {
     }
 
     expect_arrows(show, planet, globes)
+    @expect_trails(show, planet - 1, planet)
   }
 }
 
@@ -172,10 +198,18 @@ fn expect_true_sky(show: Screening) {
   map.expect_true_map(show)
 }
 
-test "the Sun, the neighbors, their arrows and their marks are where the almanac puts them" {
+test "the Sun, the neighbors, their arrows, trails and marks are where the almanac puts them" {
   expect_true_sky(each(Sample.all).screening())
 }
 
 test "the sky agrees with the almanac, whatever the orbits" (film: AnyFilm) {
   if film.screening() is some(show) { expect_true_sky(show) }
+}
+
+// The quick planet calls for thousands of frames, in each of which the slow one moves about as far
+// as coordinates are rounded. So its path, as it's written, is a staircase.
+test "a slow neighbor's trail keeps up with it in a film of many frames" {
+  slow = Elements { ..circle(12.0, 90.0), tilt: 10.0 }
+  show = Screening(table_of([circle(10.0, 0.0), slow, circle(0.2, 0.0)]), 0.0, 400.0)
+  SkyChart(show.view("sky-map")).expect_trails(show, 0, 1)
 }
