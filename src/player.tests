@@ -66,6 +66,10 @@ pub fn Track.points_at(self, time: F64) -> List<Point> { points(@at(time)) }
 
 pub data SeenMark { number: Text, time: F64, spot: Point, color: Text, is_forward: Bool }
 
+pub fn SeenMark.is_twin_of(self, other: SeenMark) -> Bool {
+  SeenMark { ..self, spot: other.spot } == other
+}
+
 // Returns a view's marks, from the first to appear to the last. Each has to stay once it's there.
 pub fn marks_in(svg: Str) -> List<SeenMark> {
   parts(svg, `<g class="mark"`).reversed().map(mark => {

@@ -5,7 +5,7 @@ import ./film { Film }
 import ./kepler { Elements, Magnitude }
 import ./picture
 import ./planets { Planet }
-import ./player { Track, parts }
+import ./player { SeenMark, Track, parts }
 import ./samples { AnyOrbit, circle, solar_system, table_of }
 import ./scene { Choices, Scene, SceneError, last_tick }
 
@@ -83,6 +83,10 @@ pub fn Screening.from_above(self, planet: Size, day: F64) -> Vec3<F64> {
 
 pub fn Screening.in_sky(self, planet: Size, day: F64) -> Bearing {
   almanac.in_sky(@planets[0].elements, @planets[planet].elements, day)
+}
+
+pub fn Screening.planet_of(self, mark: SeenMark) -> Size {
+  @planets.find_where(planet => planet.color == mark.color) else panic("it has a planet's color")
 }
 
 // Returns the frame at whose time something appears.

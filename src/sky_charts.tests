@@ -3,9 +3,11 @@
 import ./almanac { Bearing, east_of }
 import ./drawing { Area, Point }
 import ./kepler { Elements }
-import ./player { Track, Trail, attribute, marks_in, parts, path, rect, words }
+import ./picture
+import ./player { Track, Trail, attribute, center, marks_in, parts, path, rect, words }
 import ./samples { circle, table_of }
 import ./screening { AnyFilm, Sample, Screening }
+import ./sky { Direction }
 
 // In pixels. Coordinates are written to a hundredth of one, and so is the grid that they're read
 // by.
@@ -165,9 +167,8 @@ fn SkyChart.expect_trails(self, show: Screening, layer: Size, planet: Size) {
 
 fn SkyChart.expect_marks_in_place(self, show: Screening) {
   for mark in marks_in(@svg) {
-    planet = show.planets.find_where(it => it.color == mark.color) else panic("it's a planet's")
     expect @area.contains(mark.spot)
-    expect @is_at(mark.spot, show.in_sky(planet, show.frame_at(mark.time).day))
+    expect @is_at(mark.spot, show.in_sky(show.planet_of(mark), show.frame_at(mark.time).day))
   }
 }
 
@@ -193,12 +194,76 @@ fn SkyChart.expect_true_map(self, show: Screening) {
   }
 }
 
+// A close-up has to have its neighbor in place whenever it's on show, and dot in one of its trails.
+fn SkyChart.expect_true_close_up(self, show: Screening, planet: Size) {
+  expect words(@svg) == "Close-up of {show.planets[planet].name}&#39;s loop"
+  (display, globes) = (Track(@svg), @globes(show, 0, planet))
+  for frame in show.frames.filter(frame => display.is_shown(frame.time)) {
+    @expect_in_place(shown_at(globes, frame.time), show.in_sky(planet, frame.day))
+  }
+
+  expect_arrows(show, planet, globes)
+  @expect_trails(show, 0, planet)
+  @expect_marks_in_place(show)
+
+  (previews, trails) = (parts(@svg, `<path class="preview"`), parts(@svg, `<path class="trail `))
+  expect not previews.is_empty()
+  for dots in previews.map(preview => path(preview)) {
+    expect trails.map(trail => path(trail)).any(line => {
+      line.size == dots.size and (line[0] - dots[0]).length() < rounding
+    })
+  }
+}
+
+// The map has to outline the part of the sky that a close-up shows, for as long as it shows it.
+fn SkyChart.expect_viewfinder(self, viewfinder: Str, close_up: SkyChart) {
+  expect Track(viewfinder) == Track(close_up.svg)
+  boxes = parts(viewfinder.cut_text("</g>").0, "<rect").map(box => rect(box))
+  width = close_up.area.width * @across.pixels_per_degree / close_up.across.pixels_per_degree
+  height = close_up.area.height * @up.pixels_per_degree / close_up.up.pixels_per_degree
+  for box in boxes {
+    expect @is_at(box.center(), close_up.read(close_up.area.center()))
+    expect box.width.is_near(width, rounding) and box.height.is_near(height, 2.0 * rounding)
+  }
+
+  // Where it straddles the edge, its parts add up to the whole.
+  visible = boxes.sum(box => min(box.right(), @area.right()) - max(box.left, @area.left))
+  expect visible.is_near(width, 2.0 * rounding)
+}
+
+// One close-up is on show at a time, and it holds the twin of the mark that's nearest in time.
+fn expect_nearest_close_up(show: Screening, map: SkyChart, close_ups: [SkyChart]) {
+  on_map = marks_in(map.svg)
+  (displays, twins) = (close_ups.map(it => Track(it.svg)), close_ups.map(it => marks_in(it.svg)))
+  expect twins.sum(own => own.size) == on_map.size
+  for frame in show.frames {
+    expect displays.count(display => display.is_shown(frame.time)) == 1
+    shown = displays.find_where(display => display.is_shown(frame.time)) else panic("there's one")
+    nearest = on_map.map(mark => (mark.time - frame.time).abs()).min()
+    expect on_map.any(mark => {
+      (mark.time - frame.time).abs() <= (nearest else 0.0) + 1e-7
+        and twins[shown].any(twin => twin.is_twin_of(mark))
+    })
+  }
+}
+
 fn expect_true_sky(show: Screening) {
   map = SkyChart(show.view("sky-map"))
   map.expect_true_map(show)
+
+  close_ups =
+    parts(show.svg.cut_text(`<g id="timeline"`).0, `<g class="close-up"`).map(it => SkyChart(it))
+  viewfinders = parts(map.svg, `<g class="viewfinders"`)
+  expect viewfinders.size == close_ups.size
+    and close_ups.is_empty() == show.film.reversals.is_empty()
+  if not close_ups.is_empty() { expect_nearest_close_up(show, map, close_ups) }
+  for i, close_up in close_ups {
+    close_up.expect_true_close_up(show, show.planet_of(marks_in(close_up.svg)[0]))
+    map.expect_viewfinder(viewfinders[i], close_up)
+  }
 }
 
-test "the Sun, the neighbors, their arrows, trails and marks are where the almanac puts them" {
+test "all that the map and the close-ups show is where the almanac puts it" {
   expect_true_sky(each(Sample.all).screening())
 }
 
@@ -212,4 +277,12 @@ test "a slow neighbor's trail keeps up with it in a film of many frames" {
   slow = Elements { ..circle(12.0, 90.0), tilt: 10.0 }
   show = Screening(table_of([circle(10.0, 0.0), slow, circle(0.2, 0.0)]), 0.0, 400.0)
   SkyChart(show.view("sky-map")).expect_trails(show, 0, 1)
+}
+
+test "a star is in the same part of the sky on the map and in a close-up" {
+  film = Sample.edge_loop.screening().film
+  svg = picture.draw(film, [Direction { longitude: 358 * sky.degree, latitude: 4.0 }], none)
+  chart = SkyChart(player.view(svg, each("sky-map", "close-ups")))
+  star = center(parts(chart.svg, `<g class="stars">`)[0].cut_text("</g>").0)
+  expect chart.is_at(star, Bearing { longitude: 358.0, latitude: 4.0 })
 }
