@@ -1,6 +1,7 @@
 // These tests run the real main on a simulated machine.
 import server/scenarios { CommandResult, read_file, run_command }
-import ./samples { solar_system }
+import ./player { attribute }
+import ./samples { from_earth, solar_system }
 
 const open_orbit = "name,size,shape,tilt,period\nA,1,0,0,1\nB,1,1.2,0,1\n"
 
@@ -57,6 +58,19 @@ test "the picture is printed or saved, and a refusal leaves files alone" with sc
     expect run_command("{command} -o solar.csv") == refusal("--out would overwrite the orbits")
     expect read_file("solar.csv") == solar_system
     expect run_command("{command} -o missing/a.svg").exit_code == 3
+  })
+}
+
+test "each option reaches the picture, and the defaults are those of --help" with scenarios {
+  scene = from_earth(["Mars"], -20.0, 200.0)
+  with_tool(() => {
+    command = "solar.csv --home Earth --watch Mars --from -20 --days 200"
+    chosen = run_command("{command} --slow 9 --seconds 40 --seed 3").stdout
+    expect chosen == picture.draw(Film(scene, 9), stars.scatter(3), 40)
+    expect attribute(chosen, "dur") == "43s"
+
+    // That's 18 seconds, and 3 for each of the two reversals.
+    expect run_command(command).stdout == picture.draw(Film(scene, 5), stars.scatter(1), 24)
   })
 }
 

@@ -4,8 +4,9 @@ import vectors { vec2 }
 import ./drawing { Point }
 import ./pace { Slowdown }
 import ./player { Track, attribute, marks_in, numbers, parts, view }
-import ./samples { AnyOrbit, circle, from_earth, pair }
+import ./samples { AnyOrbit, circle, from_earth, pair, table_of }
 import ./scene { SceneError }
+import ./screening { AnyFilm, Sample, Screening }
 
 // Returns where a planet is in the overhead view. Home is planet 0.
 fn orbiting(svg: Str, planet: Size, time: F64) -> Point {
@@ -165,4 +166,84 @@ test "as a mark appears, the caption names it and the needle is on its day" {
   expect parts(strip, `<g class="caption"`).all(caption => not Track(caption).is_shown(0.99))
   needle = Track(parts(strip, `<g class="today"`)[0]).at(time)[0]
   expect ((needle - 150.0) / 1410.0 * 200.0 - 50.0).is_near(day, 0.01)
+}
+
+fn expect_twin_marks(show: Screening) {
+  (on_orbits, in_sky) = (marks_in(show.view("overhead")), marks_in(show.view("sky-map")))
+  expect on_orbits.size == in_sky.size and in_sky.map(mark => mark.time).is_sorted()
+  for i, mark in in_sky {
+    expect mark.number == "{i + 1}" and mark.is_twin_of(on_orbits[i])
+  }
+}
+
+// Between two steps a neighbor has one mark if the almanac says that it turned, and otherwise none.
+fn expect_marks_only_at_turns(show: Screening) {
+  seen = marks_in(show.view("sky-map"))
+  for planet in 1..show.planets.size {
+    (own, steps) = (seen.filter(mark => show.planet_of(mark) == planet), show.steps(planet))
+    for i in 1..steps.size {
+      between = own.filter(mark => steps[i - 1].time < mark.time < steps[i].time)
+      if steps[i - 1].is_forward == steps[i].is_forward {
+        expect between.is_empty()
+      } else {
+        expect between.map(mark => mark.is_forward) == [steps[i].is_forward]
+      }
+    }
+  }
+}
+
+// Times are written to eight places, so the pace is only read from steps that are far longer.
+fn expect_slow_at_marks(show: Screening) {
+  mark_times = marks_in(show.view("sky-map")).map(mark => mark.time)
+  var at_marks = List<F64>(), quickest = F64.infinity()
+  for i in 1..show.frames.size {
+    (from, to) = (show.frames[i - 1], show.frames[i])
+    expect from.time < to.time and from.day < to.day
+    if to.time - from.time < 1e-5 { continue }
+    time_per_day = (to.time - from.time) / (to.day - from.day)
+    quickest = min(quickest, time_per_day)
+    if mark_times.has(from.time) or mark_times.has(to.time) { at_marks.push(time_per_day) }
+  }
+
+  expect at_marks.is_empty() == mark_times.is_empty()
+  for time_per_day in at_marks { expect (time_per_day / quickest).is_near(5.0, 0.02) }
+}
+
+// Every animation has to end by the last frame, at the value that's written on what it animates.
+fn expect_last_frame_as_still(show: Screening) {
+  pieces = show.svg.split_text("<animate").list()
+  for i in 1..pieces.size {
+    animated = pieces[i - 1].cut_last('<').1 else panic("an animation is inside an element")
+    (name, track) = (attribute(pieces[i], "attributeName"), Track(pieces[i]))
+    last_change = track.times.last_where(time => time < 1.0) else panic("it starts at 0")
+    expect last_change <= show.frames[show.frames.size - 1].time
+    last = track.values[track.values.size - 1]
+    match name {
+      "transform" => expect attribute(animated, name) == "translate({last})"
+      "stroke-dashoffset" => expect not animated.contains(name)  // The whole trail is drawn.
+      else => expect attribute(animated, name) == last
+    }
+  }
+}
+
+fn expect_the_rules(show: Screening) {
+  expect_twin_marks(show)
+  expect_marks_only_at_turns(show)
+  expect_slow_at_marks(show)
+  expect_last_frame_as_still(show)
+}
+
+test "every turn has twin marks and slows the film, which ends on its still picture" {
+  expect_the_rules(each(Sample.all).screening())
+}
+
+test "marks, pace and the still picture keep their rules, whatever the orbits" (film: AnyFilm) {
+  if film.screening() is some(show) { expect_the_rules(show) }
+}
+
+test "neighbors that turn at the same instant each get their own marks" {
+  show =
+    Screening(table_of([circle(1.0, -160.0), circle(4.0, -20.0), circle(4.0, -20.0)]), 0.0, 320.0)
+  expect marks_in(show.view("sky-map")).map(mark => show.planet_of(mark)) == [1, 2, 1, 2]
+  expect_the_rules(show)
 }

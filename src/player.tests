@@ -75,10 +75,15 @@ pub fn marks_in(svg: Str) -> List<SeenMark> {
   parts(svg, `<g class="mark"`).reversed().map(mark => {
     (track, badge) = (Track(mark), parts(mark, `<g class="badge `)[0])
     expect track.values == ["none", "inline"]
+
+    // The leader has to join the spot to the badge, and the number has to be on that.
+    (spot, leader) = (center(parts(mark, `class="spot"`)[0]), path(mark))
+    expect leader[0] == spot and (leader[1] - center(badge)).length() < number(badge, "r") + 0.02
+    expect vec2(number(badge, "x"), number(badge, "y")) == center(badge)
     SeenMark {
       number: words(badge),
       time: track.times[1],
-      spot: center(parts(mark, `class="spot"`)[0]),
+      spot,
       color: attribute(badge, "fill"),
       is_forward: badge.starts_with("forward"),
     }
