@@ -2,7 +2,7 @@
 //
 // Nothing here works with a longitude. The sight line's swing comes from a cross product, which has
 // no seam, so the edge of the sky map can't look like a reversal.
-import ./scene { Body, Scene, Tick }
+import ./scene { Body, Scene, Tick, are_in_order, spans_the_days }
 
 // Forward is eastward, the way that the Sun goes, and counterclockwise from overhead.
 pub type Heading = forward | backward
@@ -60,10 +60,14 @@ fn bisect(before: Tick, after: Tick, has_changed: fn(Tick) -> Bool) -> Tick {
 // A neighbor may turn and turn back within one step. The swing has a peak or a trough between those
 // turns, so those are sampled too.
 fn ticks_to_sample(scene: Scene, neighbor: Body) -> List<Tick> {
+  claim if succeeds { spans_the_days(result) }
+
   steps = scene.steps([scene.home, neighbor])
   is_rising = steps.map(tick => is_swing_rising(scene, neighbor, tick))
   var ticks: List<Tick> = [0]
   for i in 1..steps.size {
+    invariant ticks.last() == steps[i - 1] and are_in_order(ticks)
+
     if is_rising[i] != is_rising[i - 1] {
       extreme = bisect(
         steps[i - 1],
@@ -102,6 +106,16 @@ fn trace_course(samples: [Tick], heading: fn(Tick) -> Heading?) -> Course {
   // A neighbor never turns backward twice without turning forward in between, or the reverse.
   claim alternates(result.turns)
 
+  // The first turn is a real change too, and not just the end of a pause.
+  claim if result.turns.first() is some(turn) { turn.heading != result.first_heading }
+
+  // The course begins with the first heading that a sample shows.
+  claim if samples.first_where(a => heading(a) is not none) is some(a) {
+    heading(a) == result.first_heading and every turn in result.turns { a < turn.tick }
+  } else {
+    result.turns.is_empty()
+  }
+
   // No change of heading that the samples show is missed.
   claim every a in samples {
     every b in samples {
@@ -123,6 +137,18 @@ fn trace_course(samples: [Tick], heading: fn(Tick) -> Heading?) -> Course {
         }
     } else {
       turns.is_empty()
+    }
+
+    invariant if latest is some(seen) {
+      first_heading is some(way)
+        and if turns.first() is some(turn) { turn.heading != way } else { seen.heading == way }
+    }
+
+    invariant if latest is some(seen) {
+      samples.first_where(a => heading(a) is not none) is some(a)
+        and heading(a) == first_heading
+        and a <= seen.tick
+        and every turn in turns { a < turn.tick }
     }
 
     invariant every a in samples[..done] {
@@ -158,6 +184,34 @@ fn trace_course(samples: [Tick], heading: fn(Tick) -> Heading?) -> Course {
 
 // Returns each neighbor's course.
 pub fn find_courses(scene: Scene) -> List<Course> {
+  claim if succeeds { result.size == scene.neighbors.size }
+
+  // Each course has its own neighbor's turns, and misses none that a sample from any day shows.
+  claim if succeeds {
+    every n, course in result {
+      alternates(course.turns) and every turn in course.turns {
+        turn.tick > 0
+          and heading_at(scene, scene.neighbors[n], turn.tick) == turn.heading
+          and heading_at(scene, scene.neighbors[n], turn.tick - 1) != turn.heading
+      }
+    }
+  }
+
+  claim if succeeds {
+    every n, course in result {
+      every a in ticks_to_sample(scene, scene.neighbors[n]) {
+        every b in ticks_to_sample(scene, scene.neighbors[n]) {
+          if a < b
+              and heading_at(scene, scene.neighbors[n], a) is some(from)
+              and heading_at(scene, scene.neighbors[n], b) is some(to)
+              and from != to {
+            has_turn_between(course.turns, a, b)
+          }
+        }
+      }
+    }
+  }
+
   scene.neighbors.map(neighbor => {
     trace_course(ticks_to_sample(scene, neighbor), tick => heading_at(scene, neighbor, tick))
   })

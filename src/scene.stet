@@ -108,12 +108,30 @@ fn Scene.step_size(self, body: Body, tick: Tick) -> Int {
   ticks
 }
 
+pub spec fn are_in_order(ticks: [Tick]) -> Bool {
+  every i in 1..ticks.size { ticks[i - 1] < ticks[i] }
+}
+
+// The ticks rise from the first to the last.
+pub spec fn spans_the_days(ticks: [Tick]) -> Bool {
+  ticks.size >= 2 and ticks[0] == 0 and ticks[ticks.size - 1] == last_tick and are_in_order(ticks)
+}
+
 // Returns ticks from the first to the last, between which none of these bodies goes far.
 pub fn Scene.steps(self, bodies: [Body]) -> List<Tick> {
+  claim if succeeds { spans_the_days(result) }
+
   var ticks: List<Tick> = [0], tick: Tick = 0
   while tick < last_tick {
+    invariant ticks.last() == tick and are_in_order(ticks)
+
     var step = last_tick - tick
-    for body in bodies { step = min(step, @step_size(body, tick)) }
+    for body in bodies {
+      invariant 0 < step <= last_tick - tick
+
+      step = min(step, @step_size(body, tick))
+    }
+
     tick += step
     ticks.push(tick)
   }
