@@ -1,7 +1,7 @@
 // The one list of frames that every view is drawn from, and when each is shown.
-import ./pace { Pace, Slowdown, full_speed, is_rising }
+import ./pace { Pace, Slowdown, full_speed, gap, is_rising }
 import ./reversals { Course, Heading, Reversal }
-import ./scene { Scene, SceneError, Tick, last_tick }
+import ./scene { Scene, SceneError, Tick, are_in_order, last_tick, spans_the_days }
 import ./sky { Direction }
 
 // Even when the planets hardly move, there are this many steps, so that a close-up is smooth.
@@ -18,7 +18,11 @@ pub type Film {
   pub readonly beats: List<Int>,                  // the playing time at which each frame is shown
   pub readonly sky_paths: List<List<Direction>>,  // where each neighbor is, in each frame
 }
-  claim @beats.size == @frames.size and is_rising(@beats)
+  // Time runs from the first day to the last, and never stops or goes back.
+  claim spans_the_days(@frames) and @beats.size == @frames.size and is_rising(@beats)
+
+  // Each reversal has a frame, in which its marks can appear.
+  claim every reversal in @reversals { @frames.has(reversal.tick) }
 
 // The frames from one of a neighbor's turns to the next, or to an end of the film.
 pub data Stretch { first: Size, last: Size, heading: Heading }
@@ -41,12 +45,20 @@ fn subdivide(scene: Scene, from: Tick, to: Tick, edit ticks: List<Tick>) fails S
 }
 
 fn in_order(take ticks: List<Tick>) -> List<Tick> {
+  claim are_in_order(result)
+  claim every tick in old ticks { result.has(tick) }
+
   ticks.sort()
   ticks.dedup()
   ticks
 }
 
 fn choose_frames(scene: Scene, pace: Pace) -> List<Tick> {
+  claim if succeeds { spans_the_days(result) }
+  claim if succeeds {
+    every reversal in pace.reversals { result.has(reversal) }
+  }
+
   even: List<Tick> = List.filled_by(min_steps, i => i * last_tick / min_steps)
   coarse = in_order(scene.steps(scene.bodies()) + even + pace.ticks_to_show())
   var extra = List<Tick>()
@@ -55,6 +67,22 @@ fn choose_frames(scene: Scene, pace: Pace) -> List<Tick> {
 }
 
 pub fn Film.new(scene: Scene, slowdown: Slowdown) -> Film {
+  // The reversals are all the turns that were found in this scene.
+  claim if succeeds {
+    identical(result.scene, scene)
+      and result.courses == reversals.find_courses(scene)
+      and result.reversals == reversals.numbered(result.courses)
+  }
+
+  // In each frame, every neighbor is where it's seen at that frame's own tick.
+  claim if succeeds {
+    result.sky_paths.size == scene.neighbors.size and every n, path in result.sky_paths {
+      path.size == result.frames.size and every i, tick in result.frames {
+        identical(path[i], sky.direction(scene, scene.neighbors[n], tick))
+      }
+    }
+  }
+
   // The steps into and out of each reversal are slowed in full.
   claim if succeeds {
     every reversal in result.reversals {
@@ -63,6 +91,32 @@ pub fn Film.new(scene: Scene, slowdown: Slowdown) -> Film {
           result.beats[i] - result.beats[i - 1]
             == (result.frames[i] - result.frames[i - 1]) * (slowdown * full_speed)
         }
+      }
+    }
+  }
+
+  // The slowdown lasts long enough to be seen. It's at least half of the way there within 2% of the
+  // days, or where reversals are many, within a sixth of the days' share that each one has.
+  claim if succeeds {
+    every reversal in result.reversals {
+      every i in 1..result.frames.size {
+        if 2 * gap(reversal.tick, result.frames[i - 1], result.frames[i])
+            <= last_tick / max(3 * result.reversals.size, 25) {
+          2 * (result.beats[i] - result.beats[i - 1])
+            >= (result.frames[i] - result.frames[i - 1]) * ((slowdown + 1) * full_speed)
+        }
+      }
+    }
+  }
+
+  // A step that's 4% of the days from every reversal isn't slowed at all.
+  claim if succeeds {
+    every i in 1..result.frames.size {
+      if every reversal in result.reversals {
+        gap(reversal.tick, result.frames[i - 1], result.frames[i]) >= last_tick / 25
+      } {
+        result.beats[i] - result.beats[i - 1]
+          == (result.frames[i] - result.frames[i - 1]) * full_speed
       }
     }
   }
@@ -80,15 +134,36 @@ pub fn Film.last_frame(self) -> Size { @frames.size - 1 }
 
 // Returns the frame that shows a turn.
 pub fn Film.frame_at(self, tick: Tick) -> Size {
+  claim result < @frames.size and @frames[result] == tick
+
   frame = @frames.partition_point(shown => shown < tick)
   if @frames[frame] != tick { panic("every turn has a frame") }
   frame
 }
 
 pub fn Film.stretches(self, neighbor: Size) -> List<Stretch> {
+  // They cover the film from end to end, and each after the first begins at a turn, with its
+  // heading.
+  claim result.size == @courses[neighbor].turns.size + 1
+  claim result[0].first == 0 and result[0].heading == @courses[neighbor].first_heading
+  claim result[result.size - 1].last == @frames.size - 1
+  claim every i, turn in @courses[neighbor].turns {
+    result[i].last == result[i + 1].first
+      and @frames[result[i + 1].first] == turn.tick
+      and result[i + 1].heading == turn.heading
+  }
+
   course = @courses[neighbor]
   var stretches = List<Stretch>(), first: Size = 0, heading = course.first_heading
-  for turn in course.turns {
+  for done, turn in course.turns {
+    invariant stretches.size == done
+    invariant every i, stretch in stretches {
+      stretch.last == (if i + 1 < done { stretches[i + 1].first } else { first })
+        and stretch.last < @frames.size
+        and @frames[stretch.last] == course.turns[i].tick
+        and course.turns[i].heading == if i + 1 < done { stretches[i + 1].heading } else { heading }
+    }
+
     last = @frame_at(turn.tick)
     stretches.push(Stretch { first, last, heading })
     first = last

@@ -18,7 +18,7 @@ pub type Pace { pub readonly reversals: List<Tick>, reach: Reach, pub readonly s
 
 pub fn Pace.new(reversals: [Tick], slowdown: Slowdown) -> Pace {
   claim is_permutation(result.reversals, reversals) and result.slowdown == slowdown
-  claim result.reach <= last_tick / 25
+  claim last_tick / max(3 * reversals.size, 25) <= result.reach <= last_tick / 25
 
   // Where reversals are many, the reach shrinks, so that about a third of the days or more still
   // go by at full speed. If everything were slow, nothing would seem to be.
@@ -28,6 +28,8 @@ pub fn Pace.new(reversals: [Tick], slowdown: Slowdown) -> Pace {
 
 // Returns the ticks that need frames: each reversal, and enough around it to change speed smoothly.
 pub fn Pace.ticks_to_show(self) -> List<Tick> {
+  claim every reversal in @reversals { result.has(reversal) }
+
   @reversals.flat_map(reversal => {
     List
       .filled_by(
@@ -52,7 +54,8 @@ fn Pace.distance(self, from: Tick, to: Tick) -> Int {
   nearest
 }
 
-spec fn gap(reversal: Int, from: Int, to: Int) -> Int {
+// How many ticks a reversal is from a step.
+pub spec fn gap(reversal: Int, from: Int, to: Int) -> Int {
   if reversal < from { from - reversal } else if reversal > to { reversal - to } else { 0 }
 }
 
