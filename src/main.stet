@@ -1,6 +1,7 @@
 // The command. It's the only module that reads or writes anything.
 import cli
 import io
+import markup
 import system
 import ./animation { Seconds }
 import ./film { Film }
@@ -42,10 +43,10 @@ OutputIsInput is Shown {
   fn text(self) -> Text { "--out would overwrite the orbits" }
 }
 
-fn make(options: Options) -> Text {
-  orbits = options.orbits.path()
-  if options.out is some(out) and io.is_same_file(orbits, out.path()) { fail OutputIsInput {} }
-  table = planets.parse(io.read_text(orbits))
+// Nothing that this calls can read a clock, a file or the system's random numbers. So the same
+// orbits and options always give the same output.
+fn render(orbits: Str, options: Options) -> Text uses markup.any_html {
+  table = planets.parse(orbits)
   choices = Choices {
     home: options.home,
     watched: options.watch,
@@ -56,6 +57,12 @@ fn make(options: Options) -> Text {
   film = Film(Scene(table, choices), options.slow)
   if options.list { return wording.listing(film.scene, film.reversals) }
   picture.draw(film, stars.scatter(options.seed), options.seconds)
+}
+
+fn make(options: Options) -> Text {
+  orbits = options.orbits.path()
+  if options.out is some(out) and io.is_same_file(orbits, out.path()) { fail OutputIsInput {} }
+  render(io.read_text(orbits), options)
 }
 
 fn report(exit_code: u8, message: Str) -> u8 {
