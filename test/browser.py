@@ -1,0 +1,114 @@
+#!/usr/bin/env python3
+"""Plays what the built program, $PROGRAM, draws in Chromium, and measures what's on the screen.
+
+The tests in src/ have their own player, which knows nothing of style.svg, and could share a mistaken
+belief about SVG with the program.
+"""
+import html
+import json
+import math
+import os
+import re
+import shutil
+import subprocess
+import sys
+
+ORBITS = """name,size,shape,tilt,period,node,start
+Home,1,0.02,0,365,0,-90
+Red,1.52,0.09,6,687,40,-48
+"""
+
+# Reports, at each of some times, all that's visible.
+MEASURE = """
+const svg = document.querySelector("svg");
+const all = (selector, inside = svg) => [...inside.querySelectorAll(selector)];
+const style = getComputedStyle;
+const isShown = e => e == svg || (style(e).display != "none" && isShown(e.parentNode));
+const shown = selector => all(selector).filter(isShown);
+const place = e => [e.getCTM().e, e.getCTM().f];
+const width = selector => parseFloat(style(all(selector)[0]).strokeWidth);
+const numbers = view => shown(`#${view} .mark text`).map(e => +e.textContent).sort();
+const tip = trail => {
+  const drawn = parseFloat(style(trail).strokeDasharray) - parseFloat(style(trail).strokeDashoffset);
+  const point = trail.getPointAtLength(drawn);
+  return [point.x, point.y];
+};
+
+svg.pauseAnimations();
+const seen = TIMES.map(time => {
+  svg.setCurrentTime(time);
+  return {
+    time,
+    planets: shown(".planet").map(place),
+    globes: shown("#sky-map .going .traveler").map(place),
+    tips: shown("#sky-map .trail").map(tip),
+    isBackward: shown("#sky-map .going.backward").length > 0,
+    isBold: shown(".swinging-back use").length > 0,
+    marks: [numbers("overhead"), numbers("sky-map")],
+    closeUps: shown(".close-up").length,
+  };
+});
+const widths = [
+  [".sight path", ".swinging-back use"],
+  [".trail.forward", ".trail.backward"],
+  [".bar.forward", ".bar.backward"],
+].map(pair => pair.map(width));
+document.body.textContent = JSON.stringify({ seen, widths });
+"""
+
+
+def open_page(body):
+    """Returns the text that the page is left with, or None if Chromium didn't show it."""
+    with open("page.html", "w", encoding="utf-8") as file:
+        file.write(f'<!doctype html><meta charset="utf-8"><body>{body}</body>')
+
+    # Chromium won't start as root with its sandbox. It opens only this page.
+    flags = ["--no-sandbox"] if os.geteuid() == 0 else []
+    flags += ["--headless", "--disable-background-networking", "--user-data-dir=profile"]
+    flags += ["--virtual-time-budget=1000"]
+    command = ["chromium", *flags, "--dump-dom", f"file://{os.path.abspath('page.html')}"]
+    page = subprocess.run(command, capture_output=True, encoding="utf-8", timeout=120).stdout
+    found = re.search("<body>(.*)</body>", page, re.DOTALL)
+    return found and html.unescape(found[1])
+
+
+if not shutil.which("chromium") or open_page("ready") != "ready":
+    with open(os.environ["SKIP_FILE"], "w", encoding="utf-8") as file:
+        file.write("Chromium doesn't run here")
+    sys.exit(0)
+
+with open("orbits.csv", "w", encoding="utf-8") as file:
+    file.write(ORBITS)
+command = [os.environ["PROGRAM"], "orbits.csv", "--home", "Home", "--seconds", "27"]
+svg = subprocess.run(command, check=True, stdout=subprocess.PIPE, encoding="utf-8").stdout
+
+# The last time is in the second showing.
+times = [quarters / 4 for quarters in range(120)] + [30.25]
+
+# An SVG's clock only starts after the page has loaded.
+script = f"const TIMES = {times}; onload = () => setTimeout(() => {{ {MEASURE} }}, 100)"
+
+# At this size, a pixel of the screen is one of the picture's.
+report = json.loads(open_page(f'<div style="width: 1600px">{svg}</div><script>{script}</script>'))
+
+for seen in report["seen"]:
+    (home_x, home_y), (red_x, red_y) = seen["planets"]
+    sight = math.degrees(math.atan2(home_y - red_y, red_x - home_x))
+    assert any(789.9 <= x <= 1560.1 for x, _ in seen["globes"]), seen
+    for globe in seen["globes"]:
+        longitude = (1560 - globe[0]) / 770 * 360
+        assert abs((longitude - sight + 180) % 360 - 180) < 0.1, seen
+        assert any(math.dist(tip, globe) < 0.1 for tip in seen["tips"]), seen
+
+    on_orbits, in_sky = seen["marks"]
+    assert on_orbits == in_sky == list(range(1, len(in_sky) + 1)), seen
+    assert seen["isBold"] == seen["isBackward"] == (len(in_sky) % 2 == 1), seen
+    assert seen["closeUps"] == 1, seen
+
+# There are two loops, and then the film starts again.
+counts = [len(seen["marks"][0]) for seen in report["seen"]]
+assert counts[:-1] == sorted(counts[:-1]) and set(counts) == {0, 1, 2, 3, 4}, counts
+assert counts[-1] == 0, counts
+
+for forward, backward in report["widths"]:
+    assert backward >= 2 * forward, report["widths"]
