@@ -1,3 +1,4 @@
+import ./kepler { Elements }
 import ./samples { AnyOrbit, circle, pair }
 import ./scene { SceneError }
 
@@ -21,4 +22,10 @@ test "each reversal is in view in exactly one close-up" (home: AnyOrbit, other: 
       expect area.contains(close_up.chart.place(film.sky_paths[0][film.frame_at(reversal.tick)]))
     }
   }
+}
+
+test "a neighbor that orbits the wrong way has its forward loops enlarged" {
+  (tilt, looping) = each((0.0, Heading.backward), (180.0, Heading.forward))
+  loops = plan(Film(pair(circle(1.0, 0.0), Elements { ..circle(4.0, 90.0), tilt }, 3000.0), 5))
+  expect loops.size > 5 and loops.all(close_up => close_up.subject.heading == looping)
 }

@@ -1,6 +1,6 @@
 // These tests play the overhead view of a finished picture, and hold it against the almanac.
 import ./kepler { Elements }
-import ./player { Track, attribute, center, marks_in, parts, path }
+import ./player { Track, attribute, center, marks_in, parts, path, words }
 import ./samples { circle, table_of }
 import ./screening { AnyFilm, Sample, Screening }
 
@@ -39,6 +39,8 @@ fn Orrery.spot(self, show: Screening, planet: Size, day: F64) -> Point {
 fn Orrery.expect_planets_in_place(self, show: Screening) {
   for i, planet in parts(@svg, `<g class="planet"`) {
     expect attribute(planet, "fill") == show.planets[i].color
+    expect planet.contains(`class="home"`) == (i == 0)
+    if i == 0 or planet.contains("<text") { expect words(planet) == show.planets[i].name }
     for frame in show.frames {
       expect (@planets[i].points_at(frame.time)[0] - @spot(show, i, frame.day)).length() < rounding
     }
@@ -84,6 +86,8 @@ fn Orrery.expect_sight_line(self, show: Screening, planet: Size, day: F64, ends:
 fn Orrery.expect_sight_lines(self, show: Screening) {
   lines = parts(@svg, `<path id="sight-`).map(line => Track(line))
   bold = parts(@svg, `<g class="swinging-back"`)
+  colors = parts(@svg, `<g stroke="`).map(group => group.cut('"').0)
+  expect colors == show.planets[1..].map(planet => planet.color[..])
   expect lines.size == show.planets.size - 1 and bold.size == lines.size
   for i, line in lines {
     for frame in show.frames {
@@ -141,4 +145,15 @@ test "a comet stays on its orbit, though almost all of that is out of view" {
   (size, shape) = each((10.0, 0.9), (1e3, 0.999), (1e4, 0.9999), (1e7, 0.9999999))
   passing = Elements { ..circle(size, 0.0), shape, tilt: 20.0 }
   expect_true_orrery(Screening(table_of([circle(1.0, 100.0), passing]), -70.0, 200.0))
+}
+
+test "the compass names the longitude that the sky map gives each direction" {
+  orrery = Orrery(Sample.no_reversal.screening())
+  labels = parts(orrery.svg, `<text class="axis`)
+  expect labels.size == 4
+  for text in labels {
+    way = vec2(player.number(text, "x"), player.number(text, "y")) - orrery.sun
+    quarters = ((-way.y).atan2(way.x).to_degrees() / 90.0).round().floor_mod(4.0)
+    expect words("<text{text}").words().has("{90.0 * quarters}°")
+  }
 }

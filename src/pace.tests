@@ -20,3 +20,11 @@ test "a film full of reversals still reaches full speed between them" {
     expect pace.beats_per_tick(i * 100_000 + 40_000, i * 100_000 + 60_000) == 1000
   }
 }
+
+test "the speed changes little from one frame to the next" {
+  pace = Pace([5_000_000], 5)
+  ticks = pace.ticks_to_show()
+  speeds = List.filled_by(ticks.size - 1, i => pace.beats_per_tick(ticks[i], ticks[i + 1]))
+  expect speeds[0] < 1100
+  for i in 1..speeds.size { expect (speeds[i] - speeds[i - 1]).abs() <= 600 }
+}

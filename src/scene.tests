@@ -76,3 +76,13 @@ test "a planet that's too fast for the ticks is refused, and not skipped over" {
   scene = pair(circle(1.0, 0.0), Elements { ..circle(2.0, 0.0), period: 0.001 }, 1000.0)
   expect scene.steps(scene.bodies()) fails SceneError.too_fast("Other")
 }
+
+test "too fast is about a quarter of a degree in a tick" {
+  degrees = each(0.2, 0.3)
+  scene = pair(circle(1.0, 0.0), circle(2.0, 0.0), degrees * F64(last_tick))
+  if degrees < 0.25 {
+    expect scene.step_size(scene.home, 0) succeeds
+  } else {
+    expect scene.step_size(scene.home, 0) fails SceneError.too_fast("Home")
+  }
+}

@@ -52,8 +52,16 @@ fn SkyChart.new(svg: Str) -> SkyChart {
   }
 
   area = rect(parts(svg, `<rect class="panel"`)[0])
-  expect rect(parts(svg, `<rect class="frame"`)[0]) == area
-  SkyChart { svg, area, across: Axis(meridians), up: Axis(parallels) }
+
+  // A chart that was cut off at another's edges would be blank.
+  clip = parts(svg, "<clipPath")[0]
+  expect rect(clip) == area and attribute(clip, "clip-path") == "url(#{attribute(clip, "id")})"
+
+  (across, up) = (Axis(meridians), Axis(parallels))
+  key = "← forward (east)  ·  backward (west) →  ·  heights × "
+  stretch = parts(svg, key)[0].cut('<').0.to_float() else panic("it says how it's stretched")
+  expect stretch.is_near(up.pixels_per_degree / across.pixels_per_degree, 0.06)
+  SkyChart { svg, area, across, up }
 }
 
 fn SkyChart.read(self, point: Point) -> Bearing {
@@ -149,6 +157,13 @@ fn SkyChart.expect_trails(self, show: Screening, layer: Size, planet: Size) {
   expect attribute(group, "stroke") == show.planets[planet].color
   drawings = parts(group, `<path class="trail `)
   expect drawings.size == globes.size
+
+  // None fades while it's still growing.
+  for faded in parts(group, "<g opacity=") {
+    trail = Trail(parts(faded, `<path class="trail `)[0])
+    expect trail.drawn_length(Track(faded).times[1]) == trail.drawn_length(0.999)
+  }
+
   times = show.frames.map(frame => frame.time) + show.steps(planet).map(step => step.time)
   for i, globe in globes {
     expect drawings[i].starts_with(if globe.points_left() { "forward" } else { "backward" })
@@ -194,7 +209,7 @@ fn SkyChart.expect_true_map(self, show: Screening) {
   }
 }
 
-// A close-up has to have its neighbor in place whenever it's on show, and dot in one of its trails.
+// A close-up has to have its neighbor in place whenever it's on show, and dot in its loop.
 fn SkyChart.expect_true_close_up(self, show: Screening, planet: Size) {
   expect words(@svg) == "Close-up of {show.planets[planet].name}&#39;s loop"
   (display, globes) = (Track(@svg), @globes(show, 0, planet))
@@ -213,6 +228,8 @@ fn SkyChart.expect_true_close_up(self, show: Screening, planet: Size) {
       line.size == dots.size and (line[0] - dots[0]).length() < rounding
     })
   }
+
+  for mark in marks_in(@svg) { expect previews.any(preview => path(preview).has(mark.spot)) }
 }
 
 // The map has to outline the part of the sky that a close-up shows, for as long as it shows it.

@@ -48,7 +48,7 @@ fn expect_bars(show: Screening, strip: Str, planet: Size) {
   }
 }
 
-// A caption appears with its mark, says what that stands for, and is gone by the next one.
+// A caption appears with its mark, says what that stands for, and stays a while or until the next.
 fn expect_captions(show: Screening, strip: Str) {
   (seen, captions) = (marks_in(show.view("sky-map")), parts(strip, `<g class="caption"`))
   expect captions.size == seen.size
@@ -56,7 +56,14 @@ fn expect_captions(show: Screening, strip: Str) {
     display = Track(captions[i])
     expect display.times[1] == mark.time and words(captions[i]) == mark.number
     expect attribute(captions[i], "fill") == mark.color
-    if seen.get(i + 1) is some(next) { expect not display.is_shown(next.time) }
+    next_time = seen.get(i + 1)?.time else 1.0
+    if i + 1 < seen.size { expect not display.is_shown(next_time) }
+    readable_until = show.frame_at(mark.time).day + show.days / 20.0
+    for frame in show.frames {
+      if mark.time <= frame.time < next_time and frame.day < readable_until {
+        expect display.is_shown(frame.time)
+      }
+    }
 
     sentence = words(captions[i].cut_text("</text>").1 else panic("words follow the badge"))
     (day, some(news)) = sentence.trim_prefix("Day ").cut_text(": ") else panic("it has a day")

@@ -46,6 +46,7 @@ const seen = TIMES.map(time => {
     isBold: shown(".swinging-back use").length > 0,
     marks: [numbers("overhead"), numbers("sky-map")],
     closeUps: shown(".close-up").length,
+    closeUpMarks: numbers("close-ups"),
   };
 });
 const widths = [
@@ -104,6 +105,8 @@ for seen in report["seen"]:
     assert on_orbits == in_sky == list(range(1, len(in_sky) + 1)), seen
     assert seen["isBold"] == seen["isBackward"] == (len(in_sky) % 2 == 1), seen
     assert seen["closeUps"] == 1, seen
+    if seen["isBackward"]:
+        assert seen["closeUpMarks"] == in_sky[-1:], seen
 
 # There are two loops, and then the film starts again.
 counts = [len(seen["marks"][0]) for seen in report["seen"]]
