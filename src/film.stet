@@ -156,7 +156,6 @@ pub fn Film.stretches(self, neighbor: Size) -> List<Stretch> {
   course = @courses[neighbor]
   var stretches = List<Stretch>(), first: Size = 0, heading = course.first_heading
   for done, turn in course.turns {
-    invariant stretches.size == done
     invariant every i, stretch in stretches {
       stretch.last == (if i + 1 < done { stretches[i + 1].first } else { first })
         and stretch.last < @frames.size

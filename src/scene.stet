@@ -126,11 +126,7 @@ pub fn Scene.steps(self, bodies: [Body]) -> List<Tick> {
     invariant ticks.last() == tick and are_in_order(ticks)
 
     var step = last_tick - tick
-    for body in bodies {
-      invariant 0 < step <= last_tick - tick
-
-      step = min(step, @step_size(body, tick))
-    }
+    for body in bodies { step = min(step, @step_size(body, tick)) }
 
     tick += step
     ticks.push(tick)
