@@ -38,27 +38,49 @@ They're a CSV file with a row for each planet. The first five columns are requir
 The exit code is 2 if the input or an option is refused, and 3 if the output can't be written.
 
 ## What's proved
-These are about the numbers from which the picture is drawn.
-- **Reversals.** Each one is at an instant where the computed heading changes, a neighbor's turns
-  alternate between backward and forward, and no change that the sampled instants show is missed.
-  Computing a heading, and sampling often enough, are only tested.
+These are about the numbers from which the picture is drawn, for any orbits that aren't refused. No
+proof reaches the floating-point astronomy before them, or the SVG after them.
+- **Reversals.** Each neighbor is sampled from the first day to the last, and no change of heading
+  that those samples show is missed. Each reversal is at an instant where that neighbor's computed
+  heading changes, and its turns alternate between backward and forward. Computing a heading, and
+  sampling often enough, are only tested.
+- **One clock.** The frames run in order from the first day to the last, and each is shown later
+  than the one before. Every neighbor's place in the sky is worked out for its frame's own instant.
+  That the views draw each frame at its time is only tested.
 - **The map's edge.** A step of under half a circle keeps its size and direction across the edge.
   A path that's cut at the edge keeps to the planet's own longitudes and steps, so it never jumps
-  back across the map, and each of its frames is on the map.
-- **Marks.** Every turn gets one number, from 1 in order of time. Laying out a view's marks drops
-  none and adds none, however crowded it is.
-- **Pace.** The steps into and out of a reversal play `--slow` times slower than full speed, steps
-  that are over 4% of the days from every reversal play at full speed, and each frame comes later
-  than the one before.
+  back across the map, and each of its frames is on the map. Turning those into pixels is only tested.
+- **Marks.** Every turn gets one number, from 1 in order of time, and has a frame at its instant. A
+  neighbor's backward and forward stretches run from turn to turn, and cover the film. Laying out a
+  view's marks drops none and adds none, however crowded it is. That each view is given all the
+  reversals, and puts them in the right places, is only tested.
+- **Pace.** The steps into and out of a reversal play `--slow` times slower than full speed, and
+  steps that are over 4% of the days from every reversal play at full speed. Playback is at least
+  halfway slowed within 2% of the days from a reversal. With over eight reversals, that shrinks to a
+  sixth of the days divided by their number. Turning the pace into seconds is only tested.
+
+The compiler also checks that making the output reads no clock, file or system randomness, so it
+depends only on the orbits and the options.
 
 ## What's only tested
-- Positions, against published solutions of Kepler's equation and against Newton's law.
+- Positions, against published solutions of Kepler's equation, Newton's law, and a textbook model
+  that shares no code with the program (src/almanac.tests).
 - Finding every reversal, against almanac dates, the formula for round orbits, and watching the sky
   night by night on generated orbits.
-- Everything in the SVG itself. The tests play it back, to see that both views show the same instant,
-  that twin marks appear together under the planet, that trails cross the edge cleanly, and that
-  playback slows.
-- That a picture repeats exactly, and that the seed changes only its stars.
+- Everything in the SVG itself. The tests play sample and generated films frame by frame, read the
+  charts by their own labeled grids, and hold what they see against that model:
+  - Overhead, each planet is in its place and on its orbit, and each sight line passes through its
+    neighbor and is bold while that goes backward. A turn's dashed line passes through its mark.
+  - On the map and in the close-ups, each neighbor has its true longitude and height, its arrow
+    points the way it goes, and its trail ends under it. The map has the Sun in its place, and
+    nothing streaks across it.
+  - Twin marks appear together under the planet, at each turn and nowhere else, and playback slows
+    there.
+  - The timeline's needle, bars and captions are on their days.
+  - A viewer that doesn't animate gets the last frame.
+- That the seed changes only the stars, and that each option reaches the picture.
+- Playback in a real browser, for one film and in Chromium alone. test/browser.py is skipped where
+  Chromium doesn't run.
 
-That each reversal has a frame of its own is checked at run time. Playback in a real browser was
-checked by hand, in Chromium only.
+When a view looks up a reversal's frame, it also checks at run time that it got that very instant.
+Nothing checks that the picture is pleasant to look at, or that its labels don't overlap.
