@@ -104,7 +104,8 @@ pub fn Animator.fade(self, frame: Size, content: Html) -> Html {
     """
 }
 
-// Returns the spell from one frame to another, which lasts through the rest if that's the last.
-pub fn Animator.spell(self, first: Size, last: Size) -> Spell {
-  Spell { first, until: if last == @key_times.size - 1 { none } else { last } }
+// Returns the spell from one frame to another, which lasts through the rest if that's the last,
+// unless something else takes its place there.
+pub fn Animator.spell(self, first: Size, last: Size, is_replaced: Bool = false) -> Spell {
+  Spell { first, until: if last == @key_times.size - 1 and not is_replaced { none } else { last } }
 }

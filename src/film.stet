@@ -25,7 +25,7 @@ pub type Film {
   claim every reversal in @reversals { @frames.has(reversal.tick) }
 
 // The frames from one of a neighbor's turns to the next, or to an end of the film.
-pub data Stretch { first: Size, last: Size, heading: Heading }
+pub data Stretch { first: Size, last: Size, heading: Heading, ends_in_turn: Bool }
 
 fn is_leap(scene: Scene, from: Tick, to: Tick) -> Bool {
   scene.neighbors.any(neighbor => {
@@ -164,11 +164,11 @@ pub fn Film.stretches(self, neighbor: Size) -> List<Stretch> {
     }
 
     last = @frame_at(turn.tick)
-    stretches.push(Stretch { first, last, heading })
+    stretches.push(Stretch { first, last, heading, ends_in_turn: true })
     first = last
     heading = turn.heading
   }
 
-  stretches.push(Stretch { first, last: @last_frame(), heading })
+  stretches.push(Stretch { first, last: @last_frame(), heading, ends_in_turn: false })
   stretches
 }

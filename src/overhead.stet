@@ -51,7 +51,7 @@ fn Overhead.draw_sight_line(self, film: Film, animator: Animator, index: Size) -
   ends = film.frames.map(tick => @sight_line(film.scene, neighbor, tick))
   spells = film.stretches(index)
     .filter(stretch => stretch.heading == :backward)
-    .map(stretch => animator.spell(stretch.first, stretch.last))
+    .map(stretch => animator.spell(stretch.first, stretch.last, stretch.ends_in_turn))
   bold = animator.show("swinging-back", spells, """
     <use href="#sight-{index}"/>
     """)

@@ -2,10 +2,12 @@
 import math { pi, tau }
 import vectors { vec2 }
 import ./drawing { Point }
+import ./kepler { Elements }
 import ./pace { Slowdown }
 import ./player { Track, attribute, marks_in, numbers, parts, view }
+import ./reversals
 import ./samples { AnyOrbit, circle, from_earth, pair, table_of }
-import ./scene { SceneError }
+import ./scene { SceneError, last_tick }
 import ./screening { AnyFilm, Sample, Screening }
 
 // Returns where a planet is in the overhead view. Home is planet 0.
@@ -246,4 +248,24 @@ test "neighbors that turn at the same instant each get their own marks" {
     Screening(table_of([circle(1.0, -160.0), circle(4.0, -20.0), circle(4.0, -20.0)]), 0.0, 320.0)
   expect marks_in(show.view("sky-map")).map(mark => show.planet_of(mark)) == [1, 2, 1, 2]
   expect_the_rules(show)
+}
+
+test "a turn in the film's very last tick leaves only its own heading and caption on show" {
+  // The neighbor is only just slower than home as they pass, so its loop is short.
+  table = table_of([circle(1.0, -100.0), Elements { ..circle(2.0, -50.0), period: 721.0 }])
+  var without = 100.0, with_turn = 110.0
+  for _ in 0..30 {
+    days = (without + with_turn) / 2.0
+    scene = pair(table[0].elements, table[1].elements, days)
+    if reversals.find_courses(scene)[0].turns.size == 2 { with_turn = days } else { without = days }
+  }
+
+  show = Screening(table, 0.0, with_turn)
+  expect show.film.reversals[1].tick == last_tick
+  on_show = [`swinging-back`, `going backward`, `going forward`, `caption`].map(class => {
+    parts(show.svg, "<g class=\"{class}\"").count(part => Track(part).is_shown(0.99))
+  })
+
+  // There's a globe on the map, and one in the close-up.
+  expect on_show == [0, 0, 2, 1]
 }

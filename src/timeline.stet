@@ -29,7 +29,11 @@ fn draw_captions(film: Film, animator: Animator) -> List<Html> {
     next_tick = film.reversals.get(reversal.number)?.tick else last_tick
     stale_at = min(next_tick, reversal.tick + caption_ticks)
     last = film.frames.partition_point(tick => tick < stale_at)
-    spell = animator.spell(film.frame_at(reversal.tick), last)
+    spell = animator.spell(
+      film.frame_at(reversal.tick),
+      last,
+      is_replaced: reversal.number < film.reversals.size,
+    )
     words =
       label("heading", vec2(left + 30.0, caption_y + 7.0), wording.sentence(film.scene, reversal))
     caption: Html = "{marks.badge(film, reversal, vec2(left + 10.0, caption_y))}{words}"

@@ -24,8 +24,14 @@ fn strokes(chart: Chart, first: Size, path: [Direction]) -> List<Stroke> {
 }
 
 // Each stroke has its own copy of the traveler, so none has to jump from one edge to the other.
-fn Stroke.carry(self, animator: Animator, class: Str, traveler: Html) -> Html {
-  spell = animator.spell(@first, @first + @points.size - 1)
+fn Stroke.carry(
+  self,
+  animator: Animator,
+  class: Str,
+  traveler: Html,
+  is_replaced: Bool = false,
+) -> Html {
+  spell = animator.spell(@first, @first + @points.size - 1, is_replaced)
   animator.show(class, [spell], animator.move("traveler", @first, @points, traveler))
 }
 
@@ -57,7 +63,8 @@ pub fn draw_neighbor(
     for stroke in strokes(chart, stretch.first, path[stretch.first..stretch.last + 1]) {
       trail = animator.trace("trail {way}", stroke.first, stroke.points)
       trails.push(if fades_at is some(frame) { animator.fade(frame, trail) } else { trail })
-      globes.push(stroke.carry(animator, "going {way}", globe(neighbor, stretch.heading)))
+      traveler = globe(neighbor, stretch.heading)
+      globes.push(stroke.carry(animator, "going {way}", traveler, stretch.ends_in_turn))
     }
   }
 
