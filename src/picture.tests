@@ -4,11 +4,11 @@ import vectors { vec2 }
 import ./drawing { Point }
 import ./kepler { Elements }
 import ./pace { Slowdown }
-import ./player { Track, attribute, marks_in, numbers, parts, view }
+import ./player { Track, attribute, badges_in, is_covered, marks_in, numbers, parts, view }
 import ./reversals
 import ./samples { AnyOrbit, circle, from_earth, pair, table_of }
 import ./scene { SceneError, last_tick }
-import ./screening { AnyFilm, Sample, Screening }
+import ./screening { AnyFilm, Sample, Screening, solar }
 
 // Returns where a planet is in the overhead view. Home is planet 0.
 fn orbiting(svg: Str, planet: Size, time: F64) -> Point {
@@ -268,4 +268,14 @@ test "a turn in the film's very last tick leaves only its own heading and captio
 
   // There's a globe on the map, and one in the close-up.
   expect on_show == [0, 0, 2, 1]
+}
+
+test "from Saturn, each of Mercury's many numbers can be read in both views as it appears" {
+  set_time_limit(120s)
+  show = Screening(solar(["Saturn", "Mercury"]), 0.0, 6000.0)
+  for id in ["overhead", "sky-map"] {
+    badges = badges_in(show.view(id))
+    expect badges.size > 130
+    for i, badge in badges { expect not is_covered(badges, i, badge.time) }
+  }
 }

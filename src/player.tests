@@ -90,6 +90,24 @@ pub fn marks_in(svg: Str) -> List<SeenMark> {
   })
 }
 
+pub data SeenBadge { number: Text, time: F64, at: Point, radius: F64 }
+
+// Returns the badges of a view's marks, from the bottom of the pile to the top.
+pub fn badges_in(svg: Str) -> List<SeenBadge> {
+  parts(svg, `<g class="mark"`).map(mark => {
+    (time, badge) = (Track(mark).times[1], parts(mark, `<g class="badge `)[0])
+    SeenBadge { number: words(badge), time, at: center(badge), radius: number(badge, "r") }
+  })
+}
+
+// Whether any of a badge is under another one at this time.
+pub fn is_covered(badges: [SeenBadge], index: Size, time: F64) -> Bool {
+  badge = badges[index]
+  badges[index + 1..].any(above => {
+    above.time <= time and (above.at - badge.at).length() < above.radius + badge.radius
+  })
+}
+
 // A path that a sliding dash reveals. `lengths` says how far along it each corner is.
 pub data Trail { corners: List<Point>, lengths: List<F64>, dash: F64, offset: Track }
 
