@@ -32,6 +32,7 @@
 - Time is cut into ten million ticks, about as fine as a browser's animation clock, and reversals
   are located to one tick. So a planet that goes more than about a quarter of a degree around the
   Sun in a tick is refused, as is a neighbor that passes home within one tick's travel.
-- Where there's no room left for a mark's number, it overlaps others and isn't left out.
+- Where there's no room left near a mark for its number, that and the later ones go on top of older
+  numbers, clear of the latest six. None is left out.
 - Names of planets and columns ignore the case of ASCII letters. A repeated name, an unknown column
   and an `--out` that would overwrite the orbits are refused.

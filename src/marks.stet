@@ -9,19 +9,23 @@ import ./reversals { Reversal }
 
 pub const badge_radius = 10.0
 
+// In a crowded view, a new badge keeps clear of this many from before its own instant.
+const latest_kept_clear = 6
+
 // Where a reversal happens in a view, and the unit vector toward where its badge would best go.
 pub data Spot { at: Point, outward: Point }
 
-data Mark { reversal: Reversal, spot: Spot, badge: Point }
+// The badges of one layer don't overlap.
+data Mark { reversal: Reversal, spot: Spot, badge: Point, layer: Int }
 
 // Tries rings around the spot, from the inside out, and each from its outward side.
-fn find_room(spot: Spot, is_free: fn(Point) -> Bool) -> Point? {
+fn find_room(spot: Spot, taken: [Point], allows: fn(Point) -> Bool) -> Point? {
   for ring in 1..=8 {
     for step in 0..16 {
       angle = tau / 16.0 * F64(if step % 2 == 0 { step / 2 } else { -(step + 1) / 2 })
       way = spot.outward.rotate(vec2(angle.cos(), angle.sin()))
       badge = spot.at + way.scale(2.3 * badge_radius * F64(ring))
-      if is_free(badge) { return badge }
+      if is_clear(badge, taken, 2.2 * badge_radius) and allows(badge) { return badge }
     }
   }
 
@@ -33,7 +37,8 @@ fn is_clear(badge: Point, others: [Point], distance: F64) -> Bool {
 }
 
 // Places each badge near its spot, where the view `allows` it, and clear of other badges and spots.
-// Where there's no room left, they overlap, since leaving one out would leave its twin alone.
+// Leaving one out would leave its twin alone, so one that finds no room starts a new layer, which
+// may cover the older badges.
 fn arrange(
   reversals: [Reversal],
   allows: fn(Point) -> Bool,
@@ -46,17 +51,20 @@ fn arrange(
 
   spots = reversals.map(reversal => locate(reversal))
   points = spots.map(spot => spot.at)
-  var marks = List<Mark>(), taken = List<Point>()
+  var marks = List<Mark>(), taken = List<Point>(), layer = 0
   for i, reversal in reversals {
     spot = spots[i]
-    room = find_room(spot, badge => {
-      allows(badge)
-        and is_clear(badge, taken, 2.2 * badge_radius)
-        and is_clear(badge, points, 1.3 * badge_radius)
-    })
+    var room = find_room(spot, taken, at => allows(at) and is_clear(at, points, 1.3 * badge_radius))
+    if room is none {
+      layer += 1
+      tied = marks.count(mark => mark.reversal.tick == reversal.tick)
+      taken = copy taken.last_items(latest_kept_clear + tied)
+      room = find_room(spot, taken, allows)
+    }
 
-    if room is some(badge) { taken.push(badge) }
-    marks.push(Mark { reversal, spot, badge: room else spot.at })
+    place = room else spot.at
+    taken.push(place)
+    marks.push(Mark { reversal, spot, badge: place, layer })
   }
 
   marks
@@ -71,8 +79,8 @@ pub fn badge(film: Film, reversal: Reversal, at: Point) -> Html {
     """
 }
 
-// Each mark appears as its reversal happens, and stays. The later ones are drawn first, because
-// their leaders reach farther, and would otherwise cross out the numbers of earlier ones.
+// Each mark appears as its reversal happens, and stays. In a layer the later ones are drawn first,
+// because their leaders reach farther, and would otherwise cross out the numbers of earlier ones.
 pub fn draw(
   film: Film,
   animator: Animator,
@@ -80,7 +88,8 @@ pub fn draw(
   allows: fn(Point) -> Bool,
   locate: fn(Reversal) -> Spot,
 ) -> List<Html> {
-  arrange(reversals, allows, locate).reversed().map(mark => {
+  marks = arrange(reversals, allows, locate).sorted_by(mark => (mark.layer, -mark.reversal.number))
+  marks.map(mark => {
     (reversal, at) = (mark.reversal, mark.spot.at)
     color = film.scene.neighbors[reversal.neighbor].color
     toward_badge = mark.badge - at

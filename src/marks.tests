@@ -24,8 +24,10 @@ test "badges for one spot keep apart, and inside the view" {
   }
 }
 
-test "a badge that finds no room sits on its spot" {
-  expect crowd(200).last() == vec2(360.0, 100.0)
+test "a badge that the view allows nowhere sits on its spot" {
+  reversal = Reversal { number: 1, neighbor: 0, tick: 0, heading: :backward }
+  spot = Spot { at: vec2(360.0, 100.0), outward: vec2(1.0, 0.0) }
+  expect arrange([reversal], _ => false, _ => spot).map(mark => mark.badge) == [spot.at]
 }
 
 type Count = Int where 0 <= it <= 200

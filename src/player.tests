@@ -70,9 +70,9 @@ pub fn SeenMark.is_twin_of(self, other: SeenMark) -> Bool {
   SeenMark { ..self, spot: other.spot } == other
 }
 
-// Returns a view's marks, from the first to appear to the last. Each has to stay once it's there.
+// Returns a view's marks, in the order of their numbers. Each has to stay once it's there.
 pub fn marks_in(svg: Str) -> List<SeenMark> {
-  parts(svg, `<g class="mark"`).reversed().map(mark => {
+  marks = parts(svg, `<g class="mark"`).map(mark => {
     (track, badge) = (Track(mark), parts(mark, `<g class="badge `)[0])
     expect track.values == ["none", "inline"]
 
@@ -88,6 +88,8 @@ pub fn marks_in(svg: Str) -> List<SeenMark> {
       is_forward: badge.starts_with("forward"),
     }
   })
+
+  marks.sorted_by(mark => mark.number.to_int() else panic("a mark has a number"))
 }
 
 pub data SeenBadge { number: Text, time: F64, at: Point, radius: F64 }
