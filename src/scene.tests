@@ -1,5 +1,6 @@
 import ./almanac
 import ./kepler { Elements }
+import ./reversals
 import ./samples { AnyOrbit, circle, pair, solar_system, table_of }
 
 fn choose(choices: Choices) -> Scene { Scene(planets.parse(solar_system), choices) }
@@ -25,6 +26,16 @@ test "a choice of planets that leaves nothing to see is refused" {
 
 test "planets with the same period get a few orbits" {
   expect pair(circle(1.0, 0.0), circle(1.0, 60.0), none).days == 8.0 * 360.0
+}
+
+fn turns(scene: Scene, neighbor: Size) -> Text {
+  reversals.find_courses(scene)[neighbor].turns.map(turn => turn.heading.name).join(" ")
+}
+
+test "without a number of days, a comet like Encke gets a whole loop" {
+  table = planets.parse("{solar_system}Encke, 2.215, 0.848, 11.8, 1204, 334.6, 161.1, 149,")
+  scene = Scene(table, Choices { home: "Earth", watched: ["Encke"], first_day: 951.0 })
+  expect turns(scene, 0).contains("backward forward")
 }
 
 test "home goes counterclockwise in a flat orbit, and distances are kept" (
