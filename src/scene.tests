@@ -38,6 +38,22 @@ test "without a number of days, a comet like Encke gets a whole loop" {
   expect turns(scene, 0).contains("backward forward")
 }
 
+test "without a number of days, each neighbor that loops within eight orbits is seen to" (
+  orbits: [AnyOrbit; 3],
+  first_day: i16,
+) {
+  table = table_of(orbits.map(orbit => orbit.elements()))
+  choices = Choices { home: "Home", first_day: F64(first_day) }
+  scene = Scene(table, choices)
+  limits = table[1..].map(other => 8.0 * min(table[0].elements.period, other.elements.period))
+  expect limits.any(days => scene.days <= days)
+  for neighbor, days in limits {
+    if turns(Scene(table, Choices { ..choices, days }), neighbor).contains("backward forward") {
+      expect turns(scene, neighbor).contains("backward forward")
+    }
+  }
+}
+
 test "home goes counterclockwise in a flat orbit, and distances are kept" (
   home: AnyOrbit,
   other: AnyOrbit,
