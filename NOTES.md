@@ -25,8 +25,9 @@
 - A neighbor that only pauses doesn't reverse. One that's already going backward on the first day
   gets no mark until it turns.
 - Reversals at the same instant are numbered in the order of the file's rows.
-- Without `--days`, the film is long enough for a whole loop of each neighbor, but no neighbor asks
-  for more than eight orbits of the faster of itself and home.
+- Without `--days`, the film is long enough for each neighbor to turn backward and then forward
+  again. But no neighbor asks for more than eight orbits of the faster of itself and home, and the
+  search for its loop ends where the two become too fast to follow.
 - The film rests on its last frame for three seconds after `--seconds`, and then starts again. A
   viewer that doesn't animate shows that last frame.
 - Time is cut into ten million ticks, about as fine as a browser's animation clock, and reversals

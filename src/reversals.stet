@@ -217,6 +217,11 @@ pub fn find_courses(scene: Scene) -> List<Course> {
   })
 }
 
+// Whether the neighbor turns backward, and then forward again.
+pub fn Course.has_whole_loop(self) -> Bool {
+  @turns.size >= if @first_heading == :forward { 2 } else { 3 }
+}
+
 // Numbers all the turns from 1, in order of time. A tie goes to the neighbor that's listed first.
 pub fn numbered(courses: [Course]) -> List<Reversal> {
   claim result.size == courses.sum(course => course.turns.size)

@@ -2,6 +2,7 @@
 import math { tau }
 import ./kepler { Magnitude, Motion, Orbit }
 import ./planets { Planet }
+import ./reversals
 
 // The days shown are cut into ticks. A browser keeps an animation's times to about seven digits, so
 // it couldn't tell finer ones apart.
@@ -50,12 +51,21 @@ fn find_planet(table: [Planet], name: Str) -> Planet {
   table.first_where(planet => planet.is_called(name)) else fail SceneError.no_such_planet(name)
 }
 
-// One planet laps the other once in each synodic period, and they pass for less than half of it. So
-// one and a half of those hold a whole loop. Planets with nearly the same period may take almost
-// forever to lap, so they get a few orbits.
-fn days_for_a_loop(home_period: F64, neighbor_period: F64) -> F64 {
-  synodic_period = 1.0 / (1.0 / home_period - 1.0 / neighbor_period).abs()
-  min(1.5 * synodic_period, 8.0 * min(home_period, neighbor_period))
+// One planet laps the other once in each synodic period. On round orbits they pass for less than
+// half of it, so one and a half of those hold a whole loop. Other orbits may need longer. Planets
+// with nearly the same period may take almost forever to lap, so they get a few orbits.
+fn days_for_a_loop(home: Body, neighbor: Body, first_day: F64) -> F64 {
+  synodic_period = 1.0 / (1.0 / home.orbit.period - 1.0 / neighbor.orbit.period).abs()
+  most = 8.0 * min(home.orbit.period, neighbor.orbit.period)
+  usual = min(1.5 * synodic_period, most)
+  var trial = Scene { home, neighbors: [neighbor], first_day, days: usual }
+  loop {
+    // A longer film is no use if it would be refused, or have no loop either.
+    courses = reversals.find_courses(trial) catch SceneError.too_fast(_) { return usual }
+    if courses[0].has_whole_loop() { return trial.days }
+    if trial.days == most { return usual }
+    trial.days = min(1.25 * trial.days, most)
+  }
 }
 
 pub fn Scene.new(table: [Planet], choices: Choices) -> Scene {
@@ -70,17 +80,12 @@ pub fn Scene.new(table: [Planet], choices: Choices) -> Scene {
   )
   if neighbors.is_empty() { fail SceneError.no_neighbor(home.name) }
 
-  var loop_days = 0.0
-  for neighbor in neighbors {
-    loop_days = max(loop_days, days_for_a_loop(home.elements.period, neighbor.elements.period))
-  }
-
-  Scene {
-    home: seen_from_above(home, home, choices.first_day),
-    neighbors: neighbors.map(neighbor => seen_from_above(neighbor, home, choices.first_day)),
-    first_day: choices.first_day,
-    days: choices.days else loop_days,
-  }
+  home_body = seen_from_above(home, home, choices.first_day)
+  bodies = neighbors.map(neighbor => seen_from_above(neighbor, home, choices.first_day))
+  days = choices.days
+    else bodies.map(body => days_for_a_loop(home_body, body, choices.first_day)).max()
+    else panic("there's a neighbor")
+  Scene { home: home_body, neighbors: bodies, first_day: choices.first_day, days }
 }
 
 fn seen_from_above(planet: Planet, home: Planet, first_day: F64) -> Body {

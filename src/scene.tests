@@ -54,6 +54,13 @@ test "without a number of days, each neighbor that loops within eight orbits is 
   }
 }
 
+test "a film isn't made longer for a loop that never comes, or to where it would be refused" {
+  shape = each(0.0, 0.99999)
+  home = Elements { ..circle(0.001, 0.0), period: 360.0 }
+  scene = pair(home, Elements { ..circle(10.0, 180.0), shape, period: 1800.0 }, none)
+  expect scene.days.is_near(1.5 * 450.0, 1e-9) and turns(scene, 0) == ""
+}
+
 test "home goes counterclockwise in a flat orbit, and distances are kept" (
   home: AnyOrbit,
   other: AnyOrbit,
