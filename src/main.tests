@@ -1,5 +1,5 @@
 // These tests run the real main on a simulated machine.
-import server/scenarios { CommandResult, read_file, run_command }
+import server/scenarios { CommandResult, read_file, run_command, write_file }
 import ./player { attribute }
 import ./samples { from_earth, solar_system }
 
@@ -30,6 +30,15 @@ test "the reversals are listed in order" with scenarios {
     ) == CommandResult { stdout: early_2027 }
     expect run_command("solar.csv --home Earth --watch Venus --days 10 --list")
       == CommandResult { stdout: "Seen from Earth, no neighbor reverses in these days\n" }
+  })
+}
+
+test "a turn just before day 0 isn't said to be on day -0" with scenarios {
+  orbits = "name,size,shape,tilt,period,start\nA,1,0,0,365,0\nB,1.5,0,0,687,17.08\n"
+  with_tool(() => {
+    write_file("near.csv", orbits)
+    expect run_command("near.csv --home A --from -100 --list").stdout.lines()[0]
+      == "1. Day 0.0: B stops and turns backward"
   })
 }
 
