@@ -3,18 +3,23 @@ import printf
 import ./reversals { Reversal }
 import ./scene { Scene }
 
-// Gives a number without trailing zeros, and never as -0.
-pub fn rounded(number: F64, places: Int) -> Text {
+// Gives a number to this many places, and never as -0.
+fn fixed(number: F64, places: Int) -> Text {
   text = number.to_fixed(places)
-  short = if places > 0 { text.trim_end_chars("0").trim_suffix(".") } else { text[..] }
-  if short == "-0" { "0" } else { short }
+  if text.to_float() == 0.0 { text.trim_prefix("-") } else { text }
+}
+
+// The same, without trailing zeros.
+pub fn rounded(number: F64, places: Int) -> Text {
+  text = fixed(number, places)
+  if places > 0 { text.trim_end_chars("0").trim_suffix(".") } else { text }
 }
 
 // Returns how many decimal places it takes to tell apart numbers that differ by `step`.
 pub fn places_for(step: F64) -> Int { (-step.log10()).ceil().to_int_clamped(0, 100) }
 
 pub fn sentence(scene: Scene, reversal: Reversal) -> Text {
-  day = scene.day(reversal.tick).to_fixed(places_for(scene.days / 10_000.0))
+  day = fixed(scene.day(reversal.tick), places_for(scene.days / 10_000.0))
   "Day {day}: {scene.neighbors[reversal.neighbor].name} stops and turns {reversal.heading.name}"
 }
 
@@ -30,6 +35,13 @@ pub fn listing(scene: Scene, all: [Reversal]) -> Text {
   }
 
   lines.map(line => "{printf.replace_control_chars(line)}\n").join("")
+}
+
+test fixed {
+  -0.4, 0    => "0"
+  -0.04, 1   => "0.0"
+  -0.06, 1   => "-0.1"
+  -1e-20, 20 => "-0.00000000000000000001"
 }
 
 test rounded {
