@@ -109,11 +109,13 @@ pub fn Film.new(scene: Scene, slowdown: Slowdown) -> Film {
     }
   }
 
-  // A step that's 4% of the days from every reversal isn't slowed at all.
+  // A step isn't slowed at all if it's 4% of the days from every reversal, or where they're many, a
+  // third of the days' share that each one has.
   claim if succeeds {
     every i in 1..result.frames.size {
       if every reversal in result.reversals {
-        gap(reversal.tick, result.frames[i - 1], result.frames[i]) >= last_tick / 25
+        gap(reversal.tick, result.frames[i - 1], result.frames[i])
+          >= max(last_tick / max(3 * result.reversals.size, 25), 1)
       } {
         result.beats[i] - result.beats[i - 1]
           == (result.frames[i] - result.frames[i - 1]) * full_speed

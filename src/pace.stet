@@ -18,7 +18,7 @@ pub type Pace { pub readonly reversals: List<Tick>, reach: Reach, pub readonly s
 
 pub fn Pace.new(reversals: [Tick], slowdown: Slowdown) -> Pace {
   claim is_permutation(result.reversals, reversals) and result.slowdown == slowdown
-  claim last_tick / max(3 * reversals.size, 25) <= result.reach <= last_tick / 25
+  claim result.reach == max(last_tick / max(3 * reversals.size, 25), 1)
 
   // Where reversals are many, the reach shrinks, so that about a third of the days or more still
   // go by at full speed. If everything were slow, nothing would seem to be.
