@@ -74,6 +74,10 @@ spec fn is_on_map(leg: Leg, frame: Int) -> Bool {
     and -half_circle <= leg.offsets[frame - leg.first] < half_circle
 }
 
+spec fn has_step_to(leg: Leg, frame: Int) -> Bool {
+  leg.first < frame < leg.first + leg.offsets.size
+}
+
 // Cuts a path where it crosses the edge of a map that's centered on `middle`. The step that crosses
 // is in two legs: one runs off the map, while the other comes on from the far side.
 pub fn legs(path: [Longitude], middle: Longitude) -> List<Leg> {
@@ -81,6 +85,11 @@ pub fn legs(path: [Longitude], middle: Longitude) -> List<Leg> {
   claim every leg in result { follows(leg, path, middle) }
   claim every frame in 0..path.size {
     any leg in result { is_on_map(leg, frame) }
+  }
+
+  // No step is left out, so a trail has no gaps.
+  claim every frame in 1..path.size {
+    any leg in result { has_step_to(leg, frame) }
   }
 
   var finished = List<Leg>(), leg = Leg { first: 0, offsets: [drift(middle, path[0])] }
