@@ -5,6 +5,13 @@
   numbered marks: one where the planet turns backward, and one where it turns forward again.
 - **Backward compared with what?** We measure along the home planet's own orbital plane, and
   "forward" is the way that the Sun moves through the home planet's sky.
+- **Should a huge film be refused?** We set no limit and give no warning. With nine planets and no
+  `--watch` or `--days`, the view from Neptune takes 1.4 GB. The default could be shortened, at the
+  cost of the slow neighbors' loops.
+- **Should each turn's caption stay up long enough to read?** We show only the latest caption and
+  the nearest close-up. Of two turns at one instant, both get marks but only the later gets a
+  caption, and turns that are close get a brief one. Captions could be stacked, or playback could
+  slow further.
 
 ## Rules that must always hold
 1. Every planet is where Kepler's equation puts it.
@@ -21,6 +28,9 @@
   counterclockwise. Sky latitudes are measured from that plane too.
 - East is to the left in the sky, and the map's edge is at longitude 0. Heights are stretched to
   fit, and each chart says by how much. The stars are invented.
+- A neighbor that passes straight over home's pole jumps half a circle in longitude, so its trail
+  runs along the top or the bottom of the map.
+- The palette has eight colors, so without a `color` the ninth row looks like the first.
 - Periods are used as given, even if they don't fit Kepler's third law.
 - A neighbor that only pauses doesn't reverse. One that's already going backward on the first day
   gets no mark until it turns.

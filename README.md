@@ -35,6 +35,10 @@ They're a CSV file with a row for each planet. The first five columns are requir
 | start | Its mean longitude on day 0 (default 0) |
 | color | As in `#ff8266` (default: one from a palette) |
 
+As in an almanac, `perihelion` and `start` are the node's longitude plus an angle along the orbit,
+the way that the planet goes. So with a tilt of 180 and a node of 0, a `perihelion` of 90 points to
+longitude 270. If your source gives an "argument of perihelion", add the node to it.
+
 The exit code is 2 if the input or an option is refused, and 3 if the output can't be written.
 
 ## What's proved
@@ -49,15 +53,16 @@ proof reaches the floating-point astronomy before them, or the SVG after them.
   That the views draw each frame at its time is only tested.
 - **The map's edge.** A step of under half a circle keeps its size and direction across the edge.
   A path that's cut at the edge keeps to the planet's own longitudes and steps, so it never jumps
-  back across the map, and each of its frames is on the map. Turning those into pixels is only tested.
+  back across the map. It loses no step, and each of its frames is on the map. Turning those into
+  pixels is only tested.
 - **Marks.** Every turn gets one number, from 1 in order of time, and has a frame at its instant. A
   neighbor's backward and forward stretches run from turn to turn, and cover the film. Laying out a
   view's marks drops none and adds none, however crowded it is. That each view is given all the
   reversals, and puts them in the right places, is only tested.
 - **Pace.** The steps into and out of a reversal play `--slow` times slower than full speed, and
   steps that are over 4% of the days from every reversal play at full speed. Playback is at least
-  halfway slowed within 2% of the days from a reversal. With over eight reversals, that shrinks to a
-  sixth of the days divided by their number. Turning the pace into seconds is only tested.
+  halfway slowed within 2% of the days from a reversal. With over eight reversals, those shrink to a
+  third and a sixth of the days divided by their number. Turning the pace into seconds is only tested.
 
 The compiler also checks that making the output reads no clock, file or system randomness, so it
 depends only on the orbits and the options.
@@ -76,11 +81,13 @@ depends only on the orbits and the options.
     nothing streaks across it.
   - Twin marks appear together under the planet, at each turn and nowhere else, and playback slows
     there.
+  - In a crowded view, a new number doesn't appear under an older one.
   - The timeline's needle, bars and captions are on their days.
   - A viewer that doesn't animate gets the last frame.
+- That a film without `--days` holds a whole loop of each neighbor, within NOTES.md's limit.
 - That the seed changes only the stars, and that each option reaches the picture.
 - Playback in a real browser, for one film and in Chromium alone. test/browser.py is skipped where
   Chromium doesn't run.
 
 When a view looks up a reversal's frame, it also checks at run time that it got that very instant.
-Nothing checks that the picture is pleasant to look at, or that its labels don't overlap.
+Nothing checks that the picture is pleasant to look at, or that names and headings don't overlap.
