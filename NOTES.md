@@ -1,17 +1,7 @@
 # Notes
 
 ## Open questions about the spec
-- **Is a "reversal" one turn, or a whole backward stretch?** We take each turn, so a loop has two
-  numbered marks: one where the planet turns backward, and one where it turns forward again.
-- **Backward compared with what?** We measure along the home planet's own orbital plane, and
-  "forward" is the way that the Sun moves through the home planet's sky.
-- **Should a huge film be refused?** We set no limit and give no warning. With nine planets and no
-  `--watch` or `--days`, the view from Neptune takes 1.4 GB. The default could be shortened, at the
-  cost of the slow neighbors' loops.
-- **Should each turn's caption stay up long enough to read?** We show only the latest caption and
-  the nearest close-up. Of two turns at one instant, both get marks but only the later gets a
-  caption, and turns that are close get a brief one. Captions could be stacked, or playback could
-  slow further.
+None.
 
 ## Rules that must always hold
 1. Every planet is where Kepler's equation puts it.
@@ -22,8 +12,16 @@
 5. Each numbered mark on an orbit has exactly one twin on the sky map, for the same reversal.
 6. Playback slows around every reversal, and time never stops or runs backward on the way.
 7. The same orbits, options and seed give the same picture, and the seed changes only the stars.
+8. A picture has every one of its reversals, at most 200, or it's refused and nothing is written.
+9. Each turn's caption appears with its marks and stays for at least three seconds, unless three
+   later ones have appeared.
+10. What limits a picture never limits or changes `--list`.
 
 ## Other rules
+- A reversal is each turn, so a loop has two numbered marks: one where the planet turns backward,
+  and one where it turns forward again.
+- Backward is measured in home's orbital plane, and forward is the way that the Sun moves through
+  home's sky.
 - The overhead view looks straight down on the home planet's orbit, in which home goes
   counterclockwise. Sky latitudes are measured from that plane too.
 - East is to the left in the sky, and the map's edge is at longitude 0. Heights are stretched to
