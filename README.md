@@ -17,8 +17,10 @@ The last prints the reversals in place of the picture, and `--help` lists the op
     2. Day 90.51: Mars stops and turns forward
 
 Day 0 of examples/solar-system.csv is 1 January 2027. One to three neighbors make the clearest
-picture, since the orbits are drawn to scale. Mars's two loops take 300 KB, and a century of all
-five neighbors takes 130 MB, so use `--watch` and `--days` to keep a film small.
+picture, since the orbits are drawn to scale.
+
+A picture can have at most 200 reversals. One that would have more is refused, and nothing is
+written, so use `--watch` and `--days` to keep a film small. `--list` has no such limit.
 
 ## The orbits
 They're a CSV file with a row for each planet. The first five columns are required.

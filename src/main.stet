@@ -16,6 +16,7 @@ import ./wording
 type Day = F64 where -1e30 <= it <= 1e30, "must be from -1e30 to 1e30"
 
 // Writes an animated SVG that shows why planets seem to go backward among the stars.
+// A picture can have at most 200 reversals, and --list any number.
 data Options {
   orbits: cli.File,    // a CSV file with the columns name, size, shape, tilt and period
   home: Text,          // the planet to look from
@@ -70,6 +71,9 @@ fn report(exit_code: u8, message: Str) -> u8 {
 }
 
 fn main() -> u8 {
+  // A refusal prints nothing on standard output, and leaves --out alone.
+  claim before io.save_or_print(_, _) { make returned _ }
+
   options = cli.read<Options>("backward") catch e { return cli.report(e) }
   output = make(options) catch e { return report(2, "{e}") }
   io.save_or_print(options.out?.path(), add => add(output)) catch e { return report(3, "{e}") }

@@ -70,6 +70,41 @@ test "the picture is printed or saved, and a refusal leaves files alone" with sc
   })
 }
 
+fn too_many(count: Int) -> CommandResult {
+  advice = "Try --watch to show fewer neighbors, or fewer --days"
+  refusal("the picture would have {count} reversals, and the limit is 200. {advice}")
+}
+
+test "a picture of over 200 reversals is refused and not written, but they can be listed"
+    with scenarios {
+  set_time_limit(120s)
+  orbits = "name,size,shape,tilt,period,start\nHome,1,0,0,360,0\nQuick,0.4,0,7,90,180\n"
+  listed = List.filled_by(201, i => {
+    (day, way) = if i % 2 == 0 { (48, "backward") } else { (72, "forward") }
+    "{i + 1}. Day {day + i / 2 * 120}: Quick stops and turns {way}\n"
+  })
+
+  with_tool(() => {
+    write_file("pair.csv", orbits)
+    write_file("kept.svg", "an earlier film")
+    command = "pair.csv --home Home --days 12060"
+    for out in ["", "-o kept.svg", "-o new.svg"] {
+      expect run_command("{command} {out}") == too_many(201)
+    }
+
+    expect read_file("kept.svg") == "an earlier film" and read_file("new.svg") is none
+    expect run_command("{command} --list") == CommandResult { stdout: listed.join("") }
+  })
+}
+
+test "the limit holds without --days too, and --help gives it" with scenarios {
+  set_time_limit(120s)
+  with_tool(() => {
+    expect run_command("solar.csv --home Saturn") == too_many(428)
+    expect run_command("--help").stdout.contains("at most 200 reversals")
+  })
+}
+
 test "each option reaches the picture, and the defaults are those of --help" with scenarios {
   scene = from_earth(["Mars"], -20.0, 200.0)
   with_tool(() => {

@@ -14,10 +14,25 @@ const style: Html = embed "style.svg"
 
 const explanation = "No planet really turns around. When one overtakes another, the sight line between them swings the other way for a while."
 
+// With more, the numbers bury the sky, and the file is too big to show.
+const max_reversals = 200
+
+pub data TooManyReversals { count: Int }
+
+pub TooManyReversals is Shown {
+  fn text(self) -> Text {
+    advice = "Try --watch to show fewer neighbors, or fewer --days"
+    "the picture would have {@count} reversals, and the limit is {max_reversals}. {advice}"
+  }
+}
+
 // Each reversal adds time, so that a busy film isn't rushed.
 fn default_seconds(film: Film) -> Seconds { 18 + 3 * film.reversals.size }
 
 pub fn draw(film: Film, stars: [Direction], seconds: Seconds?) -> Text {
+  claim fails == (film.reversals.size > 200)
+
+  if film.reversals.size > max_reversals { fail TooManyReversals { count: film.reversals.size } }
   animator = Animator(film, seconds else default_seconds(film))
   loops = close_ups.plan(film)
   title = "Why planets go backward, as seen from {film.scene.home.name}"

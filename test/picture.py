@@ -46,7 +46,7 @@ draw("Home,1e30,0.5,90,1e29,1\nNear,1e-30,0,0,1e30,5\n", "--from", "-1e30")
 draw("Home,1,0,0,365,5\nComet,10,0.999,20,11000,0\n")
 draw("Home,1,0,0,365,5\nOther,2,0,0,900,0\n", "--days", "1e-30")
 
-# A century has 315 loops of a planet like Mercury, and far more marks than there's room for.
-svg = draw("Home,1,0,0,365.25,0\nQuick,0.39,0.2,7,88,180\n", "--days", "36518")
+# The largest picture has 200 reversals, and far more marks than there's room for.
+svg = draw("Home,1,0,0,360,0\nQuick,0.4,0,7,90,180\n", "--days", "12000")
 for view in ["overhead", "sky-map", "close-ups"]:
-    assert mark_numbers(svg, view) == list(range(1, 631)), view
+    assert mark_numbers(svg, view) == list(range(1, 201)), view
