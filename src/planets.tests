@@ -1,3 +1,6 @@
+import vectors { Vec3, vec3 }
+import ./samples { solar_system }
+
 const header = "name,size,shape,tilt,period\n"
 
 fn complaint(text: Str) -> Text {
@@ -55,4 +58,39 @@ test "a color can't carry anything else into the picture" {
 test "repeated names and unknown columns are refused" {
   expect parse("{header}Mars,1,0,0,1\nmars,2,0,0,3") fails TableError.repeated_name("mars")
   expect parse("name,size,shape,tilt,period,nodes\n") fails TableError.unknown_column("nodes")
+}
+
+// Returns the colors of a table whose rows have these in their cells, which may be empty.
+fn colors_for(cells: [Text]) -> List<Text> {
+  rows = List.filled_by(cells.size, i => "P{i},1,0,0,1,{cells[i]}\n")
+  parse("name,size,shape,tilt,period,color\n{rows.join("")}").map(planet => planet.color)
+}
+
+// Returns a color in CIELAB, where distances are about as the eye sees them. A difference of 2 can
+// just be seen, and lightness runs from 0 to 100.
+fn as_seen(color: Str) -> Vec3<F64> {
+  [r, g, b] = color.bytes[1..].chunks(2).map(digits => {
+    share = F64(digits.parse_digits(16) else panic("it's a color")) / 255.0
+    if share <= 0.04045 { share / 12.92 } else { ((share + 0.055) / 1.055).pow(2.4) }
+  }) else panic("it has three parts")
+
+  [x, y, z] = [
+    (0.4124 * r + 0.3576 * g + 0.1805 * b) / 0.9505,
+    0.2126 * r + 0.7152 * g + 0.0722 * b,
+    (0.0193 * r + 0.1192 * g + 0.9505 * b) / 1.089,
+  ].map(t => if t > 0.008856 { t.cbrt() } else { 7.787 * t + 16.0 / 116.0 })
+    else panic("there are three")
+  vec3(116.0 * y - 16.0, 500.0 * (x - y), 200.0 * (y - z))
+}
+
+fn difference(a: Str, b: Str) -> F64 { (as_seen(a) - as_seen(b)).length() }
+
+test "the ninth planet doesn't get the first one's color" {
+  colors = colors_for(List.filled(9, ""))
+  expect colors[8] != colors[0]
+}
+
+test "a planet that's added to the example doesn't look like Earth, or any other" {
+  planets = parse("{solar_system}Pluto, 39.4821, 0.2488, 17.140, 90560, 110.30, 224.07, 278.13,")
+  for other in planets[..6] { expect difference(planets[6].color, other.color) > 40.0 }
 }
