@@ -94,3 +94,62 @@ test "a planet that's added to the example doesn't look like Earth, or any other
   planets = parse("{solar_system}Pluto, 39.4821, 0.2488, 17.140, 90560, 110.30, 224.07, 278.13,")
   for other in planets[..6] { expect difference(planets[6].color, other.color) > 40.0 }
 }
+
+type PaletteIndex = Int where 0 <= it < 12
+type Cell = empty | from_palette(PaletteIndex) | in_capitals(PaletteIndex) | other(u8, u8, u8)
+
+fn Cell.text(self) -> Text {
+  match self {
+    :empty => ""
+    :from_palette(i) => colors_for(List.filled(12, ""))[i]
+    :in_capitals(i) => Cell.from_palette(i).text().upper_ascii()
+    :other(r, g, b) => "#{r.hex(2)}{g.hex(2)}{b.hex(2)}"
+  }
+}
+
+test "a given color is kept, and in up to twelve rows any other is the row's own" (
+  drawn: [Cell; 12],
+  rest: List<Cell>,
+) {
+  all = drawn.map(cell => cell.text()) + rest.first_items(8).map(cell => cell.text())
+  for count in 0..=all.size {
+    colors = colors_for(all[..count])
+    expect colors.size == count
+    for i, color in colors {
+      if all[i] != "" {
+        expect color == all[i]
+      } else if count <= 12 {
+        expect colors.count(other => other.lower_ascii() == color.lower_ascii()) == 1
+      }
+    }
+  }
+}
+
+test "the last free color is found, whichever it is and wherever its row is" {
+  twelve = colors_for(List.filled(12, ""))
+  for free in 0..12 {
+    for row in 0..12 {
+      var cells = twelve.map(color => color.upper_ascii())
+      cells.swap(free, row)
+      cells[row] = ""
+      expect colors_for(cells)[row] == twelve[free]
+    }
+  }
+}
+
+test "twelve rows' colors are easy to tell from each other, the Sun and the sky" {
+  colors = colors_for(List.filled(12, ""))
+  for i, color in colors {
+    expect as_seen(color).x > as_seen("#04060f").x + 50.0
+    for other in colors[..i] { expect difference(color, other) > 28.0 }
+    expect difference(color, "#ffe9a3") > 15.0
+  }
+}
+
+test "up to eight rows with no colors keep the ones that they've always had" {
+  eight: List<Text> = [
+    "#5cb8ff", "#ff8266", "#8fe3b0", "#c9b8ff", "#ffc77d", "#f59ad0", "#6fe0e6", "#d3e37a",
+  ]
+
+  for count in 0..=8 { expect colors_for(List.filled(count, "")) == eight[..count] }
+}
