@@ -28,7 +28,8 @@ None.
   fit, and each chart says by how much. The stars are invented.
 - A neighbor that passes straight over home's pole jumps half a circle in longitude, so its trail
   runs along the top or the bottom of the map.
-- The palette has eight colors, so without a `color` the ninth row looks like the first.
+- A row without a `color` gets the palette's color for its position in the file. If that looks like
+  a given color, it gets the one that's least like any other row's.
 - Periods are used as given, even if they don't fit Kepler's third law.
 - A neighbor that only pauses doesn't reverse. One that's already going backward on the first day
   gets no mark until it turns.

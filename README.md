@@ -37,6 +37,9 @@ They're a CSV file with a row for each planet. The first five columns are requir
 | start | Its mean longitude on day 0 (default 0) |
 | color | As in `#ff8266` (default: one from a palette) |
 
+In a file of up to twelve rows, a planet without a `color` gets one that no other row has. Past
+twelve rows they may repeat. Given colors are used as they are, even if they repeat.
+
 As in an almanac, `perihelion` and `start` are the node's longitude plus an angle along the orbit,
 the way that the planet goes. So with a tilt of 180 and a node of 0, a `perihelion` of 90 points to
 longitude 270. If your source gives an "argument of perihelion", add the node to it.

@@ -1,9 +1,9 @@
 // Reads the table of planets that the user supplies.
 import csv
 import ./kepler { Degrees, Eccentricity, Elements, Magnitude }
+import ./palette { Color }
 
 type Name = Text where not it.is_blank(), "can't be blank"
-type Color = Text where is_color(it), "must be like #ff8266"
 
 pub data Planet { name: Text, color: Text, elements: Elements }
 
@@ -24,10 +24,6 @@ Row is csv.Csv
 const required_columns: List<Text> = ["name", "size", "shape", "tilt", "period"]
 const optional_columns: [Str] = ["node", "perihelion", "start", "color"]
 
-const palette: List<Text> = [
-  "#5cb8ff", "#ff8266", "#8fe3b0", "#c9b8ff", "#ffc77d", "#f59ad0", "#6fe0e6", "#d3e37a",
-]
-
 pub type TableError = unknown_column(Text) | repeated_name(Text)
 
 pub TableError is Shown {
@@ -42,14 +38,9 @@ pub TableError is Shown {
   }
 }
 
-fn is_color(text: Str) -> Bool {
-  digits = text.strip_prefix("#") else return false
-  digits.size == 6 and digits.bytes.all(digit => digit.to_digit(16) is not none)
-}
-
 pub fn Planet.is_called(self, name: Str) -> Bool { @name.equals_no_case_ascii(name) }
 
-fn Row.planet(self, fallback_color: Str) -> Planet {
+fn Row.planet(self, color: Str) -> Planet {
   elements = Elements {
     size: @size,
     shape: @shape,
@@ -60,7 +51,7 @@ fn Row.planet(self, fallback_color: Str) -> Planet {
     start: @start else 0.0,
   }
 
-  Planet { name: @name, color: @color else fallback_color, elements }
+  Planet { name: @name, color, elements }
 }
 
 pub fn parse(text: Str) -> List<Planet> {
@@ -75,12 +66,16 @@ pub fn parse(text: Str) -> List<Planet> {
   }
 
   options = csv.RecordOptions { allow_missing: optional_columns, trim_cells: true }
-  var planets = List<Planet>()
+  var rows = List<Row>()
   while reader.next() {
     row = reader.decode<Row>(options)
-    if planets.any(planet => planet.is_called(row.name)) { fail TableError.repeated_name(row.name) }
-    planets.push(row.planet(palette[planets.size % palette.size]))
+    if rows.any(other => other.name.equals_no_case_ascii(row.name)) {
+      fail TableError.repeated_name(row.name)
+    }
+
+    rows.push(row)
   }
 
-  planets
+  colors = palette.fill_in(rows.map(row => row.color))
+  List.filled_by(rows.size, i => rows[i].planet(colors[i]))
 }

@@ -120,3 +120,11 @@ test "too fast is about a quarter of a degree in a tick" {
     expect scene.step_size(scene.home, 0) fails SceneError.too_fast("Home")
   }
 }
+
+test "a planet's color doesn't depend on which are home and watched" {
+  table =
+    planets.parse("name,size,shape,tilt,period,color\nA,1,0,0,1,\nB,2,0,0,3,\nC,3,0,0,5,#5cb8ff")
+  (home, watched) = each((0, 1), (1, 0), (2, 0), (1, 2))
+  scene = Scene(table, Choices { home: table[home].name, watched: [table[watched].name] })
+  expect scene.bodies().map(body => body.color) == [table[home].color, table[watched].color]
+}
