@@ -1,6 +1,9 @@
 // These tests play the timeline of a finished picture, and read it by its own labeled days.
 import ./player { Track, attribute, marks_in, parts, path, words }
+import ./samples { solar_system }
+import ./scene { Choices, Scene }
 import ./screening { AnyFilm, Sample, Screening }
+import ./planets
 
 // In pixels. Coordinates are written to a hundredth of one, and so are the days' lines.
 const rounding = 0.02
@@ -86,4 +89,31 @@ test "the needle, the bars and the captions are on their days" {
 
 test "the timeline agrees with the almanac, whatever the orbits" (film: AnyFilm) {
   if film.screening() is some(show) { expect_true_timeline(show) }
+}
+
+// Returns when each caption is on show, in a film that plays for this long.
+fn caption_displays(film: Film, seconds: Int) -> List<Track> {
+  parts(draw(film, Animator(film, seconds)).xml(), `<g class="caption"`).map(it => Track(it))
+}
+
+test "a caption that's soon followed by another is still up for three seconds" {
+  set_time_limit(120s)
+  (home, number) = each(("Earth", 23), ("Mars", 6))
+  film = Film(Scene(planets.parse(solar_system), Choices { home }), 5)
+  seconds = 18 + 3 * film.reversals.size
+  display = caption_displays(film, seconds)[number - 1]
+  expect ((display.times[2] - display.times[1]) * F64(seconds + 3)).is_near(3.0, 1e-5)
+}
+
+test "neighbors that turn together have their captions up together" {
+  twins =
+    "name,size,shape,tilt,period,start\nHome,1,0,0,365,0\nAnn,2,0,5,1032,90\nBob,2,0,-5,1032,90"
+  film = Film(Scene(planets.parse(twins), Choices { home: "Home", days: 300.0 }), 5)
+  displays = caption_displays(film, 30)
+  shown_after = [0, 2].map(turn => {
+    displays.map(display => display.is_shown(displays[turn].times[1] + 2.9 / 33.0))
+  })
+
+  expect shown_after[0] == [true, true, false, false]
+  expect shown_after[1] == [false, false, true, true]
 }
