@@ -1,9 +1,9 @@
 // These tests play the timeline of a finished picture, and read it by its own labeled days.
+import ./planets { Planet }
 import ./player { Track, attribute, marks_in, parts, path, words }
-import ./samples { solar_system }
+import ./samples { circle, solar_system }
 import ./scene { Choices, Scene }
 import ./screening { AnyFilm, Sample, Screening }
-import ./planets
 
 // In pixels. Coordinates are written to a hundredth of one, and so are the days' lines.
 const rounding = 0.02
@@ -116,4 +116,44 @@ test "neighbors that turn together have their captions up together" {
 
   expect shown_after[0] == [true, true, false, false]
   expect shown_after[1] == [false, false, true, true]
+}
+
+// Returns when a caption should go, as a share of one showing. `starts` has when each one appears,
+// and `frames` when each frame does.
+fn due_to_go(film: Film, frames: [F64], starts: [F64], index: Size, seconds: Int) -> F64 {
+  stale = film.frames[..film.last_frame()].find_where(
+    tick => tick >= film.reversals[index].tick + last_tick / 12
+  )
+  unhurried = min(starts.get(index + 1) else 1.0, stale.map(frame => frames[frame]) else 1.0)
+  min(max(unhurried, starts[index] + 3.0 / F64(seconds + 3)), starts.get(index + 3) else 1.0)
+}
+
+type Start = Int where 0 <= it <= 12
+type Days = Int where 50 <= it <= 400
+type Length = Int where 1 <= it <= 60
+
+// Neighbors that share an orbit turn together if they start together, and otherwise days apart.
+test "however turns crowd, a caption stays its time, and only a fourth pushes it out" (
+  starts: [Start; 5],
+  days: Days,
+  length: Length,
+  is_long: Bool,
+) {
+  orbits = [circle(1.0, 0.0)] + starts.map(start => circle(2.0, 50.0 + F64(start * start)))
+  table = List.filled_by(6, i => Planet { name: "P{i}", color: "#ffffff", elements: orbits[i] })
+  film = Film(Scene(table, Choices { home: "P0", days: F64(days) }), 5)
+  seconds = if is_long { length.pow(4) } else { length }
+  strip = draw(film, Animator(film, seconds)).xml()
+  frames = Track(parts(strip, `<g class="today"`)[0]).times[1..]
+  marks = film.reversals.map(reversal => frames[film.frame_at(reversal.tick)])
+  displays = parts(strip, `<g class="caption"`).map(caption => Track(caption))
+  expect displays.size == marks.size
+  for i, display in displays {
+    expect display.values[..2] == ["none", "inline"] and display.times.size <= 3
+    expect display.times[1] == marks[i]
+
+    // Times are written to eight places.
+    expect (display.times.get(2) else 1.0).is_near(due_to_go(film, frames, marks, i, seconds), 1e-8)
+    expect displays.count(other => other.is_shown(marks[i])) <= 3
+  }
 }
