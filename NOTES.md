@@ -38,7 +38,11 @@ None.
   again. But no neighbor asks for more than eight orbits of the faster of itself and home, and the
   search for its loop ends where the two become too fast to follow.
 - The film rests on its last frame for three seconds after `--seconds`, and then starts again. A
-  viewer that doesn't animate shows that last frame.
+  viewer that doesn't animate shows that last frame. Only captions change during the rest, as
+  their three seconds run out.
+- Once it's had its three seconds, a caption goes at the next turn, or when a twelfth of the days
+  have passed since its own. The newest is at the bottom. Of four or more turns at one instant,
+  only the last three have their captions shown.
 - Time is cut into ten million ticks, about as fine as a browser's animation clock, and reversals
   are located to one tick. So a planet that goes more than about a quarter of a degree around the
   Sun in a tick is refused, as is a neighbor that passes home within one tick's travel.

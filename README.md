@@ -22,6 +22,9 @@ picture, since the orbits are drawn to scale.
 A picture can have at most 200 reversals. One that would have more is refused, and nothing is
 written, so use `--watch` and `--days` to keep a film small. `--list` has no such limit.
 
+Each turn gets a caption, which stays for at least three seconds. Up to three show at once, so a
+fourth pushes the oldest out early. If that happens often, try more `--seconds`.
+
 ## The orbits
 They're a CSV file with a row for each planet. The first five columns are required.
 

@@ -12,17 +12,41 @@ pub type Seconds = Int where 1 <= it <= 1_000_000_000, "must be from 1 to a bill
 // How long the finished picture stays up before the film starts again.
 const rest_seconds = 3
 
-// `key_times` has each frame's time, as a share of one showing.
-pub type Animator { key_times: List<Text>, seconds: Int }
+// A time is a share of one showing, which is the film and its rest, to eight places.
+pub const whole_showing = 100_000_000
+pub type Time = Int where 0 <= it <= whole_showing
+
+// `times` has each frame's time, `key_times` has them as they're written, and `seconds` is the
+// length of one showing.
+pub type Animator { times: List<Time>, key_times: List<Text>, pub readonly seconds: Int }
 
 // From the frame `first` until the frame `until`, or with none, until the film starts again.
 pub data Spell { first: Size, until: Size? }
 
+// From one time until another, which needn't be a frame's.
+pub data Stay { from: Time, until: Time }
+
+// Where something is, from a frame on.
+pub data Stop { frame: Size, at: Point }
+
+fn written(time: Time) -> Text { wording.rounded(F64(time) / F64(whole_showing), 8) }
+
 pub fn Animator.new(film: Film, seconds: Seconds) -> Animator {
   playing_share = F64(seconds) / F64(seconds + rest_seconds)
   total = F64(film.beats[film.last_frame()])
-  key_times = film.beats.map(beat => wording.rounded(playing_share * F64(beat) / total, 8))
-  Animator { key_times, seconds: seconds + rest_seconds }
+  times: List<Time> = film.beats.map(beat => {
+    (playing_share * F64(beat) / total * F64(whole_showing)).round().to_int(0, whole_showing)
+      else panic("a frame is within the showing")
+  })
+
+  Animator { times, key_times: times.map(time => written(time)), seconds: seconds + rest_seconds }
+}
+
+pub fn Animator.time_of(self, frame: Size) -> Time { @times[frame] }
+
+// Returns how much of a showing some seconds are, rounded up.
+pub fn Animator.length_of(self, seconds: Seconds) -> Int {
+  (seconds * whole_showing).ceil_div(@seconds)
 }
 
 // Html refuses data in `values`, which could animate a link. These are only ever numbers and this
@@ -47,6 +71,16 @@ pub fn Animator.move(self, class: Str, first: Size, points: [Point], content: Ht
   motion = @glide(`animateTransform attributeName="transform" type="translate"`, first, pairs)
   """
     <g class="{class}" transform="translate({pairs[pairs.size - 1]})">{motion}{content}</g>
+    """
+}
+
+// Puts `content` at each stop in turn, with no glide between them. It waits at the first.
+pub fn Animator.hop(self, stops: [Stop], content: Html) -> Html {
+  times: List<Text> = ["0"] + stops[1..].map(stop => @key_times[stop.frame])
+  pairs = stops.map(stop => pair(stop.at))
+  opening = `animateTransform attributeName="transform" type="translate" calcMode="discrete"`
+  """
+    <g class="hop" transform="translate({pairs[pairs.size - 1]})">{@element(opening, times, pairs)}{content}</g>
     """
 }
 
@@ -77,23 +111,32 @@ pub fn Animator.trace(self, class: Str, first: Size, points: [Point]) -> Html {
     """
 }
 
+// Hides `content` at first, and then shows and hides it by turns at these times. A viewer that
+// doesn't animate has it as it is in the last frame, whatever happens in the rest.
+fn Animator.toggle(self, class: Str, changes: [Time], content: Html) -> Html {
+  times: List<Text> = ["0"] + changes.map(time => written(time))
+  values: List<Text> = List.filled_by(times.size, i => if i % 2 == 1 { "inline" } else { "none" })
+  switch = @element(`animate attributeName="display" calcMode="discrete"`, times, values)
+  by_last_frame = changes.count(time => time <= @times[@times.size - 1])
+  still: Literal = if by_last_frame % 2 == 1 { "inline" } else { "none" }
+  """
+    <g class="{class}" display="{still}">{switch}{content}</g>
+    """
+}
+
 // Shows `content` only during these spells, which are in order and don't overlap.
 pub fn Animator.show(self, class: Str, spells: [Spell], content: Html) -> Html {
-  var times: List<Text> = ["0"], values: List<Text> = ["none"]
+  var changes = List<Time>()
   for spell in spells {
-    times.push(@key_times[spell.first])
-    values.push("inline")
-    if spell.until is some(frame) {
-      times.push(@key_times[frame])
-      values.push("none")
-    }
+    changes.push(@times[spell.first])
+    if spell.until is some(frame) { changes.push(@times[frame]) }
   }
 
-  switch = @element(`animate attributeName="display" calcMode="discrete"`, times, values)
-  at_the_end: Literal = if values.last() == "inline" { "inline" } else { "none" }
-  """
-    <g class="{class}" display="{at_the_end}">{switch}{content}</g>
-    """
+  @toggle(class, changes, content)
+}
+
+pub fn Animator.show_for(self, class: Str, stay: Stay, content: Html) -> Html {
+  @toggle(class, [stay.from, stay.until].filter(time => time < whole_showing), content)
 }
 
 // Dims `content` from a frame on.

@@ -3,7 +3,8 @@ import ./player { Track, attribute }
 import ./samples { from_earth }
 
 fn four_frames() -> Animator {
-  Animator { key_times: ["0", "0.2", "0.6", "0.8"], seconds: 15 }
+  times: List<Time> = [0, 20_000_000, 60_000_000, 80_000_000]
+  Animator { times, key_times: ["0", "0.2", "0.6", "0.8"], seconds: 15 }
 }
 
 test "something that moves for some of the frames waits before and after them" {
@@ -38,4 +39,10 @@ test "a trail's tip keeps up with its frames" {
 test "something that fades is bright until its frame" {
   track = Track(four_frames().fade(2, "").xml())
   expect track == Track { times: [0.0, 0.6], values: ["1", "0.35"] }
+}
+
+test "something that goes during the rest is in the still picture" {
+  (until, still) = each((70_000_000, "none"), (80_000_000, "none"), (90_000_000, "inline"))
+  svg = four_frames().show_for("a", Stay { from: 20_000_000, until }, "").xml()
+  expect Track(svg).times == [0.0, 0.2, F64(until) / 1e8] and attribute(svg, "display") == still
 }

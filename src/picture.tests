@@ -211,15 +211,18 @@ fn expect_slow_at_marks(show: Screening) {
   for time_per_day in at_marks { expect (time_per_day / quickest).is_near(5.0, 0.02) }
 }
 
-// Every animation has to end by the last frame, at the value that's written on what it animates.
+// Every animation's value in the last frame has to be written on what it animates. Only a caption
+// may change after that.
 fn expect_last_frame_as_still(show: Screening) {
   pieces = show.svg.split_text("<animate").list()
   for i in 1..pieces.size {
     animated = pieces[i - 1].cut_last('<').1 else panic("an animation is inside an element")
     (name, track) = (attribute(pieces[i], "attributeName"), Track(pieces[i]))
     last_change = track.times.last_where(time => time < 1.0) else panic("it starts at 0")
-    expect last_change <= show.frames[show.frames.size - 1].time
-    last = track.values[track.values.size - 1]
+    end = show.frames[show.frames.size - 1].time
+    is_caption = animated.starts_with(`g class="caption"`)
+    expect last_change <= end or is_caption
+    last = track.held_at(if is_caption { end } else { 1.0 })
     match name {
       "transform" => expect attribute(animated, name) == "translate({last})"
       "stroke-dashoffset" => expect not animated.contains(name)  // The whole trail is drawn.

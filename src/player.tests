@@ -52,7 +52,17 @@ pub fn Track.new(svg: Str) -> Track {
 
 fn Track.key_before(self, time: F64) -> Int { @times.partition_point(key => key <= time) - 1 }
 
-pub fn Track.is_shown(self, time: F64) -> Bool { @values[@key_before(time)] == "inline" }
+// Returns the value of an animation that goes by steps.
+pub fn Track.held_at(self, time: F64) -> Str { @values[@key_before(time)] }
+
+pub fn Track.is_shown(self, time: F64) -> Bool { @held_at(time) == "inline" }
+
+// Returns where the first thing that hops is.
+pub fn hopped_to(svg: Str, time: F64) -> Point {
+  hop = parts(svg, `<g class="hop"`)[0]
+  expect attribute(hop, "calcMode") == "discrete"
+  points(numbers(Track(hop).held_at(time)))[0]
+}
 
 pub fn Track.at(self, time: F64) -> List<F64> {
   expect @times.last() == 1.0

@@ -1,45 +1,25 @@
-// The strip along the bottom: a caption for the latest reversal, and a row of days for each
+// The strip along the bottom: captions for the latest reversals, and a row of days for each
 // neighbor.
 import markup
 import vectors { vec2 }
 import ./animation { Animator }
+import ./captions
 import ./drawing { Area, label, through }
 import ./film { Film }
-import ./marks
 import ./scene { Tick, last_tick }
 import ./wording
 
 const left = 150.0
 const width = 1410.0
-const caption_y = 842.0
-const top = 866.0
+const caption_y = 894.0
+const top = 918.0
 const row_height = 20.0
-
-// A caption goes after this long, so that its day isn't taken for the current one.
-const caption_ticks = last_tick / 12
 
 fn rows_bottom(film: Film) -> F64 { top + row_height * F64(film.scene.neighbors.size) }
 
-pub fn bottom(film: Film) -> F64 { rows_bottom(film) + 36.0 }
+pub fn bottom(film: Film) -> F64 { rows_bottom(film) + 56.0 }
 
 fn x_at(tick: Tick) -> F64 { left + width * F64(tick) / F64(last_tick) }
-
-fn draw_captions(film: Film, animator: Animator) -> List<Html> {
-  film.reversals.map(reversal => {
-    next_tick = film.reversals.get(reversal.number)?.tick else last_tick
-    stale_at = min(next_tick, reversal.tick + caption_ticks)
-    last = film.frames.partition_point(tick => tick < stale_at)
-    spell = animator.spell(
-      film.frame_at(reversal.tick),
-      last,
-      is_replaced: reversal.number < film.reversals.size,
-    )
-    words =
-      label("heading", vec2(left + 30.0, caption_y + 7.0), wording.sentence(film.scene, reversal))
-    caption: Html = "{marks.badge(film, reversal, vec2(left + 10.0, caption_y))}{words}"
-    animator.show("caption", [spell], caption)
-  })
-}
 
 fn draw_row(film: Film, index: Size) -> Html {
   neighbor = film.scene.neighbors[index]
@@ -70,8 +50,8 @@ pub fn draw(film: Film, animator: Animator) -> Html {
   key = "Thick lines are backward motion. Playback slows at each numbered turn."
   """
     <g id="timeline">
-    {draw_captions(film, animator)}
-    {label("note end", vec2(rows.right(), caption_y + 7.0), key)}
+    {captions.draw(film, animator, vec2(left + 10.0, caption_y))}
+    {label("note end", vec2(rows.right(), rows.bottom() + 40.0), key)}
     {rows.rect("panel")}
     {draw_days(film)}
     {List.filled_by(film.scene.neighbors.size, index => draw_row(film, index))}

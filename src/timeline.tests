@@ -1,6 +1,6 @@
 // These tests play the timeline of a finished picture, and read it by its own labeled days.
 import ./planets { Planet }
-import ./player { Track, attribute, marks_in, parts, path, words }
+import ./player { Track, attribute, hopped_to, marks_in, parts, path, words }
 import ./samples { circle, solar_system }
 import ./scene { Choices, Scene }
 import ./screening { AnyFilm, Sample, Screening }
@@ -51,7 +51,8 @@ fn expect_bars(show: Screening, strip: Str, planet: Size) {
   }
 }
 
-// A caption appears with its mark, says what that stands for, and stays a while or until the next.
+// A caption appears with its mark, says what that stands for, and stays a while or until the next,
+// if it's been read by then.
 fn expect_captions(show: Screening, strip: Str) {
   (seen, captions) = (marks_in(show.view("sky-map")), parts(strip, `<g class="caption"`))
   expect captions.size == seen.size
@@ -60,7 +61,8 @@ fn expect_captions(show: Screening, strip: Str) {
     expect display.times[1] == mark.time and words(captions[i]) == mark.number
     expect attribute(captions[i], "fill") == mark.color
     next_time = seen.get(i + 1)?.time else 1.0
-    if i + 1 < seen.size { expect not display.is_shown(next_time) }
+    read_at = mark.time + 3.0 / F64(21 + 3 * seen.size)
+    if i + 1 < seen.size { expect not display.is_shown(max(next_time, read_at + 1e-8)) }
     readable_until = show.frame_at(mark.time).day + show.days / 20.0
     for frame in show.frames {
       if mark.time <= frame.time < next_time and frame.day < readable_until {
@@ -128,6 +130,15 @@ fn due_to_go(film: Film, frames: [F64], starts: [F64], index: Size, seconds: Int
   min(max(unhurried, starts[index] + 3.0 / F64(seconds + 3)), starts.get(index + 3) else 1.0)
 }
 
+// Up to three captions are in order of number, below the views and above the needle's tip.
+fn expect_stacked(strip: Str, time: F64) {
+  shown = parts(strip, `<g class="caption"`).filter(caption => Track(caption).is_shown(time))
+  expect shown.size <= 3 and shown.map(caption => words(caption).to_int() else 0).is_sorted()
+  rows = player.rect(parts(strip, `<rect class="panel"`)[0])
+  ys: List<F64> = [815.0] + shown.map(caption => hopped_to(caption, time).y) + [rows.top]
+  for i in 1..ys.size { expect ys[i] - ys[i - 1] >= 24.0 }
+}
+
 type Start = Int where 0 <= it <= 12
 type Days = Int where 50 <= it <= 400
 type Length = Int where 1 <= it <= 60
@@ -154,6 +165,6 @@ test "however turns crowd, a caption stays its time, and only a fourth pushes it
 
     // Times are written to eight places.
     expect (display.times.get(2) else 1.0).is_near(due_to_go(film, frames, marks, i, seconds), 1e-8)
-    expect displays.count(other => other.is_shown(marks[i])) <= 3
+    expect_stacked(strip, marks[i])
   }
 }

@@ -18,13 +18,18 @@ Home,1,0.02,0,365,0,-90
 Red,1.52,0.09,6,687,40,-48
 """
 
-# Reports, at each of some times, all that's visible.
-MEASURE = """
+HELPERS = """
 const svg = document.querySelector("svg");
 const all = (selector, inside = svg) => [...inside.querySelectorAll(selector)];
 const style = getComputedStyle;
 const isShown = e => e == svg || (style(e).display != "none" && isShown(e.parentNode));
 const shown = selector => all(selector).filter(isShown);
+const box = e => { const r = e.getBoundingClientRect(); return [r.left, r.top, r.right, r.bottom]; };
+svg.pauseAnimations();
+"""
+
+# Reports, at each of some times, all that's visible.
+MEASURE = """
 const place = e => [e.getCTM().e, e.getCTM().f];
 const width = selector => parseFloat(style(all(selector)[0]).strokeWidth);
 const numbers = view => shown(`#${view} .mark text`).map(e => +e.textContent).sort();
@@ -34,7 +39,6 @@ const tip = trail => {
   return [point.x, point.y];
 };
 
-svg.pauseAnimations();
 const seen = TIMES.map(time => {
   svg.setCurrentTime(time);
   return {
@@ -78,19 +82,28 @@ if not shutil.which("chromium") or open_page("ready") != "ready":
         file.write("Chromium doesn't run here")
     sys.exit(0)
 
-with open("orbits.csv", "w", encoding="utf-8") as file:
-    file.write(ORBITS)
-command = [os.environ["PROGRAM"], "orbits.csv", "--home", "Home", "--seconds", "27"]
-svg = subprocess.run(command, check=True, stdout=subprocess.PIPE, encoding="utf-8").stdout
+
+def play(orbits, options, times, measure):
+    """Returns what the script `measure` reports of a film."""
+    with open("orbits.csv", "w", encoding="utf-8") as file:
+        file.write(orbits)
+    command = [os.environ["PROGRAM"], "orbits.csv", *options.split()]
+    svg = subprocess.run(command, check=True, stdout=subprocess.PIPE, encoding="utf-8").stdout
+
+    # An SVG's clock only starts after the page has loaded.
+    script = f"const TIMES = {times}; onload = () => setTimeout(() => {{ {HELPERS}{measure} }}, 100)"
+
+    # At this size, a pixel of the screen is one of the picture's.
+    return json.loads(open_page(f'<div style="width: 1600px">{svg}</div><script>{script}</script>'))
+
+
+def overlap(a, b):
+    return a[0] < b[2] and b[0] < a[2] and a[1] < b[3] and b[1] < a[3]
+
 
 # The last time is in the second showing.
 times = [quarters / 4 for quarters in range(120)] + [30.25]
-
-# An SVG's clock only starts after the page has loaded.
-script = f"const TIMES = {times}; onload = () => setTimeout(() => {{ {MEASURE} }}, 100)"
-
-# At this size, a pixel of the screen is one of the picture's.
-report = json.loads(open_page(f'<div style="width: 1600px">{svg}</div><script>{script}</script>'))
+report = play(ORBITS, "--home Home --seconds 27", times, MEASURE)
 
 for seen in report["seen"]:
     (home_x, home_y), (red_x, red_y) = seen["planets"]
@@ -115,3 +128,31 @@ assert counts[-1] == 0, counts
 
 for forward, backward in report["widths"]:
     assert backward >= 2 * forward, report["widths"]
+
+# Three neighbors turn together, and one has a name that takes most of the picture's width.
+TRIPLETS = f"""name,size,shape,tilt,period,start
+Home,1,0,0,365,0
+Ann,2,0,5,1032,90
+Bob,2,0,-5,1032,90
+{"Long" * 20},2,0,0,1032,90
+"""
+
+CAPTIONS = """
+document.body.textContent = JSON.stringify(TIMES.map(time => {
+  svg.setCurrentTime(time);
+  return {
+    captions: shown(".caption").map(e => [+e.querySelector("text").textContent, box(e)]),
+    others: shown("text, .panel, .needle").filter(e => !e.closest(".caption")).map(box),
+  };
+}));
+"""
+
+stacks = []
+for seen in play(TRIPLETS, "--home Home --days 300 --seconds 27", times, CAPTIONS):
+    boxes = [box for _, box in seen["captions"]]
+    assert all(upper[3] <= lower[1] for upper, lower in zip(boxes, boxes[1:])), seen
+    assert not any(overlap(box, other) for box in boxes for other in seen["others"]), seen
+    stacks.append([number for number, _ in seen["captions"]])
+
+# They're sampled four times a second.
+assert stacks.count([1, 2, 3]) >= 12 and stacks.count([4, 5, 6]) >= 12, stacks
