@@ -156,3 +156,47 @@ for seen in play(TRIPLETS, "--home Home --days 300 --seconds 27", times, CAPTION
 
 # They're sampled four times a second.
 assert stacks.count([1, 2, 3]) >= 12 and stacks.count([4, 5, 6]) >= 12, stacks
+
+# Reports each name that's on show, with its planet, its view and the numbers in that.
+NAMES = """
+const isOver = (a, b) => (b.compareDocumentPosition(a) & Node.DOCUMENT_POSITION_FOLLOWING) != 0;
+document.body.textContent = JSON.stringify(TIMES.flatMap(time => {
+  svg.setCurrentTime(time);
+  return ["overhead", "sky-map"].flatMap(view => {
+    const badges = shown(`#${view} .mark .badge circle`).map(e => [e, box(e)]);
+    return shown(`#${view} .name`).map(name => {
+      const planet = name.closest(".planet, .traveler").getScreenCTM();
+      return {
+        time,
+        name: name.textContent,
+        box: box(name),
+        planet: [planet.e, planet.f],
+        view: box(all(`#${view} .panel`)[0]),
+        badges: badges.map(([_, box]) => box),
+        under: badges.filter(([e, _]) => isOver(name, e)).map(([_, box]) => box),
+      };
+    });
+  });
+}));
+"""
+
+with open(os.path.join(os.path.dirname(__file__), "../examples/solar-system.csv"), encoding="utf-8") as file:
+    SOLAR_SYSTEM = file.read()
+
+
+def meets(box, badge):
+    """Whether a box reaches into a round badge."""
+    x, y = (badge[0] + badge[2]) / 2, (badge[1] + badge[3]) / 2
+    return math.hypot(max(box[0] - x, 0, x - box[2]), max(box[1] - y, 0, y - box[3])) < 10
+
+
+def letters(seen):
+    """A text's box has some space above and below its letters."""
+    left, top, right, bottom = seen["box"]
+    return [left, top + 3, right, bottom - 1]
+
+
+jupiters = [seen for seen in play(SOLAR_SYSTEM, "--home Earth", [57], NAMES) if seen["name"] == "Jupiter"]
+assert len(jupiters) == 2
+for seen in jupiters:
+    assert not any(meets(letters(seen), badge) for badge in seen["badges"]), seen
