@@ -8,6 +8,7 @@ import html
 import json
 import math
 import os
+import random
 import re
 import shutil
 import subprocess
@@ -200,3 +201,33 @@ jupiters = [seen for seen in play(SOLAR_SYSTEM, "--home Earth", [57], NAMES) if 
 assert len(jupiters) == 2
 for seen in jupiters:
     assert not any(meets(letters(seen), badge) for badge in seen["badges"]), seen
+
+
+def has_room(seen):
+    """Whether the name would fit with some to spare, straight above or below its planet."""
+    (x, y), (left, _, right, _), view = seen["planet"], seen["box"], seen["view"]
+    reach = 0.6 * (right - left) + 10
+    places = [[x - reach, top, x + reach, top + 30] for top in [y - 33, y + 3]]
+    return any(
+        view[0] < place[0] and view[1] < place[1] and place[2] < view[2] and place[3] < view[3]
+        and not any(meets(place, badge) for badge in seen["badges"])
+        for place in places
+    )
+
+
+def any_orbits(seed):
+    rng = random.Random(seed)
+    rows = ["name,size,shape,tilt,period,node,start", "Earth,1,0,0,365,0,0"]
+    for name in rng.sample(["Io", "WWW", "Mammoth", "Little Twirl", "Żółć", "2027 QX1"], 4):
+        size = rng.choice([rng.uniform(0.4, 0.8), rng.uniform(1.3, 9)])
+        angles = f"{rng.uniform(0, 360)},{rng.uniform(0, 360)}"
+        rows.append(f"{name},{size},{rng.uniform(0, 0.2)},{rng.uniform(0, 8)},{365 * size**1.5},{angles}")
+    return "\n".join(rows)
+
+
+# In any film, no name is ever on top of a number, and it's only under one for lack of room.
+for orbits in [SOLAR_SYSTEM, *map(any_orbits, range(4))]:
+    for seen in play(orbits, "--home Earth --days 1200 --seconds 27", times, NAMES):
+        assert not any(meets(seen["box"], badge) for badge in seen["under"]), ("on a number", seen)
+        if any(meets(letters(seen), badge) for badge in seen["badges"]):
+            assert not has_room(seen), ("needlessly hidden", seen)
