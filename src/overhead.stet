@@ -6,6 +6,7 @@ import ./drawing { Point, label, px, through }
 import ./film { Film }
 import ./kepler { Vector }
 import ./marks
+import ./names { Name }
 import ./scene { Body, Scene, Tick }
 
 const sun_at: Point = vec2(380.0, 475.0)
@@ -76,10 +77,22 @@ fn Overhead.draw_orbit(self, body: Body) -> Html {
     """
 }
 
+fn Overhead.is_roomy(self, body: Body) -> Bool {
+  body.orbit.size * @pixels_per_unit >= min_named_radius
+}
+
+fn Overhead.path(self, film: Film, body: Body) -> List<Point> {
+  film.frames.map(tick => @place(film.scene, body, tick))
+}
+
+fn Overhead.names(self, film: Film) -> List<Name> {
+  named = [film.scene.home] + film.scene.neighbors.filter(body => @is_roomy(body))
+  named.map(body => Name { body, reach: vec2(11.0, 11.0), first: 0, path: @path(film, body) })
+}
+
 fn Overhead.draw_planet(self, film: Film, animator: Animator, body: Body) -> Html {
-  is_roomy = body.orbit.size * @pixels_per_unit >= min_named_radius
+  is_roomy = @is_roomy(body)
   is_home = body.name == film.scene.home.name
-  name: Html = if is_roomy or is_home { label("name", vec2(0.0, -14.0), body.name) } else { "" }
   ring: Html = if is_home {
     "<circle class=\"home\" r=\"{if is_roomy { 11 } else { 6 }}\"/>"
   } else {
@@ -87,10 +100,10 @@ fn Overhead.draw_planet(self, film: Film, animator: Animator, body: Body) -> Htm
   }
 
   globe: Html = """
-    <g fill="{body.color}"><circle r="{if is_roomy { 7 } else { 3 }}"/>{ring}{name}</g>
+    <g fill="{body.color}"><circle r="{if is_roomy { 7 } else { 3 }}"/>{ring}</g>
     """
 
-  animator.move("planet", 0, film.frames.map(tick => @place(film.scene, body, tick)), globe)
+  animator.move("planet", 0, @path(film, body), globe)
 }
 
 // Leaves the sight line of each turn in place until the neighbor's next loop, so that the swing
@@ -150,6 +163,7 @@ pub fn Overhead.draw(self, film: Film, animator: Animator) -> Html {
     {indexes.flat_map(index => @draw_turning_lines(film, animator, index))}
     {indexes.map(index => @draw_sight_line(film, animator, index))}
     </g>
+    {names.draw(@names(film), animator)}
     {@draw_marks(film, animator)}
     {bodies.map(body => @draw_planet(film, animator, body))}
     </g>

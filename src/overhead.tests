@@ -40,7 +40,14 @@ fn Orrery.expect_planets_in_place(self, show: Screening) {
   for i, planet in parts(@svg, `<g class="planet"`) {
     expect attribute(planet, "fill") == show.planets[i].color
     expect planet.contains(`class="home"`) == (i == 0)
-    if i == 0 or planet.contains("<text") { expect words(planet) == show.planets[i].name }
+    names = parts(@svg, `<g class="named"`).filter(name => words(name) == show.planets[i].name)
+    expect names.size == if i == 0 or player.number(planet, "r") == 7.0 { 1 } else { 0 }
+    for name in names {
+      expect attribute(name, "fill") == show.planets[i].color
+      expect Track(name) == Track { times: [0.0, 0.0], values: ["none", "inline"] }
+      expect Track(parts(name, `class="traveler"`)[0]) == @planets[i]
+    }
+
     for frame in show.frames {
       expect (@planets[i].points_at(frame.time)[0] - @spot(show, i, frame.day)).length() < rounding
     }

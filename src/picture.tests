@@ -231,7 +231,15 @@ fn expect_last_frame_as_still(show: Screening) {
   }
 }
 
+// What's later in the file is painted on top.
+fn expect_names_under_numbers(show: Screening) {
+  for view in parts(show.svg, `<g id="`) {
+    expect parts(view, `<g class="badge `).all(above => not above.contains(`class="name"`))
+  }
+}
+
 fn expect_the_rules(show: Screening) {
+  expect_names_under_numbers(show)
   expect_twin_marks(show)
   expect_marks_only_at_turns(show)
   expect_slow_at_marks(show)

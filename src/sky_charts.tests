@@ -135,9 +135,7 @@ fn Traveler.points_left(self) -> Bool {
 fn SkyChart.globes(self, show: Screening, layer: Size, planet: Size) -> List<Traveler> {
   group = parts(@svg, `<g class="globes"`)[layer]
   expect attribute(group, "fill") == show.planets[planet].color
-  globes = travelers(group, "going ")
-  expect globes.all(globe => words(globe.svg) == show.planets[planet].name)
-  globes
+  travelers(group, "going ")
 }
 
 fn expect_arrows(show: Screening, planet: Size, globes: [Traveler]) {
@@ -194,14 +192,18 @@ fn SkyChart.expect_true_map(self, show: Screening) {
   @expect_marks_in_place(show)
   for planet in 1..show.planets.size {
     globes = @globes(show, planet - 1, planet)
+    names = travelers(@svg, "named").filter(name => words(name.svg) == show.planets[planet].name)
+    expect names.all(name => attribute(name.svg, "fill") == show.planets[planet].color)
     for frame in show.frames {
       bearing = show.in_sky(planet, frame.day)
       expect @covers(bearing)
       @expect_in_place(shown_at(globes, frame.time), bearing)
+      @expect_in_place(shown_at(names, frame.time), bearing)
     }
 
     for step in show.steps(planet) {
       @expect_near(shown_at(globes, step.time), show.in_sky(planet, step.day), 1.0)
+      expect shown_at(names, step.time) == shown_at(globes, step.time)
     }
 
     expect_arrows(show, planet, globes)

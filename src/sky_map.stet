@@ -5,6 +5,7 @@ import ./chart { Chart }
 import ./close_ups { CloseUp }
 import ./drawing { Area, label }
 import ./film { Film }
+import ./names
 import ./sky { Direction, half_circle }
 import ./trails
 
@@ -43,10 +44,12 @@ pub fn draw(film: Film, animator: Animator, stars: [Direction], loops: [CloseUp]
     trails.draw_neighbor(chart, animator, film, i, film.stretches(i))
   })
 
+  named = List.filled_by(layers.size, i => trails.names_of(chart, film, i)).join([])
   content: Html = """
     {loops.map(close_up => draw_viewfinder(chart, animator, close_up))}
     {trails.draw_sun(chart, animator, film)}
     {layers.map(layer => layer.trails)}
+    {names.draw(named, animator)}
     {trails.draw_marks(chart, animator, film, film.reversals)}
     {layers.map(layer => layer.globes)}
     """

@@ -32,6 +32,5 @@ path { fill: none; stroke-linejoin: round }
 .bar.backward { stroke-width: 9px }
 .needle { fill: #fff }
 .preview { stroke-width: 2px; stroke-dasharray: 2 7; opacity: .6 }
-.close-up .name { display: none }
 </style>
 <radialGradient id="glow"><stop stop-color="#ffd25e" stop-opacity=".7"/><stop offset="1" stop-color="#ffd25e" stop-opacity="0"/></radialGradient>

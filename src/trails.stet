@@ -3,11 +3,11 @@ import markup
 import vectors { vec2 }
 import ./animation { Animator }
 import ./chart { Chart }
-import ./drawing { Point, label, through }
+import ./drawing { Point, through }
 import ./film { Film, Stretch }
 import ./marks
+import ./names { Name }
 import ./reversals { Heading, Reversal }
-import ./scene { Body }
 import ./sky { Direction }
 
 // One leg of a path, with a point for each frame from `first` on.
@@ -35,10 +35,10 @@ fn Stroke.carry(
   animator.show(class, [spell], animator.move("traveler", @first, @points, traveler))
 }
 
-fn globe(neighbor: Body, heading: Heading) -> Html {
+fn globe(heading: Heading) -> Html {
   arrow = if heading == :forward { "M-10,-5 -18,0 -10,5Z" } else { "M10,-5 18,0 10,5Z" }
   """
-    <circle r="6"/><path class="arrow" d="{arrow}"/>{label("name", vec2(0.0, -13.0), neighbor.name)}
+    <circle r="6"/><path class="arrow" d="{arrow}"/>
     """
 }
 
@@ -63,7 +63,7 @@ pub fn draw_neighbor(
     for stroke in strokes(chart, stretch.first, path[stretch.first..stretch.last + 1]) {
       trail = animator.trace("trail {way}", stroke.first, stroke.points)
       trails.push(if fades_at is some(frame) { animator.fade(frame, trail) } else { trail })
-      traveler = globe(neighbor, stretch.heading)
+      traveler = globe(stretch.heading)
       globes.push(stroke.carry(animator, "going {way}", traveler, stretch.ends_in_turn))
     }
   }
@@ -72,6 +72,16 @@ pub fn draw_neighbor(
     trails: "<g class=\"trails\" stroke=\"{neighbor.color}\">{trails}</g>\n",
     globes: "<g class=\"globes\" fill=\"{neighbor.color}\">{globes}</g>\n",
   }
+}
+
+// A neighbor's name has a copy for each stroke, as its globe does.
+pub fn names_of(chart: Chart, film: Film, index: Size) -> List<Name> {
+  strokes(chart, 0, film.sky_paths[index]).map(stroke => Name {
+    body: film.scene.neighbors[index],
+    reach: vec2(18.0, 10.0),
+    first: stroke.first,
+    path: stroke.points,
+  })
 }
 
 // Dots in a stretch before the neighbor gets there.
