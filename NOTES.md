@@ -48,5 +48,8 @@ None.
   Sun in a tick is refused, as is a neighbor that passes home within one tick's travel.
 - Where there's no room left near a mark for its number, that and the later ones go on top of older
   numbers, clear of the latest six. None is left out.
+- A name is always under the numbers. It's above its planet, but hops to another side or a little
+  farther off when a number is about to be in the way. Where none of those has room, the numbers
+  cover it. A planet itself passes over the numbers, so that it's never lost in a crowd of them.
 - Names of planets and columns ignore the case of ASCII letters. A repeated name, an unknown column
   and an `--out` that would overwrite the orbits are refused.

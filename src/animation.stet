@@ -49,6 +49,12 @@ pub fn Animator.length_of(self, seconds: Seconds) -> Int {
   (seconds * whole_showing).ceil_div(@seconds)
 }
 
+// Returns how many frames are shown in some seconds, counting from this one.
+pub fn Animator.frames_within(self, seconds: Seconds, first: Size) -> Size {
+  end = @times[first] + @length_of(seconds)
+  @times[first..].partition_point(time => time < end)
+}
+
 // Html refuses data in `values`, which could animate a link. These are only ever numbers and this
 // module's own words.
 fn Animator.element(self, opening: Str, times: [Text], values: [Text]) -> Html {

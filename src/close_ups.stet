@@ -117,7 +117,7 @@ fn CloseUp.draw(self, id: Int, film: Film, animator: Animator, stars: [Direction
   content: Html = """
     {trails.draw_preview(@chart, film, @neighbor, @subject)}
     {layers.trails}
-    {trails.draw_marks(@chart, animator, film, @reversals)}
+    {trails.draw_marks(@chart, animator, film, @reversals).marks}
     {layers.globes}
     """
 

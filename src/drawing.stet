@@ -24,6 +24,17 @@ pub fn Area.contains(self, point: Point) -> Bool {
   @left <= point.x <= @right() and @top <= point.y <= @bottom()
 }
 
+pub fn Area.encloses(self, other: Area) -> Bool {
+  @contains(vec2(other.left, other.top)) and @contains(vec2(other.right(), other.bottom()))
+}
+
+pub fn Area.overlaps(self, other: Area) -> Bool {
+  @left < other.right()
+    and other.left < @right()
+    and @top < other.bottom()
+    and other.top < @bottom()
+}
+
 pub fn Area.rect(self, class: Str) -> Html {
   """
     <rect class="{class}" x="{px(@left)}" y="{px(@top)}" width="{px(@width)}" height="{px(@height)}"/>

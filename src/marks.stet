@@ -3,7 +3,7 @@ import markup
 import math { tau }
 import vectors { vec2 }
 import ./animation { Animator, Spell }
-import ./drawing { Point, label, px, through }
+import ./drawing { Area, Point, label, px, through }
 import ./film { Film }
 import ./reversals { Reversal }
 
@@ -17,6 +17,20 @@ pub data Spot { at: Point, outward: Point }
 
 // The badges of one layer don't overlap.
 data Mark { reversal: Reversal, spot: Spot, badge: Point, layer: Int }
+
+// Where a number is, from the frame `first` on.
+pub data Badge { first: Size, at: Point }
+
+// A view's marks, and the badges among them, for its names to keep clear of.
+pub data Drawn { marks: List<Html>, badges: List<Badge> }
+
+// The outline is centered on the radius, so a badge reaches a little past that.
+pub fn Badge.reaches(self, area: Area) -> Bool {
+  reach = badge_radius + 0.75
+  if not area.shrunk(-reach).contains(@at) { return false }
+  nearest = vec2(@at.x.clamp(area.left, area.right()), @at.y.clamp(area.top, area.bottom()))
+  (nearest - @at).length() < reach
+}
 
 // Tries rings around the spot, from the inside out, and each from its outward side.
 fn find_room(spot: Spot, taken: [Point], allows: fn(Point) -> Bool) -> Point? {
@@ -87,9 +101,9 @@ pub fn draw(
   reversals: [Reversal],
   allows: fn(Point) -> Bool,
   locate: fn(Reversal) -> Spot,
-) -> List<Html> {
+) -> Drawn {
   marks = arrange(reversals, allows, locate).sorted_by(mark => (mark.layer, -mark.reversal.number))
-  marks.map(mark => {
+  drawings = marks.map(mark => {
     (reversal, at) = (mark.reversal, mark.spot.at)
     color = film.scene.neighbors[reversal.neighbor].color
     toward_badge = mark.badge - at
@@ -100,4 +114,7 @@ pub fn draw(
 
     animator.show("mark", [Spell { first: film.frame_at(reversal.tick), until: none }], content)
   })
+
+  badges = marks.map(mark => Badge { first: film.frame_at(mark.reversal.tick), at: mark.badge })
+  Drawn { marks: drawings, badges }
 }

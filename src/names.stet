@@ -1,20 +1,153 @@
 // The names that travel with the planets. A view draws them under its marks, so none hides a
-// number.
+// number, and each hops out of a number's way if there's room.
 import markup
 import vectors { vec2 }
-import ./animation { Animator }
-import ./drawing { Point, label }
+import ./animation { Animator, Stop }
+import ./drawing { Area, Point, label }
+import ./marks { Badge }
 import ./scene { Body }
+
+// The letters' box, in style.svg's font, and how far below its middle they stand.
+const height = 14.0
+const baseline = 4.0
+
+// A name that kept hopping would be hard to read, so it looks for a place that's clear this long.
+const steady_seconds = 2
 
 // `path` has where the planet is, in each frame from `first` on. Whatever is drawn for it `reach`es
 // this far across and up from there.
 pub data Name { body: Body, reach: Point, first: Size, path: List<Point> }
 
-pub fn draw(names: [Name], animator: Animator) -> List<Html> {
-  names.map(name => {
-    words = label("name", vec2(0.0, -name.reach.y - 3.0), name.body.name)
-    tag: Html = "<g fill=\"{name.body.color}\">{words}</g>"
-    spell = animator.spell(name.first, name.first + name.path.size - 1)
-    animator.show("named", [spell], animator.move("traveler", name.first, name.path, tag))
+// `offsets` has how far the middle of the name is from its planet, in each frame of its path.
+data Tag { name: Name, width: F64, offsets: List<Point> }
+
+// These are from the best to the worst.
+type Fit = clear | on_a_name | hidden
+
+// Only the viewer knows its font, so these are on the wide side.
+table letter_width(letter: Char) -> F64 {
+  'f' or 'i' or 'j' or 'l' or 'r' or 't' or ' ' or 'I' => 5.0
+  'm' or 'w' or 'M' or 'W' => 14.5
+  'a'..='z' or '0'..='9'   => 8.5
+  ' '..='~'                => 11.7
+  else                     => 15.0
+}
+
+fn Name.last(self) -> Size { @first + @path.size - 1 }
+
+fn Name.shares_frames_with(self, other: Name) -> Bool {
+  @first <= other.last() and other.first <= @last()
+}
+
+fn Name.usual_offset(self) -> Point { vec2(0.0, -@reach.y - height / 2.0) }
+
+fn Tag.new(name: Name) -> Tag {
+  var width = 0.0
+  for letter in name.body.name.chars { width += letter_width(letter) }
+  Tag { name, width, offsets: List.filled(name.path.size, name.usual_offset()) }
+}
+
+// Returns the offsets that a name may have, from the usual one outward. The farthest are beyond the
+// ring of numbers that a slow planet gathers.
+fn Tag.choices(self) -> List<Point> {
+  half = @width / 2.0
+  [0.0, 1.0, 2.6].flat_map(radii => {
+    gap = radii * marks.badge_radius
+    (above, beside) = (@name.usual_offset().y - gap, @name.reach.x + 3.0 + half + gap)
+    [0.0, half, -half].flat_map(x => [vec2(x, above), vec2(x, -above)])
+      + [vec2(beside, 0.0), vec2(-beside, 0.0)]
   })
+}
+
+// Returns all that the name passes over, on its way from a point of its path to the next.
+fn Tag.sweep(self, step: Size, offset: Point) -> Area {
+  (from, to) = (@name.path[step], @name.path[min(step + 1, @name.path.size - 1)])
+  Area {
+    left: min(from.x, to.x) + offset.x - @width / 2.0,
+    top: min(from.y, to.y) + offset.y - height / 2.0,
+    width: @width + (to.x - from.x).abs(),
+    height: height + (to.y - from.y).abs(),
+  }
+}
+
+fn Tag.is_in(self, area: Area, frame: Size) -> Bool {
+  step = frame - @name.first
+  0 <= step < @offsets.size and area.overlaps(@sweep(step, @offsets[step]))
+}
+
+// Only a number drives a name from its usual place. Anywhere else, it also has to stay in view, and
+// shouldn't land on another name.
+fn Tag.fit(
+  self,
+  step: Size,
+  offset: Point,
+  badges: [Badge],
+  others: [read Tag],
+  view: Area,
+) -> Fit {
+  (area, frame) = (@sweep(step, offset), @name.first + step)
+  if badges.any(badge => badge.first <= frame and badge.reaches(area)) { return :hidden }
+  if offset == @name.usual_offset() { return :clear }
+  if not view.encloses(area) { return :hidden }
+  if others.any(other => other.is_in(area, frame)) { :on_a_name } else { :clear }
+}
+
+// Returns an offset for each step. It takes the first that's clear for long enough, of the usual
+// one, the one that it has and the rest, or else the one that's clear for longest. When that time
+// is up, it chooses again.
+fn Tag.dodge(self, animator: Animator, fit: fn(Size, Point) -> Fit) -> List<Point> {
+  steps = @name.path.size
+  var offsets = List<Point>(), offset = @name.usual_offset()
+  var choices: List<Point> = [offset, offset] + @choices()
+  while offsets.size < steps {
+    step = offsets.size
+    enough = min(animator.frames_within(steady_seconds, @name.first + step), steps - step)
+    var longest = 0, best_fit = fit(step, offset)
+    choices[1] = offset
+    for choice in choices {
+      now = fit(step, choice)
+      var run = if now == :clear { 1 } else { 0 }
+      while 0 < run < enough and fit(step + run, choice) == :clear { run += 1 }
+      if run > longest or Int(now) < Int(best_fit) {
+        offset = choice
+        longest = run
+        best_fit = now
+      }
+
+      if longest == enough { break }
+    }
+
+    offsets.grow_by(max(longest, 1), offset)
+  }
+
+  offsets
+}
+
+fn arrange(names: [Name], badges: [Badge], view: Area, animator: Animator) -> List<Tag> {
+  var tags = names.map(name => Tag(name))
+  for i in 0..tags.size {
+    tag = tags[i]
+    var others = List<read Tag>()
+    for j, other in tags {
+      if j != i and other.name.shares_frames_with(tag.name) { others.push(other) }
+    }
+
+    offsets = tag.dodge(animator, (step, offset) => tag.fit(step, offset, badges, others, view))
+    tags[i].offsets = offsets
+  }
+
+  tags
+}
+
+fn Tag.draw(self, animator: Animator) -> Html {
+  var stops = List.filled_by(@offsets.size, i => Stop { frame: @name.first + i, at: @offsets[i] })
+  stops.dedup_by(stop => stop.at)
+  words = animator.hop(stops, label("name", vec2(0.0, baseline), @name.body.name))
+  traveler =
+    animator.move("traveler", @name.first, @name.path, "<g fill=\"{@name.body.color}\">{words}</g>")
+  animator.show("named", [animator.spell(@name.first, @name.last())], traveler)
+}
+
+pub fn draw(names: [Name], badges: [Badge], view: Area, animator: Animator) -> List<Html> {
+  arrange(names, badges, view, animator).map(tag => tag.draw(animator))
 }

@@ -2,7 +2,7 @@
 import markup
 import vectors { Vec3, vec2 }
 import ./animation { Animator, Spell }
-import ./drawing { Point, label, px, through }
+import ./drawing { Area, Point, label, px, through }
 import ./film { Film }
 import ./kepler { Vector }
 import ./marks
@@ -127,7 +127,7 @@ fn allows_badge(at: Point) -> Bool {
   80.0 <= (at - sun_at).length() <= radius - marks.badge_radius
 }
 
-fn Overhead.draw_marks(self, film: Film, animator: Animator) -> List<Html> {
+fn Overhead.draw_marks(self, film: Film, animator: Animator) -> marks.Drawn {
   marks.draw(film, animator, film.reversals, allows_badge, reversal => {
     at = @place(film.scene, film.scene.neighbors[reversal.neighbor], reversal.tick)
     marks.Spot { at, outward: (at - sun_at).normalize() else vec2(1.0, 0.0) }
@@ -149,6 +149,8 @@ pub fn Overhead.draw(self, film: Film, animator: Animator) -> Html {
     else panic("there's a home planet")
   sun_radius = (0.4 * innermost * @pixels_per_unit).clamp(2.0, 13.0)
   indexes: List<Size> = List.filled_by(film.scene.neighbors.size, index => index)
+  drawn = @draw_marks(film, animator)
+  view = Area { left: sun_at.x, top: sun_at.y, width: 0.0, height: 0.0 }.shrunk(-radius)
   (x, y) = (px(sun_at.x), px(sun_at.y))
   """
     <g id="overhead">
@@ -163,8 +165,8 @@ pub fn Overhead.draw(self, film: Film, animator: Animator) -> Html {
     {indexes.flat_map(index => @draw_turning_lines(film, animator, index))}
     {indexes.map(index => @draw_sight_line(film, animator, index))}
     </g>
-    {names.draw(@names(film), animator)}
-    {@draw_marks(film, animator)}
+    {names.draw(@names(film), drawn.badges, view, animator)}
+    {drawn.marks}
     {bodies.map(body => @draw_planet(film, animator, body))}
     </g>
     """

@@ -45,12 +45,13 @@ pub fn draw(film: Film, animator: Animator, stars: [Direction], loops: [CloseUp]
   })
 
   named = List.filled_by(layers.size, i => trails.names_of(chart, film, i)).join([])
+  drawn = trails.draw_marks(chart, animator, film, film.reversals)
   content: Html = """
     {loops.map(close_up => draw_viewfinder(chart, animator, close_up))}
     {trails.draw_sun(chart, animator, film)}
     {layers.map(layer => layer.trails)}
-    {names.draw(named, animator)}
-    {trails.draw_marks(chart, animator, film, film.reversals)}
+    {names.draw(named, drawn.badges, area, animator)}
+    {drawn.marks}
     {layers.map(layer => layer.globes)}
     """
 

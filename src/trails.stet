@@ -107,7 +107,7 @@ pub fn draw_marks(
   animator: Animator,
   film: Film,
   reversals: [Reversal],
-) -> List<Html> {
+) -> marks.Drawn {
   inside = chart.area.shrunk(marks.badge_radius)
   marks.draw(
     film,
