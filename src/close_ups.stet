@@ -114,10 +114,12 @@ pub fn plan(film: Film) -> List<CloseUp> {
 
 fn CloseUp.draw(self, id: Int, film: Film, animator: Animator, stars: [Direction]) -> Html {
   layers = trails.draw_neighbor(@chart, animator, film, @neighbor, @stretches)
+  drawn = trails.draw_marks(@chart, animator, film, @reversals)
   content: Html = """
     {trails.draw_preview(@chart, film, @neighbor, @subject)}
     {layers.trails}
-    {trails.draw_marks(@chart, animator, film, @reversals).marks}
+    {drawn.pins}
+    {drawn.numbers}
     {layers.globes}
     """
 

@@ -15,14 +15,14 @@ const latest_kept_clear = 6
 // Where a reversal happens in a view, and the unit vector toward where its badge would best go.
 pub data Spot { at: Point, outward: Point }
 
-// The badges of one layer don't overlap.
-data Mark { reversal: Reversal, spot: Spot, badge: Point, layer: Int }
+data Mark { reversal: Reversal, spot: Spot, badge: Point }
 
 // Where a number is, from the frame `first` on.
 pub data Badge { first: Size, at: Point }
 
-// A view's marks, and the badges among them, for its names to keep clear of.
-pub data Drawn { marks: List<Html>, badges: List<Badge> }
+// A view's marks. The `pins` are their spots and leaders, and its names go between those and the
+// `numbers`, clear of the `badges` if they can.
+pub data Drawn { pins: List<Html>, numbers: List<Html>, badges: List<Badge> }
 
 // The outline is centered on the radius, so a badge reaches a little past that.
 pub fn Badge.reaches(self, area: Area) -> Bool {
@@ -51,8 +51,8 @@ fn is_clear(badge: Point, others: [Point], distance: F64) -> Bool {
 }
 
 // Places each badge near its spot, where the view `allows` it, and clear of other badges and spots.
-// Leaving one out would leave its twin alone, so one that finds no room starts a new layer, which
-// may cover the older badges.
+// Leaving one out would leave its twin alone, so from one that finds no room on, they may cover
+// the older badges.
 fn arrange(
   reversals: [Reversal],
   allows: fn(Point) -> Bool,
@@ -65,12 +65,11 @@ fn arrange(
 
   spots = reversals.map(reversal => locate(reversal))
   points = spots.map(spot => spot.at)
-  var marks = List<Mark>(), taken = List<Point>(), layer = 0
+  var marks = List<Mark>(), taken = List<Point>()
   for i, reversal in reversals {
     spot = spots[i]
     var room = find_room(spot, taken, at => allows(at) and is_clear(at, points, 1.3 * badge_radius))
     if room is none {
-      layer += 1
       tied = marks.count(mark => mark.reversal.tick == reversal.tick)
       taken = copy taken.last_items(latest_kept_clear + tied)
       room = find_room(spot, taken, allows)
@@ -78,7 +77,7 @@ fn arrange(
 
     place = room else spot.at
     taken.push(place)
-    marks.push(Mark { reversal, spot, badge: place, layer })
+    marks.push(Mark { reversal, spot, badge: place })
   }
 
   marks
@@ -93,8 +92,15 @@ pub fn badge(film: Film, reversal: Reversal, at: Point) -> Html {
     """
 }
 
-// Each mark appears as its reversal happens, and stays. In a layer the later ones are drawn first,
-// because their leaders reach farther, and would otherwise cross out the numbers of earlier ones.
+fn Mark.pin(self, film: Film) -> Html {
+  (color, at) = (film.scene.neighbors[@reversal.neighbor].color, @spot.at)
+  tip = @badge - (@badge - at).normalize_or_zero().scale(badge_radius)
+  """
+    <path class="leader" stroke="{color}" d="{through([at, tip])}"/><circle class="spot" cx="{px(at.x)}" cy="{px(at.y)}" r="2.5"/>
+    """
+}
+
+// Each mark appears as its reversal happens, and stays.
 pub fn draw(
   film: Film,
   animator: Animator,
@@ -102,19 +108,14 @@ pub fn draw(
   allows: fn(Point) -> Bool,
   locate: fn(Reversal) -> Spot,
 ) -> Drawn {
-  marks = arrange(reversals, allows, locate).sorted_by(mark => (mark.layer, -mark.reversal.number))
-  drawings = marks.map(mark => {
-    (reversal, at) = (mark.reversal, mark.spot.at)
-    color = film.scene.neighbors[reversal.neighbor].color
-    toward_badge = mark.badge - at
-    tip = at + toward_badge - toward_badge.normalize_or_zero().scale(badge_radius)
-    content: Html = """
-      <path class="leader" stroke="{color}" d="{through([at, tip])}"/><circle class="spot" cx="{px(at.x)}" cy="{px(at.y)}" r="2.5"/>{badge(film, reversal, mark.badge)}
-      """
+  var drawn = Drawn { pins: [], numbers: [], badges: [] }
+  for mark in arrange(reversals, allows, locate) {
+    first = film.frame_at(mark.reversal.tick)
+    spells = [Spell { first, until: none }]
+    drawn.pins.push(animator.show("pin", spells, mark.pin(film)))
+    drawn.numbers.push(animator.show("mark", spells, badge(film, mark.reversal, mark.badge)))
+    drawn.badges.push(Badge { first, at: mark.badge })
+  }
 
-    animator.show("mark", [Spell { first: film.frame_at(reversal.tick), until: none }], content)
-  })
-
-  badges = marks.map(mark => Badge { first: film.frame_at(mark.reversal.tick), at: mark.badge })
-  Drawn { marks: drawings, badges }
+  drawn
 }

@@ -59,7 +59,7 @@ test "however marks crowd, each number is in view, off its planet, and readable 
     reversal => spots[reversal.number - 1],
   )
 
-  badges = badges_in(drawn.marks.map(mark => mark.xml()).join(""))
+  badges = badges_in(drawn.numbers.map(mark => mark.xml()).join(""))
   expect badges.size == count
   times = badges.map(badge => badge.time).sorted()
   for i, spot in spots {

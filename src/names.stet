@@ -1,5 +1,5 @@
-// The names that travel with the planets. A view draws them under its marks, so none hides a
-// number, and each hops out of a number's way if there's room.
+// The names that travel with the planets. A view draws them under its numbers, so none hides
+// one, and each hops out of a number's way if there's room.
 import markup
 import vectors { vec2 }
 import ./animation { Animator, Stop }

@@ -165,8 +165,9 @@ pub fn Overhead.draw(self, film: Film, animator: Animator) -> Html {
     {indexes.flat_map(index => @draw_turning_lines(film, animator, index))}
     {indexes.map(index => @draw_sight_line(film, animator, index))}
     </g>
+    {drawn.pins}
     {names.draw(@names(film), drawn.badges, view, animator)}
-    {drawn.marks}
+    {drawn.numbers}
     {bodies.map(body => @draw_planet(film, animator, body))}
     </g>
     """

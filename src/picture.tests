@@ -231,10 +231,11 @@ fn expect_last_frame_as_still(show: Screening) {
   }
 }
 
-// What's later in the file is painted on top.
+// What's later in the file is painted on top. No leader strikes a name out either.
 fn expect_names_under_numbers(show: Screening) {
   for view in parts(show.svg, `<g id="`) {
     expect parts(view, `<g class="badge `).all(above => not above.contains(`class="name"`))
+    expect parts(view, `class="name"`).all(above => not above.contains(`class="pin"`))
   }
 }
 

@@ -82,12 +82,14 @@ pub fn SeenMark.is_twin_of(self, other: SeenMark) -> Bool {
 
 // Returns a view's marks, in the order of their numbers. Each has to stay once it's there.
 pub fn marks_in(svg: Str) -> List<SeenMark> {
-  marks = parts(svg, `<g class="mark"`).map(mark => {
-    (track, badge) = (Track(mark), parts(mark, `<g class="badge `)[0])
-    expect track.values == ["none", "inline"]
+  (pins, numbered) = (parts(svg, `<g class="pin"`), parts(svg, `<g class="mark"`))
+  expect pins.size == numbered.size
+  marks = List.filled_by(pins.size, i => {
+    (track, badge) = (Track(numbered[i]), parts(numbered[i], `<g class="badge `)[0])
+    expect track.values == ["none", "inline"] and Track(pins[i]) == track
 
     // The leader has to join the spot to the badge, and the number has to be on that.
-    (spot, leader) = (center(parts(mark, `class="spot"`)[0]), path(mark))
+    (spot, leader) = (center(parts(pins[i], `class="spot"`)[0]), path(pins[i]))
     expect leader[0] == spot and (leader[1] - center(badge)).length() < number(badge, "r") + 0.02
     expect vec2(number(badge, "x"), number(badge, "y")) == center(badge)
     SeenMark {

@@ -50,8 +50,9 @@ pub fn draw(film: Film, animator: Animator, stars: [Direction], loops: [CloseUp]
     {loops.map(close_up => draw_viewfinder(chart, animator, close_up))}
     {trails.draw_sun(chart, animator, film)}
     {layers.map(layer => layer.trails)}
+    {drawn.pins}
     {names.draw(named, drawn.badges, area, animator)}
-    {drawn.marks}
+    {drawn.numbers}
     {layers.map(layer => layer.globes)}
     """
 
