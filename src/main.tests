@@ -1,7 +1,7 @@
 // These tests run the real main on a simulated machine.
 import server/scenarios { CommandResult, read_file, run_command, write_file }
 import ./player { attribute }
-import ./samples { from_earth, solar_system }
+import ./samples { from_earth, solar_system, twins }
 
 const open_orbit = "name,size,shape,tilt,period\nA,1,0,0,1\nB,1,1.2,0,1\n"
 
@@ -30,6 +30,24 @@ test "the reversals are listed in order" with scenarios {
     ) == CommandResult { stdout: early_2027 }
     expect run_command("solar.csv --home Earth --watch Venus --days 10 --list")
       == CommandResult { stdout: "Seen from Earth, no neighbor reverses in these days\n" }
+  })
+}
+
+test "neighbors that turn together are listed in the file's order, and get a picture"
+    with scenarios {
+  listed = """
+    1. Day 99.08: Ann stops and turns backward
+    2. Day 99.08: Bob stops and turns backward
+    3. Day 183.58: Ann stops and turns forward
+    4. Day 183.58: Bob stops and turns forward
+
+    """
+
+  with_tool(() => {
+    write_file("twins.csv", twins)
+    command = "twins.csv --home Home --days 300"
+    expect run_command("{command} --list") == CommandResult { stdout: listed }
+    expect run_command("{command} -o film.svg") == CommandResult {}
   })
 }
 

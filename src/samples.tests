@@ -6,6 +6,14 @@ import ./scene { Choices, Scene }
 // Day 0 is the start of 1 January 2027, UT.
 pub const solar_system: Str = embed "../examples/solar-system.csv"
 
+// Ann and Bob turn at the same instants.
+pub const twins = """
+  name,size,shape,tilt,period,start
+  Home,1,0,0,365,0
+  Ann,2,0,5,1032,90
+  Bob,2,0,-5,1032,90
+  """
+
 pub fn from_earth(watched: List<Text>, first_day: F64, days: F64) -> Scene {
   Scene(planets.parse(solar_system), Choices { home: "Earth", watched, first_day, days })
 }

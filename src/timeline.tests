@@ -1,7 +1,7 @@
 // These tests play the timeline of a finished picture, and read it by its own labeled days.
 import ./planets { Planet }
 import ./player { Track, attribute, hopped_to, marks_in, parts, path, words }
-import ./samples { circle, solar_system }
+import ./samples { circle, solar_system, twins }
 import ./scene { Choices, Scene }
 import ./screening { AnyFilm, Sample, Screening }
 
@@ -108,8 +108,6 @@ test "a caption that's soon followed by another is still up for three seconds" {
 }
 
 test "neighbors that turn together have their captions up together" {
-  twins =
-    "name,size,shape,tilt,period,start\nHome,1,0,0,365,0\nAnn,2,0,5,1032,90\nBob,2,0,-5,1032,90"
   film = Film(Scene(planets.parse(twins), Choices { home: "Home", days: 300.0 }), 5)
   displays = caption_displays(film, 30)
   shown_after = [0, 2].map(turn => {
