@@ -71,6 +71,12 @@ proof reaches the floating-point astronomy before them, or the SVG after them.
   steps that are over 4% of the days from every reversal play at full speed. Playback is at least
   halfway slowed within 2% of the days from a reversal. With over eight reversals, those shrink to a
   third and a sixth of the days divided by their number. Turning the pace into seconds is only tested.
+- **The limit.** Drawing refuses a film exactly when it has over 200 reversals, and the command only
+  saves or prints its output once that's been made without a refusal. The message is only tested.
+- **Captions.** A caption's time begins at its reversal's frame. It lasts at least three seconds,
+  unless the third one after it appears or the film starts again, and it never outlasts that third
+  one's appearing. That the rest at the end leaves the last ones their three seconds, when a caption
+  goes otherwise, and the stack's layout are only tested.
 
 The compiler also checks that making the output reads no clock, file or system randomness, so it
 depends only on the orbits and the options.
@@ -90,12 +96,17 @@ depends only on the orbits and the options.
   - Twin marks appear together under the planet, at each turn and nowhere else, and playback slows
     there.
   - In a crowded view, a new number doesn't appear under an older one.
+  - Each name travels with its planet, and is drawn under the numbers.
   - The timeline's needle, bars and captions are on their days.
   - A viewer that doesn't animate gets the last frame.
 - That a film without `--days` holds a whole loop of each neighbor, within NOTES.md's limit.
 - That the seed changes only the stars, and that each option reaches the picture.
-- Playback in a real browser, for one film and in Chromium alone. test/browser.py is skipped where
-  Chromium doesn't run.
+- That a name hops clear of the numbers where there's room. Its width is estimated for Arial.
+- That in up to twelve rows a chosen color is the row's own, and that the palette's are far apart.
+- Playback in a real browser, for a few films and in Chromium alone. That also measures captions
+  against what's around them, and names against numbers. test/browser.py is skipped where Chromium
+  doesn't run.
 
 When a view looks up a reversal's frame, it also checks at run time that it got that very instant.
-Nothing checks that the picture is pleasant to look at, or that names and headings don't overlap.
+Nothing checks that the picture is pleasant to look at, or that names and headings don't overlap each
+other.
