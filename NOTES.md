@@ -1,7 +1,10 @@
 # Notes
 
 ## Open questions about the spec
-None.
+- A film that ends just as the year 9999 does is refused with `--epoch`, since its last frame is the
+  first instant of the year 10000. Should it be allowed, with 31 Dec 9999 left on show?
+- A pass's line has "those words". That's taken to be its whole line in the list, day and all, and
+  not just "Earth passes Mars".
 
 ## Rules that must always hold
 1. Every planet is where Kepler's equation puts it.
@@ -16,6 +19,10 @@ None.
 9. Each turn's caption appears with its marks and stays for at least three seconds, unless three
    later ones have appeared.
 10. What limits a picture never limits or changes `--list`.
+11. Every date or day shown, the running one included, is that of the instant it stands for.
+12. Each pass in the chosen loop is shown once, at the same instant in every view, and is never
+    counted as a reversal.
+13. `--epoch` moves no planet, turn or number.
 
 ## Other rules
 - A reversal is each turn, so a loop has two numbered marks: one where the planet turns backward,
@@ -34,9 +41,21 @@ None.
 - A neighbor that only pauses doesn't reverse. One that's already going backward on the first day
   gets no mark until it turns.
 - Reversals at the same instant are numbered in the order of the file's rows.
-- Without `--days`, the film is long enough for each neighbor to turn backward and then forward
-  again. But no neighbor asks for more than eight orbits of the faster of itself and home, and the
-  search for its loop ends where the two become too fast to follow.
+- Without `--days` or `--loop`, the film is long enough for each neighbor to turn backward and then
+  forward again. But no neighbor asks for more than eight orbits of the faster of itself and home,
+  and the search for its loop ends where the two become too fast to follow.
+- There's no year 0, so a date in it is impossible. With `--loop`, it's the film's days that have to
+  be in the years 1 to 9999, and not those that were searched.
+- The running day is rounded down, as a date is, so day -0.2 reads `Day -1`. Past 2,000 days it's a
+  range, such as `Days 120 to 129`, or with `--epoch` the month, and past 60,000 days the year.
+- A date, month or year on the timeline is at its start. A film in which no date starts has its one
+  date at the timeline's left end.
+- `--loop` always means a backward stretch, even for a neighbor that orbits the wrong way. Its
+  close-up has that neighbor throughout, and any other turns of its that are in that part of the sky.
+- A pass at the very instant of one of the loop's turns counts. Planets that draw level and fall
+  back don't pass, and nor does a neighbor that goes straight over the Sun's pole.
+- A pass's sign is a yellow diamond, which the overhead view has too. Its sign, line and words are
+  under the numbers, and clear of them where there's room.
 - The film rests on its last frame for three seconds after `--seconds`, and then starts again. A
   viewer that doesn't animate shows that last frame. Only captions change during the rest, as
   their three seconds run out.
@@ -51,5 +70,7 @@ None.
 - A name is always under the numbers. It's above its planet, but hops to another side or a little
   farther off when a number is about to be in the way. Where none of those has room, the numbers
   cover it. A planet itself passes over the numbers, so that it's never lost in a crowd of them.
+- On the sky map a name also hops to stay whole, even if that puts it under a number. Only one that's
+  wider than the map is cut off.
 - Names of planets and columns ignore the case of ASCII letters. A repeated name, an unknown column
   and an `--out` that would overwrite the orbits are refused.
