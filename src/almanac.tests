@@ -64,3 +64,30 @@ pub fn in_sky(home: Elements, planet: Elements, day: F64) -> Bearing {
 pub fn sun_in_sky(home: Elements, day: F64) -> Bearing {
   bearing(from_above(home, home, day).scale(-1.0))
 }
+
+const months = "Jan Feb Mar Apr May Jun Jul Aug Sep Oct Nov Dec"
+
+fn year_length(year: Int) -> Int {
+  if year % 4 == 0 and (year % 100 != 0 or year % 400 == 0) { 366 } else { 365 }
+}
+
+// Returns a day's date, where day 0 is 1 January 2027.
+pub fn date(day: F64) -> Text {
+  var year = 2027, left = day.floor().to_int() else panic("it's a day of the calendar")
+  while left < 0 {
+    year -= 1
+    left += year_length(year)
+  }
+
+  while left >= year_length(year) {
+    left -= year_length(year)
+    year += 1
+  }
+
+  for month, length in [31, year_length(year) - 337, 31, 30, 31, 30, 31, 31, 30, 31, 30, 31] {
+    if left < length { return "{left + 1} {months.words().list()[month]} {year}" }
+    left -= length
+  }
+
+  panic("the months fill the year")
+}

@@ -1,5 +1,6 @@
 // The words that say what each numbered turn is. The newest is at the bottom of a short stack.
 import markup
+import time { Date }
 import vectors { vec2 }
 import ./animation { Animator, Stay, Stop, Time, whole_showing }
 import ./drawing { Point, label }
@@ -51,7 +52,7 @@ fn stay(film: Film, animator: Animator, index: Size) -> Stay {
 }
 
 // `bottom` is the middle of the newest caption's badge. Each later one moves a caption up a line.
-pub fn draw(film: Film, animator: Animator, bottom: Point) -> List<Html> {
+pub fn draw(film: Film, animator: Animator, bottom: Point, epoch: Date?) -> List<Html> {
   List.filled_by(film.reversals.size, index => {
     reversal = film.reversals[index]
     latest = film.reversals[index..].first_items(max_shown)
@@ -60,7 +61,7 @@ pub fn draw(film: Film, animator: Animator, bottom: Point) -> List<Html> {
       at: bottom - vec2(0.0, line_height * F64(line)),
     })
 
-    words = label("heading", vec2(20.0, 7.0), wording.sentence(film.scene, reversal))
+    words = label("heading", vec2(20.0, 7.0), wording.sentence(film.scene, reversal, epoch))
     caption: Html = "{marks.badge(film, reversal, vec2(0.0, 0.0))}{words}"
     animator.show_for("caption", stay(film, animator, index), animator.hop(stops, caption))
   })

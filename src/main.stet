@@ -4,6 +4,7 @@ import io
 import markup
 import system
 import ./animation { Seconds }
+import ./calendar { Epoch, Start }
 import ./film { Film }
 import ./kepler { Magnitude }
 import ./pace { Slowdown }
@@ -13,27 +14,27 @@ import ./scene { Choices, Scene }
 import ./stars
 import ./wording
 
-type Day = F64 where -1e30 <= it <= 1e30, "must be from -1e30 to 1e30"
-
 // Writes an animated SVG that shows why planets seem to go backward among the stars.
 // A picture can have at most 200 reversals, and --list any number.
 data Options {
-  orbits: cli.File,    // a CSV file with the columns name, size, shape, tilt and period
-  home: Text,          // the planet to look from
-  watch: List<Text>,   // a neighbor to show, in place of all of them
-  from: Day = 0.0,     // the first day
-  days: Magnitude?,    // how many days to show (default: enough for a loop of each neighbor)
-  seconds: Seconds?,   // how long the film plays (default: 18, and 3 more for each reversal)
-  slow: Slowdown = 5,  // how many times slower it plays at a reversal
-  seed: Int = 1,       // chooses the stars
-  list: Bool,          // write the numbered reversals as text, in place of the picture
-  out: cli.File?,      // the file to write (default: standard output)
+  orbits: cli.File,         // a CSV file with the columns name, size, shape, tilt and period
+  home: Text,               // the planet to look from
+  watch: List<Text>,        // a neighbor to show, in place of all of them
+  epoch: Epoch?,            // the date of day 0, as in 2027-01-01, to show dates
+  from: Start = :day(0.0),  // the first day, or with --epoch its date
+  days: Magnitude?,         // how many days to show (default: enough for a loop of each neighbor)
+  seconds: Seconds?,        // how long the film plays (default: 18, and 3 more for each reversal)
+  slow: Slowdown = 5,       // how many times slower it plays at a reversal
+  seed: Int = 1,            // chooses the stars
+  list: Bool,               // write the numbered reversals as text, in place of the picture
+  out: cli.File?,           // the file to write (default: standard output)
 }
 
 Options is cli.Cli {
   orbits as "ORBITS"
   home as "--home NAME"
   watch as "--watch NAME"
+  epoch as "--epoch DATE"
   from as "--from DAY"
   out as "-o --out FILE"
 }
@@ -51,13 +52,18 @@ fn render(orbits: Str, options: Options) -> Text uses markup.any_html {
   choices = Choices {
     home: options.home,
     watched: options.watch,
-    first_day: options.from,
+    first_day: options.from.on(options.epoch),
     days: options.days,
   }
 
-  film = Film(Scene(table, choices), options.slow)
-  if options.list { return wording.listing(film.scene, film.reversals) }
-  picture.draw(film, stars.scatter(options.seed), options.seconds)
+  scene = Scene(table, choices)
+  if options.epoch is some(epoch) { calendar.check(epoch, scene) }
+  film = Film(scene, options.slow)
+  if options.list {
+    return wording.listing(film.scene, film.reversals, options.epoch)
+  }
+
+  picture.draw(film, stars.scatter(options.seed), options.seconds, options.epoch)
 }
 
 fn make(options: Options) -> Text {

@@ -149,3 +149,70 @@ test "a picture repeats exactly, and the seed changes only its stars" with scena
 fn without_stars(svg: Str) -> Text {
   svg.lines().filter(line => not line.starts_with(`<g class="stars">`)).join("\n")
 }
+
+test "with --epoch, turns have dates, and --from may be one" with scenarios {
+  listed = """
+    1. 3 Oct 2026 (day -89.67): Venus stops and turns backward
+    2. 14 Nov 2026 (day -47.98): Venus stops and turns forward
+    3. 10 Jan 2027 (day 9.53): Mars stops and turns backward
+
+    """
+
+  with_tool(() => {
+    command = "solar.csv --home Earth --watch Venus --watch Mars --epoch 2027-01-01 --days 200"
+    for from in ["2026-09-01", "-122"] {
+      expect run_command("{command} --from {from} --list") == CommandResult { stdout: listed }
+    }
+
+    svg = run_command("{command} --from 2026-09-01").stdout
+    for line in listed.lines() { expect svg.contains(">{line[3..]}<") }
+  })
+}
+
+test "a turn's date is that of its instant, however its day is rounded" with scenarios {
+  orbits = "name,size,shape,tilt,period,start\nA,1,0,0,365,0\nB,1.5,0,0,687,17.08\n"
+  with_tool(() => {
+    write_file("near.csv", orbits)
+    expect run_command("near.csv --home A --from -100 --epoch 2027-01-01 --list").stdout.lines()[0]
+      == "1. 31 Dec 2026 (day 0.0): B stops and turns backward"
+  })
+}
+
+// The options have to be refused by this one's name, with nothing written.
+fn expect_refused(options: Str, option: Str) {
+  for output in ["--list", "-o new.svg"] {
+    ran = run_command("solar.csv --home Earth {options} {output}")
+    expect ran.exit_code == 2 and ran.stdout == "" and ran.stderr.contains(option)
+    expect read_file("new.svg") is none
+  }
+}
+
+test "a malformed or impossible date is refused, as is one in --from without --epoch"
+    with scenarios {
+  with_tool(() => {
+    for date in ["2027-02-29", "2027-13-01", "2027-1-1", "0000-12-31", "10000-01-01", "today"] {
+      expect_refused("--epoch {date} --from 400", "--epoch")
+      expect_refused("--epoch 2027-01-01 --from {date}", "--from")
+    }
+
+    expect_refused("--from 2027-01-01", "--from")
+    expect_refused("--from 1e31", "--from")
+  })
+}
+
+test "with --epoch, the days have to be in the years 1 to 9999" with scenarios {
+  with_tool(() => {
+    for options in [
+      "0001-01-01 --from -0.01",
+      "9999-12-01 --days 31",
+      "9999-01-01",
+      "2027-01-01 --from 1e30",
+    ] {
+      expect_refused("--epoch {options}", "--epoch")
+    }
+
+    for options in ["0001-01-01 --days 30", "9999-12-01 --days 30.99"] {
+      expect run_command("solar.csv --home Earth --epoch {options}").exit_code == 0
+    }
+  })
+}

@@ -1,5 +1,6 @@
 // Lays the views out in one SVG file.
 import markup
+import time { Date }
 import vectors { vec2 }
 import ./animation { Animator, Seconds }
 import ./close_ups
@@ -29,7 +30,7 @@ pub TooManyReversals is Shown {
 // Each reversal adds time, so that a busy film isn't rushed.
 fn default_seconds(film: Film) -> Seconds { 18 + 3 * film.reversals.size }
 
-pub fn draw(film: Film, stars: [Direction], seconds: Seconds?) -> Text {
+pub fn draw(film: Film, stars: [Direction], seconds: Seconds?, epoch: Date? = none) -> Text {
   claim fails == (film.reversals.size > 200)
 
   if film.reversals.size > max_reversals { fail TooManyReversals { count: film.reversals.size } }
@@ -47,7 +48,7 @@ pub fn draw(film: Film, stars: [Direction], seconds: Seconds?) -> Text {
     {Overhead(film).draw(film, animator)}
     {sky_map.draw(film, animator, stars, loops)}
     {close_ups.draw(loops, film, animator, stars)}
-    {timeline.draw(film, animator)}
+    {timeline.draw(film, animator, epoch)}
     </svg>
 
     """

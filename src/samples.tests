@@ -1,4 +1,5 @@
 // Planets for the tests of several modules.
+import time { Date }
 import ./kepler { Elements }
 import ./planets { Planet }
 import ./scene { Choices, Scene }
@@ -13,6 +14,8 @@ pub const twins = """
   Ann,2,0,5,1032,90
   Bob,2,0,-5,1032,90
   """
+
+pub fn date(text: Str) -> Date { Date.parse(text) else panic("that's a date") }
 
 pub fn from_earth(watched: List<Text>, first_day: F64, days: F64) -> Scene {
   Scene(planets.parse(solar_system), Choices { home: "Earth", watched, first_day, days })

@@ -1,6 +1,7 @@
 // The strip along the bottom: captions for the latest reversals, and a row of days for each
 // neighbor.
 import markup
+import time { Date }
 import vectors { vec2 }
 import ./animation { Animator }
 import ./captions
@@ -44,13 +45,13 @@ fn draw_days(film: Film) -> List<Html> {
   })
 }
 
-pub fn draw(film: Film, animator: Animator) -> Html {
+pub fn draw(film: Film, animator: Animator, epoch: Date? = none) -> Html {
   rows = Area { left, top, width, height: rows_bottom(film) - top }
   needle = Area { left: -1.0, top: -5.0, width: 2.0, height: rows.height + 10.0 }.rect("needle")
   key = "Thick lines are backward motion. Playback slows at each numbered turn."
   """
     <g id="timeline">
-    {captions.draw(film, animator, vec2(left + 10.0, caption_y))}
+    {captions.draw(film, animator, vec2(left + 10.0, caption_y), epoch)}
     {label("note end", vec2(rows.right(), rows.bottom() + 40.0), key)}
     {rows.rect("panel")}
     {draw_days(film)}

@@ -1,7 +1,9 @@
 // What the command says about reversals, in the picture and in the list.
 import printf
+import time { Date }
+import ./calendar
 import ./reversals { Reversal }
-import ./scene { Scene }
+import ./scene { Scene, Tick }
 
 // Gives a number to this many places, and never as -0.
 fn fixed(number: F64, places: Int) -> Text {
@@ -18,20 +20,27 @@ pub fn rounded(number: F64, places: Int) -> Text {
 // Returns how many decimal places it takes to tell apart numbers that differ by `step`.
 pub fn places_for(step: F64) -> Int { (-step.log10()).ceil().to_int_clamped(0, 100) }
 
-pub fn sentence(scene: Scene, reversal: Reversal) -> Text {
-  day = fixed(scene.day(reversal.tick), places_for(scene.days / 10_000.0))
-  "Day {day}: {scene.neighbors[reversal.neighbor].name} stops and turns {reversal.heading.name}"
+// The date comes from the instant itself, and not from the day as it's rounded.
+fn when(scene: Scene, tick: Tick, epoch: Date?) -> Text {
+  day = fixed(scene.day(tick), places_for(scene.days / 10_000.0))
+  day_0 = epoch else return "Day {day}"
+  "{calendar.written(calendar.date_at(day_0, scene, tick))} (day {day})"
+}
+
+pub fn sentence(scene: Scene, reversal: Reversal, epoch: Date?) -> Text {
+  name = scene.neighbors[reversal.neighbor].name
+  "{when(scene, reversal.tick, epoch)}: {name} stops and turns {reversal.heading.name}"
 }
 
 pub fn no_reversals(scene: Scene) -> Text {
   "Seen from {scene.home.name}, no neighbor reverses in these days"
 }
 
-pub fn listing(scene: Scene, all: [Reversal]) -> Text {
+pub fn listing(scene: Scene, all: [Reversal], epoch: Date?) -> Text {
   lines = if all.is_empty() {
     [no_reversals(scene)]
   } else {
-    all.map(reversal => "{reversal.number}. {sentence(scene, reversal)}")
+    all.map(reversal => "{reversal.number}. {sentence(scene, reversal, epoch)}")
   }
 
   lines.map(line => "{printf.replace_control_chars(line)}\n").join("")

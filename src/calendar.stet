@@ -1,0 +1,71 @@
+// Dates for the days. They only ever label a film, which is made without knowing of them.
+import time { Date }
+import ./scene { Scene, Tick, last_tick }
+
+// The date at whose start day 0 is.
+pub type Epoch = Date where it.year >= 1, "must be in the years 1 to 9999"
+
+// The first day, as the user gives it.
+pub type Start = day(F64) | date(Date)
+
+pub Start is Shown {
+  fn text(self) -> Text {
+    match self {
+      :day(day) => "{day}"
+      :date(date) => "{date}"
+    }
+  }
+}
+
+pub Start is FromText {
+  misfit = "must be a day from -1e30 to 1e30, or a real date such as 2027-01-31"
+
+  fn read(text: Str) -> Start? {
+    if Date.parse(text) is some(date) and date.year >= 1 { return :date(date) }
+    day = try text.to_float()
+    if -1e30 <= day <= 1e30 { :day(day) } else { none }
+  }
+}
+
+pub type DateError = no_epoch | outside_the_years
+
+pub DateError is Shown {
+  fn text(self) -> Text {
+    match self {
+      :no_epoch => "a date in --from needs --epoch, to say which date day 0 is"
+      :outside_the_years =>
+        "with --epoch, the days must be in the years 1 to 9999. Check --from and any --days"
+    }
+  }
+}
+
+// Returns the day at which a date starts.
+pub fn day_of(epoch: Date, date: Date) -> F64 { F64(time.days_between(epoch, date)) }
+
+pub fn Start.on(self, epoch: Date?) -> F64 {
+  match self {
+    :day(day) => day
+    :date(date) => day_of(epoch else fail DateError.no_epoch, date)
+  }
+}
+
+// Returns none outside the years 1 to 9999.
+fn date_of(epoch: Date, day: F64) -> Date? {
+  date = try epoch.plus_days(try day.floor().to_int())
+  if date.year >= 1 { date } else { none }
+}
+
+// Refuses a scene unless each of its instants has a date.
+pub fn check(epoch: Date, scene: Scene) {
+  if date_of(epoch, scene.day(0)) is none or date_of(epoch, scene.day(last_tick)) is none {
+    fail DateError.outside_the_years
+  }
+}
+
+pub fn date_at(epoch: Date, scene: Scene, tick: Tick) -> Date {
+  date_of(epoch, scene.day(tick)) else panic("the scene's dates were checked")
+}
+
+pub fn written(date: Date) -> Text {
+  "{date.day} {time.month_names[date.month - 1].first_bytes(3)} {date.year}"
+}
