@@ -66,6 +66,35 @@ pub fn date_at(epoch: Date, scene: Scene, tick: Tick) -> Date {
   date_of(epoch, scene.day(tick)) else panic("the scene's dates were checked")
 }
 
-pub fn written(date: Date) -> Text {
-  "{date.day} {time.month_names[date.month - 1].first_bytes(3)} {date.year}"
+pub table Unit | usual_days: F64 {
+  day          | 1.0
+  month        | 30.44
+  year         | 365.25
+}
+
+// Numbers the days, the months or the years in order, and returns the one that a date is in.
+pub fn Unit.count(self, date: Date) -> Int {
+  match self {
+    :day => date.day_number()
+    :month => 12 * date.year + date.month - 1
+    :year => date.year
+  }
+}
+
+// Returns the first date that has this count.
+pub fn Unit.start(self, count: Int) -> Date {
+  match self {
+    :day => Date.from_day_number(count)
+    :month => Date { year: count / 12, month: count % 12 + 1, day: 1 }
+    :year => Date { year: count, month: 1, day: 1 }
+  }
+}
+
+pub fn Unit.written(self, date: Date) -> Text {
+  month = time.month_names[date.month - 1].first_bytes(3)
+  match self {
+    :day => "{date.day} {month} {date.year}"
+    :month => "{month} {date.year}"
+    :year => "{date.year}"
+  }
 }

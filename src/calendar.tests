@@ -1,7 +1,9 @@
 import ./almanac
 import ./samples { date }
 
-fn shown(epoch: Str, day: F64) -> Text? { date_of(date(epoch), day).map(it => written(it)) }
+fn shown(epoch: Str, day: F64) -> Text? {
+  date_of(date(epoch), day).map(it => Unit.day.written(it))
+}
 
 test shown {
   "2027-01-01", 9.53   => "10 Jan 2027"

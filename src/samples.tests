@@ -1,5 +1,6 @@
 // Planets for the tests of several modules.
 import time { Date }
+import ./film { Film }
 import ./kepler { Elements }
 import ./planets { Planet }
 import ./scene { Choices, Scene }
@@ -16,6 +17,22 @@ pub const twins = """
   """
 
 pub fn date(text: Str) -> Date { Date.parse(text) else panic("that's a date") }
+
+// A film of any length in which nothing reverses, and there are few frames.
+pub fn quiet_film(first_day: F64, days: F64) -> Film {
+  orbits = [0.0, 60.0].map(start => Elements { ..circle(1.0, start), period: 10.0 * days })
+  Film(Scene(table_of(orbits), Choices { home: "Home", first_day, days }), 5)
+}
+
+type Quarters = Int where -4000 <= it <= 4000
+type Doublings = Int where -40 <= it <= 210
+
+// The days of a film for a test to generate. They last from an hour and a half to 5,700 years.
+pub data AnyDays { first: Quarters, length: Doublings }
+
+pub fn AnyDays.film(self) -> Film {
+  quiet_film(F64(@first) / 4.0, F64(2).pow(F64(@length) / 10.0))
+}
 
 pub fn from_earth(watched: List<Text>, first_day: F64, days: F64) -> Scene {
   Scene(planets.parse(solar_system), Choices { home: "Earth", watched, first_day, days })

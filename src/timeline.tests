@@ -1,7 +1,8 @@
 // These tests play the timeline of a finished picture, and read it by its own labeled days.
+import ./almanac
 import ./planets { Planet }
 import ./player { Track, attribute, hopped_to, marks_in, parts, path, words }
-import ./samples { circle, solar_system, twins }
+import ./samples { AnyDays, circle, date, quiet_film, solar_system, twins }
 import ./scene { Choices, Scene }
 import ./screening { AnyFilm, Sample, Screening }
 
@@ -164,5 +165,45 @@ test "however turns crowd, a caption stays its time, and only a fourth pushes it
     // Times are written to eight places.
     expect (display.times.get(2) else 1.0).is_near(due_to_go(film, frames, marks, i, seconds), 1e-8)
     expect_stacked(strip, marks[i])
+  }
+}
+
+// Returns each label, and the day that its line is on.
+fn dated_lines(film: Film) -> List<Notch> {
+  strip = draw(film, Animator(film, 10), date("2027-01-01")).xml()
+  panel = player.rect(parts(strip, `<rect class="panel"`)[0])
+  parts(strip, `<path class="grid"`).map(line => {
+    share = (path(line)[0].x - panel.left) / panel.width
+    expect 0.0 <= share <= 1.0
+    Notch { day: film.scene.first_day + share * film.scene.days, words: words(line) }
+  })
+}
+
+fn labels(first_day: F64, days: F64) -> Text {
+  dated_lines(quiet_film(first_day, days)).map(notch => notch.words[..]).join(", ")
+}
+
+test "with an epoch, the timeline has dates, months or years" {
+  expect labels(-1.5, 2.5) == "31 Dec 2026, 1 Jan 2027, 2 Jan 2027"
+  expect labels(0.25, 0.5) == "1 Jan 2027"
+  expect labels(-61.0, 150.0) == "Nov 2026, Dec 2026, Jan 2027, Feb 2027, Mar 2027"
+  expect labels(1.0, 2600.0) == "2028, 2029, 2030, 2031, 2032, 2033, 2034"
+}
+
+test "each date, month or year is at its start, and has room" (days: AnyDays) {
+  film = days.film()
+  (lines, pixel) = (dated_lines(film), film.scene.days / width)
+  expect lines.size >= if film.scene.days < 6.0 { 1 } else { 4 }
+  for i, line in lines {
+    if i > 0 { expect line.day - lines[i - 1].day > 90.0 * pixel }
+    if film.scene.days < 1.0 and line.day == film.scene.first_day {
+      expect line.words == almanac.date(line.day)
+      continue
+    }
+
+    starts = [line.words, "1 {line.words}", "1 Jan {line.words}"]
+    slack = rounding * pixel
+    whole_days = drawing.multiples(1.0, line.day - slack, line.day + slack)
+    expect whole_days.any(day => starts.has(almanac.date(day)))
   }
 }

@@ -1,7 +1,7 @@
 // What the command says about reversals, in the picture and in the list.
 import printf
 import time { Date }
-import ./calendar
+import ./calendar { Unit }
 import ./reversals { Reversal }
 import ./scene { Scene, Tick }
 
@@ -24,7 +24,7 @@ pub fn places_for(step: F64) -> Int { (-step.log10()).ceil().to_int_clamped(0, 1
 fn when(scene: Scene, tick: Tick, epoch: Date?) -> Text {
   day = fixed(scene.day(tick), places_for(scene.days / 10_000.0))
   day_0 = epoch else return "Day {day}"
-  "{calendar.written(calendar.date_at(day_0, scene, tick))} (day {day})"
+  "{Unit.day.written(calendar.date_at(day_0, scene, tick))} (day {day})"
 }
 
 pub fn sentence(scene: Scene, reversal: Reversal, epoch: Date?) -> Text {
