@@ -5,6 +5,7 @@
 import markup
 import ./drawing { Point, as_written, pair, px, through }
 import ./film { Film }
+import ./scene { Tick }
 import ./wording
 
 pub type Seconds = Int where 1 <= it <= 1_000_000_000, "must be from 1 to a billion"
@@ -43,6 +44,14 @@ pub fn Animator.new(film: Film, seconds: Seconds) -> Animator {
 }
 
 pub fn Animator.time_of(self, frame: Size) -> Time { @times[frame] }
+
+// Returns when a tick is shown. Between two frames, the film plays at a steady pace.
+pub fn Animator.time_at(self, film: Film, tick: Tick) -> Time {
+  next = film.frames.partition_point(frame => frame < tick)
+  if film.frames[next] == tick { return @times[next] }
+  (from, to) = (film.frames[next - 1], film.frames[next])
+  @times[next - 1] + (@times[next] - @times[next - 1]) * (tick - from) / (to - from)
+}
 
 // Returns how much of a showing some seconds are, rounded up.
 pub fn Animator.length_of(self, seconds: Seconds) -> Int {

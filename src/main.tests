@@ -1,6 +1,6 @@
 // These tests run the real main on a simulated machine.
 import server/scenarios { CommandResult, read_file, run_command, write_file }
-import ./player { attribute }
+import ./player { attribute, view, words }
 import ./samples { from_earth, solar_system, twins }
 
 const open_orbit = "name,size,shape,tilt,period\nA,1,0,0,1\nB,1,1.2,0,1\n"
@@ -214,5 +214,17 @@ test "with --epoch, the days have to be in the years 1 to 9999" with scenarios {
     for options in ["0001-01-01 --days 30", "9999-12-01 --days 30.99"] {
       expect run_command("solar.csv --home Earth --epoch {options}").exit_code == 0
     }
+  })
+}
+
+test "--epoch changes the dates, and moves nothing in any view" with scenarios {
+  with_tool(() => {
+    command = "solar.csv --home Earth --watch Mars --watch Mercury --from -20 --days 200"
+    plain = run_command(command).stdout
+    dated = run_command("{command} --epoch 2027-01-01").stdout
+    for id in ["overhead", "sky-map", "close-ups"] { expect view(dated, id) == view(plain, id) }
+    expect words(view(plain, "running-date")) == "Day -20"
+    expect words(view(dated, "running-date")) == "12 Dec 2026"
+    expect view(dated, "timeline").contains(">Feb 2027<")
   })
 }

@@ -7,6 +7,7 @@ import ./close_ups
 import ./drawing { Area, label }
 import ./film { Film }
 import ./overhead { Overhead }
+import ./running_date
 import ./sky { Direction }
 import ./sky_map
 import ./timeline
@@ -45,6 +46,7 @@ pub fn draw(film: Film, stars: [Direction], seconds: Seconds?, epoch: Date? = no
     {page.rect("backdrop")}
     {label("title", vec2(40.0, 54.0), title)}
     {label("subtitle", vec2(40.0, 82.0), explanation)}
+    {running_date.draw(film, animator, epoch)}
     {Overhead(film).draw(film, animator)}
     {sky_map.draw(film, animator, stars, loops)}
     {close_ups.draw(loops, film, animator, stars)}

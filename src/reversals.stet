@@ -2,7 +2,7 @@
 //
 // Nothing here works with a longitude. The sight line's swing comes from a cross product, which has
 // no seam, so the edge of the sky map can't look like a reversal.
-import ./scene { Body, Scene, Tick, are_in_order, spans_the_days }
+import ./scene { Body, Scene, Tick, are_in_order, bisect, spans_the_days }
 
 // Forward is eastward, the way that the Sun goes, and counterclockwise from overhead.
 pub type Heading = forward | backward
@@ -35,26 +35,6 @@ fn heading_at(scene: Scene, neighbor: Body, tick: Tick) -> Heading? {
 fn is_swing_rising(scene: Scene, neighbor: Body, tick: Tick) -> Bool {
   (home, other) = (scene.motion(scene.home, tick), scene.motion(neighbor, tick))
   (other.position - home.position).cross(other.acceleration - home.acceleration).z > 0.0
-}
-
-// Returns a tick at which `has_changed` becomes true.
-fn bisect(before: Tick, after: Tick, has_changed: fn(Tick) -> Bool) -> Tick {
-  require before < after
-  claim before < result <= after
-  claim if has_changed(after) { has_changed(result) }
-  claim if not has_changed(before) { not has_changed(result - 1) }
-
-  var low = before, high = after
-  while high - low > 1 {
-    invariant before <= low < high <= after
-    invariant high == after or has_changed(high)
-    invariant low == before or not has_changed(low)
-
-    middle = (low + high) / 2
-    if has_changed(middle) { high = middle } else { low = middle }
-  }
-
-  high
 }
 
 // A neighbor may turn and turn back within one step. The swing has a peak or a trough between those

@@ -139,3 +139,23 @@ pub fn Scene.steps(self, bodies: [Body]) -> List<Tick> {
 
   ticks
 }
+
+// Returns a tick at which `has_changed` becomes true.
+pub fn bisect(before: Tick, after: Tick, has_changed: fn(Tick) -> Bool) -> Tick {
+  require before < after
+  claim before < result <= after
+  claim if has_changed(after) { has_changed(result) }
+  claim if not has_changed(before) { not has_changed(result - 1) }
+
+  var low = before, high = after
+  while high - low > 1 {
+    invariant before <= low < high <= after
+    invariant high == after or has_changed(high)
+    invariant low == before or not has_changed(low)
+
+    middle = (low + high) / 2
+    if has_changed(middle) { high = middle } else { low = middle }
+  }
+
+  high
+}

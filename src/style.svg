@@ -4,6 +4,7 @@ path { fill: none; stroke-linejoin: round }
 .backdrop { fill: #0d1226 }
 .panel { fill: #04060f; stroke: #2b3558 }
 .title { font-size: 32px; font-weight: bold }
+.reading { fill: #ffe9a3 }
 .heading { font-size: 19px; font-weight: bold }
 .note { fill: #9aa7cb }
 .subtitle { font-size: 17px; fill: #9aa7cb }
