@@ -7,6 +7,7 @@ import ./animation { Seconds }
 import ./calendar { Epoch, Start }
 import ./film { Film }
 import ./kepler { Magnitude }
+import ./loops
 import ./pace { Slowdown }
 import ./picture
 import ./planets
@@ -20,6 +21,7 @@ data Options {
   orbits: cli.File,         // a CSV file with the columns name, size, shape, tilt and period
   home: Text,               // the planet to look from
   watch: List<Text>,        // a neighbor to show, in place of all of them
+  looping: Text?,           // a neighbor whose next loop after --from to show, in place of --days
   epoch: Epoch?,            // the date of day 0, as in 2027-01-01, to show dates
   from: Start = :day(0.0),  // the first day, or with --epoch its date
   days: Magnitude?,         // how many days to show (default: enough for a loop of each neighbor)
@@ -28,12 +30,13 @@ data Options {
   seed: Int = 1,            // chooses the stars
   list: Bool,               // write the numbered reversals as text, in place of the picture
   out: cli.File?,           // the file to write (default: standard output)
-}
+} where looping is none or days is none, "--loop chooses the days, so it can't go with --days"
 
 Options is cli.Cli {
   orbits as "ORBITS"
   home as "--home NAME"
   watch as "--watch NAME"
+  looping as "--loop NAME"
   epoch as "--epoch DATE"
   from as "--from DAY"
   out as "-o --out FILE"
@@ -54,13 +57,15 @@ fn render(orbits: Str, options: Options) -> Text uses markup.any_html {
     watched: options.watch,
     first_day: options.from.on(options.epoch),
     days: options.days,
+    looping: options.looping,
   }
 
   scene = Scene(table, choices)
   if options.epoch is some(epoch) { calendar.check(epoch, scene) }
   film = Film(scene, options.slow)
+  chosen = loops.chosen(film)
   if options.list {
-    return wording.listing(film.scene, film.reversals, options.epoch)
+    return wording.listing(film.scene, film.reversals, chosen, options.epoch)
   }
 
   picture.draw(film, stars.scatter(options.seed), options.seconds, options.epoch)

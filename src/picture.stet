@@ -19,11 +19,16 @@ const explanation = "No planet really turns around. When one overtakes another, 
 // With more, the numbers bury the sky, and the file is too big to show.
 const max_reversals = 200
 
-pub data TooManyReversals { count: Int }
+pub data TooManyReversals { count: Int, is_loop: Bool }
 
 pub TooManyReversals is Shown {
   fn text(self) -> Text {
-    advice = "Try --watch to show fewer neighbors, or fewer --days"
+    advice = if @is_loop {
+      "Try --loop with fewer neighbors to --watch"
+    } else {
+      "Try --watch to show fewer neighbors, or fewer --days"
+    }
+
     "the picture would have {@count} reversals, and the limit is {max_reversals}. {advice}"
   }
 }
@@ -34,7 +39,10 @@ fn default_seconds(film: Film) -> Seconds { 18 + 3 * film.reversals.size }
 pub fn draw(film: Film, stars: [Direction], seconds: Seconds?, epoch: Date? = none) -> Text {
   claim fails == (film.reversals.size > 200)
 
-  if film.reversals.size > max_reversals { fail TooManyReversals { count: film.reversals.size } }
+  if film.reversals.size > max_reversals {
+    fail TooManyReversals { count: film.reversals.size, is_loop: film.scene.looping is not none }
+  }
+
   animator = Animator(film, seconds else default_seconds(film))
   loops = close_ups.plan(film)
   title = "Why planets go backward, as seen from {film.scene.home.name}"

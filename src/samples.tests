@@ -16,6 +16,14 @@ pub const twins = """
   Bob,2,0,-5,1032,90
   """
 
+// Trojan never reverses.
+pub const comet = """
+  name,size,shape,tilt,period,node,perihelion,start
+  Home,1,0,0,365,0,0,0
+  Comet,3,0.8,10,1897,0,120,90
+  Trojan,1,0,0,365,0,0,60
+  """
+
 pub fn date(text: Str) -> Date { Date.parse(text) else panic("that's a date") }
 
 // A film of any length in which nothing reverses, and there are few frames.
@@ -43,6 +51,9 @@ pub fn circle(size: F64, start: F64) -> Elements {
   Elements { size, shape: 0.0, tilt: 0.0, period: 360.0 * size.pow(1.5), start }
 }
 
+// From circle(1, 0), this goes backward most of the time, and most of the way around the sky.
+pub fn contrary() -> Elements { Elements { ..circle(1.2, 200.0), shape: 0.3, tilt: 170.0 } }
+
 // Makes planets of up to three orbits. The first is Home.
 pub fn table_of(orbits: [Elements]) -> List<Planet> {
   looks = [("Home", "#5cb8ff"), ("Other", "#ff8266"), ("Third", "#8fe3b0")]
@@ -53,6 +64,10 @@ pub fn table_of(orbits: [Elements]) -> List<Planet> {
 
 pub fn pair(home: Elements, neighbor: Elements, days: F64?) -> Scene {
   Scene(table_of([home, neighbor]), Choices { home: "Home", days })
+}
+
+pub fn looping(home: Elements, neighbor: Elements, first_day: F64) -> Scene {
+  Scene(table_of([home, neighbor]), Choices { home: "Home", first_day, looping: "Other" })
 }
 
 type Tenths = Int where 4 <= it <= 40

@@ -1,6 +1,7 @@
 // The planets and the days that are to be shown, seen from above the home planet's orbit.
 import math { tau }
 import ./kepler { Magnitude, Motion, Orbit }
+import ./loops
 import ./planets { Planet }
 import ./reversals
 
@@ -19,13 +20,20 @@ pub data Body { name: Text, color: Text, orbit: Orbit }
 
 // Every orbit here counts its days from `first_day`, and the home planet's lies in the plane z = 0,
 // where it goes counterclockwise.
-pub data Scene { home: Body, neighbors: List<Body>, first_day: F64, days: F64 }
+pub data Scene {
+  home: Body,
+  neighbors: List<Body>,
+  first_day: F64,
+  days: F64,
+  looping: Size? = none,  // the neighbor whose loop these days are for, if they're for one
+}
 
 pub data Choices {
   home: Text,
-  watched: List<Text> = [],  // every other planet, if it's empty
+  watched: List<Text> = [],  // every other planet, if none is named
   first_day: F64 = 0.0,
   days: Magnitude? = none,
+  looping: Text? = none,  // a neighbor to watch too, whose next loop chooses the days
 }
 
 pub type SceneError =
@@ -34,6 +42,10 @@ pub type SceneError =
   | no_neighbor(Text)
   | too_fast(Text)
   | collision(Text, Text)
+  | no_planet_to_loop(Text)
+  | home_is_looping(Text)
+  | no_loop(Text, Text)
+  | too_fast_for_loop(Text)
 
 pub SceneError is Shown {
   fn text(self) -> Text {
@@ -43,6 +55,11 @@ pub SceneError is Shown {
       :no_neighbor(name) => "{name} has no neighbor to watch"
       :too_fast(name) => "{name} moves too fast to follow for so many days. Try fewer --days"
       :collision(a, b) => "{a} and {b} run into each other. Change a size or a start"
+      :no_planet_to_loop(name) => "--loop: no planet is called {name}"
+      :home_is_looping(name) => "--loop: {name} is home, so it isn't in the sky to watch"
+      :no_loop(name, home) =>
+        "--loop: from {home}, {name} makes no whole loop within eight orbits of the faster one"
+      :too_fast_for_loop(name) => "--loop: {name} moves too fast to follow for so many days"
     }
   }
 }
@@ -51,12 +68,17 @@ fn find_planet(table: [Planet], name: Str) -> Planet {
   table.first_where(planet => planet.is_called(name)) else fail SceneError.no_such_planet(name)
 }
 
+// How long to wait for a neighbor's loop.
+fn most_days(home: Body, neighbor: Body) -> F64 {
+  8.0 * min(home.orbit.period, neighbor.orbit.period)
+}
+
 // One planet laps the other once in each synodic period. On round orbits they pass for less than
 // half of it, so one and a half of those hold a whole loop. Other orbits may need longer. Planets
 // with nearly the same period may take almost forever to lap, so they get a few orbits.
 fn days_for_a_loop(home: Body, neighbor: Body, first_day: F64) -> F64 {
   synodic_period = 1.0 / (1.0 / home.orbit.period - 1.0 / neighbor.orbit.period).abs()
-  most = 8.0 * min(home.orbit.period, neighbor.orbit.period)
+  most = most_days(home, neighbor)
   usual = min(1.5 * synodic_period, most)
   var trial = Scene { home, neighbors: [neighbor], first_day, days: usual }
   loop {
@@ -74,14 +96,35 @@ pub fn Scene.new(table: [Planet], choices: Choices) -> Scene {
     if find_planet(table, name).name == home.name { fail SceneError.home_is_watched(home.name) }
   }
 
+  var watched = copy choices.watched
+  if choices.looping is some(name) {
+    if not table.any(planet => planet.is_called(name)) { fail SceneError.no_planet_to_loop(name) }
+    if home.is_called(name) { fail SceneError.home_is_looping(home.name) }
+    watched.push(name)
+  }
+
   neighbors = table.filter(
     planet => planet.name != home.name
-      and (choices.watched.is_empty() or choices.watched.any(name => planet.is_called(name)))
+      and (watched.is_empty() or watched.any(name => planet.is_called(name)))
   )
   if neighbors.is_empty() { fail SceneError.no_neighbor(home.name) }
 
   home_body = seen_from_above(home, home, choices.first_day)
   bodies = neighbors.map(neighbor => seen_from_above(neighbor, home, choices.first_day))
+  if choices.looping is some(name) {
+    looping = neighbors.find_where(planet => planet.is_called(name)) else panic("it's watched")
+    days = most_days(home_body, bodies[looping])
+    ahead = Scene {
+      home: home_body,
+      neighbors: bodies,
+      first_day: choices.first_day,
+      days,
+      looping,
+    }
+
+    return loops.fit(ahead, looping)
+  }
+
   days = choices.days
     else bodies.map(body => days_for_a_loop(home_body, body, choices.first_day)).max()
     else panic("there's a neighbor")
@@ -95,7 +138,14 @@ fn seen_from_above(planet: Planet, home: Planet, first_day: F64) -> Body {
 
 pub fn Scene.bodies(self) -> List<Body> { [@home] + @neighbors }
 
-fn Scene.days_gone(self, tick: Tick) -> F64 { @days * F64(tick) / F64(last_tick) }
+// Returns this scene from `later` days after its first day. The orbits move on by just that much,
+// so that a far-off first day loses no precision.
+pub fn Scene.part(self, later: F64, days: F64) -> Scene {
+  bodies = @bodies().map(body => Body { ..body, orbit: body.orbit.starting_on(later) })
+  Scene { ..self, home: bodies[0], neighbors: bodies[1..], first_day: @first_day + later, days }
+}
+
+pub fn Scene.days_gone(self, tick: Tick) -> F64 { @days * F64(tick) / F64(last_tick) }
 
 // Returns the day as the user counts it.
 pub fn Scene.day(self, tick: Tick) -> F64 { @first_day + @days_gone(tick) }
@@ -109,8 +159,9 @@ fn Scene.step_size(self, body: Body, tick: Tick) -> Int {
   distance_in_sizes = @motion(body, tick).position.length() / body.orbit.size
   step_days = step_radians * body.orbit.period / tau * distance_in_sizes.pow(1.5)
   ticks = (step_days / @days * F64(last_tick)).to_int_clamped(0, last_tick)
-  if ticks < min_step { fail SceneError.too_fast(body.name) }
-  ticks
+  if ticks >= min_step { return ticks }
+  if @looping is none { fail SceneError.too_fast(body.name) }
+  fail SceneError.too_fast_for_loop(body.name)
 }
 
 pub spec fn are_in_order(ticks: [Tick]) -> Bool {

@@ -2,6 +2,7 @@
 import printf
 import time { Date }
 import ./calendar { Unit }
+import ./loops { Loop }
 import ./reversals { Reversal }
 import ./scene { Scene, Tick }
 
@@ -20,9 +21,11 @@ pub fn rounded(number: F64, places: Int) -> Text {
 // Returns how many decimal places it takes to tell apart numbers that differ by `step`.
 pub fn places_for(step: F64) -> Int { (-step.log10()).ceil().to_int_clamped(0, 100) }
 
+fn days_written(scene: Scene, days: F64) -> Text { fixed(days, places_for(scene.days / 10_000.0)) }
+
 // The date comes from the instant itself, and not from the day as it's rounded.
 fn when(scene: Scene, tick: Tick, epoch: Date?) -> Text {
-  day = fixed(scene.day(tick), places_for(scene.days / 10_000.0))
+  day = days_written(scene, scene.day(tick))
   day_0 = epoch else return "Day {day}"
   "{Unit.day.written(calendar.date_at(day_0, scene, tick))} (day {day})"
 }
@@ -32,17 +35,24 @@ pub fn sentence(scene: Scene, reversal: Reversal, epoch: Date?) -> Text {
   "{when(scene, reversal.tick, epoch)}: {name} stops and turns {reversal.heading.name}"
 }
 
+pub fn summary(scene: Scene, chosen: Loop) -> Text {
+  name = scene.neighbors[chosen.neighbor].name
+  days = days_written(scene, scene.days_gone(chosen.last - chosen.first))
+  "{name} goes backward for {days} days, across {fixed(chosen.degrees, 1)} degrees"
+}
+
 pub fn no_reversals(scene: Scene) -> Text {
   "Seen from {scene.home.name}, no neighbor reverses in these days"
 }
 
-pub fn listing(scene: Scene, all: [Reversal], epoch: Date?) -> Text {
-  lines = if all.is_empty() {
+pub fn listing(scene: Scene, all: [Reversal], chosen: Loop?, epoch: Date?) -> Text {
+  var lines = if all.is_empty() {
     [no_reversals(scene)]
   } else {
     all.map(reversal => "{reversal.number}. {sentence(scene, reversal, epoch)}")
   }
 
+  if chosen is some(it) { lines.push(summary(scene, it)) }
   lines.map(line => "{printf.replace_control_chars(line)}\n").join("")
 }
 

@@ -1,0 +1,121 @@
+// The one loop that --loop asks for: finding it, and fitting a film's days to it.
+import ./film { Film, Stretch }
+import ./reversals { Course, Turn }
+import ./scene { Scene, SceneError, Tick, last_tick }
+import ./sky
+
+// The days of a loop's two turns, counted from a scene's first.
+data Span { backward: F64, forward: F64 }
+
+// The chosen loop, as a film shows it. `first` and `last` are the ticks of its turns.
+pub data Loop { neighbor: Size, first: Tick, last: Tick, stretch: Stretch, degrees: F64 }
+
+// Returns the first whole loop of a scene's only neighbor. Where a comet is too fast to follow for
+// so many days at once, they're searched in shorter parts.
+fn find_first(pair: Scene) -> Span? {
+  var searched = 0.0, days = pair.days
+  var has_gone_forward = false, backward: F64? = none
+  while searched < pair.days {
+    part = pair.part(searched, min(days, pair.days - searched))
+    courses = reversals.find_courses(part) catch SceneError.too_fast_for_loop(name) {
+      days /= 2.0
+      if days < pair.days_gone(1) { fail SceneError.too_fast_for_loop(name) }
+      continue
+    }
+
+    for turn in [Turn { tick: 0, heading: courses[0].first_heading }] + courses[0].turns {
+      day = searched + part.days_gone(turn.tick)
+      if turn.heading == :forward {
+        if backward is some(first) { return Span { backward: first, forward: day } }
+        has_gone_forward = true
+      } else if has_gone_forward and backward is none {
+        backward = day
+      }
+    }
+
+    searched += days
+    days *= 2.0
+  }
+
+  none
+}
+
+// The loop takes the middle third of the days.
+fn around(scene: Scene, span: Span) -> Scene {
+  length = span.forward - span.backward
+  scene.part(span.backward - length, 3.0 * length)
+}
+
+// Returns the position of the turn that begins the loop which a scene was fitted around. A neighbor
+// may have other loops in those days too.
+fn middle_loop(course: Course) -> Size? {
+  claim if result is some(i) {
+    i + 1 < course.turns.size and course.turns[i].heading == :backward
+  }
+
+  var nearest: Size? = none
+  for i in 0..course.turns.size - 1 {
+    if course.turns[i].heading == :forward { continue }
+    if nearest is some(best) and miss(course.turns[best]) <= miss(course.turns[i]) { continue }
+    nearest = i
+  }
+
+  nearest
+}
+
+fn miss(turn: Turn) -> Int { (turn.tick - last_tick / 3).abs() }
+
+fn no_loop(scene: Scene, neighbor: Size) -> SceneError {
+  :no_loop(scene.neighbors[neighbor].name, scene.home.name)
+}
+
+fn only(scene: Scene, neighbor: Size) -> Scene {
+  Scene { ..scene, neighbors: [scene.neighbors[neighbor]], looping: 0 }
+}
+
+// Returns the days around a neighbor's first whole loop in this scene.
+pub fn fit(scene: Scene, neighbor: Size) -> Scene {
+  rough = around(scene, find_first(only(scene, neighbor)) else fail no_loop(scene, neighbor))
+
+  // A short loop may be only a few of the search's ticks long, so it's measured again from close
+  // up.
+  course = reversals.find_courses(only(rough, neighbor))[0]
+  i = middle_loop(course) else fail no_loop(scene, neighbor)
+  (first, last) = (course.turns[i].tick, course.turns[i + 1].tick)
+  around(rough, Span { backward: rough.days_gone(first), forward: rough.days_gone(last) })
+}
+
+// Adds up the steps, since the ends alone can't tell how far around the sky it went.
+fn degrees_covered(path: [sky.Direction]) -> F64 {
+  var total = 0
+  for i in 1..path.size {
+    total += sky.drift(path[i - 1].longitude, path[i].longitude).abs()
+  }
+
+  sky.to_degrees(total)
+}
+
+// Returns none for a film that wasn't fitted to a loop.
+pub fn chosen(film: Film) -> Loop? {
+  claim if succeeds { (result is none) == (film.scene.looping is none) }
+
+  // It runs from one of the film's own turns backward to that neighbor's very next turn.
+  claim if succeeds and result is some(it) {
+    film.scene.looping == it.neighbor and any i in 1..film.courses[it.neighbor].turns.size {
+      film.courses[it.neighbor].turns[i - 1] == Turn { tick: it.first, heading: :backward }
+        and film.courses[it.neighbor].turns[i].tick == it.last
+    }
+  }
+
+  neighbor = try film.scene.looping
+  course = film.courses[neighbor]
+  i = middle_loop(course) else fail no_loop(film.scene, neighbor)
+  stretch = film.stretches(neighbor)[i + 1]
+  Loop {
+    neighbor,
+    first: course.turns[i].tick,
+    last: course.turns[i + 1].tick,
+    stretch,
+    degrees: degrees_covered(film.sky_paths[neighbor][stretch.first..stretch.last + 1]),
+  }
+}
