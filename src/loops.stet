@@ -1,5 +1,6 @@
 // The one loop that --loop asks for: finding it, and fitting a film's days to it.
 import ./film { Film, Stretch }
+import ./passes { Pass }
 import ./reversals { Course, Turn }
 import ./scene { Scene, SceneError, Tick, last_tick }
 import ./sky
@@ -8,7 +9,14 @@ import ./sky
 data Span { backward: F64, forward: F64 }
 
 // The chosen loop, as a film shows it. `first` and `last` are the ticks of its turns.
-pub data Loop { neighbor: Size, first: Tick, last: Tick, stretch: Stretch, degrees: F64 }
+pub data Loop {
+  neighbor: Size,
+  first: Tick,
+  last: Tick,
+  stretch: Stretch,
+  degrees: F64,
+  passes: List<Pass>,
+}
 
 // Returns the first whole loop of a scene's only neighbor. Where a comet is too fast to follow for
 // so many days at once, they're searched in shorter parts.
@@ -107,15 +115,24 @@ pub fn chosen(film: Film) -> Loop? {
     }
   }
 
+  claim if succeeds and result is some(it) {
+    identical(
+      it.passes,
+      passes.find(film.scene, film.scene.neighbors[it.neighbor], it.first, it.last),
+    )
+  }
+
   neighbor = try film.scene.looping
   course = film.courses[neighbor]
   i = middle_loop(course) else fail no_loop(film.scene, neighbor)
   stretch = film.stretches(neighbor)[i + 1]
+  (first, last) = (course.turns[i].tick, course.turns[i + 1].tick)
   Loop {
     neighbor,
-    first: course.turns[i].tick,
-    last: course.turns[i + 1].tick,
+    first,
+    last,
     stretch,
     degrees: degrees_covered(film.sky_paths[neighbor][stretch.first..stretch.last + 1]),
+    passes: passes.find(film.scene, film.scene.neighbors[neighbor], first, last),
   }
 }

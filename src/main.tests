@@ -235,6 +235,7 @@ test "--loop lists the next whole loop, with the turns of watched neighbors" wit
       "Mars",
       """
         1. 10 Jan 2027 (day 9.53): Mars stops and turns backward
+        19 Feb 2027 (day 49.62): Earth passes Mars
         2. 1 Apr 2027 (day 90.51): Mars stops and turns forward
         Mars goes backward for 80.98 days, across 19.5 degrees
 
@@ -245,6 +246,7 @@ test "--loop lists the next whole loop, with the turns of watched neighbors" wit
       """
         1. 10 May 2028 (day 495.99): Venus stops and turns backward
         2. 21 May 2028 (day 506.36): Mercury stops and turns backward
+        1 Jun 2028 (day 517.41): Venus passes Earth
         3. 14 Jun 2028 (day 530.26): Mercury stops and turns forward
         4. 22 Jun 2028 (day 538.95): Venus stops and turns forward
         Venus goes backward for 42.96 days, across 16.5 degrees
@@ -255,6 +257,7 @@ test "--loop lists the next whole loop, with the turns of watched neighbors" wit
       "Saturn --from 2024-09-01",
       """
         1. 13 Jul 2025 (day -536.88): Saturn stops and turns backward
+        21 Sep 2025 (day -466.71): Earth passes Saturn
         2. 28 Nov 2025 (day -398.79): Saturn stops and turns forward
         Saturn goes backward for 138.09 days, across 6.8 degrees
 
@@ -271,6 +274,8 @@ test "--loop lists the next whole loop, with the turns of watched neighbors" wit
 test "a comet's loop is listed, and a neighbor that has none is refused" with scenarios {
   listed = """
     1. Day 167.31: Comet stops and turns backward
+    Day 184.31: Comet passes Home
+    Day 225.87: Home passes Comet
     2. Day 254.59: Comet stops and turns forward
     Comet goes backward for 87.27 days, across 156.0 degrees
 

@@ -16,7 +16,7 @@ pub data Course { first_heading: Heading, turns: List<Turn> }
 pub data Reversal { number: Int, neighbor: Size, tick: Tick, heading: Heading }
 
 // A generous bound on the relative error in a planet's position or velocity.
-const rounding = 1e-12
+pub const rounding = 1e-12
 
 // Returns none while the neighbor stands still.
 fn heading_at(scene: Scene, neighbor: Body, tick: Tick) -> Heading? {
@@ -37,24 +37,19 @@ fn is_swing_rising(scene: Scene, neighbor: Body, tick: Tick) -> Bool {
   (other.position - home.position).cross(other.acceleration - home.acceleration).z > 0.0
 }
 
-// A neighbor may turn and turn back within one step. The swing has a peak or a trough between those
-// turns, so those are sampled too.
-fn ticks_to_sample(scene: Scene, neighbor: Body) -> List<Tick> {
-  claim if succeeds { spans_the_days(result) }
+// Something may change its sign and change it back within one step. It has a peak or a trough in
+// between, so this adds a tick at each of those.
+pub fn with_extremes(steps: [Tick], is_rising_at: fn(Tick) -> Bool) -> List<Tick> {
+  proved require spans_the_days(steps)
+  claim spans_the_days(result)
 
-  steps = scene.steps([scene.home, neighbor])
-  is_rising = steps.map(tick => is_swing_rising(scene, neighbor, tick))
+  is_rising = steps.map(tick => is_rising_at(tick))
   var ticks: List<Tick> = [0]
   for i in 1..steps.size {
     invariant ticks.last() == steps[i - 1] and are_in_order(ticks)
 
     if is_rising[i] != is_rising[i - 1] {
-      extreme = bisect(
-        steps[i - 1],
-        steps[i],
-        tick => is_swing_rising(scene, neighbor, tick) == is_rising[i],
-      )
-
+      extreme = bisect(steps[i - 1], steps[i], tick => is_rising_at(tick) == is_rising[i])
       if extreme < steps[i] { ticks.push(extreme) }
     }
 
@@ -62,6 +57,12 @@ fn ticks_to_sample(scene: Scene, neighbor: Body) -> List<Tick> {
   }
 
   ticks
+}
+
+fn ticks_to_sample(scene: Scene, neighbor: Body) -> List<Tick> {
+  claim if succeeds { spans_the_days(result) }
+
+  with_extremes(scene.steps([scene.home, neighbor]), tick => is_swing_rising(scene, neighbor, tick))
 }
 
 spec fn alternates(turns: [Turn]) -> Bool {
@@ -75,7 +76,7 @@ spec fn has_turn_between(turns: [Turn], after: Int, until: Int) -> Bool {
 }
 
 // Finds a turn wherever the samples, which are in order, show a new heading. A pause isn't a turn.
-fn trace_course(samples: [Tick], heading: fn(Tick) -> Heading?) -> Course {
+pub fn trace_course(samples: [Tick], heading: fn(Tick) -> Heading?) -> Course {
   require samples.is_sorted()
 
   // Each turn is at a tick where its heading begins.

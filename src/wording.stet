@@ -1,10 +1,12 @@
-// What the command says about reversals, in the picture and in the list.
+// What the command says about reversals and passes, in the picture and in the list.
 import printf
 import time { Date }
 import ./calendar { Unit }
 import ./loops { Loop }
+import ./passes { Pass }
 import ./reversals { Reversal }
 import ./scene { Scene, Tick }
+import ./sky { Direction }
 
 // Gives a number to this many places, and never as -0.
 fn fixed(number: F64, places: Int) -> Text {
@@ -35,6 +37,11 @@ pub fn sentence(scene: Scene, reversal: Reversal, epoch: Date?) -> Text {
   "{when(scene, reversal.tick, epoch)}: {name} stops and turns {reversal.heading.name}"
 }
 
+pub fn who_passes(scene: Scene, chosen: Loop, pass: Pass) -> Text {
+  (home, other) = (scene.home.name, scene.neighbors[chosen.neighbor].name)
+  if pass.is_by_home { "{home} passes {other}" } else { "{other} passes {home}" }
+}
+
 pub fn summary(scene: Scene, chosen: Loop) -> Text {
   name = scene.neighbors[chosen.neighbor].name
   days = days_written(scene, scene.days_gone(chosen.last - chosen.first))
@@ -45,15 +52,60 @@ pub fn no_reversals(scene: Scene) -> Text {
   "Seen from {scene.home.name}, no neighbor reverses in these days"
 }
 
+// One line of the list. It has a position among the reversals, or among the passes.
+type Entry = turn(Size) | pass(Size)
+
+// Ticks are doubled, to leave a pass room after the turns of its own instant.
+fn Entry.order(self, all: [Reversal], passes: [Pass]) -> Int {
+  match self {
+    :turn(i) => 2 * all[i].tick
+    :pass(i) => 2 * passes[i].tick + 1
+  }
+}
+
+fn entries(all: [Reversal], passes: [Pass]) -> List<Entry> {
+  // Each turn and each pass is listed, and nothing is listed twice.
+  claim result.size == all.size + passes.size
+  claim every i in 0..all.size { result.has(:turn(i)) }
+  claim every i in 0..passes.size { result.has(:pass(i)) }
+
+  turns = List.filled_by(all.size, i => Entry.turn(i))
+  (turns + List.filled_by(passes.size, i => Entry.pass(i))).sorted_by(it => it.order(all, passes))
+}
+
+fn loop_lines(scene: Scene, all: [Reversal], chosen: Loop, epoch: Date?) -> List<Text> {
+  lines = entries(all, chosen.passes).map(entry => match entry {
+    :turn(i) => numbered_line(scene, all[i], epoch)
+    :pass(i) => {
+      pass = chosen.passes[i]
+      "{when(scene, pass.tick, epoch)}: {who_passes(scene, chosen, pass)}"
+    }
+  })
+
+  lines + [summary(scene, chosen)]
+}
+
+fn numbered_line(scene: Scene, reversal: Reversal, epoch: Date?) -> Text {
+  "{reversal.number}. {sentence(scene, reversal, epoch)}"
+}
+
 pub fn listing(scene: Scene, all: [Reversal], chosen: Loop?, epoch: Date?) -> Text {
-  var lines = if all.is_empty() {
+  lines = if chosen is some(it) {
+    loop_lines(scene, all, it, epoch)
+  } else if all.is_empty() {
     [no_reversals(scene)]
   } else {
-    all.map(reversal => "{reversal.number}. {sentence(scene, reversal, epoch)}")
+    all.map(reversal => numbered_line(scene, reversal, epoch))
   }
 
-  if chosen is some(it) { lines.push(summary(scene, it)) }
   lines.map(line => "{printf.replace_control_chars(line)}\n").join("")
+}
+
+test "a pass is listed in order of time, after the turns of its own instant" {
+  all = [3, 5, 5, 6].map(tick => Reversal { number: 0, neighbor: 0, tick, heading: :forward })
+  direction = Direction { longitude: 0, latitude: 0.0 }
+  passes = [4, 5].map(tick => Pass { tick, is_by_home: true, direction })
+  expect entries(all, passes) == [:turn(0), :pass(0), :turn(1), :turn(2), :pass(1), :turn(3)]
 }
 
 test fixed {
