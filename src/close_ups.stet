@@ -1,9 +1,11 @@
-// A loop is small on the whole map, so a second chart enlarges whichever is nearest in time.
+// A loop is small on the whole map, so a second chart enlarges whichever is nearest in time,
+// or the one that was chosen.
 import markup
 import ./animation { Animator, Spell }
 import ./chart { Chart }
 import ./drawing { Area, label }
 import ./film { Film, Stretch }
+import ./loops { Loop }
 import ./reversals { Heading, Reversal }
 import ./sky { Direction }
 import ./trails
@@ -72,6 +74,8 @@ fn spell_for(film: Film, reversal: Reversal) -> Spell {
   }
 }
 
+fn width_for(loop_degrees: F64) -> F64 { (2.2 * loop_degrees).clamp(min_width_degrees, 360.0) }
+
 fn plan_loops(film: Film, neighbor: Size) -> List<CloseUp> {
   (stretches, path) = (film.stretches(neighbor), film.sky_paths[neighbor])
   turns = film.reversals.filter(reversal => reversal.neighbor == neighbor)
@@ -86,7 +90,7 @@ fn plan_loops(film: Film, neighbor: Size) -> List<CloseUp> {
     .filter(stretch => stretch.heading == looping)
     .map(stretch => sweep(path, stretch).abs())
   widest = sweeps.max() else panic("a turn has each heading on one side of it")
-  width = (2.2 * sky.to_degrees(widest)).clamp(min_width_degrees, 360.0)
+  width = width_for(sky.to_degrees(widest))
 
   var loops = List<CloseUp>()
   for i, stretch in stretches {
@@ -106,14 +110,32 @@ fn plan_loops(film: Film, neighbor: Size) -> List<CloseUp> {
   loops
 }
 
-pub fn plan(film: Film) -> List<CloseUp> {
+// The neighbor may have other loops in the film, which are drawn where they come into view.
+fn plan_chosen(film: Film, chosen: Loop) -> CloseUp {
+  path = film.sky_paths[chosen.neighbor]
+  chart = frame_loop(path, chosen.stretch, 0, film.last_frame(), width_for(chosen.degrees))
+  CloseUp {
+    neighbor: chosen.neighbor,
+    chart,
+    subject: chosen.stretch,
+    stretches: film.stretches(chosen.neighbor),
+    reversals: film.reversals.filter(reversal => {
+      reversal.neighbor == chosen.neighbor
+        and area.contains(chart.place(path[film.frame_at(reversal.tick)]))
+    }),
+    spells: [Spell { first: 0, until: none }],
+  }
+}
+
+pub fn plan(film: Film, chosen: Loop? = none) -> List<CloseUp> {
+  if chosen is some(it) { return [plan_chosen(film, it)] }
   var close_ups = List<CloseUp>()
   for neighbor in 0..film.scene.neighbors.size { close_ups.append(plan_loops(film, neighbor)) }
   close_ups
 }
 
 fn CloseUp.draw(self, id: Int, film: Film, animator: Animator, stars: [Direction]) -> Html {
-  layers = trails.draw_neighbor(@chart, animator, film, @neighbor, @stretches)
+  layers = trails.draw_neighbor(@chart, animator, film, @neighbor, @stretches, @subject)
   drawn = trails.draw_marks(@chart, animator, film, @reversals)
   content: Html = """
     {trails.draw_preview(@chart, film, @neighbor, @subject)}

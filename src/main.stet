@@ -68,7 +68,7 @@ fn render(orbits: Str, options: Options) -> Text uses markup.any_html {
     return wording.listing(film.scene, film.reversals, chosen, options.epoch)
   }
 
-  picture.draw(film, stars.scatter(options.seed), options.seconds, options.epoch)
+  picture.draw(film, stars.scatter(options.seed), options.seconds, options.epoch, chosen)
 }
 
 fn make(options: Options) -> Text {

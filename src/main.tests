@@ -1,6 +1,6 @@
 // These tests run the real main on a simulated machine.
 import server/scenarios { CommandResult, read_file, run_command, write_file }
-import ./player { attribute, view, words }
+import ./player { attribute, parts, view, words }
 import ./samples { comet, from_earth, solar_system, twins }
 
 const open_orbit = "name,size,shape,tilt,period\nA,1,0,0,1\nB,1,1.2,0,1\n"
@@ -313,5 +313,17 @@ test "a watched neighbor can make a loop's picture too busy, or be too fast for 
     )
     expect run_command("{command} Blur")
       == refusal("--loop: Blur moves too fast to follow for so many days")
+  })
+}
+
+test "a loop's picture runs for its three lengths, and says how long and wide it is"
+    with scenarios {
+  with_tool(() => {
+    command = "solar.csv --home Earth --loop Mars --epoch 2027-01-01 -o mars.svg"
+    expect run_command(command) == CommandResult {}
+    svg = read_file("mars.svg") else panic("it was written")
+    dates = parts(svg, `<g class="reading"`).map(reading => words(reading))
+    expect dates.first() == "21 Oct 2026" and dates.last() == "21 Jun 2027"
+    expect svg.contains(">Mars goes backward for 80.98 days, across 19.5 degrees<")
   })
 }

@@ -6,6 +6,7 @@ import ./animation { Animator, Seconds }
 import ./close_ups
 import ./drawing { Area, label }
 import ./film { Film }
+import ./loops { Loop }
 import ./overhead { Overhead }
 import ./running_date
 import ./sky { Direction }
@@ -36,7 +37,13 @@ pub TooManyReversals is Shown {
 // Each reversal adds time, so that a busy film isn't rushed.
 fn default_seconds(film: Film) -> Seconds { 18 + 3 * film.reversals.size }
 
-pub fn draw(film: Film, stars: [Direction], seconds: Seconds?, epoch: Date? = none) -> Text {
+pub fn draw(
+  film: Film,
+  stars: [Direction],
+  seconds: Seconds?,
+  epoch: Date? = none,
+  chosen: Loop? = none,
+) -> Text {
   claim fails == (film.reversals.size > 200)
 
   if film.reversals.size > max_reversals {
@@ -44,7 +51,7 @@ pub fn draw(film: Film, stars: [Direction], seconds: Seconds?, epoch: Date? = no
   }
 
   animator = Animator(film, seconds else default_seconds(film))
-  loops = close_ups.plan(film)
+  enlarged = close_ups.plan(film, chosen)
   title = "Why planets go backward, as seen from {film.scene.home.name}"
   page = Area { left: 0.0, top: 0.0, width: 1600.0, height: timeline.bottom(film) }
   svg: Html = """
@@ -56,9 +63,9 @@ pub fn draw(film: Film, stars: [Direction], seconds: Seconds?, epoch: Date? = no
     {label("subtitle", vec2(40.0, 82.0), explanation)}
     {running_date.draw(film, animator, epoch)}
     {Overhead(film).draw(film, animator)}
-    {sky_map.draw(film, animator, stars, loops)}
-    {close_ups.draw(loops, film, animator, stars)}
-    {timeline.draw(film, animator, epoch)}
+    {sky_map.draw(film, animator, stars, enlarged)}
+    {close_ups.draw(enlarged, film, animator, stars)}
+    {timeline.draw(film, animator, epoch, chosen)}
     </svg>
 
     """

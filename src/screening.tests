@@ -3,10 +3,11 @@ import vectors { Vec3 }
 import ./almanac { Bearing, east_of }
 import ./film { Film }
 import ./kepler { Elements, Magnitude }
+import ./loops { Loop }
 import ./picture
 import ./planets { Planet }
 import ./player { SeenMark, Track, parts }
-import ./samples { AnyOrbit, circle, solar_system, table_of }
+import ./samples { AnyOrbit, circle, comet, contrary, solar_system, table_of }
 import ./scene { Choices, Scene, SceneError, last_tick }
 
 // `time` is a share of one showing.
@@ -22,21 +23,34 @@ pub data Screening {
   first_day: F64,
   days: F64,
   film: Film,
+  chosen: Loop?,
   svg: Text,
   frames: List<Instant>,
 }
 
 pub fn Screening.new(table: [Planet], first_day: F64, days: F64) -> Screening {
   magnitude = Magnitude.of(days) else panic("a test asks for some days")
-  film = Film(Scene(table, Choices { home: table[0].name, first_day, days: magnitude }), 5)
-  svg = picture.draw(film, [], none)
+  screen(table, Choices { home: table[0].name, first_day, days: magnitude })
+}
+
+// Shows the last planet's next loop, and watches the rest.
+pub fn Screening.of_loop(table: [Planet], first_day: F64) -> Screening {
+  watched: List<Text> = table[1..].map(planet => planet.name)
+  looping = table[table.size - 1].name
+  screen(table, Choices { home: table[0].name, watched, first_day, looping })
+}
+
+fn screen(table: [Planet], choices: Choices) -> Screening {
+  film = Film(Scene(table, choices), 5)
+  (first_day, days, chosen) = (film.scene.first_day, film.scene.days, loops.chosen(film))
+  svg = picture.draw(film, [], none, chosen: chosen)
   times = Track(parts(svg, `<g class="today"`)[0]).times
   expect times.size == film.frames.size + 2
   frames = List.filled_by(film.frames.size, i => {
     Instant { time: times[i + 1], day: first_day + days * F64(film.frames[i]) / F64(last_tick) }
   })
 
-  Screening { planets: table, first_day, days, film, svg, frames }
+  Screening { planets: table, first_day, days, film, chosen, svg, frames }
 }
 
 pub fn solar(names: [Str]) -> List<Planet> {
@@ -50,6 +64,9 @@ pub type Sample =
   | edge_loop  // a loop across the map's edge
   | mid_loop   // a film that starts and ends while a neighbor goes backward
   | no_reversal
+  | venus_chosen
+  | comet_chosen     // a loop with two passes
+  | contrary_chosen  // a loop of almost a whole circle, between others
 
 const invented: Str = embed "../examples/invented.csv"
 
@@ -63,6 +80,9 @@ pub fn Sample.screening(self) -> Screening {
     }
     :mid_loop => Screening(solar(["Mars", "Earth"]), 50.0, 760.0)
     :no_reversal => Screening(table_of([circle(1.0, 0.0), circle(1.0, 60.0)]), 0.0, 720.0)
+    :venus_chosen => Screening.of_loop(solar(["Earth", "Mercury", "Venus"]), 424.0)
+    :comet_chosen => Screening.of_loop(planets.parse(comet)[..2], 0.0)
+    :contrary_chosen => Screening.of_loop(table_of([circle(1.0, 0.0), contrary()]), 0.0)
   }
 }
 
@@ -73,6 +93,15 @@ pub data AnyFilm { home: AnyOrbit, other: AnyOrbit, first_day: i16 }
 pub fn AnyFilm.screening(self) -> Screening? {
   table = table_of([@home.elements(), @other.elements()])
   Screening(table, F64(@first_day), 200.0) catch SceneError.collision(_, _) { return none }
+}
+
+// The same for the neighbor's next loop, which it may not have.
+pub fn AnyFilm.loop_screening(self) -> Screening? {
+  table = table_of([@home.elements(), @other.elements()])
+  Screening.of_loop(table, F64(@first_day)) catch SceneError.collision(_, _)
+      | SceneError.no_loop(_, _) {
+    return none
+  }
 }
 
 pub fn Screening.view(self, id: Str) -> Text { player.view(@svg, id) }

@@ -4,7 +4,7 @@ import ./almanac { Bearing, east_of }
 import ./drawing { Area, Point }
 import ./kepler { Elements }
 import ./picture
-import ./player { Track, Trail, attribute, center, marks_in, parts, path, rect, words }
+import ./player { SeenMark, Track, Trail, attribute, center, marks_in, parts, path, rect, words }
 import ./samples { circle, table_of }
 import ./screening { AnyFilm, Sample, Screening }
 import ./sky { Direction }
@@ -211,6 +211,13 @@ fn SkyChart.expect_true_map(self, show: Screening) {
   }
 }
 
+// A chosen loop is in the middle third of the days, and its close-up may have other loops' marks.
+fn is_of_subject(show: Screening, mark: SeenMark) -> Bool {
+  share = (show.frame_at(mark.time).day - show.first_day) / show.days
+  show.chosen is none
+    or (show.planet_of(mark) == show.planets.size - 1 and 0.33333 < share < 0.66667)
+}
+
 // A close-up has to have its neighbor in place whenever it's on show, and dot in its loop.
 fn SkyChart.expect_true_close_up(self, show: Screening, planet: Size) {
   expect words(@svg) == "Close-up of {show.planets[planet].name}&#39;s loop"
@@ -231,7 +238,9 @@ fn SkyChart.expect_true_close_up(self, show: Screening, planet: Size) {
     })
   }
 
-  for mark in marks_in(@svg) { expect previews.any(preview => path(preview).has(mark.spot)) }
+  for mark in marks_in(@svg).filter(mark => is_of_subject(show, mark)) {
+    expect previews.any(preview => path(preview).has(mark.spot))
+  }
 }
 
 // The map has to outline the part of the sky that a close-up shows, for as long as it shows it.
@@ -266,6 +275,21 @@ fn expect_nearest_close_up(show: Screening, map: SkyChart, close_ups: [SkyChart]
   }
 }
 
+// There's just one, which is always on show, and has all of the loop in view and bright.
+fn expect_chosen_close_up(show: Screening, map: SkyChart, close_ups: [SkyChart]) {
+  [close_up] = close_ups else panic("there's one close-up")
+  expect Track(close_up.svg) == Track { times: [0.0, 0.0], values: ["none", "inline"] }
+  (on_map, own) = (marks_in(map.svg), marks_in(close_up.svg))
+  expect own.all(mark => on_map.any(twin => twin.is_twin_of(mark)))
+  [first, last] = own.filter(mark => is_of_subject(show, mark)) else panic("it has both turns")
+  expect not first.is_forward and last.is_forward
+  for frame in show.frames.filter(frame => first.time <= frame.time <= last.time) {
+    expect close_up.covers(show.in_sky(show.planets.size - 1, frame.day))
+  }
+
+  for faded in parts(close_up.svg, "<g opacity=") { expect path(faded)[0] != first.spot }
+}
+
 fn expect_true_sky(show: Screening) {
   map = SkyChart(show.view("sky-map"))
   map.expect_true_map(show)
@@ -275,7 +299,12 @@ fn expect_true_sky(show: Screening) {
   viewfinders = parts(map.svg, `<g class="viewfinders"`)
   expect viewfinders.size == close_ups.size
     and close_ups.is_empty() == show.film.reversals.is_empty()
-  if not close_ups.is_empty() { expect_nearest_close_up(show, map, close_ups) }
+  if show.chosen is not none {
+    expect_chosen_close_up(show, map, close_ups)
+  } else if not close_ups.is_empty() {
+    expect_nearest_close_up(show, map, close_ups)
+  }
+
   for i, close_up in close_ups {
     close_up.expect_true_close_up(show, show.planet_of(marks_in(close_up.svg)[0]))
     map.expect_viewfinder(viewfinders[i], close_up)
@@ -288,6 +317,11 @@ test "all that the map and the close-ups show is where the almanac puts it" {
 
 test "the sky agrees with the almanac, whatever the orbits" (film: AnyFilm) {
   if film.screening() is some(show) { expect_true_sky(show) }
+}
+
+test "a chosen loop's sky agrees with the almanac, whatever the orbits" (film: AnyFilm) {
+  set_time_limit(120s)
+  if film.loop_screening() is some(show) { expect_true_sky(show) }
 }
 
 // The quick planet calls for thousands of frames, in each of which the slow one moves about as far

@@ -8,6 +8,7 @@ import ./calendar { Unit }
 import ./captions
 import ./drawing { Area, label, through }
 import ./film { Film }
+import ./loops { Loop }
 import ./scene { Scene, Tick, last_tick }
 import ./wording
 
@@ -88,7 +89,12 @@ fn draw_days(film: Film, epoch: Date?) -> List<Html> {
   })
 }
 
-pub fn draw(film: Film, animator: Animator, epoch: Date? = none) -> Html {
+fn draw_summary(film: Film, chosen: Loop?) -> Html {
+  it = chosen else return ""
+  label("heading", vec2(left, rows_bottom(film) + 42.0), wording.summary(film.scene, it))
+}
+
+pub fn draw(film: Film, animator: Animator, epoch: Date? = none, chosen: Loop? = none) -> Html {
   rows = Area { left, top, width, height: rows_bottom(film) - top }
   needle = Area { left: -1.0, top: -5.0, width: 2.0, height: rows.height + 10.0 }.rect("needle")
   key = "Thick lines are backward motion. Playback slows at each numbered turn."
@@ -96,6 +102,7 @@ pub fn draw(film: Film, animator: Animator, epoch: Date? = none) -> Html {
     <g id="timeline">
     {captions.draw(film, animator, vec2(left + 10.0, caption_y), epoch)}
     {label("note end", vec2(rows.right(), rows.bottom() + 40.0), key)}
+    {draw_summary(film, chosen)}
     {rows.rect("panel")}
     {draw_days(film, epoch)}
     {List.filled_by(film.scene.neighbors.size, index => draw_row(film, index))}

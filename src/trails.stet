@@ -45,13 +45,14 @@ fn globe(heading: Heading) -> Html {
 // The two are separate so that one neighbor's trail never covers another's globe.
 pub data Layers { trails: Html, globes: Html }
 
-// Draws a neighbor during some stretches.
+// Draws a neighbor during some stretches, of which `subject` never fades.
 pub fn draw_neighbor(
   chart: Chart,
   animator: Animator,
   film: Film,
   index: Size,
   stretches: [Stretch],
+  subject: Stretch? = none,
 ) -> Layers {
   (neighbor, path) = (film.scene.neighbors[index], film.sky_paths[index])
   var trails = List<Html>(), globes = List<Html>()
@@ -59,7 +60,7 @@ pub fn draw_neighbor(
     way = stretch.heading.name
 
     // Only the latest three stretches are bright, so that a busy map still shows a loop clearly.
-    fades_at = stretches.get(i + 3)?.first
+    fades_at = if stretch == subject { none } else { stretches.get(i + 3)?.first }
     for stroke in strokes(chart, stretch.first, path[stretch.first..stretch.last + 1]) {
       trail = animator.trace("trail {way}", stroke.first, stroke.points)
       trails.push(if fades_at is some(frame) { animator.fade(frame, trail) } else { trail })
