@@ -6,6 +6,7 @@ import ./chart { Chart }
 import ./drawing { Area, label }
 import ./film { Film, Stretch }
 import ./loops { Loop }
+import ./passes { Pass }
 import ./reversals { Heading, Reversal }
 import ./sky { Direction }
 import ./trails
@@ -24,6 +25,7 @@ pub data CloseUp {
   subject: Stretch,          // the loop
   stretches: List<Stretch>,  // the loop, and those that lead into it and out of it
   reversals: List<Reversal>,
+  passes: List<Pass> = [],
   spells: List<Spell>,
 }
 
@@ -123,6 +125,7 @@ fn plan_chosen(film: Film, chosen: Loop) -> CloseUp {
       reversal.neighbor == chosen.neighbor
         and area.contains(chart.place(path[film.frame_at(reversal.tick)]))
     }),
+    passes: chosen.passes,
     spells: [Spell { first: 0, until: none }],
   }
 }
@@ -136,11 +139,12 @@ pub fn plan(film: Film, chosen: Loop? = none) -> List<CloseUp> {
 
 fn CloseUp.draw(self, id: Int, film: Film, animator: Animator, stars: [Direction]) -> Html {
   layers = trails.draw_neighbor(@chart, animator, film, @neighbor, @stretches, @subject)
-  drawn = trails.draw_marks(@chart, animator, film, @reversals)
+  drawn = trails.draw_marks(@chart, animator, film, @reversals, @passes)
   content: Html = """
     {trails.draw_preview(@chart, film, @neighbor, @subject)}
     {layers.trails}
     {drawn.pins}
+    {trails.draw_signs(@chart, animator, film, @passes)}
     {drawn.numbers}
     {layers.globes}
     """

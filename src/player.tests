@@ -104,6 +104,19 @@ pub fn marks_in(svg: Str) -> List<SeenMark> {
   marks.sorted_by(mark => mark.number.to_int() else panic("a mark has a number"))
 }
 
+pub data SeenPass { svg: Text, time: F64, sign: Point }
+
+// Returns a view's passes. Each has to stay once it's there, and be under all the numbers.
+pub fn passes_in(svg: Str) -> List<SeenPass> {
+  expect parts(svg, `<g class="mark"`).all(above => not above.contains(`<g class="pass"`))
+  parts(svg, `<g class="pass"`).map(part => {
+    (pass, track) = (part.cut_text("</g>").0, Track(part))
+    expect track.values == ["none", "inline"] and not pass.contains("badge")
+    [top, _, bottom, _] = path(parts(pass, `class="sign"`)[0]) else panic("it's a diamond")
+    SeenPass { svg: pass, time: track.times[1], sign: top.mix(bottom, 0.5) }
+  })
+}
+
 pub data SeenBadge { number: Text, time: F64, at: Point, radius: F64 }
 
 // Returns the badges of a view's marks, from the bottom of the pile to the top.

@@ -123,6 +123,19 @@ pub fn Screening.frame_at(self, time: F64) -> Instant {
   @frames.first_where(frame => frame.time == time) else panic("it appears between frames")
 }
 
+// Returns the day that's shown at a time, which may be between frames.
+pub fn Screening.day_at(self, time: F64) -> F64 {
+  next = @frames.partition_point(frame => frame.time <= time)
+  (from, to) = (@frames[next - 1], @frames[next])
+  from.day + (to.day - from.day) * (time - from.time) / (to.time - from.time)
+}
+
+// Returns the days of the passes that are listed.
+pub fn Screening.pass_days(self) -> List<F64> {
+  it = @chosen else return []
+  it.passes.map(pass => @first_day + @days * F64(pass.tick) / F64(last_tick))
+}
+
 // Returns the steps in which a neighbor plainly moves. A turn is somewhere inside a step of one
 // tick, and so is a jump over the pole, so those are left out.
 pub fn Screening.steps(self, planet: Size) -> List<Step> {

@@ -4,7 +4,10 @@ import ./almanac { Bearing, east_of }
 import ./drawing { Area, Point }
 import ./kepler { Elements }
 import ./picture
-import ./player { SeenMark, Track, Trail, attribute, center, marks_in, parts, path, rect, words }
+import ./player {
+  SeenMark, Track, Trail, attribute, badges_in, center, marks_in, parts, passes_in, path, rect,
+  words,
+}
 import ./samples { circle, table_of }
 import ./screening { AnyFilm, Sample, Screening }
 import ./sky { Direction }
@@ -185,10 +188,23 @@ fn SkyChart.expect_marks_in_place(self, show: Screening) {
   }
 }
 
+// Each pass has one sign, which appears at its instant where the neighbor is, clear of the numbers.
+fn SkyChart.expect_signs(self, show: Screening) {
+  (seen, days) = (passes_in(@svg), show.pass_days())
+  expect seen.size == days.size
+  for i, pass in seen {
+    expect show.day_at(pass.time).is_near(days[i], 1e-7 * show.days)
+    expect @area.contains(pass.sign)
+      and @is_at(pass.sign, show.in_sky(show.planets.size - 1, days[i]))
+    expect badges_in(@svg).all(badge => (badge.at - pass.sign).length() > badge.radius + 7.0)
+  }
+}
+
 fn SkyChart.expect_true_map(self, show: Screening) {
   expect @read(@area.center()).longitude.is_near(180.0, 0.01)
   expect (@area.width / @across.pixels_per_degree).is_near(-360.0, 0.01)
   @expect_sun(show)
+  @expect_signs(show)
   @expect_marks_in_place(show)
   for planet in 1..show.planets.size {
     globes = @globes(show, planet - 1, planet)
@@ -228,6 +244,7 @@ fn SkyChart.expect_true_close_up(self, show: Screening, planet: Size) {
 
   expect_arrows(show, planet, globes)
   @expect_trails(show, 0, planet)
+  @expect_signs(show)
   @expect_marks_in_place(show)
 
   (previews, trails) = (parts(@svg, `<path class="preview"`), parts(@svg, `<path class="trail `))

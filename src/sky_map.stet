@@ -45,12 +45,14 @@ pub fn draw(film: Film, animator: Animator, stars: [Direction], loops: [CloseUp]
   })
 
   named = List.filled_by(layers.size, i => trails.names_of(chart, film, i)).join([])
-  drawn = trails.draw_marks(chart, animator, film, film.reversals)
+  passes = loops.flat_map(close_up => copy close_up.passes)
+  drawn = trails.draw_marks(chart, animator, film, film.reversals, passes)
   content: Html = """
     {loops.map(close_up => draw_viewfinder(chart, animator, close_up))}
     {trails.draw_sun(chart, animator, film)}
     {layers.map(layer => layer.trails)}
     {drawn.pins}
+    {trails.draw_signs(chart, animator, film, passes)}
     {names.draw(named, drawn.badges, area, animator)}
     {drawn.numbers}
     {layers.map(layer => layer.globes)}

@@ -24,6 +24,7 @@ path { fill: none; stroke-linejoin: round }
 .arrow { fill: inherit }
 .turning-line { stroke-dasharray: 3 5; opacity: .65 }
 .spot { fill: #fff }
+.sign { fill: #ffd25e; stroke: #04060f; stroke-width: 1.5px }
 .number { font-size: 12px; font-weight: bold; text-anchor: middle; dominant-baseline: central }
 .small { font-size: 8px }
 .badge circle { stroke-width: 1.5px }

@@ -97,7 +97,8 @@ fn draw_summary(film: Film, chosen: Loop?) -> Html {
 pub fn draw(film: Film, animator: Animator, epoch: Date? = none, chosen: Loop? = none) -> Html {
   rows = Area { left, top, width, height: rows_bottom(film) - top }
   needle = Area { left: -1.0, top: -5.0, width: 2.0, height: rows.height + 10.0 }.rect("needle")
-  key = "Thick lines are backward motion. Playback slows at each numbered turn."
+  var key = "Thick lines are backward motion. Playback slows at each numbered turn."
+  if chosen is some(it) and not it.passes.is_empty() { key.add(" A diamond is a pass.") }
   """
     <g id="timeline">
     {captions.draw(film, animator, vec2(left + 10.0, caption_y), epoch)}

@@ -7,7 +7,9 @@ import ./drawing { Point, through }
 import ./film { Film, Stretch }
 import ./marks
 import ./names { Name }
+import ./passes { Pass }
 import ./reversals { Heading, Reversal }
+import ./signs
 import ./sky { Direction }
 
 // One leg of a path, with a point for each frame from `first` on.
@@ -102,19 +104,25 @@ pub fn draw_sun(chart: Chart, animator: Animator, film: Film) -> List<Html> {
   strokes(chart, 0, path).map(stroke => stroke.carry(animator, "sunlight", sun))
 }
 
+pub fn draw_signs(chart: Chart, animator: Animator, film: Film, passes: [Pass]) -> List<Html> {
+  passes.map(pass => signs.show(film, animator, pass, signs.sign(chart.place(pass.direction))))
+}
+
 // A loop's left end is where it turns backward, so that badge goes to the left.
 pub fn draw_marks(
   chart: Chart,
   animator: Animator,
   film: Film,
   reversals: [Reversal],
+  passes: [Pass],
 ) -> marks.Drawn {
   inside = chart.area.shrunk(marks.badge_radius)
+  signed = passes.map(pass => chart.place(pass.direction))
   marks.draw(
     film,
     animator,
     reversals,
-    badge => inside.contains(badge),
+    badge => inside.contains(badge) and signs.allow_badge(signed, badge),
     reversal => marks.Spot {
       at: chart.place(film.sky_paths[reversal.neighbor][film.frame_at(reversal.tick)]),
       outward: vec2(if reversal.heading == :backward { -1.0 } else { 1.0 }, 0.0),
