@@ -20,6 +20,15 @@ pub fn Area.shrunk(self, margin: F64) -> Area {
   }
 }
 
+// Returns this area, moved no farther than it takes to be inside a larger one.
+pub fn Area.moved_into(self, other: Area) -> Area {
+  Area {
+    ..self,
+    left: max(min(@left, other.right() - @width), other.left),
+    top: max(min(@top, other.bottom() - @height), other.top),
+  }
+}
+
 pub fn Area.contains(self, point: Point) -> Bool {
   @left <= point.x <= @right() and @top <= point.y <= @bottom()
 }

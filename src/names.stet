@@ -33,6 +33,12 @@ table letter_width(letter: Char) -> F64 {
   else                     => 15.0
 }
 
+pub fn width_of(words: Str) -> F64 {
+  var width = 0.0
+  for letter in words.chars { width += letter_width(letter) }
+  width
+}
+
 fn Name.last(self) -> Size { @first + @path.size - 1 }
 
 fn Name.shares_frames_with(self, other: Name) -> Bool {
@@ -42,9 +48,11 @@ fn Name.shares_frames_with(self, other: Name) -> Bool {
 fn Name.usual_offset(self) -> Point { vec2(0.0, -@reach.y - height / 2.0) }
 
 fn Tag.new(name: Name) -> Tag {
-  var width = 0.0
-  for letter in name.body.name.chars { width += letter_width(letter) }
-  Tag { name, width, offsets: List.filled(name.path.size, name.usual_offset()) }
+  Tag {
+    name,
+    width: width_of(name.body.name),
+    offsets: List.filled(name.path.size, name.usual_offset()),
+  }
 }
 
 // Returns the offsets that a name may have, from the usual one outward. The farthest are beyond the

@@ -1,16 +1,23 @@
 // The orrery: the orbits from above, to scale, with a sight line to each neighbor.
 import markup
+import time { Date }
 import vectors { Vec3, vec2 }
 import ./animation { Animator, Spell }
 import ./drawing { Area, Point, label, px, through }
 import ./film { Film }
 import ./kepler { Vector }
-import ./marks
+import ./loops { Loop }
+import ./marks { Badge }
 import ./names { Name }
 import ./scene { Body, Scene, Tick }
+import ./signs { Crowd, Lineup }
+import ./wording
 
 const sun_at: Point = vec2(380.0, 475.0)
 const radius = 335.0
+
+// A pass's words may go past the rim, as far as the page's edge and the other views.
+const words_area = Area { left: 10.0, top: 135.0, width: 735.0, height: 685.0 }
 
 // Names on orbits that are smaller than this would pile up on the Sun.
 const min_named_radius = 45.0
@@ -127,11 +134,55 @@ fn allows_badge(at: Point) -> Bool {
   80.0 <= (at - sun_at).length() <= radius - marks.badge_radius
 }
 
-fn Overhead.draw_marks(self, film: Film, animator: Animator) -> marks.Drawn {
-  marks.draw(film, animator, film.reversals, allows_badge, reversal => {
-    at = @place(film.scene, film.scene.neighbors[reversal.neighbor], reversal.tick)
-    marks.Spot { at, outward: (at - sun_at).normalize() else vec2(1.0, 0.0) }
+fn Overhead.draw_marks(self, film: Film, animator: Animator, signed: [Point]) -> marks.Drawn {
+  marks.draw(
+    film,
+    animator,
+    film.reversals,
+    at => allows_badge(at) and signs.allow_badge(signed, at),
+    reversal => {
+      at = @place(film.scene, film.scene.neighbors[reversal.neighbor], reversal.tick)
+      marks.Spot { at, outward: (at - sun_at).normalize() else vec2(1.0, 0.0) }
+    },
+  )
+}
+
+fn Overhead.lineups(self, scene: Scene, chosen: Loop?, epoch: Date?) -> List<Lineup> {
+  it = chosen else return []
+  it.passes.map(pass => {
+    home = scene.motion(scene.home, pass.tick).position
+    Lineup {
+      sun: sun_at,
+      rim: sun_at + vec2(home.x, -home.y).normalize_or_zero().scale(radius),
+      home: @project(home),
+      neighbor: @place(scene, scene.neighbors[it.neighbor], pass.tick),
+      when: wording.when(scene, pass.tick, epoch),
+      who: wording.who_passes(scene, it, pass),
+    }
   })
+}
+
+// The words make way for the numbers and not the reverse, so a longer date can't move a number.
+fn Overhead.draw_passes(
+  self,
+  film: Film,
+  animator: Animator,
+  chosen: Loop?,
+  lineups: [Lineup],
+  badges: [Badge],
+) -> List<Html> {
+  it = chosen else return []
+  var crowd = Crowd { badges, words: [], lines: lineups, traffic: [] }, drawn = List<Html>()
+  for i, pass in it.passes {
+    later = film.frames.filter(tick => tick >= pass.tick)
+    crowd.traffic =
+      film.scene.bodies().flat_map(body => later.map(tick => @place(film.scene, body, tick)))
+    box = lineups[i].find_room(words_area, crowd)
+    crowd.words.push(box)
+    drawn.push(signs.show(film, animator, pass, lineups[i].draw(film.scene.home.color, box)))
+  }
+
+  drawn
 }
 
 // These say which way each of the sky map's longitudes is, from anywhere in the view.
@@ -143,13 +194,14 @@ fn draw_compass() -> List<Html> {
   )
 }
 
-pub fn Overhead.draw(self, film: Film, animator: Animator) -> Html {
+pub fn Overhead.draw(self, film: Film, animator: Animator, epoch: Date?, chosen: Loop?) -> Html {
   bodies = film.scene.bodies()
   innermost = bodies.map(body => body.orbit.size * (1.0 - body.orbit.shape)).min()
     else panic("there's a home planet")
   sun_radius = (0.4 * innermost * @pixels_per_unit).clamp(2.0, 13.0)
   indexes: List<Size> = List.filled_by(film.scene.neighbors.size, index => index)
-  drawn = @draw_marks(film, animator)
+  lineups = @lineups(film.scene, chosen, epoch)
+  drawn = @draw_marks(film, animator, lineups.map(lineup => lineup.neighbor))
   view = Area { left: sun_at.x, top: sun_at.y, width: 0.0, height: 0.0 }.shrunk(-radius)
   (x, y) = (px(sun_at.x), px(sun_at.y))
   """
@@ -166,6 +218,7 @@ pub fn Overhead.draw(self, film: Film, animator: Animator) -> Html {
     {indexes.map(index => @draw_sight_line(film, animator, index))}
     </g>
     {drawn.pins}
+    {@draw_passes(film, animator, chosen, lineups, drawn.badges)}
     {names.draw(@names(film), drawn.badges, view, animator)}
     {drawn.numbers}
     {bodies.map(body => @draw_planet(film, animator, body))}

@@ -1,6 +1,6 @@
 // These tests play the overhead view of a finished picture, and hold it against the almanac.
 import ./kepler { Elements }
-import ./player { Track, attribute, center, marks_in, parts, path, words }
+import ./player { Track, attribute, center, marks_in, parts, passes_in, path, words }
 import ./samples { circle, table_of }
 import ./screening { AnyFilm, Sample, Screening }
 
@@ -132,12 +132,35 @@ fn Orrery.expect_turns(self, show: Screening) {
   }
 }
 
+// Each pass has a line from the Sun through both planets, from the time of its sign on the map.
+fn Orrery.expect_passes(self, show: Screening) {
+  (seen, planet) = (passes_in(@svg), show.planets.size - 1)
+  expect seen.map(pass => pass.time) == passes_in(show.view("sky-map")).map(pass => pass.time)
+  expect seen.size == show.pass_days().size
+  for i, day in show.pass_days() {
+    (line, home, other) = (path(seen[i].svg), @spot(show, 0, day), @spot(show, planet, day))
+    expect line.size == 2 and line[0] == @sun
+    expect [home, other].all(at => distance_to_loop(at, line) < 2.0 * rounding)
+    expect (center(seen[i].svg) - home).length() < rounding
+    expect (seen[i].sign - other).length() < rounding
+
+    soon = day + 1e-5 * show.days
+    (here, there) = (show.planets[0].name, show.planets[planet].name)
+    is_home_behind = show.from_above(0, soon).cross(show.from_above(planet, soon)).z > 0.0
+    [when, who] = parts(seen[i].svg, "<tspan").map(part => part.cut('<').0.cut('>').1 else "")
+      else panic("it has two lines")
+    expect who == if is_home_behind { "{there} passes {here}" } else { "{here} passes {there}" }
+    expect player.numbers(when.trim_suffix(": "))[0].is_near(day, 1e-4 * show.days)
+  }
+}
+
 fn expect_true_orrery(show: Screening) {
   orrery = Orrery(show)
   orrery.expect_planets_in_place(show)
   orrery.expect_planets_on_orbits(show)
   orrery.expect_sight_lines(show)
   orrery.expect_turns(show)
+  orrery.expect_passes(show)
 }
 
 test "planets, orbits, sight lines and marks are where the almanac puts them" {
@@ -146,6 +169,11 @@ test "planets, orbits, sight lines and marks are where the almanac puts them" {
 
 test "the overhead view agrees with the almanac, whatever the orbits" (film: AnyFilm) {
   if film.screening() is some(show) { expect_true_orrery(show) }
+}
+
+test "a chosen loop's overhead view agrees with the almanac, whatever the orbits" (film: AnyFilm) {
+  set_time_limit(120s)
+  if film.loop_screening() is some(show) { expect_true_orrery(show) }
 }
 
 test "a comet stays on its orbit, though almost all of that is out of view" {

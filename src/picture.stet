@@ -62,7 +62,7 @@ pub fn draw(
     {label("title", vec2(40.0, 54.0), title)}
     {label("subtitle", vec2(40.0, 82.0), explanation)}
     {running_date.draw(film, animator, epoch)}
-    {Overhead(film).draw(film, animator)}
+    {Overhead(film).draw(film, animator, epoch, chosen)}
     {sky_map.draw(film, animator, stars, enlarged)}
     {close_ups.draw(enlarged, film, animator, stars)}
     {timeline.draw(film, animator, epoch, chosen)}

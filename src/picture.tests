@@ -4,9 +4,11 @@ import vectors { vec2 }
 import ./drawing { Point }
 import ./kepler { Elements }
 import ./pace { Slowdown }
-import ./player { Track, attribute, badges_in, is_covered, marks_in, numbers, parts, view }
+import ./player {
+  Track, attribute, badges_in, is_covered, marks_in, numbers, parts, passes_in, view,
+}
 import ./reversals
-import ./samples { AnyOrbit, circle, from_earth, pair, table_of }
+import ./samples { AnyOrbit, circle, date, from_earth, pair, table_of }
 import ./scene { SceneError, last_tick }
 import ./screening { AnyFilm, Sample, Screening, solar }
 
@@ -290,4 +292,26 @@ test "from Saturn, each of Mercury's many numbers can be read in both views as i
     expect badges.size > 130
     for i, badge in badges { expect not is_covered(badges, i, badge.time) }
   }
+}
+
+test "passes are in all three views at once, and add no number, caption or slowing" {
+  (sample, count) = each((Sample.venus_chosen, 1), (Sample.comet_chosen, 2))
+  show = sample.screening()
+  times =
+    ["overhead", "sky-map", "close-ups"].map(id => passes_in(show.view(id)).map(it => it.time))
+  expect times[0].size == count and times[1] == times[0] and times[2] == times[0]
+
+  without = draw(show.film, [], none)
+  expect marks_in(show.view("sky-map")) == marks_in(view(without, "sky-map"))
+  for class in ["caption", "today"] {
+    tracks = [show.svg, without].map(svg => parts(svg, "<g class=\"{class}\"").map(it => Track(it)))
+    expect tracks[0] == tracks[1]
+  }
+}
+
+test "a pass's date moves no number" {
+  show = each(Sample.venus_chosen, Sample.comet_chosen).screening()
+  dated = draw(show.film, [], none, date("2027-01-01"), show.chosen)
+  expect view(dated, "overhead").contains(" (day ")
+  expect badges_in(dated) == badges_in(show.svg) and marks_in(dated) == marks_in(show.svg)
 }

@@ -11,7 +11,7 @@ path { fill: none; stroke-linejoin: round }
 .axis { font-size: 12px; fill: #8390b6 }
 .middle { text-anchor: middle }
 .end { text-anchor: end }
-.name { text-anchor: middle; stroke: #04060f; stroke-width: 3px; paint-order: stroke }
+.name, .who-passes { text-anchor: middle; stroke: #04060f; stroke-width: 3px; paint-order: stroke }
 .sun { fill: #ffe9a3 }
 .home { fill: none; stroke: #fff; stroke-width: 1.2px }
 .grid { stroke: #18203c }
@@ -24,6 +24,8 @@ path { fill: none; stroke-linejoin: round }
 .arrow { fill: inherit }
 .turning-line { stroke-dasharray: 3 5; opacity: .65 }
 .spot { fill: #fff }
+.who-passes { fill: #ffd25e }
+.lineup { stroke: #ffd25e; stroke-width: 1.5px }
 .sign { fill: #ffd25e; stroke: #04060f; stroke-width: 1.5px }
 .number { font-size: 12px; font-weight: bold; text-anchor: middle; dominant-baseline: central }
 .small { font-size: 8px }

@@ -26,7 +26,7 @@ pub fn places_for(step: F64) -> Int { (-step.log10()).ceil().to_int_clamped(0, 1
 fn days_written(scene: Scene, days: F64) -> Text { fixed(days, places_for(scene.days / 10_000.0)) }
 
 // The date comes from the instant itself, and not from the day as it's rounded.
-fn when(scene: Scene, tick: Tick, epoch: Date?) -> Text {
+pub fn when(scene: Scene, tick: Tick, epoch: Date?) -> Text {
   day = days_written(scene, scene.day(tick))
   day_0 = epoch else return "Day {day}"
   "{Unit.day.written(calendar.date_at(day_0, scene, tick))} (day {day})"
