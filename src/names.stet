@@ -1,5 +1,5 @@
 // The names that travel with the planets. A view draws them under its numbers, so none hides
-// one, and each hops out of a number's way if there's room.
+// one, and each hops out of a number's way if there's room, or to keep from being cut off.
 import markup
 import vectors { vec2 }
 import ./animation { Animator, Stop }
@@ -22,7 +22,7 @@ pub data Name { body: Body, reach: Point, first: Size, path: List<Point> }
 data Tag { name: Name, width: F64, offsets: List<Point> }
 
 // These are from the best to the worst.
-type Fit = clear | on_a_name | hidden
+type Fit = clear | on_a_name | hidden | cut_off
 
 // Only the viewer knows its font, so these are on the wide side.
 table letter_width(letter: Char) -> F64 {
@@ -83,8 +83,15 @@ fn Tag.is_in(self, area: Area, frame: Size) -> Bool {
   0 <= step < @offsets.size and area.overlaps(@sweep(step, @offsets[step]))
 }
 
-// Only a number drives a name from its usual place. Anywhere else, it also has to stay in view, and
-// shouldn't land on another name.
+// Returns the usual offset, moved just into the view. A long name may have no other that fits.
+fn Tag.moved_into(self, view: Area, step: Size) -> Point {
+  area = @sweep(step, @name.usual_offset())
+  moved = area.moved_into(view.shrunk(1.0))
+  @name.usual_offset() + (moved.center() - area.center())
+}
+
+// Only a number or a clipped view's edge drives a name from its usual place. Anywhere else, it also
+// has to stay in view, and shouldn't land on another name.
 fn Tag.fit(
   self,
   step: Size,
@@ -92,8 +99,10 @@ fn Tag.fit(
   badges: [Badge],
   others: [read Tag],
   view: Area,
+  is_clipped: Bool,
 ) -> Fit {
   (area, frame) = (@sweep(step, offset), @name.first + step)
+  if is_clipped and not view.encloses(area) { return :cut_off }
   if badges.any(badge => badge.first <= frame and badge.reaches(area)) { return :hidden }
   if offset == @name.usual_offset() { return :clear }
   if not view.encloses(area) { return :hidden }
@@ -103,15 +112,16 @@ fn Tag.fit(
 // Returns an offset for each step. It takes the first that's clear for long enough, of the usual
 // one, the one that it has and the rest, or else the one that's clear for longest. When that time
 // is up, it chooses again.
-fn Tag.dodge(self, animator: Animator, fit: fn(Size, Point) -> Fit) -> List<Point> {
+fn Tag.dodge(self, animator: Animator, view: Area, fit: fn(Size, Point) -> Fit) -> List<Point> {
   steps = @name.path.size
   var offsets = List<Point>(), offset = @name.usual_offset()
-  var choices: List<Point> = [offset, offset] + @choices()
+  var choices: List<Point> = [offset, offset] + @choices() + [offset]
   while offsets.size < steps {
     step = offsets.size
     enough = min(animator.frames_within(steady_seconds, @name.first + step), steps - step)
     var longest = 0, best_fit = fit(step, offset)
     choices[1] = offset
+    choices[choices.size - 1] = @moved_into(view, step)
     for choice in choices {
       now = fit(step, choice)
       var run = if now == :clear { 1 } else { 0 }
@@ -131,7 +141,13 @@ fn Tag.dodge(self, animator: Animator, fit: fn(Size, Point) -> Fit) -> List<Poin
   offsets
 }
 
-fn arrange(names: [Name], badges: [Badge], view: Area, animator: Animator) -> List<Tag> {
+fn arrange(
+  names: [Name],
+  badges: [Badge],
+  view: Area,
+  animator: Animator,
+  is_clipped: Bool,
+) -> List<Tag> {
   var tags = names.map(name => Tag(name))
   for i in 0..tags.size {
     tag = tags[i]
@@ -140,7 +156,11 @@ fn arrange(names: [Name], badges: [Badge], view: Area, animator: Animator) -> Li
       if j != i and other.name.shares_frames_with(tag.name) { others.push(other) }
     }
 
-    offsets = tag.dodge(animator, (step, offset) => tag.fit(step, offset, badges, others, view))
+    offsets = tag.dodge(
+      animator,
+      view,
+      (step, offset) => tag.fit(step, offset, badges, others, view, is_clipped),
+    )
     tags[i].offsets = offsets
   }
 
@@ -156,6 +176,13 @@ fn Tag.draw(self, animator: Animator) -> Html {
   animator.show("named", [animator.spell(@name.first, @name.last())], traveler)
 }
 
-pub fn draw(names: [Name], badges: [Badge], view: Area, animator: Animator) -> List<Html> {
-  arrange(names, badges, view, animator).map(tag => tag.draw(animator))
+// A view `is_clipped` if it cuts off whatever goes past its edges.
+pub fn draw(
+  names: [Name],
+  badges: [Badge],
+  view: Area,
+  animator: Animator,
+  is_clipped: Bool = false,
+) -> List<Html> {
+  arrange(names, badges, view, animator, is_clipped).map(tag => tag.draw(animator))
 }

@@ -13,9 +13,9 @@ fn going(film: Film, name: Str, from: Point, to: Point) -> Name {
 }
 
 // Returns where the first name's baseline is, from its planet, in each frame.
-fn play(film: Film, names: [Name], badges: [Badge]) -> List<Point> {
+fn play(film: Film, names: [Name], badges: [Badge], is_clipped: Bool = false) -> List<Point> {
   animator = Animator(film, 10)
-  svg = draw(names, badges, view, animator)[0].xml()
+  svg = draw(names, badges, view, animator, is_clipped)[0].xml()
   expect words(svg) == names[0].body.name
   foot = vec2(0.0, player.number(parts(svg, "<text")[0], "y"))
   List.filled_by(200, frame => hopped_to(svg, F64(animator.time_of(frame)) / 1e8) + foot)
@@ -89,4 +89,35 @@ test "a name stays by its planet, and clear of the numbers if there's room above
       }
     }
   }
+}
+
+type Letters = Int where 1 <= it <= 45
+type AnyAcross = Int where -4 <= it <= 404
+type AnyDown = Int where 0 <= it <= 200
+
+// In Arial, an n is 8.35 pixels wide and 8 high.
+test "in a clipped view a name stays whole, however long it is and whatever numbers are there" (
+  letters: Letters,
+  from: (AnyAcross, AnyDown),
+  to: (AnyAcross, AnyDown),
+  drawn: List<(AnyAcross, AnyDown)>,
+) {
+  film = short_film()
+  [start, end] = [from, to].map(((x, y)) => vec2(F64(x), F64(y))) else panic("there are two")
+  name = going(film, "n".repeat(letters), start, end)
+  badges = drawn.map(((x, y)) => Badge { first: 0, at: vec2(F64(x), F64(y)) })
+  half = 8.35 * F64(letters) / 2.0
+  for frame, foot in play(film, [name], badges, is_clipped: true) {
+    at = name.path[frame] + foot
+    expect view.contains(at + vec2(half, 0.0)) and view.contains(at - vec2(half, 8.0))
+    expect foot.x.abs() - half < 50.0 and foot.y.abs() < 50.0
+  }
+}
+
+test "a name at a clipped view's side is whole even where numbers leave it no room" {
+  (film, at) = (short_film(), vec2(395.0, 100.0))
+  wall =
+    List.filled_by(100, i => Badge { first: 0, at: vec2(F64(400 - i % 10 * 20), F64(i / 10 * 20)) })
+  feet = play(film, [going(film, "Neptune", at, at)], wall, is_clipped: true)
+  expect feet.all(foot => at.x + foot.x + 28.0 <= 400.0)
 }

@@ -1,5 +1,6 @@
 // These tests play the sky map and the close-ups of a finished picture. They read each chart by its
 // own labeled grid, as a viewer would, and hold what it shows against the almanac.
+import vectors { vec2 }
 import ./almanac { Bearing, east_of }
 import ./drawing { Area, Point }
 import ./kepler { Elements }
@@ -200,6 +201,20 @@ fn SkyChart.expect_signs(self, show: Screening) {
   }
 }
 
+// In Arial, the letters of these tests' names are about seven pixels wide.
+fn SkyChart.expect_whole_names(self, show: Screening, names: [Traveler]) {
+  for name in names {
+    (hops, half) = (Track(parts(name.svg, `<g class="hop"`)[0]), 3.5 * F64(words(name.svg).size))
+    for frame in show.frames.filter(frame => name.display.is_shown(frame.time)) {
+      planet = name.motion.points_at(frame.time)[0]
+      if not @area.contains(planet) { continue }
+      offset = player.numbers(hops.held_at(frame.time))
+      middle = planet + vec2(offset[0], offset[1])
+      expect [vec2(half, 6.0), vec2(-half, -6.0)].all(corner => @area.contains(middle + corner))
+    }
+  }
+}
+
 fn SkyChart.expect_true_map(self, show: Screening) {
   expect @read(@area.center()).longitude.is_near(180.0, 0.01)
   expect (@area.width / @across.pixels_per_degree).is_near(-360.0, 0.01)
@@ -222,6 +237,7 @@ fn SkyChart.expect_true_map(self, show: Screening) {
       expect shown_at(names, step.time) == shown_at(globes, step.time)
     }
 
+    @expect_whole_names(show, names)
     expect_arrows(show, planet, globes)
     @expect_trails(show, planet - 1, planet)
   }

@@ -231,3 +231,13 @@ for orbits in [SOLAR_SYSTEM, *map(any_orbits, range(4))]:
         assert not any(meets(seen["box"], badge) for badge in seen["under"]), ("on a number", seen)
         if any(meets(letters(seen), badge) for badge in seen["badges"]):
             assert not has_room(seen), ("needlessly hidden", seen)
+
+# Neptune lingers at the map's side, and the others cross it. A name's box has its whole width.
+EDGE = f"""{SOLAR_SYSTEM}Neptune, 30.0699, 0.0086, 1.770, 60190.03, 131.78, 44.96, 3.86,
+{"Long" * 16}, 0.6, 0.1, 3, 170, 0, 0, 0,
+"""
+
+for seen in play(EDGE, "--home Earth --days 1200 --seconds 27", times, NAMES):
+    left, _, right, _ = seen["view"]
+    if left > 700 and left <= seen["planet"][0] <= right:
+        assert left <= seen["box"][0] and seen["box"][2] <= right, ("cut off", seen)
