@@ -47,6 +47,11 @@ pub fn Animator.time_of(self, frame: Size) -> Time { @times[frame] }
 
 // Returns when a tick is shown. Between two frames, the film plays at a steady pace.
 pub fn Animator.time_at(self, film: Film, tick: Tick) -> Time {
+  // A frame's own tick is shown at that frame's time.
+  claim every i, frame in film.frames {
+    if frame == tick { result == @times[i] }
+  }
+
   next = film.frames.partition_point(frame => frame < tick)
   if film.frames[next] == tick { return @times[next] }
   (from, to) = (film.frames[next - 1], film.frames[next])

@@ -67,6 +67,7 @@ pub fn find(scene: Scene, neighbor: Body, first: Tick, last: Tick) -> List<Pass>
     }
   }
 
+  // Every change of sides that was found is there, if it's a pass in those ticks.
   claim if succeeds {
     every it in crossings(scene, neighbor) {
       if first <= it.tick <= last and is_pass(scene, neighbor, it.tick) {
@@ -75,11 +76,12 @@ pub fn find(scene: Scene, neighbor: Body, first: Tick, last: Tick) -> List<Pass>
     }
   }
 
-  crossings(scene, neighbor)
-    .filter(it => first <= it.tick <= last and is_pass(scene, neighbor, it.tick))
-    .map(it => Pass {
-      tick: it.tick,
-      is_by_home: it.heading == :backward,
-      direction: sky.direction(scene, neighbor, it.tick),
-    })
+  var found = List<Pass>()
+  for it in crossings(scene, neighbor) {
+    if not (first <= it.tick <= last and is_pass(scene, neighbor, it.tick)) { continue }
+    direction = sky.direction(scene, neighbor, it.tick)
+    found.push(Pass { tick: it.tick, is_by_home: it.heading == :backward, direction })
+  }
+
+  found
 }

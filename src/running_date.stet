@@ -56,12 +56,7 @@ fn dates(scene: Scene, epoch: Date) -> List<Reading> {
 fn day_numbers(scene: Scene) -> List<Reading> {
   var step = 1.0
   while scene.days > step * max_readings { step *= 10.0 }
-  first = steps_to(scene, step, 0)
-  ticks = changes(tick => {
-    (steps_to(scene, step, tick) - first).to_int() else panic("a film has a few thousand steps")
-  })
-
-  ticks.map(tick => {
+  changes(tick => steps_gone(scene, step, tick)).map(tick => {
     day = step * steps_to(scene, step, tick)
     (from, to) = (wording.rounded(day, 0), wording.rounded(day + step - 1.0, 0))
     Reading { tick, words: if step == 1.0 { "Day {from}" } else { "Days {from} to {to}" } }
@@ -70,6 +65,12 @@ fn day_numbers(scene: Scene) -> List<Reading> {
 
 // Returns how many whole steps of days a tick is after day 0.
 fn steps_to(scene: Scene, step: F64, tick: Tick) -> F64 { (scene.day(tick).floor() / step).floor() }
+
+// The same from the film's start, since a far-off day's number wouldn't fit an Int.
+fn steps_gone(scene: Scene, step: F64, tick: Tick) -> Int {
+  (steps_to(scene, step, tick) - steps_to(scene, step, 0)).to_int()
+    else panic("a film has a few thousand steps")
+}
 
 pub fn draw(film: Film, animator: Animator, epoch: Date?) -> Html {
   readings = if epoch is some(day_0) { dates(film.scene, day_0) } else { day_numbers(film.scene) }

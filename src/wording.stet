@@ -69,6 +69,13 @@ fn entries(all: [Reversal], passes: [Pass]) -> List<Entry> {
   claim every i in 0..all.size { result.has(:turn(i)) }
   claim every i in 0..passes.size { result.has(:pass(i)) }
 
+  // A pass comes after the turns up to its own instant, and before the later ones.
+  claim every i, a in result {
+    every j, b in result {
+      if a is :turn(t) and b is :pass(p) { (i < j) == (all[t].tick <= passes[p].tick) }
+    }
+  }
+
   turns = List.filled_by(all.size, i => Entry.turn(i))
   (turns + List.filled_by(passes.size, i => Entry.pass(i))).sorted_by(it => it.order(all, passes))
 }
