@@ -190,13 +190,17 @@ fn SkyChart.expect_marks_in_place(self, show: Screening) {
 }
 
 // Each pass has one sign, which appears at its instant where the neighbor is, clear of the numbers.
-fn SkyChart.expect_signs(self, show: Screening) {
+fn SkyChart.expect_signs(self, show: Screening, layer: Size) {
   (seen, days) = (passes_in(@svg), show.pass_days())
   expect seen.size == days.size
   for i, pass in seen {
     expect show.day_at(pass.time).is_near(days[i], 1e-7 * show.days)
     expect @area.contains(pass.sign)
       and @is_at(pass.sign, show.in_sky(show.planets.size - 1, days[i]))
+
+    // The trail goes straight between frames, so it's under the sign, if not its very middle.
+    globes = shown_at(@globes(show, layer, show.planets.size - 1), pass.time)
+    expect globes.any(at => (at - pass.sign).length() < 3.0)
     expect badges_in(@svg).all(badge => (badge.at - pass.sign).length() > badge.radius + 7.0)
   }
 }
@@ -219,7 +223,7 @@ fn SkyChart.expect_true_map(self, show: Screening) {
   expect @read(@area.center()).longitude.is_near(180.0, 0.01)
   expect (@area.width / @across.pixels_per_degree).is_near(-360.0, 0.01)
   @expect_sun(show)
-  @expect_signs(show)
+  @expect_signs(show, show.planets.size - 2)
   @expect_marks_in_place(show)
   for planet in 1..show.planets.size {
     globes = @globes(show, planet - 1, planet)
@@ -260,7 +264,7 @@ fn SkyChart.expect_true_close_up(self, show: Screening, planet: Size) {
 
   expect_arrows(show, planet, globes)
   @expect_trails(show, 0, planet)
-  @expect_signs(show)
+  @expect_signs(show, 0)
   @expect_marks_in_place(show)
 
   (previews, trails) = (parts(@svg, `<path class="preview"`), parts(@svg, `<path class="trail `))

@@ -4,6 +4,7 @@
 The tests in src/ have their own player, which knows nothing of style.svg, and could share a mistaken
 belief about SVG with the program.
 """
+import datetime
 import html
 import json
 import math
@@ -241,3 +242,44 @@ for seen in play(EDGE, "--home Earth --days 1200 --seconds 27", times, NAMES):
     left, _, right, _ = seen["view"]
     if left > 700 and left <= seen["planet"][0] <= right:
         assert left <= seen["box"][0] and seen["box"][2] <= right, ("cut off", seen)
+
+LOOP = """
+document.body.textContent = JSON.stringify(TIMES.map(time => {
+  svg.setCurrentTime(time);
+  const needle = all(".today")[0].getCTM().e;
+  return {
+    share: (needle - 150) / 1410,
+    dates: shown(".reading text").map(e => [e.textContent, box(e)]),
+    signs: ["overhead", "sky-map", "close-ups"].map(view => shown(`#${view} .sign`).length),
+    words: shown(".who-passes").map(e => [e.textContent, box(e)]),
+    badges: shown("#overhead .badge circle").map(box),
+    headings: shown(".title, .subtitle, .heading, .note").map(box),
+  };
+}));
+"""
+
+COMET = """name,size,shape,tilt,period,node,perihelion,start
+Earth,1,0,0,365,0,0,0
+Comet,3,0.8,10,1897,0,120,90
+"""
+
+# The running date is the needle's, and each pass is in all three views from its own day on.
+for orbits, name, (first, last), passes in [
+    (SOLAR_SYSTEM, "Mars", (9.53, 90.51), {49.62: "19 Feb 2027 (day 49.62): Earth passes Mars"}),
+    (COMET, "Comet", (167.31, 254.59), {
+        184.31: "4 Jul 2027 (day 184.31): Comet passes Earth",
+        225.87: "14 Aug 2027 (day 225.87): Earth passes Comet",
+    }),
+]:
+    for seen in play(orbits, f"--home Earth --loop {name} --epoch 2027-01-01 --seconds 27", times, LOOP):
+        # The turns' days above are rounded, so this may be a little off.
+        day = first + (3 * seen["share"] - 1) * (last - first)
+        dates = [datetime.date(2027, 1, 1) + datetime.timedelta(math.floor(day + off)) for off in [-0.02, 0.02]]
+        [(date, _)] = seen["dates"]
+        assert date in [f"{it.day} {it:%b %Y}" for it in dates], seen
+
+        due = [words for passed, words in passes.items() if passed <= day]
+        assert [words for words, _ in seen["words"]] == due and seen["signs"] == [len(due)] * 3, seen
+        boxes = seen["headings"] + [box for _, box in seen["words"]]
+        assert not any(overlap(box, other) for i, box in enumerate(boxes) for other in boxes[:i]), seen
+        assert not any(meets(box, badge) for _, box in seen["words"] for badge in seen["badges"]), seen

@@ -50,3 +50,16 @@ draw("Home,1,0,0,365,5\nOther,2,0,0,900,0\n", "--days", "1e-30")
 svg = draw("Home,1,0,0,360,0\nQuick,0.4,0,7,90,180\n", "--days", "12000")
 for view in ["overhead", "sky-map", "close-ups"]:
     assert mark_numbers(svg, view) == list(range(1, 201)), view
+
+# So does the largest picture of a loop, of which two are its own.
+svg = draw("Home,1,0,0,360,0\nQuick,0.1,0,7,2.135,180\nRed,1.5,0,2,661,60\n", "--loop", "Red", "--watch", "Quick")
+assert mark_numbers(svg, "overhead") == mark_numbers(svg, "sky-map") == list(range(1, 201))
+assert len(mark_numbers(svg, "close-ups")) == 2 and len(svg.findall(f".//{SVG}g[@class='pass']")) == 3
+
+# The longest film with dates has all of the calendar's years.
+svg = draw("Home,1,0,0,4e6,0\nOther,2,0,0,1.1e7,90\n", "--epoch", "0001-01-01", "--days", "3652058.9")
+years = [text.text for text in svg.findall(f"{SVG}g[@id='running-date']//{SVG}text")]
+assert years == [str(year) for year in range(1, 10000)]
+
+draw("Home,1e-30,0,0,1e-30,5\nFar,2e-30,0.1,9,3e-30,90\n", "--loop", "Far", "--epoch", "2027-01-01")
+draw("Home,1e29,0,0,3e29,5\nFar,2e29,0.1,9,1e30,90\n", "--loop", "Far", "--from", "1e30")
