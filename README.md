@@ -6,15 +6,22 @@ planet's sky, above a close-up of the nearest loop. Each reversal gets the same 
 views, and playback slows around it. Open the file in a web browser.
 
     stet build && cp tmp/main tmp/backward
-    tmp/backward examples/solar-system.csv --home Earth --watch Mars --from -150 -o tmp/mars.svg
+    tmp/backward examples/solar-system.csv --home Earth --loop Mars --epoch 2027-01-01 -o tmp/mars.svg
+    tmp/backward examples/solar-system.csv --home Earth --loop Mars --epoch 2027-01-01 --list
+
+The first draws Mars's next loop. The second prints it in place of the picture:
+
+    1. 10 Jan 2027 (day 9.53): Mars stops and turns backward
+    19 Feb 2027 (day 49.62): Earth passes Mars
+    2. 1 Apr 2027 (day 90.51): Mars stops and turns forward
+    Mars goes backward for 80.98 days, across 19.5 degrees
+
+Here are some more, and `--help` lists the options.
+
+    tmp/backward examples/solar-system.csv --home Earth --loop Venus --epoch 2027-01-01 --from 2028-01-01 -o tmp/venus.svg
     tmp/backward examples/solar-system.csv --home Mars --watch Earth --watch Venus -o tmp/from-mars.svg
     tmp/backward examples/invented.csv --home Hearth --seed 7 --seconds 90 --slow 8 -o tmp/invented.svg
-    tmp/backward examples/solar-system.csv --home Earth --watch Mars --days 365 --list
-
-The last prints the reversals in place of the picture, and `--help` lists the options.
-
-    1. Day 9.53: Mars stops and turns backward
-    2. Day 90.51: Mars stops and turns forward
+    tmp/backward examples/solar-system.csv --home Earth --watch Mars --from -150 --days 365 --list
 
 Day 0 of examples/solar-system.csv is 1 January 2027. One to three neighbors make the clearest
 picture, since the orbits are drawn to scale.
@@ -24,6 +31,24 @@ written, so use `--watch` and `--days` to keep a film small. `--list` has no suc
 
 Each turn gets a caption, which stays for at least three seconds. Up to three show at once, so a
 fourth pushes the oldest out early. If that happens often, try more `--seconds`.
+
+## Dates
+`--epoch 2027-01-01` says that day 0 is the start of that date, so day 9.53 is 10 Jan 2027 and day
+-0.2 is 31 Dec 2026. The list, the captions and the timeline then have dates, and `--from` may be a
+date too. The calendar is Gregorian throughout, and the days must be in the years 1 to 9999.
+
+Every picture has a running date at its top right, or without `--epoch` a day number. In a film of
+over 2,000 days it counts more coarsely.
+
+## One loop
+`--loop Mars` chooses the days, in place of `--days`. It finds the first whole loop that turns
+backward after `--from`, so one that's under way is skipped, and adds that loop's length before and
+after it. The loop has to end within eight orbits of the faster of Mars and home. The film shows
+Mars and any neighbor that `--watch` names, and the close-up stays on that loop.
+
+A pass is when home and that neighbor lie in the same direction from the Sun, and the one that pulls
+ahead, counterclockwise, passes the other. Each pass between the loop's turns is listed, and gets a
+line from the Sun in the overhead view and a diamond on the trail. A loop may have none or several.
 
 ## The orbits
 They're a CSV file with a row for each planet. The first five columns are required.
@@ -77,6 +102,17 @@ proof reaches the floating-point astronomy before them, or the SVG after them.
   unless the third one after it appears or the film starts again, and it never outlasts that third
   one's appearing. That the rest at the end leaves the last ones their three seconds, when a caption
   goes otherwise, and the stack's layout are only tested.
+- **The chosen loop.** It runs from one of its neighbor's turns backward to that neighbor's very
+  next turn. That it's the first after `--from`, the film's days and its degrees are only tested.
+- **Passes.** Each is within the chosen loop, at an instant when the planet that passes has just got
+  ahead by the computed positions, and no two are at one instant. Of the changes of lead that were
+  found, none in the loop is left out unless the planets aren't on one side of the Sun. The list's
+  entries have every turn and pass once, with a pass after the turns up to its instant and before
+  the later ones. Computing the lead and the side, finding each change, and writing and drawing the
+  passes are only tested.
+- **The running date.** It changes only at an instant when the computed day, month or year does, and
+  that's the same at the first and the last instant of each reading. Working out a date, and showing
+  it at its time, are only tested.
 
 The compiler also checks that making the output reads no clock, file or system randomness, so it
 depends only on the orbits and the options.
@@ -99,13 +135,20 @@ depends only on the orbits and the options.
   - Each name travels with its planet, and is drawn under the numbers.
   - The timeline's needle, bars and captions are on their days.
   - A viewer that doesn't animate gets the last frame.
+  - The running date is the needle's, and the timeline's dates are at their starts.
+  - Each pass appears at its instant in all three views, under the numbers, with its line through
+    both planets and its sign on the trail. It adds no number or caption, and changes no time.
+  - The close-up of a chosen loop is always on show, and has all of that loop in view.
+  - A name is whole while its planet is on the sky map.
+- Dates, against counting the years and months, and that `--epoch` moves no planet, turn or number.
+- Finding every pass, against watching from the Sun day by day on generated orbits.
 - That a film without `--days` holds a whole loop of each neighbor, within NOTES.md's limit.
 - That the seed changes only the stars, and that each option reaches the picture.
 - That a name hops clear of the numbers where there's room. Its width is estimated for Arial.
 - That in up to twelve rows a chosen color is the row's own, and that the palette's are far apart.
 - Playback in a real browser, for a few films and in Chromium alone. That also measures captions
-  against what's around them, and names against numbers. test/browser.py is skipped where Chromium
-  doesn't run.
+  against what's around them, names against numbers and the map's sides, and a pass's words against
+  numbers. test/browser.py is skipped where Chromium doesn't run.
 
 When a view looks up a reversal's frame, it also checks at run time that it got that very instant.
 Nothing checks that the picture is pleasant to look at, or that names and headings don't overlap each

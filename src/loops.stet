@@ -85,8 +85,7 @@ fn only(scene: Scene, neighbor: Size) -> Scene {
 pub fn fit(scene: Scene, neighbor: Size) -> Scene {
   rough = around(scene, find_first(only(scene, neighbor)) else fail no_loop(scene, neighbor))
 
-  // A short loop may be only a few of the search's ticks long, so it's measured again from close
-  // up.
+  // A short loop may last only a few of the search's ticks, so it's measured again from close up.
   course = reversals.find_courses(only(rough, neighbor))[0]
   i = middle_loop(course) else fail no_loop(scene, neighbor)
   (first, last) = (course.turns[i].tick, course.turns[i + 1].tick)
