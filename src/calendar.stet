@@ -5,8 +5,10 @@ import ./scene { Scene, Tick, last_tick }
 // The date at whose start day 0 is.
 pub type Epoch = Date where it.year >= 1, "must be in the years 1 to 9999"
 
+pub type Day = F64 where -1e30 <= it <= 1e30
+
 // The first day, as the user gives it.
-pub type Start = day(F64) | date(Date)
+pub type Start = day(Day) | date(Date)
 
 pub Start is Shown {
   fn text(self) -> Text {
@@ -22,8 +24,7 @@ pub Start is FromText {
 
   fn read(text: Str) -> Start? {
     if Date.parse(text) is some(date) and date.year >= 1 { return :date(date) }
-    day = try text.to_float()
-    if -1e30 <= day <= 1e30 { :day(day) } else { none }
+    :day(try Day.of(try text.to_float()))
   }
 }
 
