@@ -1,10 +1,10 @@
 # Notes
 
 ## Open questions about the spec
-- A film that ends just as the year 9999 does is refused with `--epoch`, since its last frame is the
-  first instant of the year 10000. Should it be allowed, with 31 Dec 9999 left on show?
-- A pass's line has "those words". That's taken to be its whole line in the list, day and all, and
-  not just "Earth passes Mars".
+- With `--fit`, a neighbor may turn or pass beyond the overhead view's edge. Leaving its number or
+  sign out would break rules 5 and 12, so they go just inside the edge. Is that where they're wanted?
+- `--fit` "doesn't change what `--list` prints", but a bad name "is refused". It's taken to be
+  refused with `--list` too, as any other bad option is.
 
 ## Rules that must always hold
 1. Every planet is where Kepler's equation puts it.
@@ -23,6 +23,8 @@
 12. Each pass in the chosen loop is shown once, at the same instant in every view, and is never
     counted as a reversal.
 13. `--epoch` moves no planet, turn or number.
+14. The orbits are always drawn to one scale.
+15. `--fit` changes only the overhead view, and nothing in that spills onto the rest of the picture.
 
 ## Other rules
 - A reversal is each turn, so a loop has two numbered marks: one where the planet turns backward,
@@ -45,7 +47,8 @@
   forward again. But no neighbor asks for more than eight orbits of the faster of itself and home,
   and the search for its loop ends where the two become too fast to follow.
 - There's no year 0, so a date in it is impossible. With `--loop`, it's the film's days that have to
-  be in the years 1 to 9999, and not those that were searched.
+  be in the years 1 to 9999, and not those that were searched. A film that ends just as the year
+  9999 does is refused, since its last frame is in the year 10000.
 - The running day is rounded down, as a date is, so day -0.2 reads `Day -1`. Past 2,000 days it's a
   range, such as `Days 120 to 129`, or with `--epoch` the month, and past 60,000 days the year.
 - A date, month or year on the timeline is at its start. A film in which no date starts has its one
@@ -55,7 +58,12 @@
 - A pass at the very instant of one of the loop's turns counts. Planets that draw level and fall
   back don't pass, and nor does a neighbor that goes straight over the Sun's pole.
 - A pass's sign is a yellow diamond, which the overhead view has too. Its sign, line and words are
-  under the numbers, and clear of them where there's room.
+  under the numbers, and clear of them where there's room. Its words are its whole line in the list.
+- A `--fit` that leaves the scale as it was leaves the whole picture as it was.
+- A turn beyond the overhead view's edge is marked where its dashed sight line meets the edge, and a
+  pass's sign is where its line from the Sun does. The planet itself is never moved into view.
+- When `--fit` zooms in, a planet is named overhead only while it's in view. Names and a pass's words
+  then keep inside the edge, and are only cut off if they're wider than the view.
 - The film rests on its last frame for three seconds after `--seconds`, and then starts again. A
   viewer that doesn't animate shows that last frame. Only captions change during the rest, as
   their three seconds run out.
