@@ -22,12 +22,14 @@ const words_area = Area { left: 10.0, top: 135.0, width: 735.0, height: 685.0 }
 // Names on orbits that are smaller than this would pile up on the Sun.
 const min_named_radius = 45.0
 
-pub type Overhead { pixels_per_unit: F64 }
+// Only a view that `is_zoomed` can have a planet beyond its rim.
+pub type Overhead { pixels_per_unit: F64, is_zoomed: Bool }
 
-// Fits every orbit, except for a part that's far beyond anywhere its planet goes in this film.
-pub fn Overhead.new(film: Film) -> Overhead {
+// Returns the scale that fits these orbits, except for a part that's far beyond anywhere its planet
+// goes in this film.
+fn scale_for(film: Film, bodies: [Body]) -> F64 {
   var extent = 0.0
-  for body in film.scene.bodies() {
+  for body in bodies {
     var visited = 0.0
     for tick in film.frames {
       visited = max(visited, film.scene.motion(body, tick).position.length())
@@ -36,7 +38,19 @@ pub fn Overhead.new(film: Film) -> Overhead {
     extent = max(extent, min(body.orbit.size * (1.0 + body.orbit.shape), 1.25 * visited))
   }
 
-  Overhead { pixels_per_unit: 0.86 * radius / extent }
+  0.86 * radius / extent
+}
+
+// Fits every orbit, or just home's and the `fitted` one.
+pub fn Overhead.new(film: Film, fitted: Body?) -> Overhead {
+  for_all = scale_for(film, film.scene.bodies())
+  pixels_per_unit = if fitted is some(body) {
+    scale_for(film, [film.scene.home, body])
+  } else {
+    for_all
+  }
+
+  Overhead { pixels_per_unit, is_zoomed: pixels_per_unit > for_all }
 }
 
 fn Overhead.project(self, position: Vector) -> Point {
@@ -194,6 +208,11 @@ fn draw_compass() -> List<Html> {
   )
 }
 
+// Cuts off at the rim what a zoomed view has no room for.
+fn Overhead.crop(self, content: [Html]) -> Html {
+  if @is_zoomed { "<g clip-path=\"url(#rim)\">{content}</g>" } else { "{content}" }
+}
+
 pub fn Overhead.draw(self, film: Film, animator: Animator, epoch: Date?, chosen: Loop?) -> Html {
   bodies = film.scene.bodies()
   innermost = bodies.map(body => body.orbit.size * (1.0 - body.orbit.shape)).min()
@@ -217,11 +236,11 @@ pub fn Overhead.draw(self, film: Film, animator: Animator, epoch: Date?, chosen:
     {indexes.flat_map(index => @draw_turning_lines(film, animator, index))}
     {indexes.map(index => @draw_sight_line(film, animator, index))}
     </g>
-    {drawn.pins}
-    {@draw_passes(film, animator, chosen, lineups, drawn.badges)}
-    {names.draw(@names(film), drawn.badges, view, animator)}
-    {drawn.numbers}
-    {bodies.map(body => @draw_planet(film, animator, body))}
+    {@crop(drawn.pins)}
+    {@crop(@draw_passes(film, animator, chosen, lineups, drawn.badges))}
+    {@crop(names.draw(@names(film), drawn.badges, view, animator))}
+    {@crop(drawn.numbers)}
+    {@crop(bodies.map(body => @draw_planet(film, animator, body)))}
     </g>
     """
 }

@@ -1,8 +1,9 @@
 // These tests play the overhead view of a finished picture, and hold it against the almanac.
 import ./kepler { Elements }
 import ./player { Track, attribute, center, marks_in, parts, passes_in, path, words }
-import ./samples { circle, table_of }
-import ./screening { AnyFilm, Sample, Screening }
+import ./samples { AnyOrbit, circle, table_of }
+import ./scene { SceneError }
+import ./screening { AnyFilm, Sample, Screening, solar }
 
 // Coordinates are written to a hundredth of a pixel, and so is the one that the scale is read from.
 const rounding = 0.02
@@ -10,7 +11,8 @@ const rounding = 0.02
 // The view as a viewer finds it.
 data Orrery { svg: Text, sun: Point, scale: F64, planets: List<Track> }
 
-// Takes the scale from the farthest that any planet gets from the Sun.
+// Takes the scale from the farthest that any planet gets from the Sun. Each planet has to stay in
+// view, unless that's fitted to others.
 fn Orrery.new(show: Screening) -> Orrery {
   svg = show.view("overhead")
   sun = center(parts(svg, `class="sun"`)[0])
@@ -19,12 +21,13 @@ fn Orrery.new(show: Screening) -> Orrery {
   var pixels = 0.0, units = 0.0
   for i, planet in planets {
     for frame in show.frames {
-      pixels = max(pixels, (planet.points_at(frame.time)[0] - sun).length())
+      distance = (planet.points_at(frame.time)[0] - sun).length()
+      if show.fitted is none or i == 0 or show.fitted == i { expect distance < center_to_rim(svg) }
+      pixels = max(pixels, distance)
       units = max(units, show.from_above(i, frame.day).xy().length())
     }
   }
 
-  expect pixels < center_to_rim(svg)
   Orrery { svg, sun, scale: pixels / units, planets }
 }
 
@@ -180,6 +183,56 @@ test "a comet stays on its orbit, though almost all of that is out of view" {
   (size, shape) = each((10.0, 0.9), (1e3, 0.999), (1e4, 0.9999), (1e7, 0.9999999))
   passing = Elements { ..circle(size, 0.0), shape, tilt: 20.0 }
   expect_true_orrery(Screening(table_of([circle(1.0, 100.0), passing]), -70.0, 200.0))
+}
+
+// Returns where the Sun is, and some planets' orbits, as they're written.
+fn sun_and_orbits(show: Screening, planets: [Size]) -> (Point, List<List<Point>>) {
+  svg = show.view("overhead")
+  orbits = parts(svg, `<path class="orbit"`)
+  (center(parts(svg, `class="sun"`)[0]), planets.map(planet => path(orbits[planet])))
+}
+
+test "a fitted orbit and home's are drawn as if no others were shown, and the rest to that scale" (
+  orbits: [AnyOrbit; 3],
+  first_day: i16,
+  is_short: Bool,
+) {
+  set_time_limit(120s)
+  (table, days) =
+    (table_of(orbits.map(orbit => orbit.elements())), if is_short { 20.0 } else { 200.0 })
+  all = Screening(table, F64(first_day), days) catch SceneError.collision(_, _) { return }
+  show = all.fitted_to(1)
+  alone = Screening(table[..2], F64(first_day), days)
+  expect sun_and_orbits(show, [0, 1]) == sun_and_orbits(alone, [0, 1])
+  orrery = Orrery(show)
+  orrery.expect_planets_in_place(show)
+  orrery.expect_planets_on_orbits(show)
+}
+
+test "fitting home makes its orbit as large as any can be" {
+  show = Screening(table_of([circle(1.0, 0.0), circle(4.0, 180.0)]), 0.0, 90.0)
+  expect Orrery(show.fitted_to(0)).scale.is_near(4.0 * Orrery(show).scale, 0.01)
+}
+
+test "fitting the largest orbit changes nothing, and fitting another only the overhead view" {
+  show = each(Sample.inner_planets, Sample.comet_chosen).screening()
+  expect show.fitted_to(show.planets.size - 1).svg == show.svg
+  zoomed = show.fitted_to(0)
+  expect zoomed.svg != show.svg
+  expect zoomed.svg.replace(zoomed.view("overhead"), show.view("overhead")) == show.svg
+}
+
+test "inner planets get their names and full-sized dots once there's room" {
+  show = Screening(solar(["Earth", "Mercury", "Venus", "Mars", "Saturn"]), 0.0, 50.0)
+  (svg, radii) = each(
+    (show.view("overhead"), [3.0, 3.0, 3.0, 3.0, 7.0]),
+    (show.fitted_to(3).view("overhead"), [7.0, 7.0, 7.0, 7.0, 7.0]),
+  )
+
+  expect parts(svg, `<g class="planet"`).map(planet => player.number(planet, "r")) == radii
+  for i in 1..=3 {
+    expect svg.contains(">{show.planets[i].name}<") == (radii[i] == 7.0)
+  }
 }
 
 test "the compass names the longitude that the sky map gives each direction" {

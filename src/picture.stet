@@ -9,6 +9,7 @@ import ./film { Film }
 import ./loops { Loop }
 import ./overhead { Overhead }
 import ./running_date
+import ./scene { Body }
 import ./sky { Direction }
 import ./sky_map
 import ./timeline
@@ -43,6 +44,7 @@ pub fn draw(
   seconds: Seconds?,
   epoch: Date? = none,
   chosen: Loop? = none,
+  fitted: Body? = none,
 ) -> Text {
   claim fails == (film.reversals.size > 200)
 
@@ -62,7 +64,7 @@ pub fn draw(
     {label("title", vec2(40.0, 54.0), title)}
     {label("subtitle", vec2(40.0, 82.0), explanation)}
     {running_date.draw(film, animator, epoch)}
-    {Overhead(film).draw(film, animator, epoch, chosen)}
+    {Overhead(film, fitted).draw(film, animator, epoch, chosen)}
     {sky_map.draw(film, animator, stars, enlarged)}
     {close_ups.draw(enlarged, film, animator, stars)}
     {timeline.draw(film, animator, epoch, chosen)}

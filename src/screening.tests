@@ -24,6 +24,7 @@ pub data Screening {
   days: F64,
   film: Film,
   chosen: Loop?,
+  fitted: Size? = none,
   svg: Text,
   frames: List<Instant>,
 }
@@ -51,6 +52,12 @@ fn screen(table: [Planet], choices: Choices) -> Screening {
   })
 
   Screening { planets: table, first_day, days, film, chosen, svg, frames }
+}
+
+// Returns the same film, with its overhead view fitted to a planet's orbit.
+pub fn Screening.fitted_to(self, planet: Size) -> Screening {
+  svg = picture.draw(@film, [], none, chosen: @chosen, fitted: @film.scene.bodies()[planet])
+  Screening { ..self, fitted: planet, svg }
 }
 
 pub fn solar(names: [Str]) -> List<Planet> {
