@@ -50,6 +50,21 @@ pub fn Area.rect(self, class: Str) -> Html {
     """
 }
 
+pub data Disc { center: Point, radius: F64 }
+
+pub fn Disc.shrunk(self, margin: F64) -> Disc { Disc { ..self, radius: @radius - margin } }
+
+pub fn Disc.contains(self, point: Point) -> Bool { (point - @center).length() <= @radius }
+
+// Returns where a line leaves the disc, on its way from a point inside toward another point.
+pub fn Disc.exit(self, from: Point, toward: Point) -> Point {
+  (start, way) = (from - @center, (toward - from).normalize_or_zero())
+  from + way.scale((@radius * @radius - start.cross(way).powi(2)).sqrt() - start.dot(way))
+}
+
+expect Disc { center: vec2(1.0, 1.0), radius: 5.0 }.exit(vec2(0.0, 4.0), vec2(9.0, 4.0))
+  == vec2(5.0, 4.0)
+
 // Two places keep a planet that's barely moving from jittering.
 pub fn px(length: F64) -> Text { wording.rounded(length, 2) }
 

@@ -8,6 +8,7 @@ import ./film { Film }
 import ./reversals { Reversal }
 
 pub const badge_radius = 10.0
+pub const spot_radius = 2.5
 
 // In a crowded view, a new badge keeps clear of this many from before its own instant.
 const latest_kept_clear = 6
@@ -96,7 +97,7 @@ fn Mark.pin(self, film: Film) -> Html {
   (color, at) = (film.scene.neighbors[@reversal.neighbor].color, @spot.at)
   tip = @badge - (@badge - at).normalize_or_zero().scale(badge_radius)
   """
-    <path class="leader" stroke="{color}" d="{through([at, tip])}"/><circle class="spot" cx="{px(at.x)}" cy="{px(at.y)}" r="2.5"/>
+    <path class="leader" stroke="{color}" d="{through([at, tip])}"/><circle class="spot" cx="{px(at.x)}" cy="{px(at.y)}" r="{spot_radius}"/>
     """
 }
 

@@ -3,7 +3,7 @@ import markup
 import time { Date }
 import vectors { Vec3, vec2 }
 import ./animation { Animator, Spell }
-import ./drawing { Area, Point, label, px, through }
+import ./drawing { Area, Disc, Point, label, px, through }
 import ./film { Film }
 import ./kepler { Vector }
 import ./loops { Loop }
@@ -15,6 +15,7 @@ import ./wording
 
 const sun_at: Point = vec2(380.0, 475.0)
 const radius = 335.0
+const panel = Disc { center: sun_at, radius }
 
 // A pass's words may go past the rim, as far as the page's edge and the other views.
 const words_area = Area { left: 10.0, top: 135.0, width: 735.0, height: 685.0 }
@@ -148,6 +149,12 @@ fn allows_badge(at: Point) -> Bool {
   80.0 <= (at - sun_at).length() <= radius - marks.badge_radius
 }
 
+// Returns where to mark a neighbor. One that's out of view still needs its number or sign, so that
+// goes `margin` inside the rim, on the line that points to it `from` home or the Sun.
+fn place_to_mark(neighbor: Point, from: Point, margin: F64) -> Point {
+  if panel.contains(neighbor) { neighbor } else { panel.shrunk(margin).exit(from, neighbor) }
+}
+
 fn Overhead.draw_marks(self, film: Film, animator: Animator, signed: [Point]) -> marks.Drawn {
   marks.draw(
     film,
@@ -155,7 +162,9 @@ fn Overhead.draw_marks(self, film: Film, animator: Animator, signed: [Point]) ->
     film.reversals,
     at => allows_badge(at) and signs.allow_badge(signed, at),
     reversal => {
-      at = @place(film.scene, film.scene.neighbors[reversal.neighbor], reversal.tick)
+      home = @place(film.scene, film.scene.home, reversal.tick)
+      neighbor = @place(film.scene, film.scene.neighbors[reversal.neighbor], reversal.tick)
+      at = place_to_mark(neighbor, home, marks.spot_radius)
       marks.Spot { at, outward: (at - sun_at).normalize() else vec2(1.0, 0.0) }
     },
   )
@@ -165,11 +174,12 @@ fn Overhead.lineups(self, scene: Scene, chosen: Loop?, epoch: Date?) -> List<Lin
   it = chosen else return []
   it.passes.map(pass => {
     home = scene.motion(scene.home, pass.tick).position
+    neighbor = @place(scene, scene.neighbors[it.neighbor], pass.tick)
     Lineup {
       sun: sun_at,
       rim: sun_at + vec2(home.x, -home.y).normalize_or_zero().scale(radius),
       home: @project(home),
-      neighbor: @place(scene, scene.neighbors[it.neighbor], pass.tick),
+      neighbor: place_to_mark(neighbor, sun_at, signs.radius),
       when: wording.when(scene, pass.tick, epoch),
       who: wording.who_passes(scene, it, pass),
     }

@@ -1,6 +1,6 @@
 // These tests play the overhead view of a finished picture, and hold it against the almanac.
 import ./kepler { Elements }
-import ./player { Track, attribute, center, marks_in, parts, passes_in, path, words }
+import ./player { Track, attribute, badges_in, center, marks_in, parts, passes_in, path, words }
 import ./samples { AnyOrbit, circle, table_of }
 import ./scene { SceneError }
 import ./screening { AnyFilm, Sample, Screening, solar }
@@ -87,10 +87,32 @@ fn Orrery.expect_planets_on_orbits(self, show: Screening) {
   }
 }
 
-// The line has to start at home, and pass through the neighbor.
+fn Orrery.is_in_view(self, point: Point) -> Bool { (point - @sun).length() <= center_to_rim(@svg) }
+
+// A line has to pass through a planet, or leave the view on its way to one that's beyond it.
+fn Orrery.expect_line_to(self, planet: Point, ends: [Point]) {
+  if @is_in_view(planet) {
+    expect distance_to_loop(planet, ends) < 2.0 * rounding
+  } else {
+    expect (ends[1] - @sun).length() > center_to_rim(@svg) - rounding
+    expect distance_to_loop(ends[1], [ends[0], ends[0].mix(planet, 20.0)]) < 4.0 * rounding
+  }
+}
+
+// A mark has to be on its planet, or if that's out of view, on its line and just inside the rim.
+fn Orrery.expect_marked(self, planet: Point, mark: Point, size: F64, line: [Point]) {
+  if @is_in_view(planet) {
+    expect (mark - planet).length() < rounding
+  } else {
+    expect distance_to_loop(mark, line) < 2.0 * rounding
+    expect ((mark - @sun).length() + size).is_near(center_to_rim(@svg), rounding)
+  }
+}
+
+// The line has to start at home, and go to the neighbor.
 fn Orrery.expect_sight_line(self, show: Screening, planet: Size, day: F64, ends: [Point]) {
   expect ends.size == 2 and (ends[0] - @spot(show, 0, day)).length() < rounding
-  expect distance_to_loop(@spot(show, planet, day), ends) < 2.0 * rounding
+  @expect_line_to(@spot(show, planet, day), ends)
 }
 
 fn Orrery.expect_sight_lines(self, show: Screening) {
@@ -114,6 +136,10 @@ fn Orrery.expect_sight_lines(self, show: Screening) {
 fn Orrery.expect_turns(self, show: Screening) {
   (all_marks, all_lines) = (marks_in(@svg), parts(@svg, `<g class="turning-line"`))
   expect all_marks.size == show.film.reversals.size and all_lines.size == all_marks.size
+  for badge in badges_in(@svg) {
+    expect (badge.at - @sun).length() + badge.radius < center_to_rim(@svg) + rounding
+  }
+
   for planet in 1..show.planets.size {
     color = show.planets[planet].color
     own_marks = all_marks.filter(mark => mark.color == color)
@@ -122,7 +148,7 @@ fn Orrery.expect_turns(self, show: Screening) {
       and lines.size == own_marks.size
     for i, mark in own_marks {
       day = show.frame_at(mark.time).day
-      expect (mark.spot - @spot(show, planet, day)).length() < rounding
+      @expect_marked(@spot(show, planet, day), mark.spot, 2.5, path(lines[i]))
       @expect_sight_line(show, planet, day, path(lines[i]))
       expect center(lines[i]) == path(lines[i])[0]
 
@@ -143,9 +169,9 @@ fn Orrery.expect_passes(self, show: Screening) {
   for i, day in show.pass_days() {
     (line, home, other) = (path(seen[i].svg), @spot(show, 0, day), @spot(show, planet, day))
     expect line.size == 2 and line[0] == @sun
-    expect [home, other].all(at => distance_to_loop(at, line) < 2.0 * rounding)
+    for at in [home, other] { @expect_line_to(at, line) }
     expect (center(seen[i].svg) - home).length() < rounding
-    expect (seen[i].sign - other).length() < rounding
+    @expect_marked(other, seen[i].sign, 7.0, line)
 
     soon = day + 1e-5 * show.days
     (here, there) = (show.planets[0].name, show.planets[planet].name)
@@ -204,9 +230,16 @@ test "a fitted orbit and home's are drawn as if no others were shown, and the re
   show = all.fitted_to(1)
   alone = Screening(table[..2], F64(first_day), days)
   expect sun_and_orbits(show, [0, 1]) == sun_and_orbits(alone, [0, 1])
-  orrery = Orrery(show)
-  orrery.expect_planets_in_place(show)
-  orrery.expect_planets_on_orbits(show)
+  expect_true_orrery(show)
+}
+
+test "zoomed in on home, every turn and pass is still marked, at the rim if it's beyond that" {
+  expect_true_orrery(each(Sample.all).screening().fitted_to(0))
+}
+
+test "a loop's zoomed view agrees with the almanac, whatever the orbits" (film: AnyFilm) {
+  set_time_limit(120s)
+  if film.loop_screening() is some(show) { expect_true_orrery(show.fitted_to(0)) }
 }
 
 test "fitting home makes its orbit as large as any can be" {

@@ -294,6 +294,15 @@ test "from Saturn, each of Mercury's many numbers can be read in both views as i
   }
 }
 
+test "each of many turns beyond a zoomed view's rim has its twin, and can be read as it appears" {
+  set_time_limit(120s)
+  show = Screening(table_of([circle(1.0, 0.0), circle(100.0, 90.0)]), 0.0, 12_000.0).fitted_to(0)
+  expect_twin_marks(show)
+  badges = badges_in(show.view("overhead"))
+  expect badges.size > 60
+  for i, badge in badges { expect not is_covered(badges, i, badge.time) }
+}
+
 test "passes are in all three views at once, and add no number, caption or slowing" {
   (sample, count) = each((Sample.venus_chosen, 1), (Sample.comet_chosen, 2))
   show = sample.screening()

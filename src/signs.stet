@@ -8,7 +8,7 @@ import ./marks { Badge }
 import ./names
 import ./passes { Pass }
 
-const radius = 7.0
+pub const radius = 7.0
 const line_height = 18.0
 
 // A diamond, so that it can't be taken for a turn's round spot or badge.
@@ -31,6 +31,7 @@ pub fn show(film: Film, animator: Animator, pass: Pass, content: Html) -> Html {
 }
 
 // A pass as it's seen from above. Its line runs from `sun` to `rim`, through both planets.
+// `neighbor` is where its sign goes.
 pub data Lineup { sun: Point, rim: Point, home: Point, neighbor: Point, when: Text, who: Text }
 
 // What a pass's words keep clear of. `traffic` is where the planets go while they're on show.
