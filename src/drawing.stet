@@ -21,7 +21,7 @@ pub fn Area.shrunk(self, margin: F64) -> Area {
 }
 
 // Returns this area, moved no farther than it takes to be inside a larger one.
-pub fn Area.moved_into(self, other: Area) -> Area {
+fn Area.moved_into(self, other: Area) -> Area {
   Area {
     ..self,
     left: max(min(@left, other.right() - @width), other.left),
@@ -64,6 +64,50 @@ pub fn Disc.exit(self, from: Point, toward: Point) -> Point {
 
 expect Disc { center: vec2(1.0, 1.0), radius: 5.0 }.exit(vec2(0.0, 4.0), vec2(9.0, 4.0))
   == vec2(5.0, 4.0)
+
+// Returns how far an area's farthest corner is from the center, across and down.
+fn Disc.reach_of(self, area: Area) -> Point {
+  (area.center() - @center).abs() + vec2(area.width, area.height).scale(0.5)
+}
+
+// Returns an area, moved toward the center until it's inside. One that's too large is centered.
+fn Disc.pull_in(self, area: Area) -> Area {
+  (half, reach) = (vec2(area.width, area.height).scale(0.5), @reach_of(area))
+  if reach.length() <= @radius { return area }
+  room = if half.length() < @radius {
+    (@exit(@center + half, @center + reach) - @center - half).length()
+  } else {
+    0.0
+  }
+
+  corner = @center + (area.center() - @center).normalize_or_zero().scale(room) - half
+  Area { ..area, left: corner.x, top: corner.y }
+}
+
+// The part of the picture that some words have to stay in.
+pub type Bounds = box(Area) | round(Disc)
+
+pub fn Bounds.shrunk(self, margin: F64) -> Bounds {
+  match self {
+    :box(box) => :box(box.shrunk(margin))
+    :round(disc) => :round(disc.shrunk(margin))
+  }
+}
+
+pub fn Bounds.encloses(self, area: Area) -> Bool {
+  match self {
+    :box(box) => box.encloses(area)
+    :round(disc) => disc.reach_of(area).length() <= disc.radius
+  }
+}
+
+// Returns an area, moved just inside these bounds.
+pub fn Bounds.pull_in(self, area: Area) -> Area {
+  match self {
+    :box(box) => area.moved_into(box)
+    :round(disc) => disc.pull_in(area)
+  }
+}
 
 // Two places keep a planet that's barely moving from jittering.
 pub fn px(length: F64) -> Text { wording.rounded(length, 2) }

@@ -3,7 +3,7 @@
 import markup
 import vectors { vec2 }
 import ./animation { Animator, Stop }
-import ./drawing { Area, Point, label }
+import ./drawing { Area, Bounds, Point, label }
 import ./marks { Badge }
 import ./scene { Body }
 
@@ -84,9 +84,9 @@ fn Tag.is_in(self, area: Area, frame: Size) -> Bool {
 }
 
 // Returns the usual offset, moved just into the view. A long name may have no other that fits.
-fn Tag.moved_into(self, view: Area, step: Size) -> Point {
+fn Tag.moved_into(self, view: Bounds, step: Size) -> Point {
   area = @sweep(step, @name.usual_offset())
-  moved = area.moved_into(view.shrunk(1.0))
+  moved = view.shrunk(1.0).pull_in(area)
   @name.usual_offset() + (moved.center() - area.center())
 }
 
@@ -98,7 +98,7 @@ fn Tag.fit(
   offset: Point,
   badges: [Badge],
   others: [read Tag],
-  view: Area,
+  view: Bounds,
   is_clipped: Bool,
 ) -> Fit {
   (area, frame) = (@sweep(step, offset), @name.first + step)
@@ -112,7 +112,7 @@ fn Tag.fit(
 // Returns an offset for each step. It takes the first that's clear for long enough, of the usual
 // one, the one that it has and the rest, or else the one that's clear for longest. When that time
 // is up, it chooses again.
-fn Tag.dodge(self, animator: Animator, view: Area, fit: fn(Size, Point) -> Fit) -> List<Point> {
+fn Tag.dodge(self, animator: Animator, view: Bounds, fit: fn(Size, Point) -> Fit) -> List<Point> {
   steps = @name.path.size
   var offsets = List<Point>(), offset = @name.usual_offset()
   var choices: List<Point> = [offset, offset] + @choices() + [offset]
@@ -144,7 +144,7 @@ fn Tag.dodge(self, animator: Animator, view: Area, fit: fn(Size, Point) -> Fit) 
 fn arrange(
   names: [Name],
   badges: [Badge],
-  view: Area,
+  view: Bounds,
   animator: Animator,
   is_clipped: Bool,
 ) -> List<Tag> {
@@ -180,7 +180,7 @@ fn Tag.draw(self, animator: Animator) -> Html {
 pub fn draw(
   names: [Name],
   badges: [Badge],
-  view: Area,
+  view: Bounds,
   animator: Animator,
   is_clipped: Bool = false,
 ) -> List<Html> {

@@ -15,7 +15,7 @@ fn going(film: Film, name: Str, from: Point, to: Point) -> Name {
 // Returns where the first name's baseline is, from its planet, in each frame.
 fn play(film: Film, names: [Name], badges: [Badge], is_clipped: Bool = false) -> List<Point> {
   animator = Animator(film, 10)
-  svg = draw(names, badges, view, animator, is_clipped)[0].xml()
+  svg = draw(names, badges, :box(view), animator, is_clipped)[0].xml()
   expect words(svg) == names[0].body.name
   foot = vec2(0.0, player.number(parts(svg, "<text")[0], "y"))
   List.filled_by(200, frame => hopped_to(svg, F64(animator.time_of(frame)) / 1e8) + foot)

@@ -3,7 +3,7 @@ import markup
 import time { Date }
 import vectors { Vec3, vec2 }
 import ./animation { Animator, Spell }
-import ./drawing { Area, Disc, Point, label, px, through }
+import ./drawing { Area, Bounds, Disc, Point, label, px, through }
 import ./film { Film }
 import ./kepler { Vector }
 import ./loops { Loop }
@@ -107,9 +107,28 @@ fn Overhead.path(self, film: Film, body: Body) -> List<Point> {
   film.frames.map(tick => @place(film.scene, body, tick))
 }
 
+// A planet has its name for each run of frames in which it's in view.
 fn Overhead.names(self, film: Film) -> List<Name> {
   named = [film.scene.home] + film.scene.neighbors.filter(body => @is_roomy(body))
-  named.map(body => Name { body, reach: vec2(11.0, 11.0), first: 0, path: @path(film, body) })
+  var visits = List<Name>()
+  for body in named {
+    path = @path(film, body)
+    var first: Size = 0
+    for run in path.chunks_by(at => panel.contains(at)) {
+      if panel.contains(run[0]) {
+        visits.push(Name { body, reach: vec2(11.0, 11.0), first, path: run })
+      }
+
+      first += run.size
+    }
+  }
+
+  visits
+}
+
+// Words may overhang the rim, as far as `area`, unless the view is cut off there.
+fn Overhead.bounds(self, area: Area) -> Bounds {
+  if @is_zoomed { :round(panel) } else { :box(area) }
 }
 
 fn Overhead.draw_planet(self, film: Film, animator: Animator, body: Body) -> Html {
@@ -201,7 +220,7 @@ fn Overhead.draw_passes(
     later = film.frames.filter(tick => tick >= pass.tick)
     crowd.traffic =
       film.scene.bodies().flat_map(body => later.map(tick => @place(film.scene, body, tick)))
-    box = lineups[i].find_room(words_area, crowd)
+    box = lineups[i].find_room(@bounds(words_area), crowd)
     crowd.words.push(box)
     drawn.push(signs.show(film, animator, pass, lineups[i].draw(film.scene.home.color, box)))
   }
@@ -248,7 +267,7 @@ pub fn Overhead.draw(self, film: Film, animator: Animator, epoch: Date?, chosen:
     </g>
     {@crop(drawn.pins)}
     {@crop(@draw_passes(film, animator, chosen, lineups, drawn.badges))}
-    {@crop(names.draw(@names(film), drawn.badges, view, animator))}
+    {@crop(names.draw(@names(film), drawn.badges, @bounds(view), animator, is_clipped: @is_zoomed))}
     {@crop(drawn.numbers)}
     {@crop(bodies.map(body => @draw_planet(film, animator, body)))}
     </g>

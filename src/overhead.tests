@@ -1,6 +1,8 @@
 // These tests play the overhead view of a finished picture, and hold it against the almanac.
 import ./kepler { Elements }
-import ./player { Track, attribute, badges_in, center, marks_in, parts, passes_in, path, words }
+import ./player {
+  Track, attribute, badges_in, center, hopped_to, marks_in, parts, passes_in, path, words,
+}
 import ./samples { AnyOrbit, circle, table_of }
 import ./scene { SceneError }
 import ./screening { AnyFilm, Sample, Screening, solar }
@@ -44,16 +46,35 @@ fn Orrery.expect_planets_in_place(self, show: Screening) {
     expect attribute(planet, "fill") == show.planets[i].color
     expect planet.contains(`class="home"`) == (i == 0)
     names = parts(@svg, `<g class="named"`).filter(name => words(name) == show.planets[i].name)
-    expect names.size == if i == 0 or player.number(planet, "r") == 7.0 { 1 } else { 0 }
-    for name in names {
-      expect attribute(name, "fill") == show.planets[i].color
-      expect Track(name) == Track { times: [0.0, 0.0], values: ["none", "inline"] }
-      expect Track(parts(name, `class="traveler"`)[0]) == @planets[i]
+    is_named = i == 0 or player.number(planet, "r") == 7.0
+    expect names.all(name => attribute(name, "fill") == show.planets[i].color)
+    if show.frames.all(frame => @is_in_view(@spot(show, i, frame.day))) {
+      expect names.size == if is_named { 1 } else { 0 }
+      for name in names {
+        expect Track(name) == Track { times: [0.0, 0.0], values: ["none", "inline"] }
+        expect Track(parts(name, `class="traveler"`)[0]) == @planets[i]
+      }
+    } else {
+      @expect_named_only_in_view(show, i, names)
     }
 
     for frame in show.frames {
       expect (@planets[i].points_at(frame.time)[0] - @spot(show, i, frame.day)).length() < rounding
     }
+  }
+}
+
+// A planet that leaves the view has its name in just the steps that are all in view.
+fn Orrery.expect_named_only_in_view(self, show: Screening, planet: Size, names: [Str]) {
+  tracks = names.map(name => (Track(name), Track(parts(name, `class="traveler"`)[0])))
+  for i in 1..show.frames.size {
+    step = show.frames[i - 1..i + 1]
+    depths =
+      step.map(frame => center_to_rim(@svg) - (@spot(show, planet, frame.day) - @sun).length())
+    if depths.any(depth => depth.abs() < rounding) { continue }
+    time = (step[0].time + step[1].time) / 2.0
+    shown = tracks.filter(((spell, _)) => spell.is_shown(time)).map(((_, way)) => way.at(time))
+    expect shown == if depths.all(depth => depth > 0.0) { [@planets[planet].at(time)] } else { [] }
   }
 }
 
@@ -265,6 +286,28 @@ test "inner planets get their names and full-sized dots once there's room" {
   expect parts(svg, `<g class="planet"`).map(planet => player.number(planet, "r")) == radii
   for i in 1..=3 {
     expect svg.contains(">{show.planets[i].name}<") == (radii[i] == 7.0)
+  }
+}
+
+// In Arial, an n is 8.35 pixels wide and 8 high.
+test "a planet that comes and goes has its name at each visit, and all of that is inside the rim" {
+  letters = each(1, 12, 60)
+  var table = table_of([circle(1.0, 0.0), Elements { ..circle(1.2, 180.0), shape: 0.4 }])
+  table[1].name = "n".repeat(letters)
+  show = Screening(table, 0.0, 900.0).fitted_to(0)
+  expect_true_orrery(show)
+  orrery = Orrery(show)
+  names = parts(orrery.svg, `<g class="named"`).filter(name => words(name) == table[1].name)
+  expect names.size == 2
+  half = 8.35 * F64(letters) / 2.0
+  for name in names {
+    spell = Track(name)
+    for frame in show.frames.filter(it => spell.is_shown(it.time)) {
+      foot = orrery.spot(show, 1, frame.day) + hopped_to(name, frame.time) + vec2(0.0, 4.0)
+      for corner in [vec2(-half, 0.0), vec2(half, 0.0), vec2(-half, -8.0), vec2(half, -8.0)] {
+        expect orrery.is_in_view(foot + corner)
+      }
+    }
   }
 }
 

@@ -2,7 +2,7 @@
 import markup
 import vectors { vec2 }
 import ./animation { Animator, Stay, whole_showing }
-import ./drawing { Area, Point, px, through }
+import ./drawing { Area, Bounds, Point, px, through }
 import ./film { Film }
 import ./marks { Badge }
 import ./names
@@ -54,9 +54,9 @@ fn Lineup.boxes(self, gap: F64) -> List<Area> {
 }
 
 // Returns the clearest box for the words, and of those the nearest to the line and its sign.
-pub fn Lineup.find_room(self, view: Area, crowd: Crowd) -> Area {
+pub fn Lineup.find_room(self, view: Bounds, crowd: Crowd) -> Area {
   on_lines = crowd.lines.flat_map(line => line.stops())
-  choices = [8.0, 40.0, 80.0].flat_map(gap => @boxes(gap).map(box => (gap, box.moved_into(view))))
+  choices = [8.0, 40.0, 80.0].flat_map(gap => @boxes(gap).map(box => (gap, view.pull_in(box))))
   best = choices.min_by(((gap, box)) => {
     // Words beside a number would seem to be about it.
     is_by_number = crowd.badges.any(badge => badge.reaches(box.shrunk(-24.0)))

@@ -53,7 +53,7 @@ pub fn draw(film: Film, animator: Animator, stars: [Direction], loops: [CloseUp]
     {layers.map(layer => layer.trails)}
     {drawn.pins}
     {trails.draw_signs(chart, animator, film, passes)}
-    {names.draw(named, drawn.badges, area, animator, is_clipped: true)}
+    {names.draw(named, drawn.badges, :box(area), animator, is_clipped: true)}
     {drawn.numbers}
     {layers.map(layer => layer.globes)}
     """
