@@ -22,6 +22,7 @@ data Options {
   home: Text,               // the planet to look from
   watch: List<Text>,        // a neighbor to show, in place of all of them
   looping: Text?,           // a neighbor whose next loop after --from to show, in place of --days
+  fit: Text?,               // home or a shown neighbor, whose orbit the overhead view zooms in on
   epoch: Epoch?,            // the date of day 0, as in 2027-01-01, to show dates
   from: Start = :day(0.0),  // the first day, or with --epoch its date
   days: Magnitude?,         // how many days to show (default: enough for a loop of each neighbor)
@@ -37,6 +38,7 @@ Options is cli.Cli {
   home as "--home NAME"
   watch as "--watch NAME"
   looping as "--loop NAME"
+  fit as "--fit NAME"
   epoch as "--epoch DATE"
   from as "--from DAY"
   out as "-o --out FILE"
@@ -61,6 +63,7 @@ fn render(orbits: Str, options: Options) -> Text uses markup.any_html {
   }
 
   scene = Scene(table, choices)
+  fitted = options.fit.map(name => scene.body_to_fit(table, name))
   if options.epoch is some(epoch) { calendar.check(epoch, scene) }
   film = Film(scene, options.slow)
   chosen = loops.chosen(film)
@@ -68,7 +71,7 @@ fn render(orbits: Str, options: Options) -> Text uses markup.any_html {
     return wording.listing(film.scene, film.reversals, chosen, options.epoch)
   }
 
-  picture.draw(film, stars.scatter(options.seed), options.seconds, options.epoch, chosen)
+  picture.draw(film, stars.scatter(options.seed), options.seconds, options.epoch, chosen, fitted)
 }
 
 fn make(options: Options) -> Text {

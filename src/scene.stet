@@ -46,6 +46,8 @@ pub type SceneError =
   | home_is_looping(Text)
   | no_loop(Text, Text)
   | too_fast_for_loop(Text)
+  | no_planet_to_fit(Text)
+  | fit_is_not_shown(Text)
 
 pub SceneError is Shown {
   fn text(self) -> Text {
@@ -60,6 +62,8 @@ pub SceneError is Shown {
       :no_loop(name, home) =>
         "--loop: from {home}, {name} makes no whole loop within eight orbits of the faster one"
       :too_fast_for_loop(name) => "--loop: {name} moves too fast to follow for so many days"
+      :no_planet_to_fit(name) => "--fit: no planet is called {name}"
+      :fit_is_not_shown(name) => "--fit: {name} isn't in this film. Add it with --watch"
     }
   }
 }
@@ -137,6 +141,25 @@ fn seen_from_above(planet: Planet, home: Planet, first_day: F64) -> Body {
 }
 
 pub fn Scene.bodies(self) -> List<Body> { [@home] + @neighbors }
+
+// Returns the planet that --fit names. `table` only tells why there's none.
+pub fn Scene.body_to_fit(self, table: [Planet], name: Str) -> Body {
+  // It's refused unless it's home or a neighbor that's shown.
+  claim succeeds
+    == (@home.name.equals_no_case_ascii(name)
+      or @neighbors.any(body => body.name.equals_no_case_ascii(name)))
+
+  claim if succeeds {
+    result.name.equals_no_case_ascii(name)
+      and (identical(result, @home) or any body in @neighbors { identical(result, body) })
+  }
+
+  bodies = @bodies()
+  if bodies.first_where(body => body.name.equals_no_case_ascii(name)) is some(body) { return body }
+  planet =
+    table.first_where(planet => planet.is_called(name)) else fail SceneError.no_planet_to_fit(name)
+  fail SceneError.fit_is_not_shown(planet.name)
+}
 
 // Returns this scene from `later` days after its first day. The orbits move on by just that much,
 // so that a far-off first day loses no precision.
