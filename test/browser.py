@@ -72,7 +72,7 @@ def open_page(body):
     # Chromium won't start as root with its sandbox. It opens only this page.
     flags = ["--no-sandbox"] if os.geteuid() == 0 else []
     flags += ["--headless", "--disable-background-networking", "--user-data-dir=profile"]
-    flags += ["--virtual-time-budget=1000"]
+    flags += ["--virtual-time-budget=1000", "--window-size=1700,1300"]
     command = ["chromium", *flags, "--dump-dom", f"file://{os.path.abspath('page.html')}"]
     page = subprocess.run(command, capture_output=True, encoding="utf-8", timeout=120).stdout
     found = re.search("<body>(.*)</body>", page, re.DOTALL)
@@ -283,3 +283,42 @@ for orbits, name, (first, last), passes in [
         boxes = seen["headings"] + [box for _, box in seen["words"]]
         assert not any(overlap(box, other) for i, box in enumerate(boxes) for other in boxes[:i]), seen
         assert not any(meets(box, badge) for _, box in seen["words"] for badge in seen["badges"]), seen
+
+# A planet is painted if a click on its middle would hit it.
+ZOOMED = """
+document.body.textContent = JSON.stringify(TIMES.map(time => {
+  svg.setCurrentTime(time);
+  const planets = all(".planet").map(planet => {
+    const { e, f } = planet.getScreenCTM();
+    return [[e, f], document.elementsFromPoint(e, f).some(hit => planet.contains(hit))];
+  });
+  return {
+    planets,
+    panel: box(all("#overhead .panel")[0]),
+    names: shown("#overhead .name").map(e => e.textContent),
+    words: shown("#overhead .name, .who-passes").map(e => ({ box: box(e) })),
+    numbers: ["overhead", "sky-map"].map(view => shown(`#${view} .mark text`).map(e => e.textContent)),
+    signs: ["overhead", "sky-map"].map(view => shown(`#${view} .sign`).length),
+    marks: shown("#overhead .badge circle, #overhead .sign").map(box),
+  };
+}));
+"""
+
+# Mars is just beyond the rim, and Jupiter and Saturn are far beyond it.
+WATCH_ALL = "--watch Mercury --watch Venus --watch Mars --watch Saturn"
+report = play(SOLAR_SYSTEM, f"--home Earth --loop Jupiter {WATCH_ALL} --fit Earth --seconds 27", times, ZOOMED)
+for seen in report:
+    left, top, right, bottom = seen["panel"]
+    sun = ((left + right) / 2, (top + bottom) / 2)
+    assert [is_painted for _, is_painted in seen["planets"]] == [True] * 3 + [False] * 3, seen
+    assert seen["names"] == ["Earth", "Mercury", "Venus"], seen
+    for left, top, right, bottom in map(letters, seen["words"]):
+        assert all(math.dist((x, y), sun) < 335 for x in [left, right] for y in [top, bottom]), seen
+
+    assert seen["numbers"][0] == seen["numbers"][1] and seen["signs"][0] == seen["signs"][1], seen
+    for left, top, right, bottom in seen["marks"]:
+        assert math.dist(((left + right) / 2, (top + bottom) / 2), sun) < 328.1, seen
+
+# Uncut, Mars would have been over the sky's charts or the timeline.
+assert any(x > 760 or y > 850 for (x, y), _ in [seen["planets"][3] for seen in report])
+assert report[-2]["signs"] == [1, 1]

@@ -63,3 +63,21 @@ assert years == [str(year) for year in range(1, 10000)]
 
 draw("Home,1e-30,0,0,1e-30,5\nFar,2e-30,0.1,9,3e-30,90\n", "--loop", "Far", "--epoch", "2027-01-01")
 draw("Home,1e29,0,0,3e29,5\nFar,2e29,0.1,9,1e30,90\n", "--loop", "Far", "--from", "1e30")
+
+
+def assert_cropped(svg):
+    """All of the overhead view but its heading and its panel has to be cut off at the rim."""
+    heading, rim, panel, *rest = svg.find(f"{SVG}g[@id='overhead']")
+    assert heading.text == "From above" and rim.get("id") == "rim"
+    assert all(rim[0].get(name) == panel.get(name) for name in ["cx", "cy", "r"])
+    assert all(group.get("clip-path") == "url(#rim)" for group in rest)
+
+
+# The largest picture keeps its numbers when every turn is beyond the rim.
+svg = draw("Home,1,0,0,360,0\nSlow,900,0,7,9720000,180\n", "--days", "36000", "--fit", "home")
+assert mark_numbers(svg, "overhead") == mark_numbers(svg, "sky-map") == list(range(1, 201))
+assert_cropped(svg)
+
+# The deepest zoom has orbits that are far too large for a browser's numbers.
+rows = "Home,1e-30,0,0,365,5\nFar,1e30,0.5,90,3000,90\nComet,1e30,0.9999999999999999,20,1e30,90\n"
+assert_cropped(draw(rows, "--fit", "Home"))
