@@ -24,7 +24,7 @@ Here are some more, and `--help` lists the options.
     tmp/backward examples/solar-system.csv --home Earth --watch Mars --from -150 --days 365 --list
 
 Day 0 of examples/solar-system.csv is 1 January 2027. One to three neighbors make the clearest
-picture, since the orbits are drawn to scale.
+picture, since the orbits are drawn to scale. With more, try `--fit`.
 
 A picture can have at most 200 reversals. One that would have more is refused, and nothing is
 written, so use `--watch` and `--days` to keep a film small. `--list` has no such limit.
@@ -49,6 +49,19 @@ Mars and any neighbor that `--watch` names, and the close-up stays on that loop.
 A pass is when home and that neighbor lie in the same direction from the Sun, and the one that pulls
 ahead, counterclockwise, passes the other. Each pass between the loop's turns is listed, and gets a
 line from the Sun in the overhead view and a diamond on the trail. A loop may have none or several.
+
+## Zooming in
+With Saturn on show, the inner orbits are a small knot. This keeps every planet in the sky, and
+zooms the overhead view in to where Earth can be seen to overtake Mars:
+
+    tmp/backward examples/solar-system.csv --home Earth --fit Mars --days 200 -o tmp/inner.svg
+
+`--fit Mars` takes the scale from Mars's orbit and home's alone, so it's the one that `--watch Mars`
+has for the same days. It takes a neighbor that the film shows, or home, to fit just that orbit. It
+changes only the overhead view.
+
+Larger orbits run off the view's edge. A planet out there keeps its sight line, and its numbers and
+a pass's diamond go just inside the edge, on the line that points to it.
 
 ## The orbits
 They're a CSV file with a row for each planet. The first five columns are required.
@@ -113,6 +126,9 @@ proof reaches the floating-point astronomy before them, or the SVG after them.
 - **The running date.** It changes only at an instant when the computed day, month or year does, and
   that's the same at the first and the last instant of each reading. Working out a date, and showing
   it at its time, are only tested.
+- **The planet to fit.** Looking up `--fit`'s name gives the planet of that name, and is refused
+  exactly when that's neither home nor a neighbor in the film. The scale and the drawing are only
+  tested.
 
 The compiler also checks that making the output reads no clock, file or system randomness, so it
 depends only on the orbits and the options.
@@ -140,6 +156,10 @@ depends only on the orbits and the options.
     both planets and its sign on the trail. It adds no number or caption, and changes no time.
   - The close-up of a chosen loop is always on show, and has all of that loop in view.
   - A name is whole while its planet is on the sky map.
+  - With `--fit`, the two orbits are drawn as if they were alone, and the rest to the same scale.
+    Nothing shows beyond the edge. A turn or a pass out there is marked at the edge, on its line,
+    and a planet is named only while it's in view.
+- That `--fit` changes nothing outside the overhead view, and nothing in `--list`.
 - Dates, against counting the years and months, and that `--epoch` moves no planet, turn or number.
 - Finding every pass, against watching from the Sun day by day on generated orbits.
 - That a film without `--days` holds a whole loop of each neighbor, within NOTES.md's limit.
@@ -148,7 +168,8 @@ depends only on the orbits and the options.
 - That in up to twelve rows a chosen color is the row's own, and that the palette's are far apart.
 - Playback in a real browser, for a few films and in Chromium alone. That also measures captions
   against what's around them, names against numbers and the map's sides, and a pass's words against
-  numbers. test/browser.py is skipped where Chromium doesn't run.
+  numbers, and checks that a zoomed view keeps inside its edge. test/browser.py is skipped where
+  Chromium doesn't run.
 
 When a view looks up a reversal's frame, it also checks at run time that it got that very instant.
 Nothing checks that the picture is pleasant to look at, or that names and headings don't overlap each
