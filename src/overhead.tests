@@ -11,29 +11,28 @@ import ./screening { AnyFilm, Sample, Screening, solar }
 const rounding = 0.02
 
 // The view as a viewer finds it.
-data Orrery { svg: Text, sun: Point, scale: F64, planets: List<Track> }
+data Orrery { svg: Text, sun: Point, radius: F64, scale: F64, planets: List<Track> }
 
 // Takes the scale from the farthest that any planet gets from the Sun. Each planet has to stay in
 // view, unless that's fitted to others.
 fn Orrery.new(show: Screening) -> Orrery {
   svg = show.view("overhead")
   sun = center(parts(svg, `class="sun"`)[0])
+  radius = player.number(parts(svg, `id="rim"`)[0], "r")
   planets = parts(svg, `<g class="planet"`).map(planet => Track(planet))
   expect planets.size == show.planets.size
   var pixels = 0.0, units = 0.0
   for i, planet in planets {
     for frame in show.frames {
       distance = (planet.points_at(frame.time)[0] - sun).length()
-      if show.fitted is none or i == 0 or show.fitted == i { expect distance < center_to_rim(svg) }
+      if show.fitted is none or i == 0 or show.fitted == i { expect distance < radius }
       pixels = max(pixels, distance)
       units = max(units, show.from_above(i, frame.day).xy().length())
     }
   }
 
-  Orrery { svg, sun, scale: pixels / units, planets }
+  Orrery { svg, sun, radius, scale: pixels / units, planets }
 }
-
-fn center_to_rim(svg: Str) -> F64 { player.number(parts(svg, `id="rim"`)[0], "r") }
 
 // Returns where a planet belongs.
 fn Orrery.spot(self, show: Screening, planet: Size, day: F64) -> Point {
@@ -69,8 +68,7 @@ fn Orrery.expect_named_only_in_view(self, show: Screening, planet: Size, names: 
   tracks = names.map(name => (Track(name), Track(parts(name, `class="traveler"`)[0])))
   for i in 1..show.frames.size {
     step = show.frames[i - 1..i + 1]
-    depths =
-      step.map(frame => center_to_rim(@svg) - (@spot(show, planet, frame.day) - @sun).length())
+    depths = step.map(frame => @radius - (@spot(show, planet, frame.day) - @sun).length())
     if depths.any(depth => depth.abs() < rounding) { continue }
     time = (step[0].time + step[1].time) / 2.0
     shown = tracks.filter(((spell, _)) => spell.is_shown(time)).map(((_, way)) => way.at(time))
@@ -101,21 +99,21 @@ fn Orrery.expect_planets_on_orbits(self, show: Screening) {
         show.first_day + show.days * F64(twelfths) / 12.0,
         period * F64(twelfths) / 12.0,
       ] {
-        if show.from_above(i, day).length() * @scale > center_to_rim(@svg) { continue }
+        if show.from_above(i, day).length() * @scale > @radius { continue }
         expect distance_to_loop(@spot(show, i, day), corners) < 0.05
       }
     }
   }
 }
 
-fn Orrery.is_in_view(self, point: Point) -> Bool { (point - @sun).length() <= center_to_rim(@svg) }
+fn Orrery.is_in_view(self, point: Point) -> Bool { (point - @sun).length() <= @radius }
 
 // A line has to pass through a planet, or leave the view on its way to one that's beyond it.
 fn Orrery.expect_line_to(self, planet: Point, ends: [Point]) {
   if @is_in_view(planet) {
     expect distance_to_loop(planet, ends) < 2.0 * rounding
   } else {
-    expect (ends[1] - @sun).length() > center_to_rim(@svg) - rounding
+    expect (ends[1] - @sun).length() > @radius - rounding
     expect distance_to_loop(ends[1], [ends[0], ends[0].mix(planet, 20.0)]) < 4.0 * rounding
   }
 }
@@ -126,7 +124,7 @@ fn Orrery.expect_marked(self, planet: Point, mark: Point, size: F64, line: [Poin
     expect (mark - planet).length() < rounding
   } else {
     expect distance_to_loop(mark, line) < 2.0 * rounding
-    expect ((mark - @sun).length() + size).is_near(center_to_rim(@svg), rounding)
+    expect ((mark - @sun).length() + size).is_near(@radius, rounding)
   }
 }
 
@@ -158,7 +156,7 @@ fn Orrery.expect_turns(self, show: Screening) {
   (all_marks, all_lines) = (marks_in(@svg), parts(@svg, `<g class="turning-line"`))
   expect all_marks.size == show.film.reversals.size and all_lines.size == all_marks.size
   for badge in badges_in(@svg) {
-    expect (badge.at - @sun).length() + badge.radius < center_to_rim(@svg) + rounding
+    expect (badge.at - @sun).length() + badge.radius < @radius + rounding
   }
 
   for planet in 1..show.planets.size {
