@@ -88,47 +88,44 @@ longitude 270. If your source gives an "argument of perihelion", add the node to
 The exit code is 2 if the input or an option is refused, and 3 if the output can't be written.
 
 ## What's proved
-These are about the numbers from which the picture is drawn, for any orbits that aren't refused. No
-proof reaches the floating-point astronomy before them, or the SVG after them.
-- **Reversals.** Each neighbor is sampled from the first day to the last, and no change of heading
-  that those samples show is missed. Each reversal is at an instant where that neighbor's computed
-  heading changes, and its turns alternate between backward and forward. Computing a heading, and
-  sampling often enough, are only tested.
-- **One clock.** The frames run in order from the first day to the last, and each is shown later
-  than the one before. Every neighbor's place in the sky is worked out for its frame's own instant.
-  That the views draw each frame at its time is only tested.
-- **The map's edge.** A step of under half a circle keeps its size and direction across the edge.
-  A path that's cut at the edge keeps to the planet's own longitudes and steps, so it never jumps
-  back across the map. It loses no step, and each of its frames is on the map. Turning those into
-  pixels is only tested.
-- **Marks.** Every turn gets one number, from 1 in order of time, and has a frame at its instant. A
-  neighbor's backward and forward stretches run from turn to turn, and cover the film. Laying out a
-  view's marks drops none and adds none, however crowded it is. That each view is given all the
-  reversals, and puts them in the right places, is only tested.
-- **Pace.** The steps into and out of a reversal play `--slow` times slower than full speed, and
-  steps that are over 4% of the days from every reversal play at full speed. Playback is at least
-  halfway slowed within 2% of the days from a reversal. With over eight reversals, those shrink to a
-  third and a sixth of the days divided by their number. Turning the pace into seconds is only tested.
-- **The limit.** Drawing refuses a film exactly when it has over 200 reversals, and the command only
-  saves or prints its output once that's been made without a refusal. The message is only tested.
-- **Captions.** A caption's time begins at its reversal's frame. It lasts at least three seconds,
-  unless the third one after it appears or the film starts again, and it never outlasts that third
-  one's appearing. That the rest at the end leaves the last ones their three seconds, when a caption
-  goes otherwise, and the stack's layout are only tested.
+The proofs cover the middle of the job: from the computed positions to the plan of the film, for any
+orbits that aren't refused. What comes before and after is only tested: reading the orbits and the
+options, the astronomy and the calendar, and writing the SVG and the list. So below, a heading, a
+position or a date is the one that the program computed.
+- **Reversals.** Each neighbor's heading is sampled from the first day to the last, and no change
+  that the samples show is missed. Each reversal is at an instant when that heading changes, and a
+  neighbor's turns alternate between backward and forward. That the samples are close enough to
+  catch every turn is only tested.
+- **One clock.** The frames run in order from the first day to the last. In each, every neighbor's
+  place in the sky is worked out for that frame's instant. That the overhead view shows the same
+  instant is only tested.
+- **The map's edge.** A step of under half a circle keeps its size and direction across the edge. A
+  trail that's cut there loses no step, and never jumps back across the map.
+- **Marks.** Every turn gets one number, from 1 in order of time, and has a frame at its instant.
+  Laying out a view's marks drops none and adds none, though in a crowd one may cover another. That
+  both views get every mark, in the right place, is only tested.
+- **Pace.** Playback is `--slow` times slower at each reversal, and at least halfway slowed within 2%
+  of the film's days from one. Steps that are over 4% from every reversal play at full speed. With
+  over eight reversals, both distances shrink as their number grows. Turning the pace into seconds
+  is only tested.
+- **The limit.** Drawing refuses a film exactly when it has over 200 reversals. After any refusal,
+  the output isn't saved or printed.
+- **Captions.** A caption appears at its reversal, and stays for at least three seconds unless three
+  later ones have appeared or the film starts again. It's gone once three later ones have. That the
+  last captions get their three seconds before the film starts again is only tested.
 - **The chosen loop.** It runs from one of its neighbor's turns backward to that neighbor's very
-  next turn. That it's the first after `--from`, the film's days and its degrees are only tested.
+  next turn. That it's the first after `--from`, the days around it and its degrees are only tested.
 - **Passes.** Each is within the chosen loop, at an instant when the planet that passes has just got
-  ahead by the computed positions, and no two are at one instant. Of the changes of lead that were
-  found, none in the loop is left out unless the planets aren't on one side of the Sun. The list's
-  entries have every turn and pass once, with a pass after the turns up to its instant and before
-  the later ones. Computing the lead and the side, finding each change, and writing and drawing the
-  passes are only tested.
-- **The running date.** It changes only at an instant when the computed day, month or year does, and
-  that's the same at the first and the last instant of each reading. Working out a date, and showing
-  it at its time, are only tested.
-- **The planet to fit.** Looking up `--fit`'s name gives the planet of that name, and is refused
-  exactly when that's neither home nor a neighbor in the film. The scale and the drawing are only
-  tested.
+  ahead, with both on the same side of the Sun. None that's found there is dropped or repeated. A
+  loop's list has each turn and pass once, with a pass in its place among the turns. Finding every
+  pass is only tested.
+- **The running date.** It changes only at an instant when the day, month or year that it counts
+  does. Its words, and showing them on time, are only tested.
+- **The planet to fit.** `--fit` gets the planet of that name, and is refused exactly when that's
+  neither home nor a neighbor in the film. The scale is only tested.
+
+Marks and captions look up their reversal's frame. That they get the right one is checked on every
+call, and the program would stop if they didn't.
 
 The compiler also checks that making the output reads no clock, file or system randomness, so it
 depends only on the orbits and the options.
@@ -171,6 +168,5 @@ depends only on the orbits and the options.
   numbers, and checks that a zoomed view keeps inside its edge. test/browser.py is skipped where
   Chromium doesn't run.
 
-When a view looks up a reversal's frame, it also checks at run time that it got that very instant.
 Nothing checks that the picture is pleasant to look at, or that names and headings don't overlap each
 other.
