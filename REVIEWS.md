@@ -52,3 +52,56 @@ examples/solar-system.csv with `--home Earth`.
 - **May headings overlap?** In bug 2's picture, the close-up's heading runs into "← forward (east)".
 - **Is "any case of letters" meant for ASCII alone?** With a planet called Марс, `--fit марс` is
   refused with "no planet is called марс".
+
+## 7 January 2027, a second review, of commit 7163c75
+It found two more bugs. Neither loses data or gives a wrong position, turn or pass. The code hasn't
+changed since the review above, so that one's bugs are still open.
+
+### What was tried
+- Catalogs of up to 300,000 rows, of which the film shows just two.
+- 60 random films of real planets, asteroids and comets, each opened as an SVG file in Chromium and
+  measured at 60 times across three showings. `--slow` was 2 to 100, and `--seconds` 1 to 86,400.
+  The overhead view and the sky map agreed to 0.06 degrees, and had the same numbers and passes.
+  Where `--days` was given, the running date was the needle's.
+- The close-ups of about 600 chosen loops, for their stars or their scale.
+- Files as a spreadsheet might save them: semicolons, CR alone, Latin-1, empty rows and columns,
+  stray quotes, a comma in a number, and a second header. Each was refused with a reason.
+- Names in Hebrew, with emoji, and with characters that XML forbids. Each SVG was well formed.
+- `--out` as a folder, a link to another file and a hard link to the orbits, and a write that's cut
+  short. Nothing was lost. Repeated options, and malformed dates and numbers.
+
+### Bugs
+1. **A large catalog takes minutes, even when the film has just two of its planets.**
+
+       { cat examples/solar-system.csv; awk 'BEGIN { for (i = 1; i <= 30000; i++) {
+         a = 2.2 + i / 30000
+         print "A" i "," a ",0.1,5," 365.25 * a ^ 1.5 ",0,0," i * 137 % 360 "," } }'; } > tmp/catalog.csv
+       tmp/main tmp/catalog.csv --home Earth --loop Mars --list
+
+   It should take seconds at most. The file is 1.1 MB, about as many rows as there are known
+   near-Earth asteroids, and without them the same four lines take 0.01 s. It took 3 min 22 s.
+   10,000 rows took 21 s. Without the `color` column, 30,000 rows took 2 s, but 300,000 took
+   4 min 38 s. Unlike the first review's slow list, this has only one neighbor, so `--watch` is no
+   way around it.
+
+2. **A tall, narrow loop's close-up says "heights × 0".**
+
+       tmp/main examples/invented.csv --home Ember --loop Stray --from 3500 -o tmp/stray.svg
+
+   It should say about 0.02. NOTES.md has each chart say how much its heights are stretched, and by
+   this one's own grid a degree is 2.4 pixels tall and 137 wide. It says "heights × 0". One of the
+   asteroid Eros's loops, seen from Earth, did the same.
+
+### For the owner to decide
+Each of these starts from a copy of examples/solar-system.csv, with `--home Earth`.
+- **Should an angle over 360 be taken?** README.md says to add the node to an argument of perihelion,
+  and gives no range. For Saturn that's 113.665 + 339.392 = 453.057, which is refused with "must be
+  from -360 to 360 degrees".
+- **Should a close-up always have stars?** Add `Neptune,30.0699,0.0086,1.770,60190.03,131.78,44.96,3.86,`
+  and draw `--loop Neptune --from 1096`. The close-up has no star for it to go backward among. In
+  twelve years of loops, Neptune's had 0 to 3 stars and Uranus's 2 to 7, where Mars's had 160.
+- **Should the planets on show have different colors?** README.md lets colors repeat past twelve rows.
+  But add twelve rows without a `color`, and the last six all get the very blue that Earth was given.
+  In a file of 21 real bodies, so did eight, and `--loop Neptune` drew both of its planets in it.
+- **May a given color hide a planet's numbers?** With `#00008b` for Mars, its numbers and its name can
+  hardly be read against the dark sky, and nothing warns of that.
