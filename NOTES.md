@@ -1,10 +1,7 @@
 # Notes
 
 ## Open questions about the spec
-- With `--fit`, a neighbor may turn or pass beyond the overhead view's edge. Leaving its number or
-  sign out would break rules 5 and 12, so they go just inside the edge. Is that where they're wanted?
-- `--fit` "doesn't change what `--list` prints", but a bad name "is refused". It's taken to be
-  refused with `--list` too, as any other bad option is.
+None.
 
 ## Rules that must always hold
 1. Every planet is where Kepler's equation puts it.
@@ -59,6 +56,7 @@
   back don't pass, and nor does a neighbor that goes straight over the Sun's pole.
 - A pass's sign is a yellow diamond, which the overhead view has too. Its sign, line and words are
   under the numbers, and clear of them where there's room. Its words are its whole line in the list.
+- A bad name for `--fit` is refused with `--list` too.
 - A `--fit` that leaves the scale as it was leaves the whole picture as it was.
 - A turn beyond the overhead view's edge is marked where its dashed sight line meets the edge, and a
   pass's sign is where its line from the Sun does. The planet itself is never moved into view.
