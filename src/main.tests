@@ -178,6 +178,57 @@ test "a turn's date is that of its instant, however its day is rounded" with sce
   })
 }
 
+const venus_century: Str = embed "golden/venus-century.txt"
+
+test "in a century's list, a turn that's minutes before midnight has its own date" with scenarios {
+  with_tool(() => {
+    ran = run_command("solar.csv --home Earth --watch Venus --epoch 2027-01-01 --days 36525 --list")
+    expect ran.stdout.lines()[24] == "25. 15 Jul 2047 (day 7501): Venus stops and turns backward"
+    expect ran == CommandResult { stdout: venus_century }
+  })
+}
+
+test "over a million days, the list and the captions have each turn's own date" with scenarios {
+  orbits = "name,size,shape,tilt,period,start\nHome,1,0,0,100000,0\nFar,2.083,0,0,300000,60.0\n"
+  listed = """
+    1. 1 Nov 1241 (day -286775): Far stops and turns backward
+    2. 26 Apr 1306 (day -263225): Far stops and turns forward
+    3. 9 Jul 1652 (day -136775): Far stops and turns backward
+    4. 1 Jan 1717 (day -113225): Far stops and turns forward
+    5. 17 Mar 2063 (day 13225): Far stops and turns backward
+    6. 9 Sep 2127 (day 36775): Far stops and turns forward
+    7. 22 Nov 2473 (day 163225): Far stops and turns backward
+    8. 17 May 2538 (day 186775): Far stops and turns forward
+    9. 30 Jul 2884 (day 313225): Far stops and turns backward
+    10. 22 Jan 2949 (day 336775): Far stops and turns forward
+    11. 7 Apr 3295 (day 463225): Far stops and turns backward
+    12. 30 Sep 3359 (day 486775): Far stops and turns forward
+    13. 14 Dec 3705 (day 613225): Far stops and turns backward
+    14. 7 Jun 3770 (day 636775): Far stops and turns forward
+
+    """
+
+  with_tool(() => {
+    write_file("far.csv", orbits)
+    command = "far.csv --home Home --epoch 2027-01-01 --from -300000 --days 1000000"
+    expect run_command("{command} --list") == CommandResult { stdout: listed }
+    captions = parts(run_command(command).stdout, `<g class="caption"`)
+    expect captions.map(it => "{words(it)}. {words(parts(it, "</text>")[0])}\n").join("") == listed
+  })
+}
+
+test "in a long loop, a pass that's minutes before midnight has its own date" with scenarios {
+  // Home gains 0.00024 degrees a day, so it passes on day 199,999.997.
+  orbits = "name,size,shape,tilt,period,start\nHome,1,0,0,1e6,0\nFar,2.083,0,0,3e6,47.99999928\n"
+  with_tool(() => {
+    write_file("far.csv", orbits)
+    command = "far.csv --home Home --epoch 2027-01-01 --loop Far"
+    expect run_command("{command} --list").stdout.lines()[1]
+      == "31 Jul 2574 (day 200000): Home passes Far"
+    expect run_command(command).stdout.contains(">31 Jul 2574 (day 200000): <")
+  })
+}
+
 // The options have to be refused by this one's name, with nothing written.
 fn expect_refused(options: Str, option: Str) {
   for output in ["--list", "-o new.svg"] {
