@@ -1,0 +1,89 @@
+// These tests read the dates in long lists, and ask the almanac what happened on those dates.
+import ./almanac { east_of }
+import ./film { Stretch }
+import ./kepler { Elements }
+import ./passes
+import ./reversals
+import ./samples { AnyOrbit, circle, date, table_of }
+import ./scene { Choices, SceneError, last_tick }
+import ./player
+
+const minute = 1.0 / 1440.0
+
+type Millennia = Int where 1 <= it <= 7
+type Hours = Int where -3 <= it <= 3
+type Eighths = Int where -800 <= it <= 800
+
+// Orbits of centuries, followed for so long that a tick lasts from one to six hours. Two neighbors
+// share an orbit, one of them `lead` ahead, so that their turns are often within a tick.
+data Ages { home: AnyOrbit, other: AnyOrbit, lead: Hours, first: Eighths, length: Millennia }
+
+fn slowed(orbit: Elements) -> Elements { Elements { ..orbit, period: 500.0 * orbit.period } }
+
+fn Ages.orbits(self) -> List<Elements> {
+  other = slowed(@other.elements())
+  start = other.start + 360.0 * F64(@lead) / 24.0 / other.period
+  [slowed(@home.elements()), other, Elements { ..other, start }]
+}
+
+fn Ages.scene(self) -> Scene {
+  (first_day, days) = (F64(@first) / 8.0, 365_000.0 * F64(@length))
+  Scene(table_of(@orbits()), Choices { home: "Home", first_day, days })
+}
+
+// Returns the day at which a line's date starts, which is within a day or so of its day number.
+fn dated_day(line: Str) -> F64 {
+  (before, some(after)) = line.cut_text(" (day ") else panic("it has a day")
+  number = player.numbers(after)[0].round()
+  [number - 2.0, number - 1.0, number].first_where(
+    day => " {before}".ends_with(" {almanac.date(day)}")
+  ) else panic("its date is near its day")
+}
+
+fn goes_forward(home: Elements, other: Elements, day: F64) -> Bool {
+  (before, after) = (almanac.in_sky(home, other, day - 0.5), almanac.in_sky(home, other, day + 0.5))
+  east_of(before.longitude, after.longitude) > 0.0
+}
+
+fn is_home_ahead(home: Elements, other: Elements, day: F64) -> Bool {
+  almanac.from_above(home, other, day).cross(almanac.from_above(home, home, day)).z > 0.0
+}
+
+// What a line tells of can't have happened as its date starts, and must have by the date's end.
+fn expect_true_date(line: Str, orbits: [Elements]) {
+  (home, other) = (orbits[0], orbits[if line.contains("Third") { 2 } else { 1 }])
+  has_happened = [dated_day(line) - minute, dated_day(line) + 1.0 + minute].map(day => {
+    if line.contains(" passes ") {
+      is_home_ahead(home, other, day) == line.contains("Home passes")
+    } else {
+      goes_forward(home, other, day) == line.ends_with("forward")
+    }
+  })
+
+  expect has_happened == [false, true]
+}
+
+// Lists every turn, and every pass of the first neighbor, as if one loop had them all.
+fn all_events(scene: Scene) -> List<Text> {
+  whole = Loop {
+    neighbor: 0,
+    first: 0,
+    last: last_tick,
+    stretch: Stretch { first: 0, last: 0, heading: :backward, ends_in_turn: false },
+    degrees: 0.0,
+    passes: passes.find(scene, scene.neighbors[0], 0, last_tick),
+  }
+
+  turns = reversals.numbered(reversals.find_courses(scene))
+  lines = loop_lines(scene, turns, whole, date("2027-01-01"))
+  lines[..lines.size - 1]
+}
+
+test "each turn and pass has the date on which it happens, in order, however long the list" (
+  ages: Ages,
+) {
+  // The command refuses planets that run into each other.
+  lines = all_events(ages.scene()) catch SceneError.collision(_, _) { return }
+  for line in lines { expect_true_date(line, ages.orbits()) }
+  expect lines.map(line => dated_day(line)).is_sorted()
+}
