@@ -22,6 +22,8 @@ None.
 13. `--epoch` moves no planet, turn or number.
 14. The orbits are always drawn to one scale.
 15. `--fit` changes only the overhead view, and nothing in that spills onto the rest of the picture.
+16. A turn's or a pass's date doesn't depend on how many days are shown, unless it's within a minute
+    of midnight.
 
 ## Other rules
 - A reversal is each turn, so a loop has two numbered marks: one where the planet turns backward,
@@ -39,7 +41,8 @@ None.
 - Periods are used as given, even if they don't fit Kepler's third law.
 - A neighbor that only pauses doesn't reverse. One that's already going backward on the first day
   gets no mark until it turns.
-- Reversals at the same instant are numbered in the order of the file's rows.
+- Reversals in the same tick, and on the same side of midnight, are numbered in the order of the
+  file's rows.
 - Without `--days` or `--loop`, the film is long enough for each neighbor to turn backward and then
   forward again. But no neighbor asks for more than eight orbits of the faster of itself and home,
   and the search for its loop ends where the two become too fast to follow.
@@ -70,7 +73,8 @@ None.
   only the last three have their captions shown.
 - Time is cut into ten million ticks, about as fine as a browser's animation clock, and reversals
   are located to one tick. So a planet that goes more than about a quarter of a degree around the
-  Sun in a tick is refused, as is a neighbor that passes home within one tick's travel.
+  Sun in a tick is refused, as is a neighbor that passes home within one tick's travel. A turn or a
+  pass is drawn at the first tick after it, and has that tick's day number, but its own date.
 - Where there's no room left near a mark for its number, that and the later ones go on top of older
   numbers, clear of the latest six. None is left out.
 - A name is always under the numbers. It's above its planet, but hops to another side or a little

@@ -37,6 +37,10 @@ fourth pushes the oldest out early. If that happens often, try more `--seconds`.
 -0.2 is 31 Dec 2026. The list, the captions and the timeline then have dates, and `--from` may be a
 date too. The calendar is Gregorian throughout, and the days must be in the years 1 to 9999.
 
+A turn or a pass has the date on which it happens, however many days are shown. Only one within a
+minute of midnight may have either date. Its day number is rounded, so that can differ from its
+date: a century's list has `15 Jul 2047 (day 7501)` for day 7500.997, though day 7501 is 16 Jul.
+
 Every picture has a running date at its top right, or without `--epoch` a day number. In a film of
 over 2,000 days it counts more coarsely.
 
@@ -158,6 +162,8 @@ depends only on the orbits and the options.
     and a planet is named only while it's in view.
 - That `--fit` changes nothing outside the overhead view, and nothing in `--list`.
 - Dates, against counting the years and months, and that `--epoch` moves no planet, turn or number.
+- That each turn and pass has the date on which it happens, against that model, in generated lists
+  of up to 7,000 years.
 - Finding every pass, against watching from the Sun day by day on generated orbits.
 - That a film without `--days` holds a whole loop of each neighbor, within NOTES.md's limit.
 - That the seed changes only the stars, and that each option reaches the picture.

@@ -1,6 +1,6 @@
 // Dates for the days. They only ever label a film, which is made without knowing of them.
 import time { Date }
-import ./scene { Scene, Tick, last_tick }
+import ./scene { Scene, Tick, Timing, last_tick }
 
 // The date at whose start day 0 is.
 pub type Epoch = Date where it.year >= 1, "must be in the years 1 to 9999"
@@ -65,6 +65,11 @@ pub fn check(epoch: Date, scene: Scene) {
 
 pub fn date_at(epoch: Date, scene: Scene, tick: Tick) -> Date {
   date_of(epoch, scene.day(tick)) else panic("the scene's dates were checked")
+}
+
+// Returns the date on which a turn or a pass happens, which may be the one before its tick's.
+pub fn date_of_event(epoch: Date, scene: Scene, timing: Timing) -> Date {
+  date_at(epoch, scene, if timing.is_before_midnight { timing.tick - 1 } else { timing.tick })
 }
 
 pub table Unit | usual_days: F64 {

@@ -71,7 +71,7 @@ pub fn Film.new(scene: Scene, slowdown: Slowdown) -> Film {
   claim if succeeds {
     identical(result.scene, scene)
       and result.courses == reversals.find_courses(scene)
-      and result.reversals == reversals.numbered(result.courses)
+      and result.reversals == reversals.numbered(scene, result.courses)
   }
 
   // In each frame, every neighbor is where it's seen at that frame's own tick.
@@ -124,7 +124,7 @@ pub fn Film.new(scene: Scene, slowdown: Slowdown) -> Film {
   }
 
   courses = reversals.find_courses(scene)
-  numbered = reversals.numbered(courses)
+  numbered = reversals.numbered(scene, courses)
   pace = Pace(numbered.map(reversal => reversal.tick), slowdown)
   frames = choose_frames(scene, pace)
   sky_paths =

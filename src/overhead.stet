@@ -199,7 +199,7 @@ fn Overhead.lineups(self, scene: Scene, chosen: Loop?, epoch: Date?) -> List<Lin
       rim: sun_at + vec2(home.x, -home.y).normalize_or_zero().scale(radius),
       home: @project(home),
       neighbor: place_to_mark(neighbor, sun_at, signs.radius),
-      when: wording.when(scene, pass.tick, epoch),
+      when: wording.when(scene, pass.timing(), epoch),
       who: wording.who_passes(scene, it, pass),
     }
   })

@@ -1,20 +1,33 @@
 // Finds the instants at which home and a neighbor lie in the same direction from the Sun.
+import ./kepler { Vector }
 import ./reversals { Heading, Turn, rounding }
-import ./scene { Body, Scene, Tick }
+import ./scene { Body, Scene, Tick, Timing }
 import ./sky { Direction }
 
 // Either home or the neighbor pulls ahead. `direction` is where the neighbor is in home's sky.
-pub data Pass { tick: Tick, is_by_home: Bool, direction: Direction }
+pub data Pass {
+  tick: Tick,
+  is_by_home: Bool,
+  direction: Direction,
+  is_before_midnight: Bool = false,
+}
+
+pub fn Pass.timing(self) -> Timing {
+  Timing { tick: @tick, is_before_midnight: @is_before_midnight }
+}
 
 // Returns which way around the Sun the neighbor is from home, or none while they're in line with
 // it.
-fn side_at(scene: Scene, neighbor: Body, tick: Tick) -> Heading? {
-  (home, other) = (scene.motion(scene.home, tick).position, scene.motion(neighbor, tick).position)
+fn side_of(home: Vector, other: Vector) -> Heading? {
   (lead, threshold) = (home.cross(other).z, rounding * home.length() * other.length())
   if lead > threshold { :forward } else if lead < -threshold { :backward } else { none }
 }
 
-// Whether the lead in `side_at` is growing.
+fn side_at(scene: Scene, neighbor: Body, tick: Tick) -> Heading? {
+  side_of(scene.motion(scene.home, tick).position, scene.motion(neighbor, tick).position)
+}
+
+// Whether the lead in `side_of` is growing.
 fn is_lead_rising(scene: Scene, neighbor: Body, tick: Tick) -> Bool {
   (home, other) = (scene.motion(scene.home, tick), scene.motion(neighbor, tick))
   (home.velocity.cross(other.position) + home.position.cross(other.velocity)).z > 0.0
@@ -79,8 +92,16 @@ pub fn find(scene: Scene, neighbor: Body, first: Tick, last: Tick) -> List<Pass>
   var found = List<Pass>()
   for it in crossings(scene, neighbor) {
     if not (first <= it.tick <= last and is_pass(scene, neighbor, it.tick)) { continue }
-    direction = sky.direction(scene, neighbor, it.tick)
-    found.push(Pass { tick: it.tick, is_by_home: it.heading == :backward, direction })
+    found.push(Pass {
+      tick: it.tick,
+      is_by_home: it.heading == :backward,
+      direction: sky.direction(scene, neighbor, it.tick),
+      is_before_midnight: scene.is_before_midnight(
+        neighbor,
+        it.tick,
+        (home, other) => side_of(home.position, other.position) == it.heading,
+      ),
+    })
   }
 
   found

@@ -2,7 +2,8 @@
 //
 // Nothing here works with a longitude. The sight line's swing comes from a cross product, which has
 // no seam, so the edge of the sky map can't look like a reversal.
-import ./scene { Body, Scene, Tick, are_in_order, bisect, spans_the_days }
+import ./kepler { Motion }
+import ./scene { Body, Scene, Tick, Timing, are_in_order, bisect, spans_the_days }
 
 // Forward is eastward, the way that the Sun goes, and counterclockwise from overhead.
 pub type Heading = forward | backward
@@ -13,14 +14,23 @@ pub data Turn { tick: Tick, heading: Heading }
 pub data Course { first_heading: Heading, turns: List<Turn> }
 
 // `neighbor` is a position in the scene's neighbors.
-pub data Reversal { number: Int, neighbor: Size, tick: Tick, heading: Heading }
+pub data Reversal {
+  number: Int,
+  neighbor: Size,
+  tick: Tick,
+  heading: Heading,
+  is_before_midnight: Bool = false,
+}
+
+pub fn Reversal.timing(self) -> Timing {
+  Timing { tick: @tick, is_before_midnight: @is_before_midnight }
+}
 
 // A generous bound on the relative error in a planet's position or velocity.
 pub const rounding = 1e-12
 
 // Returns none while the neighbor stands still.
-fn heading_at(scene: Scene, neighbor: Body, tick: Tick) -> Heading? {
-  (home, other) = (scene.motion(scene.home, tick), scene.motion(neighbor, tick))
+fn heading_of(home: Motion, other: Motion) -> Heading? {
   (sight, sight_velocity) = (other.position - home.position, other.velocity - home.velocity)
   swing = sight.cross(sight_velocity).z
 
@@ -31,7 +41,11 @@ fn heading_at(scene: Scene, neighbor: Body, tick: Tick) -> Heading? {
   if swing > threshold { :forward } else if swing < -threshold { :backward } else { none }
 }
 
-// Whether the swing in `heading_at` is growing.
+fn heading_at(scene: Scene, neighbor: Body, tick: Tick) -> Heading? {
+  heading_of(scene.motion(scene.home, tick), scene.motion(neighbor, tick))
+}
+
+// Whether the swing in `heading_of` is growing.
 fn is_swing_rising(scene: Scene, neighbor: Body, tick: Tick) -> Bool {
   (home, other) = (scene.motion(scene.home, tick), scene.motion(neighbor, tick))
   (other.position - home.position).cross(other.acceleration - home.acceleration).z > 0.0
@@ -204,10 +218,14 @@ pub fn Course.has_whole_loop(self) -> Bool {
 }
 
 // Numbers all the turns from 1, in order of time. A tie goes to the neighbor that's listed first.
-pub fn numbered(courses: [Course]) -> List<Reversal> {
+pub fn numbered(scene: Scene, courses: [Course]) -> List<Reversal> {
   claim result.size == courses.sum(course => course.turns.size)
   claim every i, reversal in result { reversal.number == i + 1 }
-  claim every i in 1..result.size { result[i - 1].tick <= result[i].tick }
+  claim every i in 1..result.size {
+    result[i - 1].tick <= result[i].tick
+      and result[i - 1].timing().order() <= result[i].timing().order()
+  }
+
   claim every reversal in result {
     reversal.neighbor < courses.size and courses[reversal.neighbor].turns.has(reversal.turn())
   }
@@ -220,12 +238,20 @@ pub fn numbered(courses: [Course]) -> List<Reversal> {
 
   var reversals = List<Reversal>()
   for neighbor, course in courses {
-    reversals.append(course.turns.map(turn => {
-      Reversal { number: 0, neighbor, tick: turn.tick, heading: turn.heading }
+    reversals.append(course.turns.map(turn => Reversal {
+      number: 0,
+      neighbor,
+      tick: turn.tick,
+      heading: turn.heading,
+      is_before_midnight: scene.is_before_midnight(
+        scene.neighbors[neighbor],
+        turn.tick,
+        (home, other) => heading_of(home, other) == turn.heading,
+      ),
     }))
   }
 
-  reversals.sort_by(reversal => reversal.tick)
+  reversals.sort_by(reversal => reversal.timing().order())
   List.filled_by(reversals.size, i => Reversal { ..reversals[i], number: i + 1 })
 }
 

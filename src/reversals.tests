@@ -108,7 +108,7 @@ test "turns are numbered in order of time, and ties in order of neighbor" {
     Course { first_heading: :forward, turns: [early, late] },
   ]
 
-  expect numbered(courses) == [
+  expect numbered(from_earth(["Venus", "Mars"], 0.0, 1.0), courses) == [
     Reversal { number: 1, neighbor: 1, tick: 5, heading: :backward },
     Reversal { number: 2, neighbor: 0, tick: 9, heading: :forward },
     Reversal { number: 3, neighbor: 1, tick: 9, heading: :forward },

@@ -16,6 +16,14 @@ const min_step = 10
 // A planet goes at most sqrt(2) times this far around the Sun in a step, which is 3.2 degrees.
 const step_radians = 0.04
 
+// When a turn or a pass happens. It's first seen at `tick`, but a long film's ticks last hours, so
+// there may have been a midnight in between.
+pub data Timing { tick: Tick, is_before_midnight: Bool }
+
+pub fn Timing.order(self) -> Int {
+  2 * @tick - (if @is_before_midnight { 1 } else { 0 })
+}
+
 pub data Body { name: Text, color: Text, orbit: Orbit }
 
 // Every orbit here counts its days from `first_day`, and the home planet's lies in the plane z = 0,
@@ -174,6 +182,20 @@ pub fn Scene.days_gone(self, tick: Tick) -> F64 { @days * F64(tick) / F64(last_t
 pub fn Scene.day(self, tick: Tick) -> F64 { @first_day + @days_gone(tick) }
 
 pub fn Scene.motion(self, body: Body, tick: Tick) -> Motion { body.orbit.motion(@days_gone(tick)) }
+
+// Takes something that's first seen at this tick, and a test of whether it has happened, given how
+// home and the neighbor are moving. Returns whether it happened before a midnight within the tick.
+pub fn Scene.is_before_midnight(
+  self,
+  neighbor: Body,
+  tick: Tick,
+  has_happened: fn(Motion, Motion) -> Bool,
+) -> Bool {
+  midnight = @day(tick).floor() - @first_day
+  tick > 0
+    and @days_gone(tick - 1) < midnight <= @days_gone(tick)
+    and has_happened(@home.orbit.motion(midnight), neighbor.orbit.motion(midnight))
+}
 
 // Steps shrink as a planet nears the Sun, so that none skips over a comet's quick swing.
 fn Scene.step_size(self, body: Body, tick: Tick) -> Int {

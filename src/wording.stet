@@ -5,7 +5,7 @@ import ./calendar { Unit }
 import ./loops { Loop }
 import ./passes { Pass }
 import ./reversals { Reversal }
-import ./scene { Scene, Tick }
+import ./scene { Scene, Timing }
 import ./sky { Direction }
 
 // Gives a number to this many places, and never as -0.
@@ -26,15 +26,15 @@ pub fn places_for(step: F64) -> Int { (-step.log10()).ceil().to_int_clamped(0, 1
 fn days_written(scene: Scene, days: F64) -> Text { fixed(days, places_for(scene.days / 10_000.0)) }
 
 // The date comes from the instant itself, and not from the day as it's rounded.
-pub fn when(scene: Scene, tick: Tick, epoch: Date?) -> Text {
-  day = days_written(scene, scene.day(tick))
+pub fn when(scene: Scene, timing: Timing, epoch: Date?) -> Text {
+  day = days_written(scene, scene.day(timing.tick))
   day_0 = epoch else return "Day {day}"
-  "{Unit.day.written(calendar.date_at(day_0, scene, tick))} (day {day})"
+  "{Unit.day.written(calendar.date_of_event(day_0, scene, timing))} (day {day})"
 }
 
 pub fn sentence(scene: Scene, reversal: Reversal, epoch: Date?) -> Text {
   name = scene.neighbors[reversal.neighbor].name
-  "{when(scene, reversal.tick, epoch)}: {name} stops and turns {reversal.heading.name}"
+  "{when(scene, reversal.timing(), epoch)}: {name} stops and turns {reversal.heading.name}"
 }
 
 pub fn who_passes(scene: Scene, chosen: Loop, pass: Pass) -> Text {
@@ -55,11 +55,11 @@ pub fn no_reversals(scene: Scene) -> Text {
 // One line of the list. It has a position among the reversals, or among the passes.
 type Entry = turn(Size) | pass(Size)
 
-// Ticks are doubled, to leave a pass room after the turns of its own instant.
+// Times are doubled, to leave a pass room after the turns of its own instant.
 fn Entry.order(self, all: [Reversal], passes: [Pass]) -> Int {
   match self {
-    :turn(i) => 2 * all[i].tick
-    :pass(i) => 2 * passes[i].tick + 1
+    :turn(i) => 2 * all[i].timing().order()
+    :pass(i) => 2 * passes[i].timing().order() + 1
   }
 }
 
@@ -72,7 +72,9 @@ fn entries(all: [Reversal], passes: [Pass]) -> List<Entry> {
   // A pass comes after the turns up to its own instant, and before the later ones.
   claim every i, a in result {
     every j, b in result {
-      if a is :turn(t) and b is :pass(p) { (i < j) == (all[t].tick <= passes[p].tick) }
+      if a is :turn(t) and b is :pass(p) {
+        (i < j) == (all[t].timing().order() <= passes[p].timing().order())
+      }
     }
   }
 
@@ -85,7 +87,7 @@ fn loop_lines(scene: Scene, all: [Reversal], chosen: Loop, epoch: Date?) -> List
     :turn(i) => numbered_line(scene, all[i], epoch)
     :pass(i) => {
       pass = chosen.passes[i]
-      "{when(scene, pass.tick, epoch)}: {who_passes(scene, chosen, pass)}"
+      "{when(scene, pass.timing(), epoch)}: {who_passes(scene, chosen, pass)}"
     }
   })
 

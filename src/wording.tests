@@ -74,7 +74,7 @@ fn all_events(scene: Scene) -> List<Text> {
     passes: passes.find(scene, scene.neighbors[0], 0, last_tick),
   }
 
-  turns = reversals.numbered(reversals.find_courses(scene))
+  turns = reversals.numbered(scene, reversals.find_courses(scene))
   lines = loop_lines(scene, turns, whole, date("2027-01-01"))
   lines[..lines.size - 1]
 }
@@ -86,4 +86,17 @@ test "each turn and pass has the date on which it happens, in order, however lon
   lines = all_events(ages.scene()) catch SceneError.collision(_, _) { return }
   for line in lines { expect_true_date(line, ages.orbits()) }
   expect lines.map(line => dated_day(line)).is_sorted()
+}
+
+test "turns that share a tick are listed in the order of their dates" {
+  // Other turns backward 12 minutes after midnight, and Third turns 12 minutes before it.
+  neighbors = [60.000081, 60.000041].map(start => Elements { ..circle(2.083, start), period: 3e5 })
+  orbits = [Elements { ..circle(1.0, 0.0), period: 1e5 }] + neighbors
+  scene = Scene(table_of(orbits), Choices { home: "Home", first_day: 0.04, days: 1e6 })
+  turns = reversals.numbered(scene, reversals.find_courses(scene))
+  expect turns[0].tick == turns[1].tick
+  expect listing(scene, turns[..2], none, date("2027-01-01")).lines() == [
+    "1. 17 Mar 2063 (day 13225): Third stops and turns backward",
+    "2. 18 Mar 2063 (day 13225): Other stops and turns backward",
+  ]
 }
