@@ -100,3 +100,9 @@ test "turns that share a tick are listed in the order of their dates" {
     "2. 18 Mar 2063 (day 13225): Other stops and turns backward",
   ]
 }
+
+test "a neighbor on almost home's own orbit has its turns on their dates too" {
+  home = AnyOrbit { size: 4, shape: 17, tilt: 1, node: -151, perihelion: 0, start: 17 }
+  ages = Ages { home, other: AnyOrbit { ..home, node: 11 }, lead: 2, first: 0, length: 1 }
+  for line in all_events(ages.scene()) { expect_true_date(line, ages.orbits()) }
+}
