@@ -56,7 +56,8 @@ None.
 - `--loop` always means a backward stretch, even for a neighbor that orbits the wrong way. Its
   close-up has that neighbor throughout, and any other turns of its that are in that part of the sky.
 - A pass at the very instant of one of the loop's turns counts. Planets that draw level and fall
-  back don't pass, and nor does a neighbor that goes straight over the Sun's pole.
+  back don't pass, and nor does a neighbor that goes straight over the Sun's pole. They count as
+  level until one is 1e-12 radians ahead.
 - A pass's sign is a yellow diamond, which the overhead view has too. Its sign, line and words are
   under the numbers, and clear of them where there's room. Its words are its whole line in the list.
 - A bad name for `--fit` is refused with `--list` too.

@@ -32,13 +32,35 @@ fn past_node(orbit: Elements, angle: F64) -> Vec3<F64> {
   )
 }
 
-fn position(orbit: Elements, day: F64) -> Vec3<F64> {
+// Returns how far a planet is from the Sun, and how many radians it is past its node.
+fn polar(orbit: Elements, day: F64) -> (F64, F64) {
   mean = (orbit.start - orbit.perihelion).to_radians() + tau * day / orbit.period
   half = solve_kepler(mean - tau * (mean / tau).round(), orbit.shape) / 2.0
   true_anomaly =
     2.0 * ((1.0 + orbit.shape).sqrt() * half.sin()).atan2((1.0 - orbit.shape).sqrt() * half.cos())
   distance = orbit.size * (1.0 - orbit.shape * (2.0 * half).cos())
-  past_node(orbit, true_anomaly + (orbit.perihelion - orbit.node).to_radians()).scale(distance)
+  (distance, true_anomaly + (orbit.perihelion - orbit.node).to_radians())
+}
+
+fn position(orbit: Elements, day: F64) -> Vec3<F64> {
+  (distance, angle) = polar(orbit, day)
+  past_node(orbit, angle).scale(distance)
+}
+
+// It has two parts of steady size: one across the line from the Sun, and one across the long axis.
+fn velocity(orbit: Elements, day: F64) -> Vec3<F64> {
+  speed = tau * orbit.size / orbit.period / (1.0 - orbit.shape * orbit.shape).sqrt()
+  across_axis = past_node(orbit, (orbit.perihelion - orbit.node + 90.0).to_radians())
+  (past_node(orbit, polar(orbit, day).1 + pi / 2.0) + across_axis.scale(orbit.shape)).scale(speed)
+}
+
+// Whether a planet goes eastward in home's sky, or none if that's lost in rounding.
+pub fn goes_forward(home: Elements, planet: Elements, day: F64) -> Bool? {
+  (here, going) = (position(home, day), velocity(home, day))
+  (sight, change) = (position(planet, day) - here, velocity(planet, day) - going)
+  swing = sight.cross(change).dot(here.cross(going).normalize_or_zero())
+  rounding = 1e-13 * (here.length() * change.length() + going.length() * sight.length())
+  if swing.abs() > rounding { swing > 0.0 } else { none }
 }
 
 // Returns where a planet is, with the home planet's orbit as the plane z = 0. Longitudes are

@@ -29,20 +29,23 @@ pub fn Reversal.timing(self) -> Timing {
 // A generous bound on the relative error in a planet's position or velocity.
 pub const rounding = 1e-12
 
-// Returns none while the neighbor stands still.
 fn heading_of(home: Motion, other: Motion) -> Heading? {
-  (sight, sight_velocity) = (other.position - home.position, other.velocity - home.velocity)
-  swing = sight.cross(sight_velocity).z
-
-  // A smaller swing may be just rounding, as it is when the sight line never moves at all.
-  position_error = rounding * (other.position.length() + home.position.length())
-  velocity_error = rounding * (other.velocity.length() + home.velocity.length())
-  threshold = position_error * sight_velocity.length() + velocity_error * sight.length()
-  if swing > threshold { :forward } else if swing < -threshold { :backward } else { none }
+  swing = (other.position - home.position).cross(other.velocity - home.velocity).z
+  if swing > 0.0 { :forward } else if swing < 0.0 { :backward } else { none }
 }
 
 fn heading_at(scene: Scene, neighbor: Body, tick: Tick) -> Heading? {
   heading_of(scene.motion(scene.home, tick), scene.motion(neighbor, tick))
+}
+
+// A smaller swing may be just rounding, as it is when the sight line never moves at all.
+fn is_moving(scene: Scene, neighbor: Body, tick: Tick) -> Bool {
+  (home, other) = (scene.motion(scene.home, tick), scene.motion(neighbor, tick))
+  (sight, sight_velocity) = (other.position - home.position, other.velocity - home.velocity)
+  position_error = rounding * (other.position.length() + home.position.length())
+  velocity_error = rounding * (other.velocity.length() + home.velocity.length())
+  threshold = position_error * sight_velocity.length() + velocity_error * sight.length()
+  sight.cross(sight_velocity).z.abs() > threshold
 }
 
 // Whether the swing in `heading_of` is growing.
@@ -77,6 +80,18 @@ fn ticks_to_sample(scene: Scene, neighbor: Body) -> List<Tick> {
   claim if succeeds { spans_the_days(result) }
 
   with_extremes(scene.steps([scene.home, neighbor]), tick => is_swing_rising(scene, neighbor, tick))
+}
+
+// Only a neighbor that's plainly moving shows that there was a turn. But the turn is put where the
+// swing changes its sign, which for a slow one is hours before it's plainly moving again.
+fn moving_samples(scene: Scene, neighbor: Body) -> List<Tick> {
+  claim if succeeds {
+    every tick in ticks_to_sample(scene, neighbor) {
+      if is_moving(scene, neighbor, tick) { result.has(tick) }
+    }
+  }
+
+  ticks_to_sample(scene, neighbor).filter(tick => is_moving(scene, neighbor, tick))
 }
 
 spec fn alternates(turns: [Turn]) -> Bool {
@@ -197,6 +212,8 @@ pub fn find_courses(scene: Scene) -> List<Course> {
       every a in ticks_to_sample(scene, scene.neighbors[n]) {
         every b in ticks_to_sample(scene, scene.neighbors[n]) {
           if a < b
+              and is_moving(scene, scene.neighbors[n], a)
+              and is_moving(scene, scene.neighbors[n], b)
               and heading_at(scene, scene.neighbors[n], a) is some(from)
               and heading_at(scene, scene.neighbors[n], b) is some(to)
               and from != to {
@@ -208,7 +225,7 @@ pub fn find_courses(scene: Scene) -> List<Course> {
   }
 
   scene.neighbors.map(neighbor => {
-    trace_course(ticks_to_sample(scene, neighbor), tick => heading_at(scene, neighbor, tick))
+    trace_course(moving_samples(scene, neighbor), tick => heading_at(scene, neighbor, tick))
   })
 }
 

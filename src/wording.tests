@@ -1,5 +1,5 @@
 // These tests read the dates in long lists, and ask the almanac what happened on those dates.
-import ./almanac { east_of }
+import ./almanac { goes_forward }
 import ./film { Stretch }
 import ./kepler { Elements }
 import ./passes
@@ -40,13 +40,11 @@ fn dated_day(line: Str) -> F64 {
   ) else panic("its date is near its day")
 }
 
-fn goes_forward(home: Elements, other: Elements, day: F64) -> Bool {
-  (before, after) = (almanac.in_sky(home, other, day - 0.5), almanac.in_sky(home, other, day + 0.5))
-  east_of(before.longitude, after.longitude) > 0.0
-}
-
-fn is_home_ahead(home: Elements, other: Elements, day: F64) -> Bool {
-  almanac.from_above(home, other, day).cross(almanac.from_above(home, home, day)).z > 0.0
+// Returns none while they're level, to within rounding.
+fn is_home_ahead(home: Elements, other: Elements, day: F64) -> Bool? {
+  (here, there) = (almanac.from_above(home, home, day), almanac.from_above(home, other, day))
+  lead = there.cross(here).z / (here.length() * there.length())
+  if lead.abs() > 2e-12 { lead > 0.0 } else { none }
 }
 
 // What a line tells of can't have happened as its date starts, and must have by the date's end.
@@ -54,13 +52,13 @@ fn expect_true_date(line: Str, orbits: [Elements]) {
   (home, other) = (orbits[0], orbits[if line.contains("Third") { 2 } else { 1 }])
   has_happened = [dated_day(line) - minute, dated_day(line) + 1.0 + minute].map(day => {
     if line.contains(" passes ") {
-      is_home_ahead(home, other, day) == line.contains("Home passes")
+      is_home_ahead(home, other, day).map(is_ahead => is_ahead == line.contains("Home passes"))
     } else {
-      goes_forward(home, other, day) == line.ends_with("forward")
+      goes_forward(home, other, day).map(is_forward => is_forward == line.ends_with("forward"))
     }
   })
 
-  expect has_happened == [false, true]
+  expect has_happened[0] != true and has_happened[1] != false
 }
 
 // Lists every turn, and every pass of the first neighbor, as if one loop had them all.
