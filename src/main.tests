@@ -150,6 +150,21 @@ fn without_stars(svg: Str) -> Text {
   svg.lines().filter(line => not line.starts_with(`<g class="stars">`)).join("\n")
 }
 
+test "Neptune's close-up has stars, and the seed changes only those" with scenarios {
+  with_tool(() => {
+    write_file(
+      "neptune.csv",
+      "{solar_system}Neptune,30.0699,0.0086,1.770,60190.03,131.78,44.96,3.86,",
+    )
+    command = "neptune.csv --home Earth --loop Neptune --from 1096"
+    (first, reseeded) = (run_command(command).stdout, run_command("{command} --seed 2").stdout)
+    stars = [first, reseeded].map(svg => player.stars_in(view(svg, "close-ups")))
+    expect stars[0].size >= 40 and stars[1].size >= 40
+    expect not stars[0].any(star => stars[1].has(star))
+    expect run_command(command).stdout == first and without_stars(reseeded) == without_stars(first)
+  })
+}
+
 test "with --epoch, turns have dates, and --from may be one" with scenarios {
   listed = """
     1. 3 Oct 2026 (day -89.67): Venus stops and turns backward

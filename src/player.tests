@@ -74,6 +74,13 @@ pub fn Track.at(self, time: F64) -> List<F64> {
 
 pub fn Track.points_at(self, time: F64) -> List<Point> { points(@at(time)) }
 
+// Returns where the first chart's stars are. They have to keep still.
+pub fn stars_in(svg: Str) -> List<Point> {
+  group = parts(svg, `<g class="stars">`)[0].cut_text("</g>").0
+  expect not group.contains("<animate")
+  parts(group, "<circle").map(star => center(star))
+}
+
 pub data SeenMark { number: Text, time: F64, spot: Point, color: Text, is_forward: Bool }
 
 pub fn SeenMark.is_twin_of(self, other: SeenMark) -> Bool {
