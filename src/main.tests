@@ -1,6 +1,6 @@
 // These tests run the real main on a simulated machine.
 import server/scenarios { CommandResult, read_file, run_command, write_file }
-import ./player { attribute, parts, view, words }
+import ./player { attribute, parts, stars_in, view, without_stars, words }
 import ./samples { comet, from_earth, solar_system, twins }
 
 const open_orbit = "name,size,shape,tilt,period\nA,1,0,0,1\nB,1,1.2,0,1\n"
@@ -146,10 +146,6 @@ test "a picture repeats exactly, and the seed changes only its stars" with scena
   })
 }
 
-fn without_stars(svg: Str) -> Text {
-  svg.lines().filter(line => not line.starts_with(`<g class="stars">`)).join("\n")
-}
-
 test "Neptune's close-up has stars, and the seed changes only those" with scenarios {
   with_tool(() => {
     write_file(
@@ -158,7 +154,7 @@ test "Neptune's close-up has stars, and the seed changes only those" with scenar
     )
     command = "neptune.csv --home Earth --loop Neptune --from 1096"
     (first, reseeded) = (run_command(command).stdout, run_command("{command} --seed 2").stdout)
-    stars = [first, reseeded].map(svg => player.stars_in(view(svg, "close-ups")))
+    stars = [first, reseeded].map(svg => stars_in(view(svg, "close-ups")))
     expect stars[0].size >= 40 and stars[1].size >= 40
     expect not stars[0].any(star => stars[1].has(star))
     expect run_command(command).stdout == first and without_stars(reseeded) == without_stars(first)

@@ -81,6 +81,10 @@ pub fn stars_in(svg: Str) -> List<Point> {
   parts(group, "<circle").map(star => center(star))
 }
 
+pub fn without_stars(svg: Str) -> Text {
+  svg.lines().filter(line => not line.starts_with(`<g class="stars">`)).join("\n")
+}
+
 pub data SeenMark { number: Text, time: F64, spot: Point, color: Text, is_forward: Bool }
 
 pub fn SeenMark.is_twin_of(self, other: SeenMark) -> Bool {

@@ -3,15 +3,18 @@
 import vectors { vec2 }
 import ./almanac { Bearing, east_of }
 import ./drawing { Area, Point }
+import ./film { Film }
 import ./kepler { Elements }
 import ./picture
 import ./player {
   SeenMark, Track, Trail, attribute, badges_in, center, marks_in, parts, passes_in, path, rect,
-  words,
+  stars_in, without_stars, words,
 }
-import ./samples { circle, table_of }
+import ./samples { AnyOrbit, circle, pair, table_of }
+import ./scene { SceneError }
 import ./screening { AnyFilm, Sample, Screening }
 import ./sky { Direction }
+import ./stars
 
 // In pixels. Coordinates are written to a hundredth of one, and so is the grid that they're read
 // by.
@@ -331,8 +334,7 @@ fn expect_true_sky(show: Screening) {
   map = SkyChart(show.view("sky-map"))
   map.expect_true_map(show)
 
-  close_ups =
-    parts(show.svg.cut_text(`<g id="timeline"`).0, `<g class="close-up"`).map(it => SkyChart(it))
+  close_ups = close_ups_in(show.svg)
   viewfinders = parts(map.svg, `<g class="viewfinders"`)
   expect viewfinders.size == close_ups.size
     and close_ups.is_empty() == show.film.reversals.is_empty()
@@ -375,4 +377,48 @@ test "a star is in the same part of the sky on the map and in a close-up" {
   chart = SkyChart(player.view(svg, each("sky-map", "close-ups")))
   star = center(parts(chart.svg, `<g class="stars">`)[0].cut_text("</g>").0)
   expect chart.is_at(star, Bearing { longitude: 358.0, latitude: 4.0 })
+}
+
+// There are some in each quarter of the sky that a chart shows, and none is beyond a pole.
+fn SkyChart.expect_scattered_stars(self) {
+  seen = stars_in(@svg)
+  expect seen.size >= 40 and seen.all(star => @area.contains(star))
+  expect seen.all(star => @up.read(star.y).abs() < 90.0 + rounding / -@up.pixels_per_degree)
+
+  (north, south) = (min(@up.read(@area.top), 90.0), max(@up.read(@area.bottom()), -90.0))
+  quarters = seen.map(star => (star.x < @area.center().x, @up.read(star.y) < (north + south) / 2.0))
+  expect Set.of(quarters).size == 4
+}
+
+type Doublings = Int where 0 <= it <= 9
+
+// The farther out a neighbor is, the smaller its loops are.
+data FarFilm { home: AnyOrbit, other: AnyOrbit, farther: Doublings }
+
+// Returns none if the planets run into each other, which the command refuses.
+fn FarFilm.film(self) -> Film? {
+  (home, near, times) = (@home.elements(), @other.elements(), F64(2).powi(@farther))
+  far = Elements { ..near, size: near.size * times, period: near.period * times.pow(1.5) }
+  Film(pair(home, far, 1.5 * home.period), 5) catch SceneError.collision(_, _) { return none }
+}
+
+fn close_ups_in(svg: Str) -> List<SkyChart> {
+  parts(svg.cut_text(`<g id="timeline"`).0, `<g class="close-up"`).map(it => SkyChart(it))
+}
+
+test "every close-up has 40 stars or more, and the seed changes only them" (
+  far: FarFilm,
+  seed: u8,
+) {
+  set_time_limit(120s)
+  film = far.film() else return
+  [svg, reseeded] = [seed, seed +% 1].map(it => picture.draw(film, stars.scatter(it), none))
+    else panic("there are two")
+  expect without_stars(svg) == without_stars(reseeded)
+  others = close_ups_in(reseeded)
+  for i, close_up in close_ups_in(svg) {
+    close_up.expect_scattered_stars()
+    other_stars = stars_in(others[i].svg)
+    expect stars_in(close_up.svg).count(star => other_stars.has(star)) < 3
+  }
 }
