@@ -24,6 +24,7 @@ None.
 15. `--fit` changes only the overhead view, and nothing in that spills onto the rest of the picture.
 16. A turn's or a pass's date doesn't depend on how many days are shown, unless it's within a minute
     of midnight.
+17. Every close-up has at least 40 stars.
 
 ## Other rules
 - A reversal is each turn, so a loop has two numbered marks: one where the planet turns backward,
@@ -34,6 +35,8 @@ None.
   counterclockwise. Sky latitudes are measured from that plane too.
 - East is to the left in the sky, and the map's edge is at longitude 0. Heights are stretched to
   fit, and each chart says by how much. The stars are invented.
+- A close-up shows up to 160 of the sky's stars. Where its patch has fewer than 40, fainter ones make
+  up that number. They keep still, but they're its own, so no other chart has them.
 - A neighbor that passes straight over home's pole jumps half a circle in longitude, so its trail
   runs along the top or the bottom of the map.
 - A row without a `color` gets the palette's color for its position in the file. If that looks like

@@ -166,6 +166,7 @@ depends only on the orbits and the options.
   of up to 7,000 years.
 - Finding every pass, against watching from the Sun day by day on generated orbits.
 - That a film without `--days` holds a whole loop of each neighbor, within NOTES.md's limit.
+- That every close-up has at least 40 stars, scattered over it.
 - That the seed changes only the stars, and that each option reaches the picture.
 - That a name hops clear of the numbers where there's room. Its width is estimated for Arial.
 - That in up to twelve rows a chosen color is the row's own, and that the palette's are far apart.

@@ -51,9 +51,13 @@ fn Chart.draw_meridians(self) -> List<Html> {
   })
 }
 
+// Returns how far south and north its sky goes. A tall chart has none beyond a pole.
+pub fn Chart.latitudes(self) -> (F64, F64) {
+  (max(@middle.latitude - @height / 2.0, -90.0), min(@middle.latitude + @height / 2.0, 90.0))
+}
+
 fn Chart.draw_parallels(self) -> List<Html> {
-  south = max(@middle.latitude - @height / 2.0, -90.0)
-  north = min(@middle.latitude + @height / 2.0, 90.0)
+  (south, north) = @latitudes()
   drawing.multiples(drawing.round_step(@height / 7.0), south, north).map(latitude => {
     y = @project(0, latitude).y
     words = label("axis end", vec2(@area.left - 6.0, y + 4.0), "{wording.rounded(latitude, 2)}°")

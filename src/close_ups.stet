@@ -9,6 +9,7 @@ import ./loops { Loop }
 import ./passes { Pass }
 import ./reversals { Heading, Reversal }
 import ./sky { Direction }
+import ./stars { StarField }
 import ./trails
 import ./wording
 
@@ -137,7 +138,7 @@ pub fn plan(film: Film, chosen: Loop? = none) -> List<CloseUp> {
   close_ups
 }
 
-fn CloseUp.draw(self, id: Int, film: Film, animator: Animator, stars: [Direction]) -> Html {
+fn CloseUp.draw(self, id: Int, film: Film, animator: Animator, field: StarField) -> Html {
   layers = trails.draw_neighbor(@chart, animator, film, @neighbor, @stretches, @subject)
   drawn = trails.draw_marks(@chart, animator, film, @reversals, @passes)
   content: Html = """
@@ -150,15 +151,16 @@ fn CloseUp.draw(self, id: Int, film: Film, animator: Animator, stars: [Direction
     """
 
   heading = @chart.draw_heading("Close-up of {film.scene.neighbors[@neighbor].name}'s loop")
-  animator.show("close-up", @spells, "{heading}{@chart.draw(id, stars, star_count, content)}")
+  panel = @chart.draw(id, field.enough_for(@chart), star_count, content)
+  animator.show("close-up", @spells, "{heading}{panel}")
 }
 
-pub fn draw(close_ups: [CloseUp], film: Film, animator: Animator, stars: [Direction]) -> Html {
+pub fn draw(close_ups: [CloseUp], film: Film, animator: Animator, field: StarField) -> Html {
   if close_ups.is_empty() {
     return label("subtitle middle", area.center(), wording.no_reversals(film.scene))
   }
 
-  charts = List.filled_by(close_ups.size, i => close_ups[i].draw(i + 1, film, animator, stars))
+  charts = List.filled_by(close_ups.size, i => close_ups[i].draw(i + 1, film, animator, field))
   """
     <g id="close-ups">{charts}</g>
     """

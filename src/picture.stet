@@ -10,8 +10,8 @@ import ./loops { Loop }
 import ./overhead { Overhead }
 import ./running_date
 import ./scene { Body }
-import ./sky { Direction }
 import ./sky_map
+import ./stars { StarField }
 import ./timeline
 
 const style: Html = embed "style.svg"
@@ -40,7 +40,7 @@ fn default_seconds(film: Film) -> Seconds { 18 + 3 * film.reversals.size }
 
 pub fn draw(
   film: Film,
-  stars: [Direction],
+  field: StarField,
   seconds: Seconds?,
   epoch: Date? = none,
   chosen: Loop? = none,
@@ -65,8 +65,8 @@ pub fn draw(
     {label("subtitle", vec2(40.0, 82.0), explanation)}
     {running_date.draw(film, animator, epoch)}
     {Overhead(film, fitted).draw(film, animator, epoch, chosen)}
-    {sky_map.draw(film, animator, stars, enlarged)}
-    {close_ups.draw(enlarged, film, animator, stars)}
+    {sky_map.draw(film, animator, field.stars, enlarged)}
+    {close_ups.draw(enlarged, film, animator, field)}
     {timeline.draw(film, animator, epoch, chosen)}
     </svg>
 

@@ -8,7 +8,7 @@ import ./player {
   Track, attribute, badges_in, is_covered, marks_in, numbers, parts, passes_in, view,
 }
 import ./reversals
-import ./samples { AnyOrbit, circle, date, from_earth, pair, table_of }
+import ./samples { AnyOrbit, bare_sky, circle, date, from_earth, pair, table_of }
 import ./scene { SceneError, last_tick }
 import ./screening { AnyFilm, Sample, Screening, solar }
 
@@ -20,7 +20,7 @@ fn orbiting(svg: Str, planet: Size, time: F64) -> Point {
 
 test "the orrery is to scale, and turns counterclockwise" {
   // Nothing reverses in this quarter of a year, so the pace is even.
-  svg = draw(Film(pair(circle(1.0, 0.0), circle(4.0, 180.0), 90.0), 5), [], 27)
+  svg = draw(Film(pair(circle(1.0, 0.0), circle(4.0, 180.0), 90.0), 5), bare_sky(), 27)
   (sun, unit) = (vec2(380.0, 475.0), 72.025)
   expect (orbiting(svg, 0, 0.0) - sun - vec2(unit, 0.0)).length() < 0.02
   expect (orbiting(svg, 1, 0.0) - sun - vec2(-4.0 * unit, 0.0)).length() < 0.02
@@ -29,7 +29,7 @@ test "the orrery is to scale, and turns counterclockwise" {
 }
 
 test "a sight line always runs from home through its neighbor" {
-  svg = draw(Film(from_earth(["Venus", "Mars"], 0.0, 600.0), 5), [], none)
+  svg = draw(Film(from_earth(["Venus", "Mars"], 0.0, 600.0), 5), bare_sky(), none)
   neighbor = each(0..2)
   line = Track(parts(svg, `<path id="sight-`)[neighbor])
   for i in 0..20 {
@@ -68,7 +68,7 @@ fn expect_same_instant(svg: Str, neighbor: Size, time: F64) {
 }
 
 test "the sky shows each neighbor where the overhead view's sight line points" {
-  svg = draw(Film(from_earth(["Mercury", "Venus", "Mars"], 0.0, 500.0), 5), [], none)
+  svg = draw(Film(from_earth(["Mercury", "Venus", "Mars"], 0.0, 500.0), 5), bare_sky(), none)
   neighbor = each(0..3)
   for i in 0..23 { expect_same_instant(svg, neighbor, F64(i) / 23.0) }
 }
@@ -84,7 +84,7 @@ test "both views show the same instant, whatever the orbits" (
     return
   }
 
-  expect_same_instant(draw(film, [], none), 0, F64(time) / 1000.0)
+  expect_same_instant(draw(film, bare_sky(), none), 0, F64(time) / 1000.0)
 }
 
 // Returns each of the map's trails, as its heading and the way it runs, which has to be one way.
@@ -101,20 +101,21 @@ fn trails_on_map(svg: Str) -> List<Text> {
 test "a planet that only crosses the map's edge goes off one side and on at the other" {
   film = Film(pair(circle(1.0, 0.0), circle(1.0, 60.0), 720.0), 5)
   expect film.reversals.is_empty()
-  expect trails_on_map(draw(film, [], none)) == ["forward left", "forward left", "forward left"]
+  expect trails_on_map(draw(film, bare_sky(), none))
+    == ["forward left", "forward left", "forward left"]
 }
 
 test "a loop that straddles the edge crosses it three times, and reverses only twice" {
   // The planets pass at longitude 0 on day 160.
   film = Film(pair(circle(1.0, -160.0), circle(4.0, -20.0), 320.0), 5)
   expect film.reversals.size == 2
-  expect trails_on_map(draw(film, [], none)).join(", ")
+  expect trails_on_map(draw(film, bare_sky(), none)).join(", ")
     == "forward left, forward left, backward right, backward right, forward left, forward left"
 }
 
 test "each reversal has one mark in each view, which appears under the planet as it turns" {
   film = Film(from_earth(["Mercury", "Venus", "Mars"], 0.0, 600.0), 5)
-  svg = draw(film, [], none)
+  svg = draw(film, bare_sky(), none)
   map = view(svg, "sky-map")
   (on_orbits, in_sky) = (marks_in(view(svg, "overhead")), marks_in(map))
   expect film.reversals.size == 14 and on_orbits.size == 14 and in_sky.size == 14
@@ -130,7 +131,7 @@ test "each reversal has one mark in each view, which appears under the planet as
 // Home's orbit is round, so its speed on the screen is the speed of playback.
 test "the film plays as many times slower as was asked when a mark appears" {
   slowdown: Slowdown = each(2, 5, 20)
-  svg = draw(Film(pair(circle(1.0, -120.0), circle(1.5, -65.0), 600.0), slowdown), [], none)
+  svg = draw(Film(pair(circle(1.0, -120.0), circle(1.5, -65.0), 600.0), slowdown), bare_sky(), none)
   seen = marks_in(view(svg, "overhead"))
   expect seen.size == 2
   for mark in seen {
@@ -147,7 +148,7 @@ fn home_speed(svg: Str, time: F64) -> F64 {
 
 test "as a neighbor turns, the one close-up on show has it on its mark" {
   film = Film(from_earth(["Mars", "Jupiter", "Saturn"], -30.0, 500.0), 5)
-  svg = draw(film, [], none)
+  svg = draw(film, bare_sky(), none)
   charts = parts(view(svg, "close-ups"), `<g class="close-up"`)
   on_map = marks_in(view(svg, "sky-map"))
   expect on_map.size == 8
@@ -161,7 +162,7 @@ test "as a neighbor turns, the one close-up on show has it on its mark" {
 }
 
 test "as a mark appears, the caption names it and the needle is on its day" {
-  svg = draw(Film(from_earth(["Mars"], -50.0, 200.0), 5), [], none)
+  svg = draw(Film(from_earth(["Mars"], -50.0, 200.0), 5), bare_sky(), none)
   strip = view(svg, "timeline")
   (index, day, words) = each((0, 9.53, "backward"), (1, 90.51, "forward"))
   time = marks_in(view(svg, "sky-map"))[index].time
@@ -310,7 +311,7 @@ test "passes are in all three views at once, and add no number, caption or slowi
     ["overhead", "sky-map", "close-ups"].map(id => passes_in(show.view(id)).map(it => it.time))
   expect times[0].size == count and times[1] == times[0] and times[2] == times[0]
 
-  without = draw(show.film, [], none)
+  without = draw(show.film, bare_sky(), none)
   expect marks_in(show.view("sky-map")) == marks_in(view(without, "sky-map"))
   for class in ["caption", "today"] {
     tracks = [show.svg, without].map(svg => parts(svg, "<g class=\"{class}\"").map(it => Track(it)))
@@ -320,7 +321,7 @@ test "passes are in all three views at once, and add no number, caption or slowi
 
 test "a pass's date moves no number" {
   show = each(Sample.venus_chosen, Sample.comet_chosen).screening()
-  dated = draw(show.film, [], none, date("2027-01-01"), show.chosen)
+  dated = draw(show.film, bare_sky(), none, date("2027-01-01"), show.chosen)
   expect view(dated, "overhead").contains(" (day ")
   expect badges_in(dated) == badges_in(show.svg) and marks_in(dated) == marks_in(show.svg)
 }

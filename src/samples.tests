@@ -4,6 +4,7 @@ import ./film { Film }
 import ./kepler { Elements }
 import ./planets { Planet }
 import ./scene { Choices, Scene }
+import ./stars { StarField }
 
 // Day 0 is the start of 1 January 2027, UT.
 pub const solar_system: Str = embed "../examples/solar-system.csv"
@@ -23,6 +24,9 @@ pub const comet = """
   Comet,3,0.8,10,1897,0,120,90
   Trojan,1,0,0,365,0,0,60
   """
+
+// A picture is quicker to draw without the whole sky's stars.
+pub fn bare_sky() -> StarField { StarField { seed: 1, stars: [] } }
 
 pub fn date(text: Str) -> Date { Date.parse(text) else panic("that's a date") }
 

@@ -7,7 +7,7 @@ import ./loops { Loop }
 import ./picture
 import ./planets { Planet }
 import ./player { SeenMark, Track, parts }
-import ./samples { AnyOrbit, circle, comet, contrary, solar_system, table_of }
+import ./samples { AnyOrbit, bare_sky, circle, comet, contrary, solar_system, table_of }
 import ./scene { Choices, Scene, SceneError, last_tick }
 
 // `time` is a share of one showing.
@@ -44,7 +44,7 @@ pub fn Screening.of_loop(table: [Planet], first_day: F64) -> Screening {
 fn screen(table: [Planet], choices: Choices) -> Screening {
   film = Film(Scene(table, choices), 5)
   (first_day, days, chosen) = (film.scene.first_day, film.scene.days, loops.chosen(film))
-  svg = picture.draw(film, [], none, chosen: chosen)
+  svg = picture.draw(film, bare_sky(), none, chosen: chosen)
   times = Track(parts(svg, `<g class="today"`)[0]).times
   expect times.size == film.frames.size + 2
   frames = List.filled_by(film.frames.size, i => {
@@ -56,7 +56,7 @@ fn screen(table: [Planet], choices: Choices) -> Screening {
 
 // Returns the same film, with its overhead view fitted to a planet's orbit.
 pub fn Screening.fitted_to(self, planet: Size) -> Screening {
-  svg = picture.draw(@film, [], none, chosen: @chosen, fitted: @film.scene.bodies()[planet])
+  svg = picture.draw(@film, bare_sky(), none, chosen: @chosen, fitted: @film.scene.bodies()[planet])
   Screening { ..self, fitted: planet, svg }
 }
 

@@ -14,7 +14,7 @@ import ./samples { AnyOrbit, circle, pair, table_of }
 import ./scene { SceneError }
 import ./screening { AnyFilm, Sample, Screening }
 import ./sky { Direction }
-import ./stars
+import ./stars { StarField }
 
 // In pixels. Coordinates are written to a hundredth of one, and so is the grid that they're read
 // by.
@@ -373,7 +373,8 @@ test "a slow neighbor's trail keeps up with it in a film of many frames" {
 
 test "a star is in the same part of the sky on the map and in a close-up" {
   film = Sample.edge_loop.screening().film
-  svg = picture.draw(film, [Direction { longitude: 358 * sky.degree, latitude: 4.0 }], none)
+  field = StarField { seed: 1, stars: [Direction { longitude: 358 * sky.degree, latitude: 4.0 }] }
+  svg = picture.draw(film, field, none)
   chart = SkyChart(player.view(svg, each("sky-map", "close-ups")))
   star = center(parts(chart.svg, `<g class="stars">`)[0].cut_text("</g>").0)
   expect chart.is_at(star, Bearing { longitude: 358.0, latitude: 4.0 })
