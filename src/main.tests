@@ -1,7 +1,7 @@
 // These tests run the real main on a simulated machine.
 import server/scenarios { CommandResult, read_file, run_command, write_file }
 import ./player { attribute, parts, stars_in, view, without_stars, words }
-import ./samples { comet, from_earth, solar_system, twins }
+import ./samples { comet, from_earth, invented, solar_system, twins }
 
 const open_orbit = "name,size,shape,tilt,period\nA,1,0,0,1\nB,1,1.2,0,1\n"
 
@@ -158,6 +158,14 @@ test "Neptune's close-up has stars, and the seed changes only those" with scenar
     expect stars[0].size >= 40 and stars[1].size >= 40
     expect not stars[0].any(star => stars[1].has(star))
     expect run_command(command).stdout == first and without_stars(reseeded) == without_stars(first)
+  })
+}
+
+test "a tall, narrow loop's close-up says how much its heights are squashed" with scenarios {
+  with_tool(() => {
+    write_file("invented.csv", invented)
+    svg = run_command("invented.csv --home Ember --loop Stray --from 3500").stdout
+    expect parts(view(svg, "close-ups"), "heights × ")[0].cut('<').0 == "0.018"
   })
 }
 

@@ -9,6 +9,8 @@ import ./stars { StarField }
 // Day 0 is the start of 1 January 2027, UT.
 pub const solar_system: Str = embed "../examples/solar-system.csv"
 
+pub const invented: Str = embed "../examples/invented.csv"
+
 // Ann and Bob turn at the same instants.
 pub const twins = """
   name,size,shape,tilt,period,start

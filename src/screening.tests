@@ -7,7 +7,7 @@ import ./loops { Loop }
 import ./picture
 import ./planets { Planet }
 import ./player { SeenMark, Track, parts }
-import ./samples { AnyOrbit, bare_sky, circle, comet, contrary, solar_system, table_of }
+import ./samples { AnyOrbit, bare_sky, circle, comet, contrary, invented, solar_system, table_of }
 import ./scene { Choices, Scene, SceneError, last_tick }
 
 // `time` is a share of one showing.
@@ -74,8 +74,6 @@ pub type Sample =
   | venus_chosen
   | comet_chosen     // a loop with two passes
   | contrary_chosen  // a loop of almost a whole circle, between others
-
-const invented: Str = embed "../examples/invented.csv"
 
 pub fn Sample.screening(self) -> Screening {
   match self {
