@@ -27,3 +27,34 @@ test "longitudes are labeled across zero" {
   svg = small_chart().draw(0, [], 0, "").xml()
   expect svg.contains(">358°<") and svg.contains(`x="150" y="116">0°<`) and svg.contains(">2°<")
 }
+
+// Returns the stretch that a chart says it has.
+fn said(stretch: F64) -> Text {
+  chart = Chart { ..small_chart(), height: 10.0 / stretch }
+  parts(chart.draw_heading("").xml(), "heights × ")[0].cut('<').0
+}
+
+test said {
+  0.01762 => "0.018"
+  0.0996  => "0.1"
+  0.1     => "0.1"
+  0.5     => "0.5"
+  0.949   => "0.95"
+  0.996   => "1"
+  1.0     => "1"
+  1.06    => "1.1"
+  12.34   => "12.3"
+}
+
+type TwoDigits = Int where 10 <= it <= 99
+type Zeros = Int where 0 <= it <= 3
+type Hundredths = Int where -4 <= it <= 49
+
+test "a stretch under 1 has two significant digits, and no trailing zero" (
+  digits: TwoDigits,
+  zeros: Zeros,
+  rest: Hundredths,
+) {
+  stretch = (F64(digits) + F64(rest) / 100.0) / F64(10).powi(zeros + 2)
+  expect said(stretch) == "0.{"0".repeat(zeros)}{digits}".trim_suffix("0")
+}

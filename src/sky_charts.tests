@@ -67,7 +67,8 @@ fn SkyChart.new(svg: Str) -> SkyChart {
   (across, up) = (Axis(meridians), Axis(parallels))
   key = "← forward (east)  ·  backward (west) →  ·  heights × "
   stretch = parts(svg, key)[0].cut('<').0.to_float() else panic("it says how it's stretched")
-  expect stretch.is_near(up.pixels_per_degree / across.pixels_per_degree, 0.06)
+  measured = up.pixels_per_degree / across.pixels_per_degree
+  expect stretch.is_near(measured, 0.06 * min(measured, 1.0))
   SkyChart { svg, area, across, up }
 }
 
