@@ -34,7 +34,8 @@ None.
 - The overhead view looks straight down on the home planet's orbit, in which home goes
   counterclockwise. Sky latitudes are measured from that plane too.
 - East is to the left in the sky, and the map's edge is at longitude 0. Heights are stretched to
-  fit, and each chart says by how much. The stars are invented.
+  fit, and each chart says by how much: to one place, or under 1 to two significant digits. The
+  stars are invented.
 - A close-up shows up to 160 of the sky's stars. Where its patch has fewer than 40, fainter ones make
   up that number. They keep still, but they're its own, so no other chart has them.
 - A neighbor that passes straight over home's pole jumps half a circle in longitude, so its trail

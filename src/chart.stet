@@ -66,7 +66,8 @@ fn Chart.draw_parallels(self) -> List<Html> {
 }
 
 pub fn Chart.draw_heading(self, words: Str) -> Html {
-  stretch = wording.rounded(@stretch(), 1)
+  // That's one place from 1 up, and two significant digits below that.
+  stretch = wording.rounded(@stretch(), wording.places_for(@stretch()) + 1)
   note = "← forward (east)  ·  backward (west) →  ·  heights × {stretch}"
   """
     {label("heading", vec2(@area.left, @area.top - 14.0), words)}
