@@ -1,0 +1,43 @@
+#!/usr/bin/env python3
+"""Times the built program, $PROGRAM, on large catalogs of which it shows only two planets."""
+import os
+import resource
+import subprocess
+
+# This counts processor time, which other work on the machine doesn't add to.
+MOST_SECONDS = 5
+
+with open(os.path.join(os.path.dirname(__file__), "../examples/solar-system.csv"), encoding="utf-8") as file:
+    SOLAR_SYSTEM = file.read().splitlines()
+
+
+def run(rows, *options):
+    with open("catalog.csv", "w", encoding="utf-8") as file:
+        file.write("\n".join(rows))
+    ran = subprocess.run(
+        [os.environ["PROGRAM"], "catalog.csv", "--home", "Earth", *options],
+        capture_output=True,
+        encoding="utf-8",
+        preexec_fn=lambda: resource.setrlimit(resource.RLIMIT_CPU, (MOST_SECONDS, MOST_SECONDS)),
+    )
+    assert ran.returncode >= 0, f"{len(rows)} rows such as {rows[-2]} took over {MOST_SECONDS} s"
+    return ran.returncode, ran.stdout, ran.stderr
+
+
+def asteroids(count, name=lambda i: f"A{i}", color=lambda i: ""):
+    return [f"{name(i)},2.2,0.1,5,1192,0,0,{i * 137 % 360},{color(i)}" for i in range(1, count + 1)]
+
+
+def without_colors(rows):
+    return [row.rpartition(",")[0] for row in rows]
+
+
+def assert_no_difference(few, many, *options):
+    expected = run(few, *options)
+    assert expected[0] == 0 and run(many, *options) == expected
+
+
+for output in [["--list"], []]:
+    assert_no_difference(SOLAR_SYSTEM, SOLAR_SYSTEM + asteroids(30_000), "--loop", "Mars", *output)
+    plain = without_colors(SOLAR_SYSTEM + asteroids(100_000))
+    assert_no_difference(plain[:7], plain, "--loop", "Mars", *output)
