@@ -74,6 +74,15 @@ test "a mistake is explained, and exits with 2" with scenarios {
   })
 }
 
+test "a name that's repeated far down a catalog is refused" with scenarios {
+  rows = List.filled_by(40, i => "A{i + 1},3,0.1,5,1898,0,0,{(i + 1) * 137 % 360},\n")
+  with_tool(() => {
+    write_file("repeated.csv", "{solar_system}{rows.join("")}a7,3,0.1,5,1898,0,0,0,\n")
+    expect run_command("repeated.csv --home Earth --loop Mars --list")
+      == refusal("two planets are called a7")
+  })
+}
+
 test "the picture is printed or saved, and a refusal leaves files alone" with scenarios {
   with_tool(() => {
     command = "solar.csv --home Earth --watch Mars --days 200"

@@ -60,6 +60,13 @@ test "repeated names and unknown columns are refused" {
   expect parse("name,size,shape,tilt,period,nodes\n") fails TableError.unknown_column("nodes")
 }
 
+test "a file is refused for its first mistake, and only ASCII letters lose their case" {
+  expect complaint("{header}B,1,0,0,1\nA,1,0,0,1\na,1,0,0,1\nb,1,0,0,1\nC,0,0,0,1")
+    == "two planets are called a"
+  expect complaint("{header}A,1,0,0,1\na,0,0,0,1").starts_with("size: ")
+  expect complaint("{header}Марс,1,0,0,1\nмарс,1,0,0,1") == "none"
+}
+
 // Returns the colors of a table whose rows have these in their cells, which may be empty.
 fn colors_for(cells: [Text]) -> List<Text> {
   rows = List.filled_by(cells.size, i => "P{i},1,0,0,1,{cells[i]}\n")

@@ -41,3 +41,27 @@ for output in [["--list"], []]:
     assert_no_difference(SOLAR_SYSTEM, SOLAR_SYSTEM + asteroids(30_000), "--loop", "Mars", *output)
     plain = without_colors(SOLAR_SYSTEM + asteroids(100_000))
     assert_no_difference(plain[:7], plain, "--loop", "Mars", *output)
+
+# However the other rows are named, colored or placed, 200,000 of them take seconds at most. Work
+# that compared each with the rest would take minutes.
+NAMES = [lambda i: f"A{i}", lambda i: f"Minor planet of the main belt {i:07}", lambda i: f"Ж{-i}"]
+COLORS = [
+    lambda i: "",
+    lambda i: "#5cb8ff",
+    lambda i: f"#{i * 7919 % 2**24:06x}",
+    lambda i: f"#{i * 7919 % 2**24:06x}" if i % 2 else "",
+]
+
+for number, color in enumerate(COLORS):
+    others = asteroids(200_000, NAMES[number % len(NAMES)], color)
+    header, *planets = SOLAR_SYSTEM
+    assert_no_difference(SOLAR_SYSTEM, [header, *others, *planets], "--watch", "Mars", "--fit", "Mars")
+    assert_no_difference(SOLAR_SYSTEM, [header, *planets, *others], "--loop", "Mars", "--list")
+
+# So does refusing them for their very last row.
+for last, message in [
+    ("a7,3,0.1,5,1898,0,0,0,", "two planets are called a7"),
+    ("B,3,1,5,1898,0,0,0,", "shape: must be at least 0 and less than 1, on line 200008"),
+]:
+    refusal = run([*SOLAR_SYSTEM, *asteroids(200_000), last], "--loop", "Mars")
+    assert refusal == (2, "", f"backward: {message}\n"), refusal
