@@ -25,6 +25,7 @@ None.
 16. A turn's or a pass's date doesn't depend on how many days are shown, unless it's within a minute
     of midnight.
 17. Every close-up has at least 40 stars.
+18. Rows that aren't shown cost time only in proportion to their number.
 
 ## Other rules
 - A reversal is each turn, so a loop has two numbered marks: one where the planet turns backward,

@@ -170,6 +170,8 @@ depends only on the orbits and the options.
 - That the seed changes only the stars, and that each option reaches the picture.
 - That a name hops clear of the numbers where there's room. Its width is estimated for Arial.
 - That in up to twelve rows a chosen color is the row's own, and that the palette's are far apart.
+- That 200,000 rows which aren't shown add no more than a few seconds, however they're named or
+  colored.
 - Playback in a real browser, for a few films and in Chromium alone. That also measures captions
   against what's around them, names against numbers and the map's sides, and a pass's words against
   numbers, and checks that a zoomed view keeps inside its edge. test/browser.py is skipped where

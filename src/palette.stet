@@ -21,21 +21,34 @@ fn rgb(color: Color) -> Vec3<F64> {
   vec3(F64(bits >> 16), F64((bits >> 8) & 255), F64(bits & 255))
 }
 
-fn distance_to_nearest(color: Color, others: [Color]) -> F64 {
-  others.map(other => (rgb(other) - rgb(color)).length()).min() else F64.infinity()
+fn distance_to_nearest(color: Vec3<F64>, others: [Vec3<F64>]) -> F64 {
+  others.map(other => (other - color).length()).min() else F64.infinity()
 }
 
 // Returns a color for each row. One without gets the palette's for its position, or if that looks
 // like a given color, whichever is farthest from all the other rows'. Eleven others can't use up
 // the palette, so with up to twelve rows that's one of its own.
 pub fn fill_in(cells: [Color?]) -> List<Color> {
-  given = cells.filter_map(cell => cell)
+  (choices, given) = (palette.map(it => rgb(it)), cells.filter_map(cell => cell.map(it => rgb(it))))
+  to_given = choices.map(choice => distance_to_nearest(choice, given))
+
+  // A catalog has too many rows to compare each with the rest, so this counts how many of those
+  // without a color have each of the palette's.
+  var counts = List.filled(palette.size, 0)
+  for i, cell in cells {
+    if cell is none { counts[i % palette.size] += 1 }
+  }
+
+  positions = List.filled_by(palette.size, position => position)
   var colors = List.filled_by(cells.size, i => cells[i] else palette[i % palette.size])
   for i, cell in cells {
-    if cell is none and distance_to_nearest(colors[i], given) < alike {
-      others = colors[..i] + colors[i + 1..]
-      colors[i] = palette.max_by(color => distance_to_nearest(color, others))
+    if cell is none and to_given[i % palette.size] < alike {
+      counts[i % palette.size] -= 1
+      taken = positions.filter(it => counts[it] > 0).map(it => choices[it])
+      best = positions.max_by(it => min(to_given[it], distance_to_nearest(choices[it], taken)))
         else panic("the palette isn't empty")
+      counts[best] += 1
+      colors[i] = palette[best]
     }
   }
 

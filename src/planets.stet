@@ -66,13 +66,10 @@ pub fn parse(text: Str) -> List<Planet> {
   }
 
   options = csv.RecordOptions { allow_missing: optional_columns, trim_cells: true }
-  var rows = List<Row>()
+  var rows = List<Row>(), names = Set<Text>()
   while reader.next() {
     row = reader.decode<Row>(options)
-    if rows.any(other => other.name.equals_no_case_ascii(row.name)) {
-      fail TableError.repeated_name(row.name)
-    }
-
+    if not names.add(row.name.lower_ascii()) { fail TableError.repeated_name(row.name) }
     rows.push(row)
   }
 
