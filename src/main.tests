@@ -370,6 +370,23 @@ test "a comet's loop is listed, and a neighbor that has none is refused" with sc
   })
 }
 
+test "a list has even a very long name whole" with scenarios {
+  name = "Comet 45P/Honda-Mrkos-Pajdusakova of 1948"
+  listed = """
+    1. Day 138.58: {name} stops and turns backward
+    Day 196.28: Earth passes {name}
+    2. Day 258.95: {name} stops and turns forward
+    {name} goes backward for 120.38 days, across 17.4 degrees
+
+    """
+
+  with_tool(() => {
+    write_file("long.csv", "{solar_system}{name},3.463,0.641,7.04,2354,50.1,62.9,340,")
+    expect run_command("long.csv --home Earth --loop '{name}' --list")
+      == CommandResult { stdout: listed }
+  })
+}
+
 test "--loop is refused with --days, for home or an unknown planet, and outside the years"
     with scenarios {
   with_tool(() => {

@@ -1,0 +1,55 @@
+#!/usr/bin/env python3
+"""Measures, in Chromium, the names that the built program, $PROGRAM, writes outside its views."""
+import re
+import shlex
+
+from chromium import SOLAR_SYSTEM, overlap, play
+
+# Reports the words that are on show outside the views.
+WORDS = """
+document.body.textContent = JSON.stringify(TIMES.map(time => {
+  svg.setCurrentTime(time);
+  return {
+    page: box(all(".backdrop")[0]),
+    words: shown("text").filter(e => !e.closest(".name, .who-passes, .mark, #overhead [clip-path]"))
+      .map(e => ({ text: e.textContent, box: box(e), size: parseFloat(style(e).fontSize) })),
+  };
+}));
+"""
+
+
+def assert_names_fit(orbits, options, phrases):
+    """Each phrase has a name and some words with a gap for it, which have to be on show at some time.
+
+    They're always inside the picture, clear of other words and no smaller than an axis's numbers.
+    """
+    missing = set(phrases)
+    for seen in play(orbits, f"{shlex.join(options)} --seconds 27", list(range(30)), WORDS):
+        left, top, right, bottom = seen["page"]
+        for name, phrase in phrases:
+            spellings = [name] if len(name) <= 30 else [name, f"{name[:30].rstrip()}…"]
+            pattern = phrase.format(f"({'|'.join(map(re.escape, spellings))})")
+            for it in [it for it in seen["words"] if re.fullmatch(pattern, it["text"])]:
+                missing.discard((name, phrase))
+                box = it["box"]
+                assert left <= box[0] and top <= box[1] and box[2] <= right and box[3] <= bottom, ("cut off", it)
+                covered = [other for other in seen["words"] if other is not it and overlap(box, other["box"])]
+                assert not covered and it["size"] >= 12, ("hard to read", it, covered)
+    assert not missing, missing
+
+
+def as_home(name):
+    return [(name, "Why planets go backward, as seen from {}"), (name, "The sky from {}")]
+
+
+def as_neighbor(name):
+    return [(name, "{}"), (name, "Close-up of {}'s loop"), (name, ".*: {} stops and turns .*")]
+
+
+def assert_loop_fits(orbits, home, name, *options):
+    phrases = as_home(home) + as_neighbor(name) + [(name, "{} goes backward for .*")]
+    assert_names_fit(orbits, ["--home", home, "--loop", name, *options], phrases)
+
+
+ROSETTA = "67P/Churyumov-Gerasimenko"
+assert_loop_fits(f"{SOLAR_SYSTEM}{ROSETTA},3.463,0.641,7.04,2354,50.1,62.9,340,", "Earth", ROSETTA)
