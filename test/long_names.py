@@ -1,7 +1,9 @@
 #!/usr/bin/env python3
 """Measures, in Chromium, the names that the built program, $PROGRAM, writes outside its views."""
+import random
 import re
 import shlex
+import string
 
 from chromium import SOLAR_SYSTEM, overlap, play
 
@@ -53,3 +55,32 @@ def assert_loop_fits(orbits, home, name, *options):
 
 ROSETTA = "67P/Churyumov-Gerasimenko"
 assert_loop_fits(f"{SOLAR_SYSTEM}{ROSETTA},3.463,0.641,7.04,2354,50.1,62.9,340,", "Earth", ROSETTA)
+
+
+def orbits(home, name, starts=(0, 90)):
+    rows = [f"{home},1,0,0,365,{starts[0]}", f"{name},1.5,0.1,4,670,{starts[1]}", "Io,0.5,0,3,129,0"]
+    return "\n".join(["name,size,shape,tilt,period,start", *rows])
+
+
+def any_name(rng, letters):
+    return "".join(rng.choice(letters) for _ in range(rng.randint(10, 40))).strip()
+
+
+# These are as wide as 30 characters get in several scripts, and longer, and then of any length.
+NAMES = ["W" * 30, "@" * 30, "Щ" * 30, "星" * 30, "🪐" * 30, "ש" * 30, "Long" * 99]
+rng = random.Random(1)
+for letters in [string.ascii_letters, string.ascii_lowercase + "   ", "0123456789/-()", "żółćÆíΩψЖю"]:
+    NAMES += [" ".join(any_name(rng, letters).split()) for _ in range(2)]
+
+# Each is home's in one film and a neighbor's in the next.
+for home, name in zip(NAMES, NAMES[1:] + NAMES[:1]):
+    assert_loop_fits(orbits(home, name), home, name, "--epoch", "2027-01-01", "--watch", "Io")
+
+# A film may have no reversal, or very long day numbers.
+for home in ["W" * 30, "Long" * 99]:
+    nothing = [(home, "Seen from {}, no neighbor reverses in these days")]
+    assert_names_fit(orbits(home, "Red"), ["--home", home, "--watch", "Red", "--days", "9"], as_home(home) + nothing)
+
+home, name = NAMES[:2]
+far_off = ["--home", home, "--watch", name, "--from", "-1e30", "--days", "2500"]
+assert_names_fit(orbits(home, name), far_off, as_home(home) + as_neighbor(name))
