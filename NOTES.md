@@ -1,7 +1,8 @@
 # Notes
 
 ## Open questions about the spec
-None.
+- A pass's words are taken to be part of the overhead view, so they name planets as they did, whole.
+  With two very long names they're wider than that view. Should they be shortened too?
 
 ## Rules that must always hold
 1. Every planet is where Kepler's equation puts it.
@@ -26,6 +27,7 @@ None.
     of midnight.
 17. Every close-up has at least 40 stars.
 18. Rows that aren't shown cost time only in proportion to their number.
+19. Outside the views, a name is inside the picture and clear of other words.
 
 ## Other rules
 - A reversal is each turn, so a loop has two numbered marks: one where the planet turns backward,
@@ -88,5 +90,9 @@ None.
   cover it. A planet itself passes over the numbers, so that it's never lost in a crowd of them.
 - On the sky map a name also hops to stay whole, even if that puts it under a number. Only one that's
   wider than the map is cut off.
+- Whether a name fits is judged by Arial's widths, with two pixels to spare. Letters that aren't
+  Latin, Greek or Cyrillic are taken to be wide, so their names may get more room than they need.
+- A name is only shortened in a line that it doesn't fit. The title and the running date shrink
+  together, as do a heading and the note beside it.
 - Names of planets and columns ignore the case of ASCII letters. A repeated name, an unknown column
   and an `--out` that would overwrite the orbits are refused.

@@ -85,6 +85,11 @@ They're a CSV file with a row for each planet. The first five columns are requir
 In a file of up to twelve rows, a planet without a `color` gets one that no other row has. Past
 twelve rows they may repeat. Given colors are used as they are, even if they repeat.
 
+A name of up to 30 characters is always whole in the title, the headings, the captions and the
+timeline. Where it needs more room, its line is written smaller, or the timeline starts farther
+right. A longer name that doesn't fit is first cut to 30 characters and "…". The views and `--list`
+never shorten a name.
+
 As in an almanac, `perihelion` and `start` are the node's longitude plus an angle along the orbit,
 the way that the planet goes. So with a tilt of 180 and a node of 0, a `perihelion` of 90 points to
 longitude 270. If your source gives an "argument of perihelion", add the node to it.
@@ -174,8 +179,9 @@ depends only on the orbits and the options.
   colored.
 - Playback in a real browser, for a few films and in Chromium alone. That also measures captions
   against what's around them, names against numbers and the map's sides, and a pass's words against
-  numbers, and checks that a zoomed view keeps inside its edge. test/browser.py is skipped where
-  Chromium doesn't run.
+  numbers, and checks that a zoomed view keeps inside its edge. Outside the views, it checks that
+  long names are inside the picture and clear of other words. test/browser.py and test/long_names.py
+  are skipped where Chromium doesn't run.
 
-Nothing checks that the picture is pleasant to look at, or that names and headings don't overlap each
+Nothing checks that the picture is pleasant to look at, or that names in the views don't overlap each
 other.

@@ -3,8 +3,9 @@ import markup
 import time { Date }
 import vectors { vec2 }
 import ./animation { Animator, Stay, Stop, Time, whole_showing }
-import ./drawing { Point, label }
+import ./drawing { Point, page_width }
 import ./film { Film }
+import ./lettering { Style }
 import ./marks
 import ./reversals { Reversal }
 import ./scene { last_tick }
@@ -61,7 +62,10 @@ pub fn draw(film: Film, animator: Animator, bottom: Point, epoch: Date?) -> List
       at: bottom - vec2(0.0, line_height * F64(line)),
     })
 
-    words = label("heading", vec2(20.0, 7.0), wording.sentence(film.scene, reversal, epoch))
+    (at, name) = (vec2(20.0, 7.0), film.scene.neighbors[reversal.neighbor].name)
+    sentence = wording.sentence(film.scene, reversal, epoch)
+    fitted = Style.heading.fit(sentence, name, page_width - bottom.x - at.x)
+    words = Style.heading.draw(at, fitted.words, fitted.scale)
     caption: Html = "{marks.badge(film, reversal, vec2(0.0, 0.0))}{words}"
     animator.show_for("caption", stay(film, animator, index), animator.hop(stops, caption))
   })

@@ -2,6 +2,7 @@
 import markup
 import vectors { vec2 }
 import ./drawing { Area, Point, grid_line, label, px }
+import ./lettering { Style }
 import ./sky { Direction, Longitude, degree }
 import ./wording
 
@@ -65,13 +66,15 @@ fn Chart.draw_parallels(self) -> List<Html> {
   })
 }
 
-pub fn Chart.draw_heading(self, words: Str) -> Html {
+// `words` have a planet's `name` in them.
+pub fn Chart.draw_heading(self, words: Str, name: Str) -> Html {
   // That's one place from 1 up, and two significant digits below that.
   stretch = wording.rounded(@stretch(), wording.places_for(@stretch()) + 1)
   note = "← forward (east)  ·  backward (west) →  ·  heights × {stretch}"
+  line = Style.heading.fit(words, name, @area.width, beside: Style.note.width_of(note))
   """
-    {label("heading", vec2(@area.left, @area.top - 14.0), words)}
-    {label("note end", vec2(@area.right(), @area.top - 14.0), note)}
+    {Style.heading.draw(vec2(@area.left, @area.top - 14.0), line.words, line.scale)}
+    {Style.note.draw(vec2(@area.right(), @area.top - 14.0), note, line.scale, :end)}
     """
 }
 

@@ -31,7 +31,7 @@ test "longitudes are labeled across zero" {
 // Returns the stretch that a chart says it has.
 fn said(stretch: F64) -> Text {
   chart = Chart { ..small_chart(), height: 10.0 / stretch }
-  parts(chart.draw_heading("").xml(), "heights × ")[0].cut('<').0
+  parts(chart.draw_heading("Mars", "Mars").xml(), "heights × ")[0].cut('<').0
 }
 
 test said {

@@ -3,8 +3,9 @@
 import markup
 import ./animation { Animator, Spell }
 import ./chart { Chart }
-import ./drawing { Area, label }
+import ./drawing { Area, page_width }
 import ./film { Film, Stretch }
+import ./lettering { Style }
 import ./loops { Loop }
 import ./passes { Pass }
 import ./reversals { Heading, Reversal }
@@ -150,14 +151,17 @@ fn CloseUp.draw(self, id: Int, film: Film, animator: Animator, field: StarField)
     {layers.globes}
     """
 
-  heading = @chart.draw_heading("Close-up of {film.scene.neighbors[@neighbor].name}'s loop")
+  name = film.scene.neighbors[@neighbor].name
+  heading = @chart.draw_heading("Close-up of {name}'s loop", name)
   panel = @chart.draw(id, field.enough_for(@chart), star_count, content)
   animator.show("close-up", @spells, "{heading}{panel}")
 }
 
 pub fn draw(close_ups: [CloseUp], film: Film, animator: Animator, field: StarField) -> Html {
   if close_ups.is_empty() {
-    return label("subtitle middle", area.center(), wording.no_reversals(film.scene))
+    room = 2.0 * (page_width - area.center().x)
+    line = Style.subtitle.fit(wording.no_reversals(film.scene), film.scene.home.name, room)
+    return Style.subtitle.draw(area.center(), line.words, line.scale, :middle)
   }
 
   charts = List.filled_by(close_ups.size, i => close_ups[i].draw(i + 1, film, animator, field))

@@ -4,8 +4,9 @@ import time { Date }
 import vectors { vec2 }
 import ./animation { Animator, Seconds }
 import ./close_ups
-import ./drawing { Area, label }
+import ./drawing { Area, label, page_width }
 import ./film { Film }
+import ./lettering { Style }
 import ./loops { Loop }
 import ./overhead { Overhead }
 import ./running_date
@@ -15,6 +16,8 @@ import ./stars { StarField }
 import ./timeline
 
 const style: Html = embed "style.svg"
+
+const left = 40.0
 
 const explanation = "No planet really turns around. When one overtakes another, the sight line between them swings the other way for a while."
 
@@ -55,15 +58,22 @@ pub fn draw(
   animator = Animator(film, seconds else default_seconds(film))
   enlarged = close_ups.plan(film, chosen)
   title = "Why planets go backward, as seen from {film.scene.home.name}"
-  page = Area { left: 0.0, top: 0.0, width: 1600.0, height: timeline.bottom(film) }
+  readings = running_date.plan(film.scene, epoch)
+  top_line = Style.title.fit(
+    title,
+    film.scene.home.name,
+    running_date.right - left,
+    beside: running_date.widest(readings),
+  )
+  page = Area { left: 0.0, top: 0.0, width: page_width, height: timeline.bottom(film) }
   svg: Html = """
     <svg xmlns="http://www.w3.org/2000/svg" viewBox="0 0 {page.width} {page.height}">
     <title>{title}</title>
     {style}
     {page.rect("backdrop")}
-    {label("title", vec2(40.0, 54.0), title)}
-    {label("subtitle", vec2(40.0, 82.0), explanation)}
-    {running_date.draw(film, animator, epoch)}
+    {Style.title.draw(vec2(left, 54.0), top_line.words, top_line.scale)}
+    {label("subtitle", vec2(left, 82.0), explanation)}
+    {running_date.draw(readings, film, animator, top_line.scale)}
     {Overhead(film, fitted).draw(film, animator, epoch, chosen)}
     {sky_map.draw(film, animator, field.stars, enlarged)}
     {close_ups.draw(enlarged, film, animator, field)}

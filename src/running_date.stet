@@ -4,16 +4,18 @@ import time { Date }
 import vectors { vec2 }
 import ./animation { Animator, Stay, whole_showing }
 import ./calendar { Unit }
-import ./drawing { label }
 import ./film { Film }
+import ./lettering { Style }
 import ./scene { Scene, Tick, are_in_order, bisect, last_tick }
 import ./wording
+
+pub const right = 1560.0
 
 // Each reading is an element of its own, so a longer film counts in longer units.
 const max_readings = 2000.0
 
 // `words` is on show from this tick until the next reading's.
-data Reading { tick: Tick, words: Text }
+pub data Reading { tick: Tick, words: Text }
 
 // Returns the first tick, and each at which `count` changes. Changes are found to the tick, since
 // a step between frames may hold many.
@@ -72,12 +74,21 @@ fn steps_gone(scene: Scene, step: F64, tick: Tick) -> Int {
     else panic("a film has a few thousand steps")
 }
 
-pub fn draw(film: Film, animator: Animator, epoch: Date?) -> Html {
-  readings = if epoch is some(day_0) { dates(film.scene, day_0) } else { day_numbers(film.scene) }
+pub fn plan(scene: Scene, epoch: Date?) -> List<Reading> {
+  if epoch is some(day_0) { dates(scene, day_0) } else { day_numbers(scene) }
+}
+
+pub fn widest(readings: [Reading]) -> F64 {
+  readings.map(reading => Style.title.width_of(reading.words)).max()
+    else panic("the first tick has a reading")
+}
+
+pub fn draw(readings: [Reading], film: Film, animator: Animator, scale: F64) -> Html {
   times = readings.map(reading => animator.time_at(film, reading.tick))
   shown = List.filled_by(readings.size, i => {
     stay = Stay { from: times[i], until: times.get(i + 1) else whole_showing }
-    animator.show_for("reading", stay, label("title end", vec2(1560.0, 54.0), readings[i].words))
+    words = Style.title.draw(vec2(right, 54.0), readings[i].words, scale, :end)
+    animator.show_for("reading", stay, words)
   })
 
   """

@@ -60,7 +60,7 @@ pub fn draw(film: Film, animator: Animator, stars: [Direction], loops: [CloseUp]
 
   """
     <g id="sky-map">
-    {chart.draw_heading("The sky from {film.scene.home.name}")}
+    {chart.draw_heading("The sky from {film.scene.home.name}", film.scene.home.name)}
     {chart.draw(0, stars, star_count, content)}
     </g>
     """

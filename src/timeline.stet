@@ -8,6 +8,7 @@ import ./calendar { Unit }
 import ./captions
 import ./drawing { Area, label, through }
 import ./film { Film }
+import ./lettering { Style }
 import ./loops { Loop }
 import ./scene { Scene, Tick, last_tick }
 import ./wording
@@ -17,39 +18,55 @@ const width = 1410.0
 const caption_y = 894.0
 const top = 918.0
 const row_height = 20.0
-const max_notches = 14.0
+const name_gap = 12.0
+const max_notches = 14.0  // in the whole width
 
 fn rows_bottom(film: Film) -> F64 { top + row_height * F64(film.scene.neighbors.size) }
 
 pub fn bottom(film: Film) -> F64 { rows_bottom(film) + 56.0 }
 
-fn x_at(tick: Tick) -> F64 { left + width * F64(tick) / F64(last_tick) }
+fn row_name(name: Str) -> Text {
+  if Style.note.fits(name, left - name_gap) { name } else { lettering.shortened(name) }
+}
 
-fn draw_row(film: Film, index: Size) -> Html {
+// The rows start farther right if a name needs the room.
+fn rows_area(film: Film) -> Area {
+  var start = left
+  for name in film.scene.neighbors.map(neighbor => row_name(neighbor.name)) {
+    if not Style.note.fits(name, left - name_gap) {
+      start = max(start, (lettering.margin + Style.note.width_of(name) + name_gap).ceil())
+    }
+  }
+
+  Area { left: start, top, width: left + width - start, height: rows_bottom(film) - top }
+}
+
+fn x_at(rows: Area, tick: Tick) -> F64 { rows.left + rows.width * F64(tick) / F64(last_tick) }
+
+fn draw_row(film: Film, rows: Area, index: Size) -> Html {
   neighbor = film.scene.neighbors[index]
   y = top + row_height * (F64(index) + 0.5)
   bars: List<Html> = film.stretches(index).map(stretch => {
-    ends = [stretch.first, stretch.last].map(frame => vec2(x_at(film.frames[frame]), y))
+    ends = [stretch.first, stretch.last].map(frame => vec2(x_at(rows, film.frames[frame]), y))
     "<path class=\"bar {stretch.heading.name}\" d=\"{through(ends)}\"/>"
   })
 
   """
-    <g fill="{neighbor.color}">{label("end", vec2(left - 12.0, y + 5.0), neighbor.name)}<g stroke="{neighbor.color}">{bars}</g></g>
+    <g fill="{neighbor.color}">{label("end", vec2(rows.left - name_gap, y + 5.0), row_name(neighbor.name))}<g stroke="{neighbor.color}">{bars}</g></g>
     """
 }
 
 data Notch { day: F64, words: Text }
 
-fn numbered_days(scene: Scene) -> List<Notch> {
-  step = drawing.round_step(scene.days / max_notches)
+fn numbered_days(scene: Scene, least: F64) -> List<Notch> {
+  step = drawing.round_step(least)
   drawing.multiples(step, scene.day(0), scene.day(last_tick)).map(day => {
     Notch { day, words: "day {wording.rounded(day, wording.places_for(step))}" }
   })
 }
 
 // Returns what to label a film's dates in, and how many of those to go from one label to the next.
-fn spacing(days: F64) -> (Unit, Int) {
-  least = days / max_notches
+fn spacing(least: F64) -> (Unit, Int) {
   if [1, 2, 5, 10].first_where(n => F64(n) >= least) is some(n) { return (:day, n) }
   if [1, 2, 3, 6].first_where(n => F64(n) * Unit.month.usual_days >= least) is some(n) {
     return (:month, n)
@@ -59,8 +76,8 @@ fn spacing(days: F64) -> (Unit, Int) {
   (:year, years else panic("the calendar has 9,999 years"))
 }
 
-fn dated_days(scene: Scene, epoch: Date) -> List<Notch> {
-  (unit, step) = spacing(scene.days)
+fn dated_days(scene: Scene, epoch: Date, least: F64) -> List<Notch> {
+  (unit, step) = spacing(least)
   (first, last) = (calendar.date_at(epoch, scene, 0), calendar.date_at(epoch, scene, last_tick))
   var notches = List<Notch>()
   for count in unit.count(first)..=unit.count(last) {
@@ -79,35 +96,51 @@ fn dated_days(scene: Scene, epoch: Date) -> List<Notch> {
   notches
 }
 
-fn draw_days(film: Film, epoch: Date?) -> List<Html> {
+fn draw_days(film: Film, rows: Area, epoch: Date?) -> List<Html> {
   scene = film.scene
-  notches = if epoch is some(day_0) { dated_days(scene, day_0) } else { numbered_days(scene) }
+  least = scene.days / (max_notches * rows.width / width)  // days from one notch to the next
+  notches = if epoch is some(day_0) {
+    dated_days(scene, day_0, least)
+  } else {
+    numbered_days(scene, least)
+  }
+
   notches.map(notch => {
-    foot = vec2(left + width * (notch.day - scene.first_day) / scene.days, rows_bottom(film))
+    foot = vec2(rows.left + rows.width * (notch.day - scene.first_day) / scene.days, rows.bottom())
     words = label("axis middle", foot + vec2(0.0, 17.0), notch.words)
     drawing.grid_line(vec2(foot.x, top), foot, words)
   })
 }
 
-fn draw_summary(film: Film, chosen: Loop?) -> Html {
-  it = chosen else return ""
-  label("heading", vec2(left, rows_bottom(film) + 42.0), wording.summary(film.scene, it))
+// The last line has the key, and a chosen loop's summary.
+fn draw_foot(film: Film, rows: Area, chosen: Loop?) -> Html {
+  var key = "Thick lines are backward motion. Playback slows at each numbered turn."
+  var summary: Html = "", scale = 1.0
+  if chosen is some(it) {
+    if not it.passes.is_empty() { key.add(" A diamond is a pass.") }
+    (words, name) = (wording.summary(film.scene, it), film.scene.neighbors[it.neighbor].name)
+    line = Style.heading.fit(words, name, width, beside: Style.note.width_of(key))
+    scale = line.scale
+    summary = Style.heading.draw(vec2(left, rows.bottom() + 42.0), line.words, scale)
+  }
+
+  """
+    {Style.note.draw(vec2(rows.right(), rows.bottom() + 40.0), key, scale, :end)}
+    {summary}
+    """
 }
 
 pub fn draw(film: Film, animator: Animator, epoch: Date? = none, chosen: Loop? = none) -> Html {
-  rows = Area { left, top, width, height: rows_bottom(film) - top }
+  rows = rows_area(film)
   needle = Area { left: -1.0, top: -5.0, width: 2.0, height: rows.height + 10.0 }.rect("needle")
-  var key = "Thick lines are backward motion. Playback slows at each numbered turn."
-  if chosen is some(it) and not it.passes.is_empty() { key.add(" A diamond is a pass.") }
   """
     <g id="timeline">
     {captions.draw(film, animator, vec2(left + 10.0, caption_y), epoch)}
-    {label("note end", vec2(rows.right(), rows.bottom() + 40.0), key)}
-    {draw_summary(film, chosen)}
+    {draw_foot(film, rows, chosen)}
     {rows.rect("panel")}
-    {draw_days(film, epoch)}
-    {List.filled_by(film.scene.neighbors.size, index => draw_row(film, index))}
-    {animator.move("today", 0, film.frames.map(tick => vec2(x_at(tick), top)), needle)}
+    {draw_days(film, rows, epoch)}
+    {List.filled_by(film.scene.neighbors.size, index => draw_row(film, rows, index))}
+    {animator.move("today", 0, film.frames.map(tick => vec2(x_at(rows, tick), top)), needle)}
     </g>
     """
 }

@@ -2,7 +2,7 @@
 import ./almanac
 import ./planets { Planet }
 import ./player { Track, attribute, hopped_to, marks_in, parts, path, words }
-import ./samples { AnyDays, circle, date, quiet_film, solar_system, twins }
+import ./samples { AnyDays, circle, date, quiet_film, solar_system, table_of, twins }
 import ./scene { Choices, Scene }
 import ./screening { AnyFilm, Sample, Screening }
 
@@ -206,4 +206,20 @@ test "each date, month or year is at its start, and has room" (days: AnyDays) {
     whole_days = drawing.multiples(1.0, line.day - slack, line.day + slack)
     expect whole_days.any(day => starts.has(almanac.date(day)))
   }
+}
+
+// Returns where the rows start, in a film whose neighbor has this name. They have to be true.
+fn rows_start(name: Str) -> F64 {
+  var table = table_of([circle(1.0, 0.0), circle(2.0, 90.0)])
+  table[1].name = name
+  show = Screening(table, 0.0, 300.0)
+  expect_true_timeline(show)
+  player.rect(parts(show.view("timeline"), `<rect class="panel"`)[0]).left
+}
+
+// In Chromium, these names are 132, 140 and 202 pixels wide.
+test "the rows make way for a name only if it needs more than their usual 138 pixels" {
+  expect rows_start("Schwassmann-Wac") == 150.0
+  expect rows_start("Schwassmann-Wach") > 140.0 + 12.0
+  expect rows_start("67P/Churyumov-Gerasimenko") > 202.0 + 12.0
 }

@@ -23,7 +23,7 @@ document.body.textContent = JSON.stringify(TIMES.map(time => {
 def assert_names_fit(orbits, options, phrases):
     """Each phrase has a name and some words with a gap for it, which have to be on show at some time.
 
-    They're always inside the picture, clear of other words and no smaller than an axis's numbers.
+    They're always inside the picture, clear of other words and at least 11 pixels high.
     """
     missing = set(phrases)
     for seen in play(orbits, f"{shlex.join(options)} --seconds 27", list(range(30)), WORDS):
@@ -36,7 +36,7 @@ def assert_names_fit(orbits, options, phrases):
                 box = it["box"]
                 assert left <= box[0] and top <= box[1] and box[2] <= right and box[3] <= bottom, ("cut off", it)
                 covered = [other for other in seen["words"] if other is not it and overlap(box, other["box"])]
-                assert not covered and it["size"] >= 12, ("hard to read", it, covered)
+                assert not covered and it["size"] >= 11, ("hard to read", it, covered)
     assert not missing, missing
 
 
@@ -50,7 +50,7 @@ def as_neighbor(name):
 
 def assert_loop_fits(orbits, home, name, *options):
     phrases = as_home(home) + as_neighbor(name) + [(name, "{} goes backward for .*")]
-    assert_names_fit(orbits, ["--home", home, "--loop", name, *options], phrases)
+    assert_names_fit(orbits, [f"--home={home}", f"--loop={name}", *options], phrases)
 
 
 ROSETTA = "67P/Churyumov-Gerasimenko"
