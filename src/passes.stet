@@ -89,8 +89,12 @@ pub fn find(scene: Scene, neighbor: Body, first: Tick, last: Tick) -> List<Pass>
     }
   }
 
+  changes = crossings(scene, neighbor)
   var found = List<Pass>()
-  for it in crossings(scene, neighbor) {
+  for done, it in changes {
+    invariant every i in 1..found.size { found[i - 1].tick < found[i].tick }
+    invariant if found.last() is some(pass) { done > 0 and pass.tick <= changes[done - 1].tick }
+
     if not (first <= it.tick <= last and is_pass(scene, neighbor, it.tick)) { continue }
     found.push(Pass {
       tick: it.tick,
