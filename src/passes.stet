@@ -92,6 +92,7 @@ pub fn find(scene: Scene, neighbor: Body, first: Tick, last: Tick) -> List<Pass>
   changes = crossings(scene, neighbor)
   var found = List<Pass>()
   for done, it in changes {
+    // They stay in order, since each comes from a later change of sides than the last.
     invariant every i in 1..found.size { found[i - 1].tick < found[i].tick }
     invariant if found.last() is some(pass) { done > 0 and pass.tick <= changes[done - 1].tick }
 

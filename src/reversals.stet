@@ -149,6 +149,7 @@ pub fn trace_course(samples: [Tick], heading: fn(Tick) -> Heading?) -> Course {
       turns.is_empty()
     }
 
+    // The first heading lasts until the first turn, which is why that's a real change.
     invariant if latest is some(seen) {
       first_heading is some(way)
         and if turns.first() is some(turn) { turn.heading != way } else { seen.heading == way }
