@@ -19,6 +19,13 @@ pub const twins = """
   Bob,2,0,-5,1032,90
   """
 
+// B turns backward just before day 0.
+pub const near_day_0 = """
+  name,size,shape,tilt,period,start
+  A,1,0,0,365,0
+  B,1.5,0,0,687,17.08
+  """
+
 // Trojan never reverses.
 pub const comet = """
   name,size,shape,tilt,period,node,perihelion,start
