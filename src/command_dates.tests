@@ -73,11 +73,18 @@ test "over a million days, the list and the captions have each turn's own date" 
 test "in a long loop, a pass that's minutes before midnight has its own date" with scenarios {
   // Home gains 0.00024 degrees a day, so it passes on day 199,999.997.
   orbits = "name,size,shape,tilt,period,start\nHome,1,0,0,1e6,0\nFar,2.083,0,0,3e6,47.99999928\n"
+  listed = """
+    1. 11 Mar 2252 (day 82250): Far stops and turns backward
+    31 Jul 2574 (day 200000): Home passes Far
+    2. 20 Dec 2896 (day 317750): Far stops and turns forward
+    Far goes backward for 235501 days, across 14.7 degrees
+
+    """
+
   with_tool(() => {
     write_file("far.csv", orbits)
     command = "far.csv --home Home --epoch 2027-01-01 --loop Far"
-    expect run_command("{command} --list").stdout.lines()[1]
-      == "31 Jul 2574 (day 200000): Home passes Far"
+    expect run_command("{command} --list") == CommandResult { stdout: listed }
     expect run_command(command).stdout.contains(">31 Jul 2574 (day 200000): <")
   })
 }

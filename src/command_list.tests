@@ -1,7 +1,7 @@
 // These tests run the command, and read what --list prints.
 import server/scenarios { CommandResult, read_file, run_command, write_file }
 import ./main { with_tool }
-import ./samples { near_day_0, solar_system, twins }
+import ./samples { invented, near_day_0, solar_system, twins }
 
 // Almanacs give 13 December, 10 January, 1 April and 13 April.
 const early_2027 = """
@@ -19,6 +19,44 @@ test "the reversals are listed in order" with scenarios {
     ) == CommandResult { stdout: early_2027 }
     expect run_command("solar.csv --home Earth --watch Venus --days 10 --list")
       == CommandResult { stdout: "Seen from Earth, no neighbor reverses in these days\n" }
+  })
+}
+
+test "any planet may be home, and names may be in any case" with scenarios {
+  listed = """
+    1. Day -39.68: Venus stops and turns backward
+    2. Day 9.50: Earth stops and turns backward
+    3. Day 17.11: Venus stops and turns forward
+    4. Day 90.51: Earth stops and turns forward
+    5. Day 283.39: Venus stops and turns backward
+
+    """
+
+  with_tool(() => {
+    command = "solar.csv --home mars --watch earth --watch VENUS --from -200 --days 500 --list"
+    expect run_command(command) == CommandResult { stdout: listed }
+  })
+}
+
+test "tilted, narrow and wrong-way orbits have their turns listed too" with scenarios {
+  listed = """
+    1. Day 45.83: Ember stops and turns backward
+    2. Day 88.56: Stray stops and turns backward
+    3. Day 116.23: Ember stops and turns forward
+    4. Day 140.30: Counter stops and turns forward
+    5. Day 185.89: Stray stops and turns forward
+    6. Day 246.13: Counter stops and turns backward
+    7. Day 270.36: Stray stops and turns backward
+    8. Day 391.89: Counter stops and turns forward
+    9. Day 408.57: Stray stops and turns forward
+    10. Day 494.55: Counter stops and turns backward
+
+    """
+
+  with_tool(() => {
+    write_file("invented.csv", invented)
+    expect run_command("invented.csv --home Hearth --from 40 --days 500 --list")
+      == CommandResult { stdout: listed }
   })
 }
 

@@ -98,7 +98,9 @@ test "a watched neighbor can make a loop's picture too busy, or be too fast for 
     expect run_command("{command} Quick") == refusal(
       "the picture would have 244 reversals, and the limit is 200. Try --loop with fewer neighbors to --watch"
     )
-    expect run_command("{command} Blur")
-      == refusal("--loop: Blur moves too fast to follow for so many days")
+    for output in ["", "--list"] {
+      expect run_command("{command} Blur {output}")
+        == refusal("--loop: Blur moves too fast to follow for so many days")
+    }
   })
 }

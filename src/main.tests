@@ -36,6 +36,21 @@ test "a mistake is explained, and exits with 2" with scenarios {
   })
 }
 
+test "the first wrong name is the one that's refused, and --loop and --fit say if it's theirs"
+    with scenarios {
+  (options, message) = each(
+    ("--watch X --watch earth --loop Y", "no planet is called X"),
+    ("--watch earth --watch X --loop Y", "Earth is home, so it isn't in the sky to watch"),
+    ("--loop Y --fit Z", "--loop: no planet is called Y"),
+    ("--loop earth --fit Z", "--loop: Earth is home, so it isn't in the sky to watch"),
+    ("--loop Mars --fit Z", "--fit: no planet is called Z"),
+  )
+
+  with_tool(() => {
+    expect run_command("solar.csv --home Earth {options}") == refusal(message)
+  })
+}
+
 test "a name that's repeated far down a catalog is refused" with scenarios {
   rows = List.filled_by(40, i => "A{i + 1},3,0.1,5,1898,0,0,{(i + 1) * 137 % 360},\n")
   with_tool(() => {
@@ -56,5 +71,32 @@ test "the picture is printed or saved, and a refusal leaves files alone" with sc
     expect run_command("{command} -o solar.csv") == refusal("--out would overwrite the orbits")
     expect read_file("solar.csv") == solar_system
     expect run_command("{command} -o missing/a.svg").exit_code == 3
+  })
+}
+
+test "a file of orbits that --out names is left as it was" with scenarios {
+  mixed = """
+    Period, Start, NAME, Tilt, Shape, Size, Node
+    365,    ,      Home, 0,    0,     1,
+    687,    50,    Red,  2,    0.09,  1.52, 40
+
+    """
+
+  listed =
+    "1. Day 87.23: Red stops and turns backward\n2. Day 165.02: Red stops and turns forward\n"
+  with_tool(() => {
+    write_file("mixed.csv", mixed)
+    expect run_command("mixed.csv --home Home -o mixed.csv")
+      == refusal("--out would overwrite the orbits")
+    expect read_file("mixed.csv") == mixed
+    expect run_command("mixed.csv --home Home --days 400 --list")
+      == CommandResult { stdout: listed }
+  })
+}
+
+test "nothing is written if the folder for --out is missing" with scenarios {
+  with_tool(() => {
+    ran = run_command("solar.csv --home Earth --loop Mars -o missing/mars.svg")
+    expect ran.exit_code == 3 and ran.stdout == "" and read_file("missing/mars.svg") is none
   })
 }
