@@ -5,7 +5,7 @@
 import markup
 import ./drawing { Point, as_written, pair, px, through }
 import ./film { Film }
-import ./scene { Tick }
+import ./instants { Tick }
 import ./wording
 
 pub type Seconds = Int where 1 <= it <= 1_000_000_000, "must be from 1 to a billion"

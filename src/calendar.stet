@@ -1,6 +1,7 @@
 // Dates for the days. They only ever label a film, which is made without knowing of them.
 import time { Date }
-import ./scene { Scene, Tick, Timing, last_tick }
+import ./instants { Tick, Timing, last_tick }
+import ./scene { Scene }
 
 // The date at whose start day 0 is.
 pub type Epoch = Date where it.year >= 1, "must be in the years 1 to 9999"

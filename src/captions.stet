@@ -5,10 +5,10 @@ import vectors { vec2 }
 import ./animation { Animator, Stay, Stop, Time, whole_showing }
 import ./drawing { Point, page_width }
 import ./film { Film }
+import ./instants { last_tick }
 import ./lettering { Style }
 import ./marks
 import ./reversals { Reversal }
-import ./scene { last_tick }
 import ./wording
 
 const max_shown = 3

@@ -1,7 +1,8 @@
 // The one list of frames that every view is drawn from, and when each is shown.
+import ./instants { Tick, are_in_order, last_tick, spans_the_days }
 import ./pace { Pace, Slowdown, full_speed, gap, is_rising }
 import ./reversals { Course, Heading, Reversal }
-import ./scene { Scene, SceneError, Tick, are_in_order, last_tick, spans_the_days }
+import ./scene { Scene, SceneError }
 import ./sky { Direction }
 
 // Even when the planets hardly move, there are this many steps, so that a close-up is smooth.

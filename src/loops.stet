@@ -1,8 +1,9 @@
 // The one loop that --loop asks for: finding it, and fitting a film's days to it.
 import ./film { Film, Stretch }
+import ./instants { Tick, last_tick }
 import ./passes { Pass }
 import ./reversals { Course, Turn }
-import ./scene { Scene, SceneError, Tick, last_tick }
+import ./scene { Scene, SceneError }
 import ./sky
 
 // The days of a loop's two turns, counted from a scene's first.

@@ -5,11 +5,12 @@ import vectors { Vec3, vec2 }
 import ./animation { Animator, Spell }
 import ./drawing { Area, Bounds, Disc, Point, label, px, through }
 import ./film { Film }
+import ./instants { Tick }
 import ./kepler { Vector }
 import ./loops { Loop }
 import ./marks { Badge }
 import ./names { Name }
-import ./scene { Body, Scene, Tick }
+import ./scene { Body, Scene }
 import ./signs { Crowd, Lineup }
 import ./wording
 

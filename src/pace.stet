@@ -1,5 +1,6 @@
+import ./instants { Tick, last_tick }
+
 // How long each part of the film takes to play. It slows smoothly into each reversal and out again.
-import ./scene { Tick, last_tick }
 
 // How many times slower the film is at a reversal.
 pub type Slowdown = Int where 2 <= it <= 100, "must be from 2 to 100"

@@ -1,7 +1,8 @@
 // Finds the instants at which home and a neighbor lie in the same direction from the Sun.
+import ./instants { Tick, Timing }
 import ./kepler { Vector }
 import ./reversals { Heading, Turn, rounding }
-import ./scene { Body, Scene, Tick, Timing }
+import ./scene { Body, Scene }
 import ./sky { Direction }
 
 // Either home or the neighbor pulls ahead. `direction` is where the neighbor is in home's sky.

@@ -1,7 +1,8 @@
 import ./almanac { east_of }
+import ./instants { last_tick }
 import ./kepler { Elements }
 import ./samples { AnyOrbit, circle, pair }
-import ./scene { SceneError, last_tick }
+import ./scene { SceneError }
 import ./wording
 
 fn all_in(scene: Scene) -> List<Pass> { find(scene, scene.neighbors[0], 0, last_tick) }

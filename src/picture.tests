@@ -2,6 +2,7 @@
 import math { pi, tau }
 import vectors { vec2 }
 import ./drawing { Point }
+import ./instants { last_tick }
 import ./kepler { Elements }
 import ./pace { Slowdown }
 import ./player {
@@ -9,7 +10,7 @@ import ./player {
 }
 import ./reversals
 import ./samples { AnyOrbit, bare_sky, circle, date, from_earth, pair, table_of }
-import ./scene { SceneError, last_tick }
+import ./scene { SceneError }
 import ./screening { AnyFilm, Sample, Screening, solar }
 
 // Returns where a planet is in the overhead view. Home is planet 0.

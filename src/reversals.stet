@@ -2,8 +2,9 @@
 //
 // Nothing here works with a longitude. The sight line's swing comes from a cross product, which has
 // no seam, so the edge of the sky map can't look like a reversal.
+import ./instants { Tick, Timing, are_in_order, bisect, spans_the_days }
 import ./kepler { Motion }
-import ./scene { Body, Scene, Tick, Timing, are_in_order, bisect, spans_the_days }
+import ./scene { Body, Scene }
 
 // Forward is eastward, the way that the Sun goes, and counterclockwise from overhead.
 pub type Heading = forward | backward

@@ -1,9 +1,10 @@
 import math { pi, tau }
 import time
 import ./film { Film }
+import ./instants { last_tick }
 import ./kepler { Elements }
 import ./samples { AnyOrbit, circle, from_earth, pair }
-import ./scene { SceneError, last_tick }
+import ./scene { SceneError }
 
 fn turns_of(scene: Scene) -> List<Turn> { find_courses(scene)[0].turns }
 

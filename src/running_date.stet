@@ -5,8 +5,9 @@ import vectors { vec2 }
 import ./animation { Animator, Stay, whole_showing }
 import ./calendar { Unit }
 import ./film { Film }
+import ./instants { Tick, are_in_order, bisect, last_tick }
 import ./lettering { Style }
-import ./scene { Scene, Tick, are_in_order, bisect, last_tick }
+import ./scene { Scene }
 import ./wording
 
 pub const right = 1560.0

@@ -1,28 +1,16 @@
 // The planets and the days that are to be shown, seen from above the home planet's orbit.
 import math { tau }
+import ./instants { Tick, are_in_order, last_tick, spans_the_days }
 import ./kepler { Magnitude, Motion, Orbit }
 import ./loops
 import ./planets { Planet }
 import ./reversals
-
-// The days shown are cut into ticks. A browser keeps an animation's times to about seven digits, so
-// it couldn't tell finer ones apart.
-pub const last_tick = 10_000_000
-pub type Tick = Int where 0 <= it <= last_tick
 
 // With fewer ticks than this in a step, a reversal couldn't be located within the step.
 const min_step = 10
 
 // A planet goes at most sqrt(2) times this far around the Sun in a step, which is 3.2 degrees.
 const step_radians = 0.04
-
-// When a turn or a pass happens. It's first seen at `tick`, but a long film's ticks last hours, so
-// there may have been a midnight in between.
-pub data Timing { tick: Tick, is_before_midnight: Bool }
-
-pub fn Timing.order(self) -> Int {
-  2 * @tick - (if @is_before_midnight { 1 } else { 0 })
-}
 
 pub data Body { name: Text, color: Text, orbit: Orbit }
 
@@ -209,15 +197,6 @@ fn Scene.step_size(self, body: Body, tick: Tick) -> Int {
   fail SceneError.too_fast_for_loop(body.name)
 }
 
-pub spec fn are_in_order(ticks: [Tick]) -> Bool {
-  every i in 1..ticks.size { ticks[i - 1] < ticks[i] }
-}
-
-// The ticks rise from the first to the last.
-pub spec fn spans_the_days(ticks: [Tick]) -> Bool {
-  ticks.size >= 2 and ticks[0] == 0 and ticks[ticks.size - 1] == last_tick and are_in_order(ticks)
-}
-
 // Returns ticks from the first to the last, between which none of these bodies goes far.
 pub fn Scene.steps(self, bodies: [Body]) -> List<Tick> {
   claim if succeeds { spans_the_days(result) }
@@ -234,24 +213,4 @@ pub fn Scene.steps(self, bodies: [Body]) -> List<Tick> {
   }
 
   ticks
-}
-
-// Returns a tick at which `has_changed` becomes true.
-pub fn bisect(before: Tick, after: Tick, has_changed: fn(Tick) -> Bool) -> Tick {
-  require before < after
-  claim before < result <= after
-  claim if has_changed(after) { has_changed(result) }
-  claim if not has_changed(before) { not has_changed(result - 1) }
-
-  var low = before, high = after
-  while high - low > 1 {
-    invariant before <= low < high <= after
-    invariant high == after or has_changed(high)
-    invariant low == before or not has_changed(low)
-
-    middle = (low + high) / 2
-    if has_changed(middle) { high = middle } else { low = middle }
-  }
-
-  high
 }

@@ -2,13 +2,14 @@
 import vectors { Vec3 }
 import ./almanac { Bearing, east_of }
 import ./film { Film }
+import ./instants { last_tick }
 import ./kepler { Elements, Magnitude }
 import ./loops { Loop }
 import ./picture
 import ./planets { Planet }
 import ./player { SeenMark, Track, parts }
 import ./samples { AnyOrbit, bare_sky, circle, comet, contrary, invented, solar_system, table_of }
-import ./scene { Choices, Scene, SceneError, last_tick }
+import ./scene { Choices, Scene, SceneError }
 
 // `time` is a share of one showing.
 pub data Instant { time: F64, day: F64 }

@@ -1,7 +1,8 @@
 // Directions in the home planet's sky, and how a path through them crosses a map's edge.
 import vectors { Vec3 }
+import ./instants { Tick, last_tick }
 import ./kepler { Vector }
-import ./scene { Body, Scene, SceneError, Tick, last_tick }
+import ./scene { Body, Scene, SceneError }
 
 // Longitudes are whole millionths of a degree, so that arithmetic around the circle is exact.
 pub const degree = 1_000_000

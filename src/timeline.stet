@@ -8,9 +8,10 @@ import ./calendar { Unit }
 import ./captions
 import ./drawing { Area, label, through }
 import ./film { Film }
+import ./instants { Tick, last_tick }
 import ./lettering { Style }
 import ./loops { Loop }
-import ./scene { Scene, Tick, last_tick }
+import ./scene { Scene }
 import ./wording
 
 const left = 150.0

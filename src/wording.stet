@@ -2,10 +2,11 @@
 import printf
 import time { Date }
 import ./calendar { Unit }
+import ./instants { Timing }
 import ./loops { Loop }
 import ./passes { Pass }
 import ./reversals { Reversal }
-import ./scene { Scene, Timing }
+import ./scene { Scene }
 import ./sky { Direction }
 
 // Gives a number to this many places, and never as -0.

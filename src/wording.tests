@@ -1,11 +1,12 @@
 // These tests read the dates in long lists, and ask the almanac what happened on those dates.
 import ./almanac { goes_forward }
 import ./film { Stretch }
+import ./instants { last_tick }
 import ./kepler { Elements }
 import ./passes
 import ./reversals
 import ./samples { AnyOrbit, circle, date, table_of }
-import ./scene { Choices, SceneError, last_tick }
+import ./scene { Choices, SceneError }
 import ./player
 
 const minute = 1.0 / 1440.0
