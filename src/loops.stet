@@ -26,9 +26,9 @@ fn find_first(pair: Scene) -> Span? {
   var has_gone_forward = false, backward: F64? = none
   while searched < pair.days {
     part = pair.part(searched, min(days, pair.days - searched))
-    courses = reversals.find_courses(part) catch SceneError.too_fast_for_loop(name) {
+    courses = reversals.find_courses(part) catch SceneError.too_fast(name) {
       days /= 2.0
-      if days < pair.days_gone(1) { fail SceneError.too_fast_for_loop(name) }
+      if days < pair.days_gone(1) { fail SceneError.too_fast(name) }
       continue
     }
 
@@ -79,7 +79,7 @@ fn no_loop(scene: Scene, neighbor: Size) -> SceneError {
 }
 
 fn only(scene: Scene, neighbor: Size) -> Scene {
-  Scene { ..scene, neighbors: [scene.neighbors[neighbor]], looping: 0 }
+  Scene { ..scene, neighbors: [scene.neighbors[neighbor]], looping: none }
 }
 
 // Returns the days around a neighbor's first whole loop in this scene.

@@ -11,7 +11,7 @@ import ./loops
 import ./pace { Slowdown }
 import ./picture
 import ./planets
-import ./scene { Choices, Scene }
+import ./scene { Choices, Scene, SceneError }
 import ./stars
 import ./wording
 
@@ -80,6 +80,12 @@ fn make(options: Options) -> Text {
   render(io.read_text(orbits), options)
 }
 
+// When there are too many days, what to do about it depends on which option chose them.
+fn explain(problem: SceneError, options: Options) -> Text {
+  if problem is not :too_fast(_) { return "{problem}" }
+  if options.looping is none { "{problem}. Try fewer --days" } else { "--loop: {problem}" }
+}
+
 fn report(exit_code: u8, message: Str) -> u8 {
   io.report(exit_code, "backward: {system.unquoted_line(message)}")
 }
@@ -89,7 +95,13 @@ fn main() -> u8 {
   claim before io.save_or_print(_, _) { make returned _ }
 
   options = cli.read<Options>("backward") catch e { return cli.report(e) }
-  output = make(options) catch e { return report(2, "{e}") }
+  output = make(options) catch e {
+    return match e {
+      SceneError(problem) => report(2, explain(problem, options))
+      else => report(2, "{e}")
+    }
+  }
+
   io.save_or_print(options.out?.path(), add => add(output)) catch e { return report(3, "{e}") }
   0
 }

@@ -41,7 +41,6 @@ pub type SceneError =
   | no_planet_to_loop(Text)
   | home_is_looping(Text)
   | no_loop(Text, Text)
-  | too_fast_for_loop(Text)
   | no_planet_to_fit(Text)
   | fit_is_not_shown(Text)
 
@@ -51,13 +50,12 @@ pub SceneError is Shown {
       :no_such_planet(name) => "no planet is called {name}"
       :home_is_watched(name) => "{name} is home, so it isn't in the sky to watch"
       :no_neighbor(name) => "{name} has no neighbor to watch"
-      :too_fast(name) => "{name} moves too fast to follow for so many days. Try fewer --days"
+      :too_fast(name) => "{name} moves too fast to follow for so many days"
       :collision(a, b) => "{a} and {b} run into each other. Change a size or a start"
       :no_planet_to_loop(name) => "--loop: no planet is called {name}"
       :home_is_looping(name) => "--loop: {name} is home, so it isn't in the sky to watch"
       :no_loop(name, home) =>
         "--loop: from {home}, {name} makes no whole loop within eight orbits of the faster one"
-      :too_fast_for_loop(name) => "--loop: {name} moves too fast to follow for so many days"
       :no_planet_to_fit(name) => "--fit: no planet is called {name}"
       :fit_is_not_shown(name) => "--fit: {name} isn't in this film. Add it with --watch"
     }
@@ -192,9 +190,8 @@ fn Scene.step_size(self, body: Body, tick: Tick) -> Int {
   distance_in_sizes = @motion(body, tick).position.length() / body.orbit.size
   step_days = step_radians * body.orbit.period / tau * distance_in_sizes.pow(1.5)
   ticks = (step_days / @days * F64(last_tick)).to_int_clamped(0, last_tick)
-  if ticks >= min_step { return ticks }
-  if @looping is none { fail SceneError.too_fast(body.name) }
-  fail SceneError.too_fast_for_loop(body.name)
+  if ticks < min_step { fail SceneError.too_fast(body.name) }
+  ticks
 }
 
 // Returns ticks from the first to the last, between which none of these bodies goes far.
