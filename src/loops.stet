@@ -1,4 +1,4 @@
-// The one loop that --loop asks for: finding it, and fitting a film's days to it.
+// The one loop that --loop asks for: finding it, and choosing a film's days around it.
 import ./film { Film, Stretch }
 import ./instants { Tick, last_tick }
 import ./passes { Pass }
@@ -17,6 +17,14 @@ pub data Loop {
   stretch: Stretch,
   degrees: F64,
   passes: List<Pass>,
+}
+
+pub data NoLoop { neighbor: Text, home: Text }
+
+pub NoLoop is Shown {
+  fn text(self) -> Text {
+    "--loop: from {@home}, {@neighbor} makes no whole loop within eight orbits of the faster one"
+  }
 }
 
 // Returns the first whole loop of a scene's only neighbor. Where a comet is too fast to follow for
@@ -55,7 +63,7 @@ fn around(scene: Scene, span: Span) -> Scene {
   scene.part(span.backward - length, 3.0 * length)
 }
 
-// Returns the position of the turn that begins the loop which a scene was fitted around. A neighbor
+// Returns the position of the turn that begins the loop which a scene's days are around. A neighbor
 // may have other loops in those days too.
 fn middle_loop(course: Course) -> Size? {
   claim if result is some(i) {
@@ -74,23 +82,24 @@ fn middle_loop(course: Course) -> Size? {
 
 fn miss(turn: Turn) -> Int { (turn.tick - last_tick / 3).abs() }
 
-fn no_loop(scene: Scene, neighbor: Size) -> SceneError {
-  :no_loop(scene.neighbors[neighbor].name, scene.home.name)
+fn no_loop(scene: Scene, neighbor: Size) -> NoLoop {
+  NoLoop { neighbor: scene.neighbors[neighbor].name, home: scene.home.name }
 }
 
 fn only(scene: Scene, neighbor: Size) -> Scene {
-  Scene { ..scene, neighbors: [scene.neighbors[neighbor]], looping: none }
+  Scene { ..scene, neighbors: [scene.neighbors[neighbor]] }
 }
 
 // Returns the days around a neighbor's first whole loop in this scene.
-pub fn fit(scene: Scene, neighbor: Size) -> Scene {
+pub fn around_first(scene: Scene, neighbor: Size) -> Scene {
   rough = around(scene, find_first(only(scene, neighbor)) else fail no_loop(scene, neighbor))
 
   // A short loop may last only a few of the search's ticks, so it's measured again from close up.
   course = reversals.find_courses(only(rough, neighbor))[0]
   i = middle_loop(course) else fail no_loop(scene, neighbor)
   (first, last) = (course.turns[i].tick, course.turns[i + 1].tick)
-  around(rough, Span { backward: rough.days_gone(first), forward: rough.days_gone(last) })
+  exact = around(rough, Span { backward: rough.days_gone(first), forward: rough.days_gone(last) })
+  Scene { ..exact, looping: neighbor }
 }
 
 // Adds up the steps, since the ends alone can't tell how far around the sky it went.
@@ -103,7 +112,7 @@ fn degrees_covered(path: [sky.Direction]) -> F64 {
   sky.to_degrees(total)
 }
 
-// Returns none for a film that wasn't fitted to a loop.
+// Returns none for a film whose days weren't chosen for a loop.
 pub fn chosen(film: Film) -> Loop? {
   claim if succeeds { (result is none) == (film.scene.looping is none) }
 

@@ -1,11 +1,11 @@
 import ./almanac { east_of }
 import ./kepler { Elements }
 import ./samples { AnyOrbit, circle, contrary, looping, pair, solar_system }
-import ./scene { Choices }
 import ./planets
+import ./staging { Choices, stage }
 
 fn from_earth(name: Str, first_day: F64) -> Scene {
-  Scene(planets.parse(solar_system), Choices { home: "Earth", first_day, looping: name })
+  stage(planets.parse(solar_system), Choices { home: "Earth", first_day, looping: name })
 }
 
 fn loop_in(film: Film) -> Loop { chosen(film) else panic("it has a loop") }
@@ -32,7 +32,10 @@ test "a loop has to end within eight orbits of the faster planet" {
   scene = pair(home, slow, 6000.0)
   ends = scene.day(reversals.find_courses(scene)[0].turns[1].tick)
   expect looping(home, slow, ends - 8.0 * 360.0 + 0.01) succeeds
-  expect looping(home, slow, ends - 8.0 * 360.0 - 0.01) fails SceneError.no_loop("Other", "Home")
+  expect looping(home, slow, ends - 8.0 * 360.0 - 0.01) fails NoLoop {
+    neighbor: "Other",
+    home: "Home",
+  }
 }
 
 test "a loop that's only a few of the search's ticks long gets its own days" {
@@ -71,7 +74,7 @@ test "the loop is the first whole one, and as wide as the almanac says, whatever
   turns = reversals.find_courses(whole)[0].turns
   i = turns.find_where(turn => turn.heading == :backward) else turns.size
   if i + 1 >= turns.size {
-    expect looping(here, there, 0.0) fails SceneError.no_loop("Other", "Home")
+    expect looping(here, there, 0.0) fails NoLoop { neighbor: "Other", home: "Home" }
     return
   }
 

@@ -5,13 +5,15 @@ import markup
 import system
 import ./animation { Seconds }
 import ./calendar { Epoch, Start }
+import ./cast
 import ./film { Film }
 import ./kepler { Magnitude }
 import ./loops
 import ./pace { Slowdown }
 import ./picture
 import ./planets
-import ./scene { Choices, Scene, SceneError }
+import ./scene { SceneError }
+import ./staging { Choices, stage }
 import ./stars
 import ./wording
 
@@ -62,8 +64,8 @@ fn render(orbits: Str, options: Options) -> Text uses markup.any_html {
     looping: options.looping,
   }
 
-  scene = Scene(table, choices)
-  fitted = options.fit.map(name => scene.body_to_fit(table, name))
+  scene = stage(table, choices)
+  fitted = options.fit.map(name => cast.body_to_fit(scene, table, name))
   if options.epoch is some(epoch) { calendar.check(epoch, scene) }
   film = Film(scene, options.slow)
   chosen = loops.chosen(film)

@@ -3,7 +3,8 @@ import time { Date }
 import ./film { Film }
 import ./kepler { Elements }
 import ./planets { Planet }
-import ./scene { Choices, Scene }
+import ./scene { Scene }
+import ./staging { Choices, stage }
 import ./stars { StarField }
 
 // Day 0 is the start of 1 January 2027, UT.
@@ -42,7 +43,7 @@ pub fn date(text: Str) -> Date { Date.parse(text) else panic("that's a date") }
 // A film of any length in which nothing reverses, and there are few frames.
 pub fn quiet_film(first_day: F64, days: F64) -> Film {
   orbits = [0.0, 60.0].map(start => Elements { ..circle(1.0, start), period: 10.0 * days })
-  Film(Scene(table_of(orbits), Choices { home: "Home", first_day, days }), 5)
+  Film(stage(table_of(orbits), Choices { home: "Home", first_day, days }), 5)
 }
 
 type Quarters = Int where -4000 <= it <= 4000
@@ -56,7 +57,7 @@ pub fn AnyDays.film(self) -> Film {
 }
 
 pub fn from_earth(watched: List<Text>, first_day: F64, days: F64) -> Scene {
-  Scene(planets.parse(solar_system), Choices { home: "Earth", watched, first_day, days })
+  stage(planets.parse(solar_system), Choices { home: "Earth", watched, first_day, days })
 }
 
 // A flat, round orbit that obeys Kepler's third law, with a period of 360 days at size 1.
@@ -76,11 +77,11 @@ pub fn table_of(orbits: [Elements]) -> List<Planet> {
 }
 
 pub fn pair(home: Elements, neighbor: Elements, days: F64?) -> Scene {
-  Scene(table_of([home, neighbor]), Choices { home: "Home", days })
+  stage(table_of([home, neighbor]), Choices { home: "Home", days })
 }
 
 pub fn looping(home: Elements, neighbor: Elements, first_day: F64) -> Scene {
-  Scene(table_of([home, neighbor]), Choices { home: "Home", first_day, looping: "Other" })
+  stage(table_of([home, neighbor]), Choices { home: "Home", first_day, looping: "Other" })
 }
 
 type Tenths = Int where 4 <= it <= 40

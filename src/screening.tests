@@ -4,12 +4,13 @@ import ./almanac { Bearing, east_of }
 import ./film { Film }
 import ./instants { last_tick }
 import ./kepler { Elements, Magnitude }
-import ./loops { Loop }
+import ./loops { Loop, NoLoop }
 import ./picture
 import ./planets { Planet }
 import ./player { SeenMark, Track, parts }
 import ./samples { AnyOrbit, bare_sky, circle, comet, contrary, invented, solar_system, table_of }
-import ./scene { Choices, Scene, SceneError }
+import ./scene { Scene, SceneError }
+import ./staging { Choices, stage }
 
 // `time` is a share of one showing.
 pub data Instant { time: F64, day: F64 }
@@ -43,7 +44,7 @@ pub fn Screening.of_loop(table: [Planet], first_day: F64) -> Screening {
 }
 
 fn screen(table: [Planet], choices: Choices) -> Screening {
-  film = Film(Scene(table, choices), 5)
+  film = Film(stage(table, choices), 5)
   (first_day, days, chosen) = (film.scene.first_day, film.scene.days, loops.chosen(film))
   svg = picture.draw(film, bare_sky(), none, chosen: chosen)
   times = Track(parts(svg, `<g class="today"`)[0]).times
@@ -104,8 +105,7 @@ pub fn AnyFilm.screening(self) -> Screening? {
 // The same for the neighbor's next loop, which it may not have.
 pub fn AnyFilm.loop_screening(self) -> Screening? {
   table = table_of([@home.elements(), @other.elements()])
-  Screening.of_loop(table, F64(@first_day)) catch SceneError.collision(_, _)
-      | SceneError.no_loop(_, _) {
+  Screening.of_loop(table, F64(@first_day)) catch SceneError.collision(_, _) | NoLoop(_) {
     return none
   }
 }

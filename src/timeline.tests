@@ -3,8 +3,8 @@ import ./almanac
 import ./planets { Planet }
 import ./player { Track, attribute, hopped_to, marks_in, parts, path, words }
 import ./samples { AnyDays, circle, date, quiet_film, solar_system, table_of, twins }
-import ./scene { Choices, Scene }
 import ./screening { AnyFilm, Sample, Screening }
+import ./staging { Choices, stage }
 
 // In pixels. Coordinates are written to a hundredth of one, and so are the days' lines.
 const rounding = 0.02
@@ -102,14 +102,14 @@ fn caption_displays(film: Film, seconds: Int) -> List<Track> {
 test "a caption that's soon followed by another is still up for three seconds" {
   set_time_limit(120s)
   (home, number) = each(("Earth", 23), ("Mars", 6))
-  film = Film(Scene(planets.parse(solar_system), Choices { home }), 5)
+  film = Film(stage(planets.parse(solar_system), Choices { home }), 5)
   seconds = 18 + 3 * film.reversals.size
   display = caption_displays(film, seconds)[number - 1]
   expect ((display.times[2] - display.times[1]) * F64(seconds + 3)).is_near(3.0, 1e-5)
 }
 
 test "neighbors that turn together have their captions up together" {
-  film = Film(Scene(planets.parse(twins), Choices { home: "Home", days: 300.0 }), 5)
+  film = Film(stage(planets.parse(twins), Choices { home: "Home", days: 300.0 }), 5)
   displays = caption_displays(film, 30)
   shown_after = [0, 2].map(turn => {
     displays.map(display => display.is_shown(displays[turn].times[1] + 2.9 / 33.0))
@@ -151,7 +151,7 @@ test "however turns crowd, a caption stays its time, and only a fourth pushes it
 ) {
   orbits = [circle(1.0, 0.0)] + starts.map(start => circle(2.0, 50.0 + F64(start * start)))
   table = List.filled_by(6, i => Planet { name: "P{i}", color: "#ffffff", elements: orbits[i] })
-  film = Film(Scene(table, Choices { home: "P0", days: F64(days) }), 5)
+  film = Film(stage(table, Choices { home: "P0", days: F64(days) }), 5)
   seconds = if is_long { length.pow(4) } else { length }
   strip = draw(film, Animator(film, seconds)).xml()
   frames = Track(parts(strip, `<g class="today"`)[0]).times[1..]

@@ -6,8 +6,9 @@ import ./kepler { Elements }
 import ./passes
 import ./reversals
 import ./samples { AnyOrbit, circle, date, table_of }
-import ./scene { Choices, SceneError }
+import ./scene { SceneError }
 import ./player
+import ./staging { Choices, stage }
 
 const minute = 1.0 / 1440.0
 
@@ -29,7 +30,7 @@ fn Ages.orbits(self) -> List<Elements> {
 
 fn Ages.scene(self) -> Scene {
   (first_day, days) = (F64(@first) / 8.0, 365_000.0 * F64(@length))
-  Scene(table_of(@orbits()), Choices { home: "Home", first_day, days })
+  stage(table_of(@orbits()), Choices { home: "Home", first_day, days })
 }
 
 // Returns the day at which a line's date starts, which is within a day or so of its day number.
@@ -91,7 +92,7 @@ test "turns that share a tick are listed in the order of their dates" {
   // Other turns backward 12 minutes after midnight, and Third turns 12 minutes before it.
   neighbors = [60.000081, 60.000041].map(start => Elements { ..circle(2.083, start), period: 3e5 })
   orbits = [Elements { ..circle(1.0, 0.0), period: 1e5 }] + neighbors
-  scene = Scene(table_of(orbits), Choices { home: "Home", first_day: 0.04, days: 1e6 })
+  scene = stage(table_of(orbits), Choices { home: "Home", first_day: 0.04, days: 1e6 })
   turns = reversals.numbered(scene, reversals.find_courses(scene))
   expect turns[0].tick == turns[1].tick
   expect listing(scene, turns[..2], none, date("2027-01-01")).lines() == [
