@@ -21,28 +21,28 @@ const fresh_ticks = last_tick / 12
 // Returns when a reversal's marks appear, or past the last reversal, when the film starts again.
 fn arrival(film: Film, animator: Animator, index: Size) -> Time {
   reversal = film.reversals.get(index) else return whole_showing
-  animator.time_of(film.frame_at(reversal.tick))
+  animator.time_of(film.frame_at(reversal.timing.tick))
 }
 
 // One that's still fresh as the film ends stays so through the rest.
 fn goes_stale(film: Film, animator: Animator, reversal: Reversal) -> Time {
-  frame = film.frames.partition_point(tick => tick < reversal.tick + fresh_ticks)
+  frame = film.frames.partition_point(tick => tick < reversal.timing.tick + fresh_ticks)
   if frame < film.last_frame() { animator.time_of(frame) } else { whole_showing }
 }
 
 fn stay(film: Film, animator: Animator, index: Size) -> Stay {
   // It appears with its marks.
-  claim result.from == animator.time_of(film.frame_at(film.reversals[index].tick))
+  claim result.from == animator.time_of(film.frame_at(film.reversals[index].timing.tick))
 
   // It's up for three seconds, unless three later ones have appeared or the film starts again.
   claim (result.until - result.from) * animator.seconds >= 3 * whole_showing
     or result.until == whole_showing
     or (film.reversals.get(index + 3) is some(fourth)
-      and result.until == animator.time_of(film.frame_at(fourth.tick)))
+      and result.until == animator.time_of(film.frame_at(fourth.timing.tick)))
 
   // It's gone once they have.
   claim if film.reversals.get(index + 3) is some(fourth) {
-    result.until <= animator.time_of(film.frame_at(fourth.tick))
+    result.until <= animator.time_of(film.frame_at(fourth.timing.tick))
   }
 
   from = arrival(film, animator, index)
@@ -58,7 +58,7 @@ pub fn draw(film: Film, animator: Animator, bottom: Point, epoch: Date?) -> List
     reversal = film.reversals[index]
     latest = film.reversals[index..].first_items(max_shown)
     stops = List.filled_by(latest.size, line => Stop {
-      frame: film.frame_at(latest[line].tick),
+      frame: film.frame_at(latest[line].timing.tick),
       at: bottom - vec2(0.0, line_height * F64(line)),
     })
 

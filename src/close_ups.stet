@@ -65,7 +65,9 @@ fn is_near(direction: Direction, middle: sky.Longitude, width: F64) -> Bool {
 
 // Returns the frame that's shown halfway between two reversals.
 fn cut_between(film: Film, earlier: Reversal, later: Reversal) -> Size {
-  halfway = (film.beats[film.frame_at(earlier.tick)] + film.beats[film.frame_at(later.tick)]) / 2
+  halfway = (
+    film.beats[film.frame_at(earlier.timing.tick)] + film.beats[film.frame_at(later.timing.tick)]
+  ) / 2
   film.beats.partition_point(beat => beat < halfway)
 }
 
@@ -125,7 +127,7 @@ fn plan_chosen(film: Film, chosen: Loop) -> CloseUp {
     stretches: film.stretches(chosen.neighbor),
     reversals: film.reversals.filter(reversal => {
       reversal.neighbor == chosen.neighbor
-        and area.contains(chart.place(path[film.frame_at(reversal.tick)]))
+        and area.contains(chart.place(path[film.frame_at(reversal.timing.tick)]))
     }),
     passes: chosen.passes,
     spells: [Spell { first: 0, until: none }],

@@ -19,7 +19,9 @@ test "each reversal is in view in exactly one close-up" (home: AnyOrbit, other: 
   expect loops.flat_map(close_up => copy close_up.reversals) == film.reversals
   for close_up in loops {
     for reversal in close_up.reversals {
-      expect area.contains(close_up.chart.place(film.sky_paths[0][film.frame_at(reversal.tick)]))
+      expect area.contains(
+        close_up.chart.place(film.sky_paths[0][film.frame_at(reversal.timing.tick)])
+      )
     }
   }
 }

@@ -23,7 +23,7 @@ pub type Film {
   claim spans_the_days(@frames) and @beats.size == @frames.size and is_rising(@beats)
 
   // Each reversal has a frame, in which its marks can appear.
-  claim every reversal in @reversals { @frames.has(reversal.tick) }
+  claim every reversal in @reversals { @frames.has(reversal.timing.tick) }
 
 // The frames from one of a neighbor's turns to the next, or to an end of the film.
 pub data Stretch { first: Size, last: Size, heading: Heading, ends_in_turn: Bool }
@@ -88,7 +88,7 @@ pub fn Film.new(scene: Scene, slowdown: Slowdown) -> Film {
   claim if succeeds {
     every reversal in result.reversals {
       every i in 1..result.frames.size {
-        if result.frames[i - 1] <= reversal.tick <= result.frames[i] {
+        if result.frames[i - 1] <= reversal.timing.tick <= result.frames[i] {
           result.beats[i] - result.beats[i - 1]
             == (result.frames[i] - result.frames[i - 1]) * (slowdown * full_speed)
         }
@@ -101,7 +101,7 @@ pub fn Film.new(scene: Scene, slowdown: Slowdown) -> Film {
   claim if succeeds {
     every reversal in result.reversals {
       every i in 1..result.frames.size {
-        if 2 * gap(reversal.tick, result.frames[i - 1], result.frames[i])
+        if 2 * gap(reversal.timing.tick, result.frames[i - 1], result.frames[i])
             <= last_tick / max(3 * result.reversals.size, 25) {
           2 * (result.beats[i] - result.beats[i - 1])
             >= (result.frames[i] - result.frames[i - 1]) * ((slowdown + 1) * full_speed)
@@ -115,7 +115,7 @@ pub fn Film.new(scene: Scene, slowdown: Slowdown) -> Film {
   claim if succeeds {
     every i in 1..result.frames.size {
       if every reversal in result.reversals {
-        gap(reversal.tick, result.frames[i - 1], result.frames[i])
+        gap(reversal.timing.tick, result.frames[i - 1], result.frames[i])
           >= max(last_tick / max(3 * result.reversals.size, 25), 1)
       } {
         result.beats[i] - result.beats[i - 1]
@@ -126,7 +126,7 @@ pub fn Film.new(scene: Scene, slowdown: Slowdown) -> Film {
 
   courses = reversals.find_courses(scene)
   numbered = reversals.numbered(scene, courses)
-  pace = Pace(numbered.map(reversal => reversal.tick), slowdown)
+  pace = Pace(numbered.map(reversal => reversal.timing.tick), slowdown)
   frames = choose_frames(scene, pace)
   sky_paths =
     scene.neighbors.map(neighbor => frames.map(tick => sky.direction(scene, neighbor, tick)))

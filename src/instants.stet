@@ -9,9 +9,8 @@ pub type Tick = Int where 0 <= it <= last_tick
 // there may have been a midnight in between.
 pub data Timing { tick: Tick, is_before_midnight: Bool }
 
-pub fn Timing.order(self) -> Int {
-  2 * @tick - (if @is_before_midnight { 1 } else { 0 })
-}
+// Sorts by tick, and within one puts what happened before its midnight first.
+pub fn Timing.order(self) -> (Tick, Bool) { (@tick, not @is_before_midnight) }
 
 pub spec fn are_in_order(ticks: [Tick]) -> Bool {
   every i in 1..ticks.size { ticks[i - 1] < ticks[i] }

@@ -71,7 +71,7 @@ fn arrange(
     spot = spots[i]
     var room = find_room(spot, taken, at => allows(at) and is_clear(at, points, 1.3 * badge_radius))
     if room is none {
-      tied = marks.count(mark => mark.reversal.tick == reversal.tick)
+      tied = marks.count(mark => mark.reversal.timing.tick == reversal.timing.tick)
       taken = copy taken.last_items(latest_kept_clear + tied)
       room = find_room(spot, taken, allows)
     }
@@ -111,7 +111,7 @@ pub fn draw(
 ) -> Drawn {
   var drawn = Drawn { pins: [], numbers: [], badges: [] }
   for mark in arrange(reversals, allows, locate) {
-    first = film.frame_at(mark.reversal.tick)
+    first = film.frame_at(mark.reversal.timing.tick)
     spells = [Spell { first, until: none }]
     drawn.pins.push(animator.show("pin", spells, mark.pin(film)))
     drawn.numbers.push(animator.show("mark", spells, badge(film, mark.reversal, mark.badge)))

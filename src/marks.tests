@@ -1,13 +1,13 @@
 import ./drawing { Area }
 import ./player { badges_in, is_covered }
-import ./samples { circle, pair }
+import ./samples { circle, on_tick, pair }
 
 const room = Area { left: 0.0, top: 0.0, width: 400.0, height: 200.0 }
 
 // Returns the badges of some reversals that all happen near the room's right edge.
 fn crowd(count: Size) -> List<Point> {
   reversals = List.filled_by(count, i => {
-    Reversal { number: i + 1, neighbor: 0, tick: 0, heading: :backward }
+    Reversal { number: i + 1, neighbor: 0, timing: on_tick(0), heading: :backward }
   })
 
   spot = Spot { at: vec2(360.0, 100.0), outward: vec2(1.0, 0.0) }
@@ -25,7 +25,7 @@ test "badges for one spot keep apart, and inside the view" {
 }
 
 test "a badge that the view allows nowhere sits on its spot" {
-  reversal = Reversal { number: 1, neighbor: 0, tick: 0, heading: :backward }
+  reversal = Reversal { number: 1, neighbor: 0, timing: on_tick(0), heading: :backward }
   spot = Spot { at: vec2(360.0, 100.0), outward: vec2(1.0, 0.0) }
   expect arrange([reversal], _ => false, _ => spot).map(mark => mark.badge) == [spot.at]
 }
@@ -42,7 +42,7 @@ test "however marks crowd, each number is in view, off its planet, and readable 
   film = Film(pair(circle(1.0, 0.0), circle(1.0, 60.0), 10.0), 5)
   reversals = List.filled_by(count, i => {
     tick = film.frames[if has_ties { i / 3 } else { i }]
-    Reversal { number: i + 1, neighbor: 0, tick, heading: :backward }
+    Reversal { number: i + 1, neighbor: 0, timing: on_tick(tick), heading: :backward }
   })
 
   spots = List.filled_by(count, i => {

@@ -182,8 +182,8 @@ fn Overhead.draw_marks(self, film: Film, animator: Animator, signed: [Point]) ->
     film.reversals,
     at => allows_badge(at) and signs.allow_badge(signed, at),
     reversal => {
-      home = @place(film.scene, film.scene.home, reversal.tick)
-      neighbor = @place(film.scene, film.scene.neighbors[reversal.neighbor], reversal.tick)
+      home = @place(film.scene, film.scene.home, reversal.timing.tick)
+      neighbor = @place(film.scene, film.scene.neighbors[reversal.neighbor], reversal.timing.tick)
       at = place_to_mark(neighbor, home, marks.spot_radius)
       marks.Spot { at, outward: (at - sun_at).normalize() else vec2(1.0, 0.0) }
     },
@@ -193,14 +193,14 @@ fn Overhead.draw_marks(self, film: Film, animator: Animator, signed: [Point]) ->
 fn Overhead.lineups(self, scene: Scene, chosen: Loop?, epoch: Date?) -> List<Lineup> {
   it = chosen else return []
   it.passes.map(pass => {
-    home = scene.motion(scene.home, pass.tick).position
-    neighbor = @place(scene, scene.neighbors[it.neighbor], pass.tick)
+    home = scene.motion(scene.home, pass.timing.tick).position
+    neighbor = @place(scene, scene.neighbors[it.neighbor], pass.timing.tick)
     Lineup {
       sun: sun_at,
       rim: sun_at + vec2(home.x, -home.y).normalize_or_zero().scale(radius),
       home: @project(home),
       neighbor: place_to_mark(neighbor, sun_at, signs.radius),
-      when: wording.when(scene, pass.timing(), epoch),
+      when: wording.when(scene, pass.timing, epoch),
       who: wording.who_passes(scene, it, pass),
     }
   })
@@ -218,7 +218,7 @@ fn Overhead.draw_passes(
   it = chosen else return []
   var crowd = Crowd { badges, words: [], lines: lineups, traffic: [] }, drawn = List<Html>()
   for i, pass in it.passes {
-    later = film.frames.filter(tick => tick >= pass.tick)
+    later = film.frames.filter(tick => tick >= pass.timing.tick)
     crowd.traffic =
       film.scene.bodies().flat_map(body => later.map(tick => @place(film.scene, body, tick)))
     box = lineups[i].find_room(@bounds(words_area), crowd)

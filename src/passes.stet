@@ -6,16 +6,7 @@ import ./scene { Body, Scene }
 import ./sky { Direction }
 
 // Either home or the neighbor pulls ahead. `direction` is where the neighbor is in home's sky.
-pub data Pass {
-  tick: Tick,
-  is_by_home: Bool,
-  direction: Direction,
-  is_before_midnight: Bool = false,
-}
-
-pub fn Pass.timing(self) -> Timing {
-  Timing { tick: @tick, is_before_midnight: @is_before_midnight }
-}
+pub data Pass { timing: Timing, is_by_home: Bool, direction: Direction }
 
 // Returns which way around the Sun the neighbor is from home, or none while they're in line with
 // it.
@@ -67,16 +58,16 @@ fn is_pass(scene: Scene, neighbor: Body, tick: Tick) -> Bool {
 pub fn find(scene: Scene, neighbor: Body, first: Tick, last: Tick) -> List<Pass> {
   // None is there twice.
   claim if succeeds {
-    every i in 1..result.size { result[i - 1].tick < result[i].tick }
+    every i in 1..result.size { result[i - 1].timing.tick < result[i].timing.tick }
   }
 
   // At each, the planet that passes has just got ahead, on the same side of the Sun.
   claim if succeeds {
     every pass in result {
-      first <= pass.tick <= last
-        and is_pass(scene, neighbor, pass.tick)
-        and side_at(scene, neighbor, pass.tick) is some(side)
-        and side_at(scene, neighbor, pass.tick - 1) != side
+      first <= pass.timing.tick <= last
+        and is_pass(scene, neighbor, pass.timing.tick)
+        and side_at(scene, neighbor, pass.timing.tick) is some(side)
+        and side_at(scene, neighbor, pass.timing.tick - 1) != side
         and pass.is_by_home == (side == :backward)
     }
   }
@@ -85,7 +76,7 @@ pub fn find(scene: Scene, neighbor: Body, first: Tick, last: Tick) -> List<Pass>
   claim if succeeds {
     every it in crossings(scene, neighbor) {
       if first <= it.tick <= last and is_pass(scene, neighbor, it.tick) {
-        any pass in result { pass.tick == it.tick }
+        any pass in result { pass.timing.tick == it.tick }
       }
     }
   }
@@ -94,19 +85,20 @@ pub fn find(scene: Scene, neighbor: Body, first: Tick, last: Tick) -> List<Pass>
   var found = List<Pass>()
   for done, it in changes {
     // They stay in order, since each comes from a later change of sides than the last.
-    invariant every i in 1..found.size { found[i - 1].tick < found[i].tick }
-    invariant if found.last() is some(pass) { done > 0 and pass.tick <= changes[done - 1].tick }
+    invariant every i in 1..found.size { found[i - 1].timing.tick < found[i].timing.tick }
+    invariant if found.last() is some(pass) {
+      done > 0 and pass.timing.tick <= changes[done - 1].tick
+    }
 
     if not (first <= it.tick <= last and is_pass(scene, neighbor, it.tick)) { continue }
     found.push(Pass {
-      tick: it.tick,
-      is_by_home: it.heading == :backward,
-      direction: sky.direction(scene, neighbor, it.tick),
-      is_before_midnight: scene.is_before_midnight(
+      timing: scene.timing(
         neighbor,
         it.tick,
         (home, other) => side_of(home.position, other.position) == it.heading,
       ),
+      is_by_home: it.heading == :backward,
+      direction: sky.direction(scene, neighbor, it.tick),
     })
   }
 

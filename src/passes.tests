@@ -9,7 +9,7 @@ fn all_in(scene: Scene) -> List<Pass> { find(scene, scene.neighbors[0], 0, last_
 
 fn told(scene: Scene) -> List<Text> {
   all_in(scene).map(pass => {
-    "{if pass.is_by_home { "home" } else { "other" }} {wording.rounded(scene.day(pass.tick), 2)}"
+    "{if pass.is_by_home { "home" } else { "other" }} {wording.rounded(scene.day(pass.timing.tick), 2)}"
   })
 }
 
@@ -36,12 +36,13 @@ test "two passes within one step are both found" {
   scene = pair(circle(1.0, 0.0), other, 200.0)
   found = all_in(scene)
   expect found.map(pass => pass.is_by_home) == [false, true]
-  expect not scene.steps(scene.bodies()).any(tick => found[0].tick <= tick <= found[1].tick)
+  expect not scene.steps(scene.bodies())
+    .any(tick => found[0].timing.tick <= tick <= found[1].timing.tick)
 }
 
 test "a pass at either end of the ticks that are asked for counts" {
   scene = pair(circle(1.0, 0.0), circle(4.0, 87.5), 200.0)
-  (tick, other) = (all_in(scene)[0].tick, scene.neighbors[0])
+  (tick, other) = (all_in(scene)[0].timing.tick, scene.neighbors[0])
   counts = [(0, tick - 1), (0, tick), (tick, last_tick), (tick + 1, last_tick)].map(ends => {
     find(scene, other, ends.0, ends.1).size
   })
@@ -60,7 +61,7 @@ test "the passes agree with watching from the Sun day by day" (home: AnyOrbit, o
   scene = pair(here, there, 500.0)
   found = all_in(scene) catch SceneError.collision(_, _) { return }
   for pass in found {
-    day = scene.day(pass.tick)
+    day = scene.day(pass.timing.tick)
     (before, after) = (lead(here, there, day - 1e-3), lead(here, there, day + 1e-3))
     expect (before > 0.0) == pass.is_by_home and (after < 0.0) == pass.is_by_home
     expect (before - after).abs() < 90.0
@@ -72,7 +73,7 @@ test "the passes agree with watching from the Sun day by day" (home: AnyOrbit, o
 
     // A larger jump may have gone around either way.
     if min(before.abs(), after.abs()) < 1e-6 or (before - after).abs() > 60.0 { continue }
-    count = found.count(pass => F64(day) < scene.day(pass.tick) <= F64(day + 1))
+    count = found.count(pass => F64(day) < scene.day(pass.timing.tick) <= F64(day + 1))
     expect (count % 2 == 1) == (before * after < 0.0)
   }
 }

@@ -277,7 +277,7 @@ test "a turn in the film's very last tick leaves only its own heading and captio
   }
 
   show = Screening(table, 0.0, with_turn)
-  expect show.film.reversals[1].tick == last_tick
+  expect show.film.reversals[1].timing.tick == last_tick
   on_show = [`swinging-back`, `going backward`, `going forward`, `caption`].map(class => {
     parts(show.svg, "<g class=\"{class}\"").count(part => Track(part).is_shown(0.99))
   })

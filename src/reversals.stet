@@ -15,17 +15,7 @@ pub data Turn { tick: Tick, heading: Heading }
 pub data Course { first_heading: Heading, turns: List<Turn> }
 
 // `neighbor` is a position in the scene's neighbors.
-pub data Reversal {
-  number: Int,
-  neighbor: Size,
-  tick: Tick,
-  heading: Heading,
-  is_before_midnight: Bool = false,
-}
-
-pub fn Reversal.timing(self) -> Timing {
-  Timing { tick: @tick, is_before_midnight: @is_before_midnight }
-}
+pub data Reversal { number: Int, neighbor: Size, timing: Timing, heading: Heading }
 
 // A generous bound on the relative error in a planet's position or velocity.
 pub const rounding = 1e-12
@@ -241,8 +231,8 @@ pub fn numbered(scene: Scene, courses: [Course]) -> List<Reversal> {
   claim result.size == courses.sum(course => course.turns.size)
   claim every i, reversal in result { reversal.number == i + 1 }
   claim every i in 1..result.size {
-    result[i - 1].tick <= result[i].tick
-      and result[i - 1].timing().order() <= result[i].timing().order()
+    result[i - 1].timing.tick <= result[i].timing.tick
+      and result[i - 1].timing.order() <= result[i].timing.order()
   }
 
   claim every reversal in result {
@@ -260,18 +250,17 @@ pub fn numbered(scene: Scene, courses: [Course]) -> List<Reversal> {
     reversals.append(course.turns.map(turn => Reversal {
       number: 0,
       neighbor,
-      tick: turn.tick,
-      heading: turn.heading,
-      is_before_midnight: scene.is_before_midnight(
+      timing: scene.timing(
         scene.neighbors[neighbor],
         turn.tick,
         (home, other) => heading_of(home, other) == turn.heading,
       ),
+      heading: turn.heading,
     }))
   }
 
-  reversals.sort_by(reversal => reversal.timing().order())
+  reversals.sort_by(reversal => reversal.timing.order())
   List.filled_by(reversals.size, i => Reversal { ..reversals[i], number: i + 1 })
 }
 
-spec fn Reversal.turn(self) -> Turn { Turn { tick: @tick, heading: @heading } }
+spec fn Reversal.turn(self) -> Turn { Turn { tick: @timing.tick, heading: @heading } }

@@ -3,7 +3,7 @@ import time
 import ./film { Film }
 import ./instants { last_tick }
 import ./kepler { Elements }
-import ./samples { AnyOrbit, circle, from_earth, pair }
+import ./samples { AnyOrbit, circle, from_earth, on_tick, pair }
 import ./scene { SceneError }
 
 fn turns_of(scene: Scene) -> List<Turn> { find_courses(scene)[0].turns }
@@ -110,8 +110,8 @@ test "turns are numbered in order of time, and ties in order of neighbor" {
   ]
 
   expect numbered(from_earth(["Venus", "Mars"], 0.0, 1.0), courses) == [
-    Reversal { number: 1, neighbor: 1, tick: 5, heading: :backward },
-    Reversal { number: 2, neighbor: 0, tick: 9, heading: :forward },
-    Reversal { number: 3, neighbor: 1, tick: 9, heading: :forward },
+    Reversal { number: 1, neighbor: 1, timing: on_tick(5), heading: :backward },
+    Reversal { number: 2, neighbor: 0, timing: on_tick(9), heading: :forward },
+    Reversal { number: 3, neighbor: 1, timing: on_tick(9), heading: :forward },
   ]
 }

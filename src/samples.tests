@@ -1,6 +1,7 @@
 // Planets for the tests of several modules.
 import time { Date }
 import ./film { Film }
+import ./instants { Tick, Timing }
 import ./kepler { Elements }
 import ./planets { Planet }
 import ./scene { Scene }
@@ -39,6 +40,9 @@ pub const comet = """
 pub fn bare_sky() -> StarField { StarField { seed: 1, stars: [] } }
 
 pub fn date(text: Str) -> Date { Date.parse(text) else panic("that's a date") }
+
+// The timing of a turn or a pass that has its tick's own date.
+pub fn on_tick(tick: Tick) -> Timing { Timing { tick, is_before_midnight: false } }
 
 // A film of any length in which nothing reverses, and there are few frames.
 pub fn quiet_film(first_day: F64, days: F64) -> Film {

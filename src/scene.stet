@@ -1,6 +1,6 @@
 // The planets and the days that are to be shown, seen from above the home planet's orbit.
 import math { tau }
-import ./instants { Tick, are_in_order, last_tick, spans_the_days }
+import ./instants { Tick, Timing, are_in_order, last_tick, spans_the_days }
 import ./kepler { Motion, Orbit }
 import ./planets { Planet }
 
@@ -63,18 +63,19 @@ pub fn Scene.day(self, tick: Tick) -> F64 { @first_day + @days_gone(tick) }
 
 pub fn Scene.motion(self, body: Body, tick: Tick) -> Motion { body.orbit.motion(@days_gone(tick)) }
 
-// Takes something that's first seen at this tick, and a test of whether it has happened, given how
-// home and the neighbor are moving. Returns whether it happened before a midnight within the tick.
-pub fn Scene.is_before_midnight(
+// Returns the timing of something that's first seen at this tick. `has_happened` tells whether it
+// has, given how home and the neighbor are moving.
+pub fn Scene.timing(
   self,
   neighbor: Body,
   tick: Tick,
   has_happened: fn(Motion, Motion) -> Bool,
-) -> Bool {
+) -> Timing {
   midnight = @day(tick).floor() - @first_day
-  tick > 0
+  is_before_midnight = tick > 0
     and @days_gone(tick - 1) < midnight <= @days_gone(tick)
     and has_happened(@home.orbit.motion(midnight), neighbor.orbit.motion(midnight))
+  Timing { tick, is_before_midnight }
 }
 
 // Steps shrink as a planet nears the Sun, so that none skips over a comet's quick swing.

@@ -139,7 +139,7 @@ pub fn Screening.day_at(self, time: F64) -> F64 {
 // Returns the days of the passes that are listed.
 pub fn Screening.pass_days(self) -> List<F64> {
   it = @chosen else return []
-  it.passes.map(pass => @first_day + @days * F64(pass.tick) / F64(last_tick))
+  it.passes.map(pass => @first_day + @days * F64(pass.timing.tick) / F64(last_tick))
 }
 
 // Returns the steps in which a neighbor plainly moves. A turn is somewhere inside a step of one

@@ -26,7 +26,7 @@ pub fn allow_badge(places: [Point], badge: Point) -> Bool {
 
 // Shows `content` from a pass on. A pass has no frame of its own, since that would change the pace.
 pub fn show(film: Film, animator: Animator, pass: Pass, content: Html) -> Html {
-  stay = Stay { from: animator.time_at(film, pass.tick), until: whole_showing }
+  stay = Stay { from: animator.time_at(film, pass.timing.tick), until: whole_showing }
   animator.show_for("pass", stay, content)
 }
 

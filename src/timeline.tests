@@ -123,7 +123,7 @@ test "neighbors that turn together have their captions up together" {
 // and `frames` when each frame does.
 fn due_to_go(film: Film, frames: [F64], starts: [F64], index: Size, seconds: Int) -> F64 {
   stale = film.frames[..film.last_frame()].find_where(
-    tick => tick >= film.reversals[index].tick + last_tick / 12
+    tick => tick >= film.reversals[index].timing.tick + last_tick / 12
   )
   unhurried = min(starts.get(index + 1) else 1.0, stale.map(frame => frames[frame]) else 1.0)
   min(max(unhurried, starts[index] + 3.0 / F64(seconds + 3)), starts.get(index + 3) else 1.0)
@@ -155,7 +155,7 @@ test "however turns crowd, a caption stays its time, and only a fourth pushes it
   seconds = if is_long { length.pow(4) } else { length }
   strip = draw(film, Animator(film, seconds)).xml()
   frames = Track(parts(strip, `<g class="today"`)[0]).times[1..]
-  marks = film.reversals.map(reversal => frames[film.frame_at(reversal.tick)])
+  marks = film.reversals.map(reversal => frames[film.frame_at(reversal.timing.tick)])
   displays = parts(strip, `<g class="caption"`).map(caption => Track(caption))
   expect displays.size == marks.size
   for i, display in displays {

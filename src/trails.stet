@@ -124,7 +124,7 @@ pub fn draw_marks(
     reversals,
     badge => inside.contains(badge) and signs.allow_badge(signed, badge),
     reversal => marks.Spot {
-      at: chart.place(film.sky_paths[reversal.neighbor][film.frame_at(reversal.tick)]),
+      at: chart.place(film.sky_paths[reversal.neighbor][film.frame_at(reversal.timing.tick)]),
       outward: vec2(if reversal.heading == :backward { -1.0 } else { 1.0 }, 0.0),
     },
   )

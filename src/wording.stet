@@ -2,12 +2,11 @@
 import printf
 import time { Date }
 import ./calendar { Unit }
-import ./instants { Timing }
+import ./instants { Tick, Timing }
 import ./loops { Loop }
 import ./passes { Pass }
 import ./reversals { Reversal }
 import ./scene { Scene }
-import ./sky { Direction }
 
 // Gives a number to this many places, and never as -0.
 fn fixed(number: F64, places: Int) -> Text {
@@ -35,7 +34,7 @@ pub fn when(scene: Scene, timing: Timing, epoch: Date?) -> Text {
 
 pub fn sentence(scene: Scene, reversal: Reversal, epoch: Date?) -> Text {
   name = scene.neighbors[reversal.neighbor].name
-  "{when(scene, reversal.timing(), epoch)}: {name} stops and turns {reversal.heading.name}"
+  "{when(scene, reversal.timing, epoch)}: {name} stops and turns {reversal.heading.name}"
 }
 
 pub fn who_passes(scene: Scene, chosen: Loop, pass: Pass) -> Text {
@@ -56,11 +55,11 @@ pub fn no_reversals(scene: Scene) -> Text {
 // One line of the list. It has a position among the reversals, or among the passes.
 type Entry = turn(Size) | pass(Size)
 
-// Times are doubled, to leave a pass room after the turns of its own instant.
-fn Entry.order(self, all: [Reversal], passes: [Pass]) -> Int {
+// A pass goes after the turns of its own instant.
+fn Entry.order(self, all: [Reversal], passes: [Pass]) -> ((Tick, Bool), Bool) {
   match self {
-    :turn(i) => 2 * all[i].timing().order()
-    :pass(i) => 2 * passes[i].timing().order() + 1
+    :turn(i) => (all[i].timing.order(), false)
+    :pass(i) => (passes[i].timing.order(), true)
   }
 }
 
@@ -74,7 +73,7 @@ fn entries(all: [Reversal], passes: [Pass]) -> List<Entry> {
   claim every i, a in result {
     every j, b in result {
       if a is :turn(t) and b is :pass(p) {
-        (i < j) == (all[t].timing().order() <= passes[p].timing().order())
+        (i < j) == (all[t].timing.order() <= passes[p].timing.order())
       }
     }
   }
@@ -88,7 +87,7 @@ fn loop_lines(scene: Scene, all: [Reversal], chosen: Loop, epoch: Date?) -> List
     :turn(i) => numbered_line(scene, all[i], epoch)
     :pass(i) => {
       pass = chosen.passes[i]
-      "{when(scene, pass.timing(), epoch)}: {who_passes(scene, chosen, pass)}"
+      "{when(scene, pass.timing, epoch)}: {who_passes(scene, chosen, pass)}"
     }
   })
 
@@ -109,13 +108,6 @@ pub fn listing(scene: Scene, all: [Reversal], chosen: Loop?, epoch: Date?) -> Te
   }
 
   lines.map(line => "{printf.replace_control_chars(line)}\n").join("")
-}
-
-test "a pass is listed in order of time, after the turns of its own instant" {
-  all = [3, 5, 5, 6].map(tick => Reversal { number: 0, neighbor: 0, tick, heading: :forward })
-  direction = Direction { longitude: 0, latitude: 0.0 }
-  passes = [4, 5].map(tick => Pass { tick, is_by_home: true, direction })
-  expect entries(all, passes) == [:turn(0), :pass(0), :turn(1), :turn(2), :pass(1), :turn(3)]
 }
 
 test fixed {

@@ -1,13 +1,15 @@
-// These tests read the dates in long lists, and ask the almanac what happened on those dates.
+// Most of these tests read the dates in long lists, and ask the almanac what happened on those
+// dates.
 import ./almanac { goes_forward }
 import ./film { Stretch }
 import ./instants { last_tick }
 import ./kepler { Elements }
 import ./passes
 import ./reversals
-import ./samples { AnyOrbit, circle, date, table_of }
+import ./samples { AnyOrbit, circle, date, on_tick, table_of }
 import ./scene { SceneError }
 import ./player
+import ./sky { Direction }
 import ./staging { Choices, stage }
 
 const minute = 1.0 / 1440.0
@@ -94,7 +96,7 @@ test "turns that share a tick are listed in the order of their dates" {
   orbits = [Elements { ..circle(1.0, 0.0), period: 1e5 }] + neighbors
   scene = stage(table_of(orbits), Choices { home: "Home", first_day: 0.04, days: 1e6 })
   turns = reversals.numbered(scene, reversals.find_courses(scene))
-  expect turns[0].tick == turns[1].tick
+  expect turns[0].timing.tick == turns[1].timing.tick
   expect listing(scene, turns[..2], none, date("2027-01-01")).lines() == [
     "1. 17 Mar 2063 (day 13225): Third stops and turns backward",
     "2. 18 Mar 2063 (day 13225): Other stops and turns backward",
@@ -105,4 +107,17 @@ test "a neighbor on almost home's own orbit has its turns on their dates too" {
   home = AnyOrbit { size: 4, shape: 17, tilt: 1, node: -151, perihelion: 0, start: 17 }
   ages = Ages { home, other: AnyOrbit { ..home, node: 11 }, lead: 2, first: 0, length: 1 }
   for line in all_events(ages.scene()) { expect_true_date(line, ages.orbits()) }
+}
+
+test "a pass is listed in order of time, after the turns of its own instant" {
+  all = [3, 5, 5, 6].map(tick => Reversal {
+    number: 0,
+    neighbor: 0,
+    timing: on_tick(tick),
+    heading: :forward,
+  })
+
+  direction = Direction { longitude: 0, latitude: 0.0 }
+  passes = [4, 5].map(tick => Pass { timing: on_tick(tick), is_by_home: true, direction })
+  expect entries(all, passes) == [:turn(0), :pass(0), :turn(1), :turn(2), :pass(1), :turn(3)]
 }
