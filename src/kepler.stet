@@ -31,6 +31,9 @@ pub type Orbit {
 
 pub data Motion { position: Vector, velocity: Vector, acceleration: Vector }
 
+// A generous bound on the relative error in a planet's position or velocity.
+pub const rounding = 1e-12
+
 // Solves Kepler's equation, mean = E - shape * sin(E), for the eccentric anomaly E.
 fn eccentric_anomaly(mean: F64, shape: Eccentricity) -> F64 {
   require mean.abs() <= pi

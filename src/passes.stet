@@ -1,32 +1,34 @@
 // Finds the instants at which home and a neighbor lie in the same direction from the Sun.
 import ./instants { Tick, Timing }
-import ./kepler { Vector }
-import ./reversals { Heading, Turn, rounding }
+import ./kepler { Vector, rounding }
 import ./scene { Body, Scene }
+import ./search { Sighting }
 import ./sky { Direction }
 
 // Either home or the neighbor pulls ahead. `direction` is where the neighbor is in home's sky.
 pub data Pass { timing: Timing, is_by_home: Bool, direction: Direction }
 
-// Returns which way around the Sun the neighbor is from home, or none while they're in line with
-// it.
-fn side_of(home: Vector, other: Vector) -> Heading? {
+// The planet that's ahead of the other, counterclockwise and by the shorter way around the Sun.
+type Leader = home | neighbor
+
+// Returns none while they're in line with the Sun.
+fn leader_of(home: Vector, other: Vector) -> Leader? {
   (lead, threshold) = (home.cross(other).z, rounding * home.length() * other.length())
-  if lead > threshold { :forward } else if lead < -threshold { :backward } else { none }
+  if lead > threshold { :neighbor } else if lead < -threshold { :home } else { none }
 }
 
-fn side_at(scene: Scene, neighbor: Body, tick: Tick) -> Heading? {
-  side_of(scene.motion(scene.home, tick).position, scene.motion(neighbor, tick).position)
+fn leader_at(scene: Scene, neighbor: Body, tick: Tick) -> Leader? {
+  leader_of(scene.motion(scene.home, tick).position, scene.motion(neighbor, tick).position)
 }
 
-// Whether the lead in `side_of` is growing.
+// Whether the lead in `leader_of` is growing.
 fn is_lead_rising(scene: Scene, neighbor: Body, tick: Tick) -> Bool {
   (home, other) = (scene.motion(scene.home, tick), scene.motion(neighbor, tick))
   (home.velocity.cross(other.position) + home.position.cross(other.velocity)).z > 0.0
 }
 
-// Returns each tick at which the neighbor changes sides, and its new side.
-fn crossings(scene: Scene, neighbor: Body) -> List<Turn> {
+// Returns each tick at which the lead changes, and the new leader.
+fn changes_of_lead(scene: Scene, neighbor: Body) -> List<Sighting<Leader>> {
   claim if succeeds {
     every i in 1..result.size { result[i - 1].tick < result[i].tick }
   }
@@ -34,14 +36,15 @@ fn crossings(scene: Scene, neighbor: Body) -> List<Turn> {
   claim if succeeds {
     every it in result {
       it.tick > 0
-        and side_at(scene, neighbor, it.tick) == it.heading
-        and side_at(scene, neighbor, it.tick - 1) != it.heading
+        and leader_at(scene, neighbor, it.tick) == it.state
+        and leader_at(scene, neighbor, it.tick - 1) != it.state
     }
   }
 
   steps = scene.steps([scene.home, neighbor])
-  samples = reversals.with_extremes(steps, tick => is_lead_rising(scene, neighbor, tick))
-  reversals.trace_course(samples, tick => side_at(scene, neighbor, tick)).turns
+  ticks = search.with_extremes(steps, tick => is_lead_rising(scene, neighbor, tick))
+  samples = search.sample(ticks, tick => leader_at(scene, neighbor, tick))
+  search.find_changes(samples, tick => leader_at(scene, neighbor, tick))
 }
 
 fn are_on_one_side(scene: Scene, neighbor: Body, tick: Tick) -> Bool {
@@ -49,7 +52,7 @@ fn are_on_one_side(scene: Scene, neighbor: Body, tick: Tick) -> Bool {
   home.dot(other) > rounding * home.length() * other.length()
 }
 
-// A neighbor also changes sides when it's across the Sun from home, or goes over the Sun's pole.
+// The lead also changes when the neighbor is across the Sun from home, or goes over the Sun's pole.
 fn is_pass(scene: Scene, neighbor: Body, tick: Tick) -> Bool {
   tick > 0 and are_on_one_side(scene, neighbor, tick - 1) and are_on_one_side(scene, neighbor, tick)
 }
@@ -66,25 +69,25 @@ pub fn find(scene: Scene, neighbor: Body, first: Tick, last: Tick) -> List<Pass>
     every pass in result {
       first <= pass.timing.tick <= last
         and is_pass(scene, neighbor, pass.timing.tick)
-        and side_at(scene, neighbor, pass.timing.tick) is some(side)
-        and side_at(scene, neighbor, pass.timing.tick - 1) != side
-        and pass.is_by_home == (side == :backward)
+        and leader_at(scene, neighbor, pass.timing.tick) is some(leader)
+        and leader_at(scene, neighbor, pass.timing.tick - 1) != leader
+        and pass.is_by_home == (leader == :home)
     }
   }
 
-  // Every change of sides that was found is there, if it's a pass in those ticks.
+  // Every change of lead that was found is there, if it's a pass in those ticks.
   claim if succeeds {
-    every it in crossings(scene, neighbor) {
+    every it in changes_of_lead(scene, neighbor) {
       if first <= it.tick <= last and is_pass(scene, neighbor, it.tick) {
         any pass in result { pass.timing.tick == it.tick }
       }
     }
   }
 
-  changes = crossings(scene, neighbor)
+  changes = changes_of_lead(scene, neighbor)
   var found = List<Pass>()
   for done, it in changes {
-    // They stay in order, since each comes from a later change of sides than the last.
+    // They stay in order, since each comes from a later change of lead than the last.
     invariant every i in 1..found.size { found[i - 1].timing.tick < found[i].timing.tick }
     invariant if found.last() is some(pass) {
       done > 0 and pass.timing.tick <= changes[done - 1].tick
@@ -95,9 +98,9 @@ pub fn find(scene: Scene, neighbor: Body, first: Tick, last: Tick) -> List<Pass>
       timing: scene.timing(
         neighbor,
         it.tick,
-        (home, other) => side_of(home.position, other.position) == it.heading,
+        (home, other) => leader_of(home.position, other.position) == it.state,
       ),
-      is_by_home: it.heading == :backward,
+      is_by_home: it.state == :home,
       direction: sky.direction(scene, neighbor, it.tick),
     })
   }

@@ -2,9 +2,10 @@
 //
 // Nothing here works with a longitude. The sight line's swing comes from a cross product, which has
 // no seam, so the edge of the sky map can't look like a reversal.
-import ./instants { Tick, Timing, are_in_order, bisect, spans_the_days }
-import ./kepler { Motion }
+import ./instants { Tick, Timing, spans_the_days }
+import ./kepler { Motion, rounding }
 import ./scene { Body, Scene }
+import ./search
 
 // Forward is eastward, the way that the Sun goes, and counterclockwise from overhead.
 pub type Heading = forward | backward
@@ -17,72 +18,47 @@ pub data Course { first_heading: Heading, turns: List<Turn> }
 // `neighbor` is a position in the scene's neighbors.
 pub data Reversal { number: Int, neighbor: Size, timing: Timing, heading: Heading }
 
-// A generous bound on the relative error in a planet's position or velocity.
-pub const rounding = 1e-12
+// How fast the sight line swings eastward, times the square of its length on home's plane. One
+// that's no larger than `error` may be just rounding, as it is when the sight line never moves at
+// all.
+data Swing { eastward: F64, error: F64 }
 
-fn heading_of(home: Motion, other: Motion) -> Heading? {
-  swing = (other.position - home.position).cross(other.velocity - home.velocity).z
-  if swing > 0.0 { :forward } else if swing < 0.0 { :backward } else { none }
-}
-
-fn heading_at(scene: Scene, neighbor: Body, tick: Tick) -> Heading? {
-  heading_of(scene.motion(scene.home, tick), scene.motion(neighbor, tick))
-}
-
-// A smaller swing may be just rounding, as it is when the sight line never moves at all.
-fn is_moving(scene: Scene, neighbor: Body, tick: Tick) -> Bool {
-  (home, other) = (scene.motion(scene.home, tick), scene.motion(neighbor, tick))
+fn Swing.new(home: Motion, other: Motion) -> Swing {
   (sight, sight_velocity) = (other.position - home.position, other.velocity - home.velocity)
   position_error = rounding * (other.position.length() + home.position.length())
   velocity_error = rounding * (other.velocity.length() + home.velocity.length())
-  threshold = position_error * sight_velocity.length() + velocity_error * sight.length()
-  sight.cross(sight_velocity).z.abs() > threshold
+  Swing {
+    eastward: sight.cross(sight_velocity).z,
+    error: position_error * sight_velocity.length() + velocity_error * sight.length(),
+  }
 }
 
-// Whether the swing in `heading_of` is growing.
+fn swing_at(scene: Scene, neighbor: Body, tick: Tick) -> Swing {
+  Swing(scene.motion(scene.home, tick), scene.motion(neighbor, tick))
+}
+
+fn Swing.heading(self) -> Heading? {
+  if @eastward > 0.0 { :forward } else if @eastward < 0.0 { :backward } else { none }
+}
+
+// Returns none unless the neighbor is plainly moving.
+fn Swing.plain_heading(self) -> Heading? {
+  if @eastward.abs() > @error { @heading() } else { none }
+}
+
+// Whether the swing is growing.
 fn is_swing_rising(scene: Scene, neighbor: Body, tick: Tick) -> Bool {
   (home, other) = (scene.motion(scene.home, tick), scene.motion(neighbor, tick))
   (other.position - home.position).cross(other.acceleration - home.acceleration).z > 0.0
 }
 
-// Something may change its sign and change it back within one step. It has a peak or a trough in
-// between, so this adds a tick at each of those.
-pub fn with_extremes(steps: [Tick], is_rising_at: fn(Tick) -> Bool) -> List<Tick> {
-  proved require spans_the_days(steps)
-  claim spans_the_days(result)
-
-  is_rising = steps.map(tick => is_rising_at(tick))
-  var ticks: List<Tick> = [0]
-  for i in 1..steps.size {
-    invariant ticks.last() == steps[i - 1] and are_in_order(ticks)
-
-    if is_rising[i] != is_rising[i - 1] {
-      extreme = bisect(steps[i - 1], steps[i], tick => is_rising_at(tick) == is_rising[i])
-      if extreme < steps[i] { ticks.push(extreme) }
-    }
-
-    ticks.push(steps[i])
-  }
-
-  ticks
-}
-
 fn ticks_to_sample(scene: Scene, neighbor: Body) -> List<Tick> {
   claim if succeeds { spans_the_days(result) }
 
-  with_extremes(scene.steps([scene.home, neighbor]), tick => is_swing_rising(scene, neighbor, tick))
-}
-
-// Only a neighbor that's plainly moving shows that there was a turn. But the turn is put where the
-// swing changes its sign, which for a slow one is hours before it's plainly moving again.
-fn moving_samples(scene: Scene, neighbor: Body) -> List<Tick> {
-  claim if succeeds {
-    every tick in ticks_to_sample(scene, neighbor) {
-      if is_moving(scene, neighbor, tick) { result.has(tick) }
-    }
-  }
-
-  ticks_to_sample(scene, neighbor).filter(tick => is_moving(scene, neighbor, tick))
+  search.with_extremes(
+    scene.steps([scene.home, neighbor]),
+    tick => is_swing_rising(scene, neighbor, tick),
+  )
 }
 
 spec fn alternates(turns: [Turn]) -> Bool {
@@ -95,130 +71,74 @@ spec fn has_turn_between(turns: [Turn], after: Int, until: Int) -> Bool {
   any turn in turns { after < turn.tick <= until }
 }
 
-// Finds a turn wherever the samples, which are in order, show a new heading. A pause isn't a turn.
-pub fn trace_course(samples: [Tick], heading: fn(Tick) -> Heading?) -> Course {
-  require samples.is_sorted()
+// Only a neighbor that's plainly moving shows that there was a turn, so a pause isn't one. But the
+// turn is put where the swing changes its sign, which for a slow neighbor is hours before it's
+// plainly moving again.
+fn find_course(scene: Scene, neighbor: Body) -> Course {
+  // It never turns backward twice without turning forward in between, or the reverse.
+  claim if succeeds { alternates(result.turns) }
 
   // Each turn is at a tick where its heading begins.
-  claim every turn in result.turns {
-    turn.tick > 0 and heading(turn.tick) == turn.heading and heading(turn.tick - 1) != turn.heading
+  claim if succeeds {
+    every turn in result.turns {
+      turn.tick > 0
+        and swing_at(scene, neighbor, turn.tick).heading() == turn.heading
+        and swing_at(scene, neighbor, turn.tick - 1).heading() != turn.heading
+    }
   }
-
-  // A neighbor never turns backward twice without turning forward in between, or the reverse.
-  claim alternates(result.turns)
 
   // The first turn is a real change too, and not just the end of a pause.
-  claim if result.turns.first() is some(turn) { turn.heading != result.first_heading }
+  claim if succeeds and result.turns.first() is some(turn) { turn.heading != result.first_heading }
 
-  // The course begins with the first heading that a sample shows.
-  claim if samples.first_where(a => heading(a) is not none) is some(a) {
-    heading(a) == result.first_heading and every turn in result.turns { a < turn.tick }
-  } else {
-    result.turns.is_empty()
+  // The course begins with the first heading that a sample plainly shows.
+  claim if succeeds {
+    if ticks_to_sample(scene, neighbor)
+          .first_where(a => swing_at(scene, neighbor, a).plain_heading() is not none)
+        is some(a) {
+      swing_at(scene, neighbor, a).plain_heading() == result.first_heading
+        and every turn in result.turns { a < turn.tick }
+    } else {
+      result.turns.is_empty()
+    }
   }
 
-  // No change of heading that the samples show is missed.
-  claim every a in samples {
+  // No change of heading that the samples plainly show is missed.
+  claim if succeeds {
+    every a in ticks_to_sample(scene, neighbor) {
+      every b in ticks_to_sample(scene, neighbor) {
+        if a < b
+            and swing_at(scene, neighbor, a).plain_heading() is some(from)
+            and swing_at(scene, neighbor, b).plain_heading() is some(to)
+            and from != to {
+          has_turn_between(result.turns, a, b)
+        }
+      }
+    }
+  }
+
+  ticks = ticks_to_sample(scene, neighbor)
+  samples = search.sample(ticks, tick => swing_at(scene, neighbor, tick).plain_heading())
+  changes = search.find_changes(samples, tick => swing_at(scene, neighbor, tick).heading())
+  turns = changes.map(change => Turn { tick: change.tick, heading: change.state })
+
+  // The turns are just the changes, so they miss none that the samples show.
+  prove every a in samples {
     every b in samples {
-      if a < b and heading(a) is some(from) and heading(b) is some(to) and from != to {
-        has_turn_between(result.turns, a, b)
-      }
+      if a.tick < b.tick and a.state != b.state { has_turn_between(turns, a.tick, b.tick) }
     }
   }
 
-  var first_heading: Heading? = none, turns = List<Turn>()
-  var latest: Turn? = none  // the latest sample at which it was moving
-  for done, tick in samples {
-    invariant if latest is some(seen) {
-      heading(seen.tick) == seen.heading
-        and done > 0
-        and seen.tick <= samples[done - 1]
-        and if turns.last() is some(turn) {
-          turn.tick <= seen.tick and turn.heading == seen.heading
-        }
-    } else {
-      turns.is_empty()
-    }
-
-    // The first heading lasts until the first turn, which is why that's a real change.
-    invariant if latest is some(seen) {
-      first_heading is some(way)
-        and if turns.first() is some(turn) { turn.heading != way } else { seen.heading == way }
-    }
-
-    invariant if latest is some(seen) {
-      samples.first_where(a => heading(a) is not none) is some(a)
-        and heading(a) == first_heading
-        and a <= seen.tick
-        and every turn in turns { a < turn.tick }
-    }
-
-    invariant every a in samples[..done] {
-      if heading(a) is some(from) {
-        latest is some(seen)
-          and a <= seen.tick
-          and (from == seen.heading or has_turn_between(turns, a, seen.tick))
-      }
-    }
-
-    invariant every a in samples[..done] {
-      every b in samples[..done] {
-        if a < b and heading(a) is some(from) and heading(b) is some(to) and from != to {
-          has_turn_between(turns, a, b)
-        }
-      }
-    }
-
-    now = heading(tick) else continue
-    if latest is some(earlier) {
-      if earlier.heading != now {
-        turns.push(Turn { tick: bisect(earlier.tick, tick, t => heading(t) == now), heading: now })
-      }
-    } else {
-      first_heading = now
-    }
-
-    latest = Turn { tick, heading: now }
-  }
-
-  Course { first_heading: first_heading else :forward, turns }
+  Course { first_heading: samples.first()?.state else :forward, turns }
 }
 
 // Returns each neighbor's course.
 pub fn find_courses(scene: Scene) -> List<Course> {
   claim if succeeds { result.size == scene.neighbors.size }
-
-  // Each course has its own neighbor's turns, and misses none that a sample from any day shows.
   claim if succeeds {
-    every n, course in result {
-      alternates(course.turns) and every turn in course.turns {
-        turn.tick > 0
-          and heading_at(scene, scene.neighbors[n], turn.tick) == turn.heading
-          and heading_at(scene, scene.neighbors[n], turn.tick - 1) != turn.heading
-      }
-    }
+    every n, course in result { course == find_course(scene, scene.neighbors[n]) }
   }
 
-  claim if succeeds {
-    every n, course in result {
-      every a in ticks_to_sample(scene, scene.neighbors[n]) {
-        every b in ticks_to_sample(scene, scene.neighbors[n]) {
-          if a < b
-              and is_moving(scene, scene.neighbors[n], a)
-              and is_moving(scene, scene.neighbors[n], b)
-              and heading_at(scene, scene.neighbors[n], a) is some(from)
-              and heading_at(scene, scene.neighbors[n], b) is some(to)
-              and from != to {
-            has_turn_between(course.turns, a, b)
-          }
-        }
-      }
-    }
-  }
-
-  scene.neighbors.map(neighbor => {
-    trace_course(moving_samples(scene, neighbor), tick => heading_at(scene, neighbor, tick))
-  })
+  scene.neighbors.map(neighbor => find_course(scene, neighbor))
 }
 
 // Whether the neighbor turns backward, and then forward again.
@@ -253,7 +173,7 @@ pub fn numbered(scene: Scene, courses: [Course]) -> List<Reversal> {
       timing: scene.timing(
         scene.neighbors[neighbor],
         turn.tick,
-        (home, other) => heading_of(home, other) == turn.heading,
+        (home, other) => Swing(home, other).heading() == turn.heading,
       ),
       heading: turn.heading,
     }))
