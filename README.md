@@ -146,9 +146,11 @@ before and after is only tested: reading the orbits and the options, the astrono
 and writing the SVG and the list. So below, a heading, a position or a date is the one that the
 program computed.
 - **Reversals.** Each neighbor's heading is sampled from the first day to the last, and no change
-  that the samples show is missed. Each reversal is at an instant when that heading changes, and a
-  neighbor's turns alternate between backward and forward. That the samples are close enough to
-  catch every turn is only tested.
+  that the samples plainly show is missed. Each reversal is at an instant when that heading changes,
+  and a neighbor's turns alternate between backward and forward. Only a plainly moving neighbor
+  shows a turn: after each one, a sample has it going the new way by more than the allowance for
+  rounding. That the samples are close enough to catch every turn, and that the allowance is large
+  enough, are only tested.
 - **One clock.** The frames run in order from the first day to the last. In each, every neighbor's
   place in the sky is worked out for that frame's instant. That the overhead view shows the same
   instant is only tested.

@@ -71,6 +71,11 @@ spec fn has_turn_between(turns: [Turn], after: Int, until: Int) -> Bool {
   any turn in turns { after < turn.tick <= until }
 }
 
+// This is kept apart from `plain_heading`, which it checks.
+spec fn plainly_goes(swing: Swing, way: Heading) -> Bool {
+  swing.eastward.abs() > swing.error and swing.heading() == way
+}
+
 // Only a neighbor that's plainly moving shows that there was a turn, so a pause isn't one. But the
 // turn is put where the swing changes its sign, which for a slow neighbor is hours before it's
 // plainly moving again.
@@ -99,6 +104,18 @@ fn find_course(scene: Scene, neighbor: Body) -> Course {
         and every turn in result.turns { a < turn.tick }
     } else {
       result.turns.is_empty()
+    }
+  }
+
+  // Only a plainly moving neighbor shows a turn: after each one, and before the next, a sample has
+  // it plainly going the new way.
+  claim if succeeds {
+    every i, turn in result.turns {
+      any tick in ticks_to_sample(scene, neighbor) {
+        plainly_goes(swing_at(scene, neighbor, tick), turn.heading)
+          and turn.tick <= tick
+          and (i + 1 == result.turns.size or tick < result.turns[i + 1].tick)
+      }
     }
   }
 

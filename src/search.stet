@@ -63,6 +63,15 @@ pub fn find_changes<T: Equal + Copy>(
   claim if result.first() is some(it) { samples.size > 0 and it.state != samples[0].state }
   claim every it in result { samples[0].tick < it.tick }
 
+  // Each is borne out by a sample in its state, before the next change.
+  claim every i, it in result {
+    any seen in samples {
+      seen.state == it.state
+        and it.tick <= seen.tick
+        and (i + 1 == result.size or seen.tick < result[i + 1].tick)
+    }
+  }
+
   // No change that the samples show is missed.
   claim every a in samples {
     every b in samples {
