@@ -1,8 +1,8 @@
 // Fits the words that have a name in them into their places outside the views.
 import markup
 import unicode
-import ./arial
 import ./drawing { Point, label, px }
+import ./widths
 
 // A name of up to this many characters is never shortened.
 const max_whole = 30
@@ -24,7 +24,7 @@ pub table Style | size: F64 | is_bold: Bool {
 // `scale` is the share of their usual size at which these words, and any beside them, are drawn.
 pub data Fitted { words: Text, scale: F64 }
 
-pub fn Style.width_of(self, words: Str) -> F64 { arial.width_of(words, @size, @is_bold) }
+pub fn Style.width_of(self, words: Str) -> F64 { widths.in_arial(words, @size, @is_bold) }
 
 pub fn Style.fits(self, words: Str, room: F64) -> Bool { @width_of(words) + clearance <= room }
 

@@ -6,6 +6,7 @@ import ./animation { Animator, Stop }
 import ./drawing { Area, Bounds, Point, label }
 import ./marks { Badge }
 import ./scene { Body }
+import ./widths
 
 // The letters' box, in style.svg's font, and how far below its middle they stand.
 const height = 14.0
@@ -24,21 +25,6 @@ data Tag { name: Name, width: F64, offsets: List<Point> }
 // These are from the best to the worst.
 type Fit = clear | on_a_name | hidden | cut_off
 
-// Only the viewer knows its font, so these are on the wide side.
-table letter_width(letter: Char) -> F64 {
-  'f' or 'i' or 'j' or 'l' or 'r' or 't' or ' ' or 'I' => 5.0
-  'm' or 'w' or 'M' or 'W' => 14.5
-  'a'..='z' or '0'..='9'   => 8.5
-  ' '..='~'                => 11.7
-  else                     => 15.0
-}
-
-pub fn width_of(words: Str) -> F64 {
-  var width = 0.0
-  for letter in words.chars { width += letter_width(letter) }
-  width
-}
-
 fn Name.last(self) -> Size { @first + @path.size - 1 }
 
 fn Name.shares_frames_with(self, other: Name) -> Bool {
@@ -50,7 +36,7 @@ fn Name.usual_offset(self) -> Point { vec2(0.0, -@reach.y - height / 2.0) }
 fn Tag.new(name: Name) -> Tag {
   Tag {
     name,
-    width: width_of(name.body.name),
+    width: widths.with_slack(name.body.name),
     offsets: List.filled(name.path.size, name.usual_offset()),
   }
 }

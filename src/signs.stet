@@ -5,8 +5,8 @@ import ./animation { Animator, Stay, whole_showing }
 import ./drawing { Area, Bounds, Point, px, through }
 import ./film { Film }
 import ./marks { Badge }
-import ./names
 import ./passes { Pass }
+import ./widths
 
 pub const radius = 7.0
 const line_height = 18.0
@@ -42,7 +42,7 @@ fn Lineup.stops(self) -> List<Point> { List.filled_by(41, i => @sun.mix(@rim, F6
 
 // Returns boxes for the words, all along the line and this far to either side of it.
 fn Lineup.boxes(self, gap: F64) -> List<Area> {
-  (width, height) = (max(names.width_of("{@when}:"), names.width_of(@who)), 2.0 * line_height)
+  (width, height) = (max(widths.with_slack("{@when}:"), widths.with_slack(@who)), 2.0 * line_height)
   across = (@rim - @sun).normalize_or_zero().rotate(vec2(0.0, 1.0))
   distance = gap + (across.x.abs() * width + across.y.abs() * height) / 2.0
   [distance, -distance].flat_map(side => {

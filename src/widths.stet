@@ -1,8 +1,14 @@
-// How wide words are in Arial. The widths are close ones, since they decide whether a picture's
-// layout has to change. They're in eighteenths of the font's size, in which Arial was drawn.
+// How wide words are, in pixels. There are two measures, and changing either moves words.
+//
+// `in_arial` is for words outside the views. It's close, since it decides whether a line has to be
+// shortened or made smaller, and a line that fits should be left alone.
+//
+// `with_slack` is for names and a pass's words inside the views. It's rough and on the wide side,
+// since those only look for a clear place, and some slack keeps them clear in a wider font.
 import unicode
 
-// A letter with an accent is only here if that changes its width.
+// These are in eighteenths of the font's size, in which Arial was drawn. A letter with an accent is
+// only here if that changes its width.
 const regular: Map<Char, Int> = by_letter([
   (4, "'ijlłſιіј‘’"),
   (5, " !,./:;I[\\]ft|¦·ìíîïĩīĭıŧΙІї"),
@@ -71,8 +77,8 @@ fn character_width(character: Str, widths: Map<Char, Int>) -> Int {
   other_width(unicode.script(letters[0]))
 }
 
-// Returns a width in pixels. A viewer shows a run of spaces as one.
-pub fn width_of(words: Str, size: F64, is_bold: Bool) -> F64 {
+// A viewer shows a run of spaces as one.
+pub fn in_arial(words: Str, size: F64, is_bold: Bool) -> F64 {
   var total = 0
   for character in unicode.graphemes(words.words().list().join(" ")) {
     total += character_width(character, if is_bold { bold } else { regular })
@@ -81,14 +87,29 @@ pub fn width_of(words: Str, size: F64, is_bold: Bool) -> F64 {
   F64(total) * size / 18.0
 }
 
+// These are for the views' one size of letters, which style.svg gives.
+table slack_width(letter: Char) -> F64 {
+  'f' or 'i' or 'j' or 'l' or 'r' or 't' or ' ' or 'I' => 5.0
+  'm' or 'w' or 'M' or 'W' => 14.5
+  'a'..='z' or '0'..='9'   => 8.5
+  ' '..='~'                => 11.7
+  else                     => 15.0
+}
+
+pub fn with_slack(words: Str) -> F64 {
+  var width = 0.0
+  for letter in words.chars { width += slack_width(letter) }
+  width
+}
+
 // Chromium gives these widths. Arial's own are up to a thousandth over whole eighteenths.
 test "words are as wide as in a browser" {
   (words, size, is_bold, measured) =
     each(("67P/Churyumov-Gerasimenko", 15.0, false, 201.75), ("15 Mar 2027", 32.0, true, 181.47))
 
-  expect 0.999 * measured <= width_of(words, size, is_bold) <= 1.01 * measured
+  expect 0.999 * measured <= in_arial(words, size, is_bold) <= 1.01 * measured
 }
 
 test "an accent takes no room, however it's spelled, and nor does a second space" {
-  expect width_of(each("Żéna Io", "Z\u{307}e\u{301}na Io", "Zena \n Io"), 18.0, false) == 61.0
+  expect in_arial(each("Żéna Io", "Z\u{307}e\u{301}na Io", "Zena \n Io"), 18.0, false) == 61.0
 }
