@@ -6,7 +6,7 @@ import ./animation { Animator, Stay, Stop, Time, whole_showing }
 import ./drawing { Point, page_width }
 import ./film { Film }
 import ./instants { last_tick }
-import ./lettering { Style }
+import ./lettering { Line }
 import ./marks
 import ./reversals { Reversal }
 import ./wording
@@ -63,9 +63,8 @@ pub fn draw(film: Film, animator: Animator, bottom: Point, epoch: Date?) -> List
     })
 
     (at, name) = (vec2(20.0, 7.0), film.scene.neighbors[reversal.neighbor].name)
-    sentence = wording.sentence(film.scene, reversal, epoch)
-    fitted = Style.heading.fit(sentence, name, page_width - bottom.x - at.x)
-    words = Style.heading.draw(at, fitted.words, fitted.scale)
+    sentence = Line(:heading, wording.sentence(film.scene, reversal, epoch))
+    words = sentence.squeezed(name, page_width - bottom.x - at.x).draw(at)
     caption: Html = "{marks.badge(film, reversal, vec2(0.0, 0.0))}{words}"
     animator.show_for("caption", stay(film, animator, index), animator.hop(stops, caption))
   })

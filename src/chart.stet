@@ -2,7 +2,7 @@
 import markup
 import vectors { vec2 }
 import ./drawing { Area, Point, grid_line, label, px }
-import ./lettering { Style }
+import ./lettering { Line }
 import ./sky { Direction, Longitude, degree }
 import ./wording
 
@@ -70,11 +70,11 @@ fn Chart.draw_parallels(self) -> List<Html> {
 pub fn Chart.draw_heading(self, words: Str, name: Str) -> Html {
   // That's one place from 1 up, and two significant digits below that.
   stretch = wording.rounded(@stretch(), wording.places_for(@stretch()) + 1)
-  note = "← forward (east)  ·  backward (west) →  ·  heights × {stretch}"
-  line = Style.heading.fit(words, name, @area.width, beside: Style.note.width_of(note))
+  note = Line(:note, "← forward (east)  ·  backward (west) →  ·  heights × {stretch}")
+  heading = Line(:heading, words).squeezed(name, @area.width, beside: note.width())
   """
-    {Style.heading.draw(vec2(@area.left, @area.top - 14.0), line.words, line.scale)}
-    {Style.note.draw(vec2(@area.right(), @area.top - 14.0), note, line.scale, :end)}
+    {heading.draw(vec2(@area.left, @area.top - 14.0))}
+    {note.scaled_like(heading).draw(vec2(@area.right(), @area.top - 14.0), :end)}
     """
 }
 

@@ -5,7 +5,7 @@ import ./animation { Animator, Spell }
 import ./chart { Chart }
 import ./drawing { Area, page_width }
 import ./film { Film, Stretch }
-import ./lettering { Style }
+import ./lettering { Line }
 import ./loops { Loop }
 import ./passes { Pass }
 import ./reversals { Heading, Reversal }
@@ -162,8 +162,8 @@ fn CloseUp.draw(self, id: Int, film: Film, animator: Animator, field: StarField)
 pub fn draw(close_ups: [CloseUp], film: Film, animator: Animator, field: StarField) -> Html {
   if close_ups.is_empty() {
     room = 2.0 * (page_width - area.center().x)
-    line = Style.subtitle.fit(wording.no_reversals(film.scene), film.scene.home.name, room)
-    return Style.subtitle.draw(area.center(), line.words, line.scale, :middle)
+    line = Line(:subtitle, wording.no_reversals(film.scene)).squeezed(film.scene.home.name, room)
+    return line.draw(area.center(), :middle)
   }
 
   charts = List.filled_by(close_ups.size, i => close_ups[i].draw(i + 1, film, animator, field))

@@ -6,7 +6,7 @@ import ./animation { Animator, Seconds }
 import ./close_ups
 import ./drawing { Area, label, page_width }
 import ./film { Film }
-import ./lettering { Style }
+import ./lettering { Line }
 import ./loops { Loop }
 import ./overhead { Overhead }
 import ./running_date
@@ -59,8 +59,7 @@ pub fn draw(
   enlarged = close_ups.plan(film, chosen)
   title = "Why planets go backward, as seen from {film.scene.home.name}"
   readings = running_date.plan(film.scene, epoch)
-  top_line = Style.title.fit(
-    title,
+  top_line = Line(:title, title).squeezed(
     film.scene.home.name,
     running_date.right - left,
     beside: running_date.widest(readings),
@@ -71,9 +70,9 @@ pub fn draw(
     <title>{title}</title>
     {style}
     {page.rect("backdrop")}
-    {Style.title.draw(vec2(left, 54.0), top_line.words, top_line.scale)}
+    {top_line.draw(vec2(left, 54.0))}
     {label("subtitle", vec2(left, 82.0), explanation)}
-    {running_date.draw(readings, film, animator, top_line.scale)}
+    {running_date.draw(readings, film, animator, top_line)}
     {Overhead(film, fitted).draw(film, animator, epoch, chosen)}
     {sky_map.draw(film, animator, field.stars, enlarged)}
     {close_ups.draw(enlarged, film, animator, field)}

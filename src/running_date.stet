@@ -6,7 +6,7 @@ import ./animation { Animator, Stay, whole_showing }
 import ./calendar { Unit }
 import ./film { Film }
 import ./instants { Tick, are_in_order, bisect, last_tick }
-import ./lettering { Style }
+import ./lettering { Line }
 import ./scene { Scene }
 import ./wording
 
@@ -80,15 +80,16 @@ pub fn plan(scene: Scene, epoch: Date?) -> List<Reading> {
 }
 
 pub fn widest(readings: [Reading]) -> F64 {
-  readings.map(reading => Style.title.width_of(reading.words)).max()
+  readings.map(reading => Line(:title, reading.words).width()).max()
     else panic("the first tick has a reading")
 }
 
-pub fn draw(readings: [Reading], film: Film, animator: Animator, scale: F64) -> Html {
+// The readings are as large as the `title` beside them.
+pub fn draw(readings: [Reading], film: Film, animator: Animator, title: Line) -> Html {
   times = readings.map(reading => animator.time_at(film, reading.tick))
   shown = List.filled_by(readings.size, i => {
     stay = Stay { from: times[i], until: times.get(i + 1) else whole_showing }
-    words = Style.title.draw(vec2(right, 54.0), readings[i].words, scale, :end)
+    words = Line(:title, readings[i].words).scaled_like(title).draw(vec2(right, 54.0), :end)
     animator.show_for("reading", stay, words)
   })
 

@@ -8,7 +8,7 @@ data SeenReading { words: Text, from: F64, until: F64 }
 
 // Exactly one has to be on show at any time, and the last has to be in the still picture.
 fn play(film: Film, epoch: Date?) -> List<SeenReading> {
-  svg = draw(plan(film.scene, epoch), film, Animator(film, 27), 1.0).xml()
+  svg = draw(plan(film.scene, epoch), film, Animator(film, 27), Line(:title, "Title")).xml()
   elements = parts(svg, `<g class="reading"`)
   var seen = List<SeenReading>()
   for i, element in elements {

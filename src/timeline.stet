@@ -9,7 +9,7 @@ import ./captions
 import ./drawing { Area, label, through }
 import ./film { Film }
 import ./instants { Tick, last_tick }
-import ./lettering { Style }
+import ./lettering { Line }
 import ./loops { Loop }
 import ./scene { Scene }
 import ./wording
@@ -22,23 +22,27 @@ const row_height = 20.0
 const name_gap = 12.0
 const max_notches = 14.0  // in the whole width
 
+const usual_key = "Thick lines are backward motion. Playback slows at each numbered turn."
+
 fn rows_bottom(film: Film) -> F64 { top + row_height * F64(film.scene.neighbors.size) }
 
 pub fn bottom(film: Film) -> F64 { rows_bottom(film) + 56.0 }
 
-fn row_name(name: Str) -> Text {
-  if Style.note.fits(name, left - name_gap) { name } else { lettering.shortened(name) }
+// Returns where the rows have to start for a name to go on their left.
+fn start_for(name: Str) -> F64 {
+  line = Line(:note, name)
+  if line.has_room_in(left - name_gap) { return left }
+  (lettering.margin + line.width() + name_gap).ceil()
 }
 
-// The rows start farther right if a name needs the room.
-fn rows_area(film: Film) -> Area {
-  var start = left
-  for name in film.scene.neighbors.map(neighbor => row_name(neighbor.name)) {
-    if not Style.note.fits(name, left - name_gap) {
-      start = max(start, (lettering.margin + Style.note.width_of(name) + name_gap).ceil())
-    }
-  }
+// A long name is shortened if it would move the rows.
+fn row_name(name: Str) -> Text {
+  if start_for(name) == left { name } else { lettering.shortened(name) }
+}
 
+fn rows_area(film: Film) -> Area {
+  start = film.scene.neighbors.map(neighbor => start_for(row_name(neighbor.name))).max()
+    else panic("there's a neighbor")
   Area { left: start, top, width: left + width - start, height: rows_bottom(film) - top }
 }
 
@@ -115,18 +119,18 @@ fn draw_days(film: Film, rows: Area, epoch: Date?) -> List<Html> {
 
 // The last line has the key, and a chosen loop's summary.
 fn draw_foot(film: Film, rows: Area, chosen: Loop?) -> Html {
-  var key = "Thick lines are backward motion. Playback slows at each numbered turn."
-  var summary: Html = "", scale = 1.0
+  var key = Line(:note, usual_key), summary: Html = ""
   if chosen is some(it) {
-    if not it.passes.is_empty() { key.add(" A diamond is a pass.") }
-    (words, name) = (wording.summary(film.scene, it), film.scene.neighbors[it.neighbor].name)
-    line = Style.heading.fit(words, name, width, beside: Style.note.width_of(key))
-    scale = line.scale
-    summary = Style.heading.draw(vec2(left, rows.bottom() + 42.0), line.words, scale)
+    if not it.passes.is_empty() { key = Line(:note, "{usual_key} A diamond is a pass.") }
+    name = film.scene.neighbors[it.neighbor].name
+    line =
+      Line(:heading, wording.summary(film.scene, it)).squeezed(name, width, beside: key.width())
+    key = key.scaled_like(line)
+    summary = line.draw(vec2(left, rows.bottom() + 42.0))
   }
 
   """
-    {Style.note.draw(vec2(rows.right(), rows.bottom() + 40.0), key, scale, :end)}
+    {key.draw(vec2(rows.right(), rows.bottom() + 40.0), :end)}
     {summary}
     """
 }
