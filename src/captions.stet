@@ -3,9 +3,10 @@ import markup
 import time { Date }
 import vectors { vec2 }
 import ./animation { Animator, Stay, Stop, Time, whole_showing }
-import ./drawing { Point, page_width }
+import ./drawing { Point }
 import ./film { Film }
 import ./instants { last_tick }
+import ./layout { page_width }
 import ./lettering { Line }
 import ./marks
 import ./reversals { Reversal }

@@ -3,8 +3,9 @@
 import markup
 import ./animation { Animator, Spell }
 import ./chart { Chart }
-import ./drawing { Area, page_width }
+import ./drawing { Area }
 import ./film { Film, Stretch }
+import ./layout { page_width }
 import ./lettering { Line }
 import ./loops { Loop }
 import ./passes { Pass }
@@ -14,7 +15,7 @@ import ./stars { StarField }
 import ./trails
 import ./wording
 
-const area = Area { left: 790.0, top: 475.0, width: 770.0, height: 315.0 }
+const area = layout.sky_area(top: 475.0, height: 315.0)
 const star_count = 160
 const min_width_degrees = 2.0
 

@@ -3,8 +3,6 @@ import markup
 import vectors { Vec2, vec2 }
 import ./wording
 
-pub const page_width = 1600.0
-
 pub type Point = Vec2<F64>
 
 pub data Area { left: F64, top: F64, width: F64, height: F64 }

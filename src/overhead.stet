@@ -7,6 +7,7 @@ import ./drawing { Area, Bounds, Disc, Point, label, px, through }
 import ./film { Film }
 import ./instants { Tick }
 import ./kepler { Vector }
+import ./layout { left_margin }
 import ./loops { Loop }
 import ./marks { Badge }
 import ./names { Name }
@@ -255,7 +256,7 @@ pub fn Overhead.draw(self, film: Film, animator: Animator, epoch: Date?, chosen:
   (x, y) = (px(sun_at.x), px(sun_at.y))
   """
     <g id="overhead">
-    {label("heading", vec2(40.0, 124.0), "From above")}
+    {label("heading", vec2(left_margin, 124.0), "From above")}
     <clipPath id="rim"><circle cx="{x}" cy="{y}" r="{radius}"/></clipPath>
     <circle class="panel" cx="{x}" cy="{y}" r="{radius}"/>
     <g clip-path="url(#rim)">

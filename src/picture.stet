@@ -4,8 +4,9 @@ import time { Date }
 import vectors { vec2 }
 import ./animation { Animator, Seconds }
 import ./close_ups
-import ./drawing { Area, label, page_width }
+import ./drawing { Area, label }
 import ./film { Film }
+import ./layout { left_margin, page_width, right_margin }
 import ./lettering { Line }
 import ./loops { Loop }
 import ./overhead { Overhead }
@@ -16,8 +17,6 @@ import ./stars { StarField }
 import ./timeline
 
 const style: Html = embed "style.svg"
-
-const left = 40.0
 
 const explanation = "No planet really turns around. When one overtakes another, the sight line between them swings the other way for a while."
 
@@ -61,7 +60,7 @@ pub fn draw(
   readings = running_date.plan(film.scene, epoch)
   top_line = Line(:title, title).squeezed(
     film.scene.home.name,
-    running_date.right - left,
+    right_margin - left_margin,
     beside: running_date.widest(readings),
   )
   page = Area { left: 0.0, top: 0.0, width: page_width, height: timeline.bottom(film) }
@@ -70,8 +69,8 @@ pub fn draw(
     <title>{title}</title>
     {style}
     {page.rect("backdrop")}
-    {top_line.draw(vec2(left, 54.0))}
-    {label("subtitle", vec2(left, 82.0), explanation)}
+    {top_line.draw(vec2(left_margin, 54.0))}
+    {label("subtitle", vec2(left_margin, 82.0), explanation)}
     {running_date.draw(readings, film, animator, top_line)}
     {Overhead(film, fitted).draw(film, animator, epoch, chosen)}
     {sky_map.draw(film, animator, field.stars, enlarged)}

@@ -6,7 +6,7 @@ import ./instants { last_tick }
 import ./kepler { Elements }
 import ./pace { Slowdown }
 import ./player {
-  Track, attribute, badges_in, is_covered, marks_in, numbers, parts, passes_in, view,
+  Track, attribute, badges_in, is_covered, marks_in, numbers, parts, passes_in, rect, view,
 }
 import ./reversals
 import ./samples { AnyOrbit, bare_sky, circle, date, from_earth, pair, table_of }
@@ -325,4 +325,14 @@ test "a pass's date moves no number" {
   dated = draw(show.film, bare_sky(), none, date("2027-01-01"), show.chosen)
   expect view(dated, "overhead").contains(" (day ")
   expect badges_in(dated) == badges_in(show.svg) and marks_in(dated) == marks_in(show.svg)
+}
+
+test "the charts, the timeline and the running date all end at the right margin" {
+  show = Sample.venus_chosen.screening()
+  panels = ["sky-map", "close-ups", "timeline"].map(
+    id => rect(parts(show.view(id), `<rect class="panel"`)[0])
+  )
+  expect panels.map(panel => panel.left) == [790.0, 790.0, 150.0]
+  expect panels.all(panel => panel.right() == 1560.0)
+  expect player.number(parts(show.view("running-date"), "<text")[0], "x") == 1560.0
 }

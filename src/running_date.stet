@@ -6,11 +6,10 @@ import ./animation { Animator, Stay, whole_showing }
 import ./calendar { Unit }
 import ./film { Film }
 import ./instants { Tick, are_in_order, bisect, last_tick }
+import ./layout { right_margin }
 import ./lettering { Line }
 import ./scene { Scene }
 import ./wording
-
-pub const right = 1560.0
 
 // Each reading is an element of its own, so a longer film counts in longer units.
 const max_readings = 2000.0
@@ -89,7 +88,7 @@ pub fn draw(readings: [Reading], film: Film, animator: Animator, title: Line) ->
   times = readings.map(reading => animator.time_at(film, reading.tick))
   shown = List.filled_by(readings.size, i => {
     stay = Stay { from: times[i], until: times.get(i + 1) else whole_showing }
-    words = Line(:title, readings[i].words).scaled_like(title).draw(vec2(right, 54.0), :end)
+    words = Line(:title, readings[i].words).scaled_like(title).draw(vec2(right_margin, 54.0), :end)
     animator.show_for("reading", stay, words)
   })
 

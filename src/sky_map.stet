@@ -5,11 +5,12 @@ import ./chart { Chart }
 import ./close_ups { CloseUp }
 import ./drawing { Area, label }
 import ./film { Film }
+import ./layout
 import ./names
 import ./sky { Direction, half_circle }
 import ./trails
 
-const area = Area { left: 790.0, top: 140.0, width: 770.0, height: 270.0 }
+const area = layout.sky_area(top: 140.0, height: 270.0)
 const star_count = 450
 
 // A planet strays only a few degrees from the Sun's path, so the map is stretched to show them.

@@ -9,13 +9,14 @@ import ./captions
 import ./drawing { Area, label, through }
 import ./film { Film }
 import ./instants { Tick, last_tick }
+import ./layout { right_margin }
 import ./lettering { Line }
 import ./loops { Loop }
 import ./scene { Scene }
 import ./wording
 
 const left = 150.0
-const width = 1410.0
+const width = right_margin - left
 const caption_y = 894.0
 const top = 918.0
 const row_height = 20.0
@@ -43,7 +44,7 @@ fn row_name(name: Str) -> Text {
 fn rows_area(film: Film) -> Area {
   start = film.scene.neighbors.map(neighbor => start_for(row_name(neighbor.name))).max()
     else panic("there's a neighbor")
-  Area { left: start, top, width: left + width - start, height: rows_bottom(film) - top }
+  Area { left: start, top, width: right_margin - start, height: rows_bottom(film) - top }
 }
 
 fn x_at(rows: Area, tick: Tick) -> F64 { rows.left + rows.width * F64(tick) / F64(last_tick) }
