@@ -23,7 +23,7 @@ pub data Name { body: Body, reach: Point, first: Size, path: List<Point> }
 data Tag { name: Name, width: F64, offsets: List<Point> }
 
 // These are from the best to the worst.
-type Fit = clear | on_a_name | hidden | cut_off
+type Clearance = clear | on_a_name | hidden | cut_off
 
 fn Name.last(self) -> Size { @first + @path.size - 1 }
 
@@ -78,7 +78,7 @@ fn Tag.moved_into(self, view: Bounds, step: Size) -> Point {
 
 // Only a number or a clipped view's edge drives a name from its usual place. Anywhere else, it also
 // has to stay in view, and shouldn't land on another name.
-fn Tag.fit(
+fn Tag.clearance(
   self,
   step: Size,
   offset: Point,
@@ -86,7 +86,7 @@ fn Tag.fit(
   others: [read Tag],
   view: Bounds,
   is_clipped: Bool,
-) -> Fit {
+) -> Clearance {
   (area, frame) = (@sweep(step, offset), @name.first + step)
   if is_clipped and not view.encloses(area) { return :cut_off }
   if badges.any(badge => badge.first <= frame and badge.reaches(area)) { return :hidden }
@@ -98,24 +98,29 @@ fn Tag.fit(
 // Returns an offset for each step. It takes the first that's clear for long enough, of the usual
 // one, the one that it has and the rest, or else the one that's clear for longest. When that time
 // is up, it chooses again.
-fn Tag.dodge(self, animator: Animator, view: Bounds, fit: fn(Size, Point) -> Fit) -> List<Point> {
+fn Tag.dodge(
+  self,
+  animator: Animator,
+  view: Bounds,
+  clearance: fn(Size, Point) -> Clearance,
+) -> List<Point> {
   steps = @name.path.size
   var offsets = List<Point>(), offset = @name.usual_offset()
   var choices: List<Point> = [offset, offset] + @choices() + [offset]
   while offsets.size < steps {
     step = offsets.size
     enough = min(animator.frames_within(steady_seconds, @name.first + step), steps - step)
-    var longest = 0, best_fit = fit(step, offset)
+    var longest = 0, best = clearance(step, offset)
     choices[1] = offset
     choices[choices.size - 1] = @moved_into(view, step)
     for choice in choices {
-      now = fit(step, choice)
+      now = clearance(step, choice)
       var run = if now == :clear { 1 } else { 0 }
-      while 0 < run < enough and fit(step + run, choice) == :clear { run += 1 }
-      if run > longest or Int(now) < Int(best_fit) {
+      while 0 < run < enough and clearance(step + run, choice) == :clear { run += 1 }
+      if run > longest or Int(now) < Int(best) {
         offset = choice
         longest = run
-        best_fit = now
+        best = now
       }
 
       if longest == enough { break }
@@ -145,7 +150,7 @@ fn arrange(
     offsets = tag.dodge(
       animator,
       view,
-      (step, offset) => tag.fit(step, offset, badges, others, view, is_clipped),
+      (step, offset) => tag.clearance(step, offset, badges, others, view, is_clipped),
     )
     tags[i].offsets = offsets
   }

@@ -14,7 +14,7 @@ const area = layout.sky_area(top: 140.0, height: 270.0)
 const star_count = 450
 
 // A planet strays only a few degrees from the Sun's path, so the map is stretched to show them.
-fn fit(paths: [List<Direction>]) -> Chart {
+fn chart_for(paths: [List<Direction>]) -> Chart {
   var highest = 2.0
   for path in paths {
     for direction in path { highest = max(highest, direction.latitude.abs()) }
@@ -40,7 +40,7 @@ fn draw_viewfinder(chart: Chart, animator: Animator, close_up: CloseUp) -> Html 
 }
 
 pub fn draw(film: Film, animator: Animator, stars: [Direction], loops: [CloseUp]) -> Html {
-  chart = fit(film.sky_paths)
+  chart = chart_for(film.sky_paths)
   layers = List.filled_by(film.scene.neighbors.size, i => {
     trails.draw_neighbor(chart, animator, film, i, film.stretches(i))
   })
