@@ -125,10 +125,7 @@ pub fn chosen(film: Film) -> Loop? {
   }
 
   claim if succeeds and result is some(it) {
-    identical(
-      it.passes,
-      passes.find(film.scene, film.scene.neighbors[it.neighbor], it.first, it.last),
-    )
+    identical(it.passes, passes.find(film.scene, it.neighbor, it.first, it.last))
   }
 
   neighbor = try film.scene.looping
@@ -142,6 +139,6 @@ pub fn chosen(film: Film) -> Loop? {
     last,
     stretch,
     degrees: degrees_covered(film.sky_paths[neighbor][stretch.first..stretch.last + 1]),
-    passes: passes.find(film.scene, film.scene.neighbors[neighbor], first, last),
+    passes: passes.find(film.scene, neighbor, first, last),
   }
 }

@@ -8,9 +8,9 @@ import ./film { Film }
 import ./instants { Tick }
 import ./kepler { Vector }
 import ./layout { left_margin }
-import ./loops { Loop }
 import ./marks { Badge }
 import ./names { Name }
+import ./passes { Pass }
 import ./scene { Body, Scene }
 import ./signs { Crowd, Lineup }
 import ./wording
@@ -191,20 +191,18 @@ fn Overhead.draw_marks(self, film: Film, animator: Animator, signed: [Point]) ->
   )
 }
 
-fn Overhead.lineups(self, scene: Scene, chosen: Loop?, epoch: Date?) -> List<Lineup> {
-  it = chosen else return []
-  it.passes.map(pass => {
-    home = scene.motion(scene.home, pass.timing.tick).position
-    neighbor = @place(scene, scene.neighbors[it.neighbor], pass.timing.tick)
-    Lineup {
-      sun: sun_at,
-      rim: sun_at + vec2(home.x, -home.y).normalize_or_zero().scale(radius),
-      home: @project(home),
-      neighbor: place_to_mark(neighbor, sun_at, signs.radius),
-      when: wording.when(scene, pass.timing, epoch),
-      who: wording.who_passes(scene, it, pass),
-    }
-  })
+fn Overhead.lineup(self, scene: Scene, pass: Pass, epoch: Date?) -> Lineup {
+  home = scene.motion(scene.home, pass.timing.tick).position
+  neighbor = @place(scene, scene.neighbors[pass.neighbor], pass.timing.tick)
+  Lineup {
+    pass,
+    sun: sun_at,
+    rim: sun_at + vec2(home.x, -home.y).normalize_or_zero().scale(radius),
+    home: @project(home),
+    neighbor: place_to_mark(neighbor, sun_at, signs.radius),
+    when: wording.when(scene, pass.timing, epoch),
+    who: wording.who_passes(scene, pass),
+  }
 }
 
 // The words make way for the numbers and not the reverse, so a longer date can't move a number.
@@ -212,19 +210,17 @@ fn Overhead.draw_passes(
   self,
   film: Film,
   animator: Animator,
-  chosen: Loop?,
   lineups: [Lineup],
   badges: [Badge],
 ) -> List<Html> {
-  it = chosen else return []
   var crowd = Crowd { badges, words: [], lines: lineups, traffic: [] }, drawn = List<Html>()
-  for i, pass in it.passes {
-    later = film.frames.filter(tick => tick >= pass.timing.tick)
+  for lineup in lineups {
+    later = film.frames.filter(tick => tick >= lineup.pass.timing.tick)
     crowd.traffic =
       film.scene.bodies().flat_map(body => later.map(tick => @place(film.scene, body, tick)))
-    box = lineups[i].find_room(@bounds(words_area), crowd)
+    box = lineup.find_room(@bounds(words_area), crowd)
     crowd.words.push(box)
-    drawn.push(signs.show(film, animator, pass, lineups[i].draw(film.scene.home.color, box)))
+    drawn.push(signs.show(film, animator, lineup.pass, lineup.draw(film.scene.home.color, box)))
   }
 
   drawn
@@ -244,13 +240,13 @@ fn Overhead.crop(self, content: [Html]) -> Html {
   if @is_zoomed { "<g clip-path=\"url(#rim)\">{content}</g>" } else { "{content}" }
 }
 
-pub fn Overhead.draw(self, film: Film, animator: Animator, epoch: Date?, chosen: Loop?) -> Html {
+pub fn Overhead.draw(self, film: Film, animator: Animator, passes: [Pass], epoch: Date?) -> Html {
   bodies = film.scene.bodies()
   innermost = bodies.map(body => body.orbit.size * (1.0 - body.orbit.shape)).min()
     else panic("there's a home planet")
   sun_radius = (0.4 * innermost * @pixels_per_unit).clamp(2.0, 13.0)
   indexes: List<Size> = List.filled_by(film.scene.neighbors.size, index => index)
-  lineups = @lineups(film.scene, chosen, epoch)
+  lineups = passes.map(pass => @lineup(film.scene, pass, epoch))
   drawn = @draw_marks(film, animator, lineups.map(lineup => lineup.neighbor))
   view = Area { left: sun_at.x, top: sun_at.y, width: 0.0, height: 0.0 }.shrunk(-radius)
   (x, y) = (px(sun_at.x), px(sun_at.y))
@@ -268,7 +264,7 @@ pub fn Overhead.draw(self, film: Film, animator: Animator, epoch: Date?, chosen:
     {indexes.map(index => @draw_sight_line(film, animator, index))}
     </g>
     {@crop(drawn.pins)}
-    {@crop(@draw_passes(film, animator, chosen, lineups, drawn.badges))}
+    {@crop(@draw_passes(film, animator, lineups, drawn.badges))}
     {@crop(names.draw(@names(film), drawn.badges, @bounds(view), animator, is_clipped: @is_zoomed))}
     {@crop(drawn.numbers)}
     {@crop(bodies.map(body => @draw_planet(film, animator, body)))}

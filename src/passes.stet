@@ -5,8 +5,9 @@ import ./scene { Body, Scene }
 import ./search { Sighting }
 import ./sky { Direction }
 
-// Either home or the neighbor pulls ahead. `direction` is where the neighbor is in home's sky.
-pub data Pass { timing: Timing, is_by_home: Bool, direction: Direction }
+// Either home or a neighbor pulls ahead. `neighbor` is its position in the scene's neighbors, and
+// `direction` is where it is in home's sky.
+pub data Pass { neighbor: Size, timing: Timing, is_by_home: Bool, direction: Direction }
 
 // The planet that's ahead of the other, counterclockwise and by the shorter way around the Sun.
 type Leader = home | neighbor
@@ -58,7 +59,7 @@ fn is_pass(scene: Scene, neighbor: Body, tick: Tick) -> Bool {
 }
 
 // Returns the passes from one tick to another, both included.
-pub fn find(scene: Scene, neighbor: Body, first: Tick, last: Tick) -> List<Pass> {
+pub fn find(scene: Scene, neighbor: Size, first: Tick, last: Tick) -> List<Pass> {
   // None is there twice.
   claim if succeeds {
     every i in 1..result.size { result[i - 1].timing.tick < result[i].timing.tick }
@@ -67,24 +68,26 @@ pub fn find(scene: Scene, neighbor: Body, first: Tick, last: Tick) -> List<Pass>
   // At each, the planet that passes has just got ahead, on the same side of the Sun.
   claim if succeeds {
     every pass in result {
-      first <= pass.timing.tick <= last
-        and is_pass(scene, neighbor, pass.timing.tick)
-        and leader_at(scene, neighbor, pass.timing.tick) is some(leader)
-        and leader_at(scene, neighbor, pass.timing.tick - 1) != leader
+      pass.neighbor == neighbor
+        and first <= pass.timing.tick <= last
+        and is_pass(scene, scene.neighbors[neighbor], pass.timing.tick)
+        and leader_at(scene, scene.neighbors[neighbor], pass.timing.tick) is some(leader)
+        and leader_at(scene, scene.neighbors[neighbor], pass.timing.tick - 1) != leader
         and pass.is_by_home == (leader == :home)
     }
   }
 
   // Every change of lead that was found is there, if it's a pass in those ticks.
   claim if succeeds {
-    every it in changes_of_lead(scene, neighbor) {
-      if first <= it.tick <= last and is_pass(scene, neighbor, it.tick) {
+    every it in changes_of_lead(scene, scene.neighbors[neighbor]) {
+      if first <= it.tick <= last and is_pass(scene, scene.neighbors[neighbor], it.tick) {
         any pass in result { pass.timing.tick == it.tick }
       }
     }
   }
 
-  changes = changes_of_lead(scene, neighbor)
+  body = scene.neighbors[neighbor]
+  changes = changes_of_lead(scene, body)
   var found = List<Pass>()
   for done, it in changes {
     // They stay in order, since each comes from a later change of lead than the last.
@@ -93,15 +96,16 @@ pub fn find(scene: Scene, neighbor: Body, first: Tick, last: Tick) -> List<Pass>
       done > 0 and pass.timing.tick <= changes[done - 1].tick
     }
 
-    if not (first <= it.tick <= last and is_pass(scene, neighbor, it.tick)) { continue }
+    if not (first <= it.tick <= last and is_pass(scene, body, it.tick)) { continue }
     found.push(Pass {
+      neighbor,
       timing: scene.timing(
-        neighbor,
+        body,
         it.tick,
         (home, other) => leader_of(home.position, other.position) == it.state,
       ),
       is_by_home: it.state == :home,
-      direction: sky.direction(scene, neighbor, it.tick),
+      direction: sky.direction(scene, body, it.tick),
     })
   }
 

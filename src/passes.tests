@@ -5,7 +5,7 @@ import ./samples { AnyOrbit, circle, pair }
 import ./scene { SceneError }
 import ./wording
 
-fn all_in(scene: Scene) -> List<Pass> { find(scene, scene.neighbors[0], 0, last_tick) }
+fn all_in(scene: Scene) -> List<Pass> { find(scene, 0, 0, last_tick) }
 
 fn told(scene: Scene) -> List<Text> {
   all_in(scene).map(pass => {
@@ -42,9 +42,9 @@ test "two passes within one step are both found" {
 
 test "a pass at either end of the ticks that are asked for counts" {
   scene = pair(circle(1.0, 0.0), circle(4.0, 87.5), 200.0)
-  (tick, other) = (all_in(scene)[0].timing.tick, scene.neighbors[0])
+  tick = all_in(scene)[0].timing.tick
   counts = [(0, tick - 1), (0, tick), (tick, last_tick), (tick + 1, last_tick)].map(ends => {
-    find(scene, other, ends.0, ends.1).size
+    find(scene, 0, ends.0, ends.1).size
   })
 
   expect counts == [0, 1, 1, 0]

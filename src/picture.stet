@@ -56,6 +56,7 @@ pub fn draw(
 
   animator = Animator(film, seconds else default_seconds(film))
   enlarged = close_ups.plan(film, chosen)
+  passes = chosen?.passes else []
   title = "Why planets go backward, as seen from {film.scene.home.name}"
   readings = running_date.plan(film.scene, epoch)
   top_line = Line(:title, title).squeezed(
@@ -72,8 +73,8 @@ pub fn draw(
     {top_line.draw(vec2(left_margin, 54.0))}
     {label("subtitle", vec2(left_margin, 82.0), explanation)}
     {running_date.draw(readings, film, animator, top_line)}
-    {Overhead(film, fitted).draw(film, animator, epoch, chosen)}
-    {sky_map.draw(film, animator, field.stars, enlarged)}
+    {Overhead(film, fitted).draw(film, animator, passes, epoch)}
+    {sky_map.draw(film, animator, field.stars, enlarged, passes)}
     {close_ups.draw(enlarged, film, animator, field)}
     {timeline.draw(film, animator, epoch, chosen)}
     </svg>

@@ -32,7 +32,15 @@ pub fn show(film: Film, animator: Animator, pass: Pass, content: Html) -> Html {
 
 // A pass as it's seen from above. Its line runs from `sun` to `rim`, through both planets.
 // `neighbor` is where its sign goes.
-pub data Lineup { sun: Point, rim: Point, home: Point, neighbor: Point, when: Text, who: Text }
+pub data Lineup {
+  pass: Pass,
+  sun: Point,
+  rim: Point,
+  home: Point,
+  neighbor: Point,
+  when: Text,
+  who: Text,
+}
 
 // What a pass's words keep clear of. `traffic` is where the planets go while they're on show.
 pub data Crowd { badges: List<Badge>, words: List<Area>, lines: List<Lineup>, traffic: List<Point> }

@@ -7,6 +7,7 @@ import ./drawing { Area, label }
 import ./film { Film }
 import ./layout
 import ./names
+import ./passes { Pass }
 import ./sky { Direction, half_circle }
 import ./trails
 
@@ -39,17 +40,22 @@ fn draw_viewfinder(chart: Chart, animator: Animator, close_up: CloseUp) -> Html 
   animator.show("viewfinders", close_up.spells, "{outlines}")
 }
 
-pub fn draw(film: Film, animator: Animator, stars: [Direction], loops: [CloseUp]) -> Html {
+pub fn draw(
+  film: Film,
+  animator: Animator,
+  stars: [Direction],
+  close_ups: [CloseUp],
+  passes: [Pass],
+) -> Html {
   chart = chart_for(film.sky_paths)
   layers = List.filled_by(film.scene.neighbors.size, i => {
     trails.draw_neighbor(chart, animator, film, i, film.stretches(i))
   })
 
   named = List.filled_by(layers.size, i => trails.names_of(chart, film, i)).join([])
-  passes = loops.flat_map(close_up => copy close_up.passes)
   drawn = trails.draw_marks(chart, animator, film, film.reversals, passes)
   content: Html = """
-    {loops.map(close_up => draw_viewfinder(chart, animator, close_up))}
+    {close_ups.map(close_up => draw_viewfinder(chart, animator, close_up))}
     {trails.draw_sun(chart, animator, film)}
     {layers.map(layer => layer.trails)}
     {drawn.pins}

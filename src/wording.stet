@@ -37,8 +37,8 @@ pub fn sentence(scene: Scene, reversal: Reversal, epoch: Date?) -> Text {
   "{when(scene, reversal.timing, epoch)}: {name} stops and turns {reversal.heading.name}"
 }
 
-pub fn who_passes(scene: Scene, chosen: Loop, pass: Pass) -> Text {
-  (home, other) = (scene.home.name, scene.neighbors[chosen.neighbor].name)
+pub fn who_passes(scene: Scene, pass: Pass) -> Text {
+  (home, other) = (scene.home.name, scene.neighbors[pass.neighbor].name)
   if pass.is_by_home { "{home} passes {other}" } else { "{other} passes {home}" }
 }
 
@@ -87,7 +87,7 @@ fn loop_lines(scene: Scene, all: [Reversal], chosen: Loop, epoch: Date?) -> List
     :turn(i) => numbered_line(scene, all[i], epoch)
     :pass(i) => {
       pass = chosen.passes[i]
-      "{when(scene, pass.timing, epoch)}: {who_passes(scene, chosen, pass)}"
+      "{when(scene, pass.timing, epoch)}: {who_passes(scene, pass)}"
     }
   })
 

@@ -73,7 +73,7 @@ fn all_events(scene: Scene) -> List<Text> {
     last: last_tick,
     stretch: Stretch { first: 0, last: 0, heading: :backward, ends_in_turn: false },
     degrees: 0.0,
-    passes: passes.find(scene, scene.neighbors[0], 0, last_tick),
+    passes: passes.find(scene, 0, 0, last_tick),
   }
 
   turns = reversals.numbered(scene, reversals.find_courses(scene))
@@ -118,6 +118,7 @@ test "a pass is listed in order of time, after the turns of its own instant" {
   })
 
   direction = Direction { longitude: 0, latitude: 0.0 }
-  passes = [4, 5].map(tick => Pass { timing: on_tick(tick), is_by_home: true, direction })
+  passes =
+    [4, 5].map(tick => Pass { neighbor: 0, timing: on_tick(tick), is_by_home: true, direction })
   expect entries(all, passes) == [:turn(0), :pass(0), :turn(1), :turn(2), :pass(1), :turn(3)]
 }
