@@ -32,19 +32,9 @@ pub data CloseUp {
   spells: List<Spell>,
 }
 
-// Returns how far east a stretch goes in all, which may be more than once around.
-fn sweep(path: [Direction], stretch: Stretch) -> Int {
-  var total = 0
-  for i in stretch.first..stretch.last {
-    total += sky.drift(path[i].longitude, path[i + 1].longitude)
-  }
-
-  total
-}
-
 // Fits a chart to a loop, in which the frames `from` to `to` are drawn.
 fn frame_loop(path: [Direction], stretch: Stretch, from: Size, to: Size, width: F64) -> Chart {
-  longitude = sky.wrapped(path[stretch.first].longitude + sweep(path, stretch) / 2)
+  longitude = sky.wrapped(path[stretch.first].longitude + stretch.drifts(path).sum() / 2)
 
   // The height also has to fit the way in and the way out, as far as the chart's sides.
   var first = stretch.first, last = stretch.last
@@ -89,22 +79,22 @@ fn plan_loops(film: Film, neighbor: Size) -> List<CloseUp> {
   if turns.is_empty() { return [] }
 
   // A neighbor that orbits the wrong way goes backward most of the time, and loops forward.
-  goes_backward = stretches.sum(stretch => sweep(path, stretch)) < -sky.half_circle
+  goes_backward = stretches.sum(stretch => stretch.drifts(path).sum()) < -sky.half_circle
   looping: Heading = if goes_backward { :forward } else { :backward }
 
   // They all have one scale, which also suits a loop that the film's start or end cuts short.
   sweeps = stretches
     .filter(stretch => stretch.heading == looping)
-    .map(stretch => sweep(path, stretch).abs())
+    .map(stretch => stretch.drifts(path).sum().abs())
   widest = sweeps.max() else panic("a turn has each heading on one side of it")
   width = width_for(sky.to_degrees(widest))
 
-  var loops = List<CloseUp>()
+  var close_ups = List<CloseUp>()
   for i, stretch in stretches {
     if stretch.heading != looping { continue }
     (first, last) = (max(i - 1, 0), min(i + 1, turns.size))
     around = stretches[first..last + 1]
-    loops.push(CloseUp {
+    close_ups.push(CloseUp {
       neighbor,
       chart: frame_loop(path, stretch, around[0].first, around[around.size - 1].last, width),
       subject: stretch,
@@ -114,7 +104,7 @@ fn plan_loops(film: Film, neighbor: Size) -> List<CloseUp> {
     })
   }
 
-  loops
+  close_ups
 }
 
 // The neighbor may have other loops in the film, which are drawn where they come into view.

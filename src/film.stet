@@ -28,6 +28,15 @@ pub type Film {
 // The frames from one of a neighbor's turns to the next, or to an end of the film.
 pub data Stretch { first: Size, last: Size, heading: Heading, ends_in_turn: Bool }
 
+// Returns how far east a neighbor goes in each step of a stretch, given its path through the film.
+// The stretch's ends alone can't tell that, since it may go more than once around the sky.
+pub fn Stretch.drifts(self, path: [Direction]) -> List<Int> {
+  List.filled_by(
+    @last - @first,
+    i => sky.drift(path[@first + i].longitude, path[@first + i + 1].longitude),
+  )
+}
+
 fn is_leap(scene: Scene, from: Tick, to: Tick) -> Bool {
   scene.neighbors.any(neighbor => {
     (a, b) = (sky.direction(scene, neighbor, from), sky.direction(scene, neighbor, to))

@@ -102,16 +102,6 @@ pub fn around_first(scene: Scene, neighbor: Size) -> Scene {
   Scene { ..exact, looping: neighbor }
 }
 
-// Adds up the steps, since the ends alone can't tell how far around the sky it went.
-fn degrees_covered(path: [sky.Direction]) -> F64 {
-  var total = 0
-  for i in 1..path.size {
-    total += sky.drift(path[i - 1].longitude, path[i].longitude).abs()
-  }
-
-  sky.to_degrees(total)
-}
-
 // Returns none for a film whose days weren't chosen for a loop.
 pub fn chosen(film: Film) -> Loop? {
   claim if succeeds { (result is none) == (film.scene.looping is none) }
@@ -138,7 +128,7 @@ pub fn chosen(film: Film) -> Loop? {
     first,
     last,
     stretch,
-    degrees: degrees_covered(film.sky_paths[neighbor][stretch.first..stretch.last + 1]),
+    degrees: sky.to_degrees(stretch.drifts(film.sky_paths[neighbor]).sum(drift => drift.abs())),
     passes: passes.find(film.scene, neighbor, first, last),
   }
 }
