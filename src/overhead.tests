@@ -11,11 +11,11 @@ import ./screening { AnyFilm, Sample, Screening, solar }
 const rounding = 0.02
 
 // The view as a viewer finds it.
-data Orrery { svg: Text, sun: Point, radius: F64, scale: F64, planets: List<Track> }
+pub data Orrery { svg: Text, sun: Point, radius: F64, scale: F64, planets: List<Track> }
 
 // Takes the scale from the farthest that any planet gets from the Sun. Each planet has to stay in
 // view, unless that's fitted to others.
-fn Orrery.new(show: Screening) -> Orrery {
+pub fn Orrery.new(show: Screening) -> Orrery {
   svg = show.view("overhead")
   sun = center(parts(svg, `class="sun"`)[0])
   radius = player.number(parts(svg, `id="rim"`)[0], "r")
@@ -32,6 +32,11 @@ fn Orrery.new(show: Screening) -> Orrery {
   }
 
   Orrery { svg, sun, radius, scale: pixels / units, planets }
+}
+
+// Returns where a planet is shown. Home is planet 0.
+pub fn Orrery.planet_at(self, planet: Size, time: F64) -> Point {
+  @planets[planet].points_at(time)[0]
 }
 
 // Returns where a planet belongs.
@@ -58,7 +63,7 @@ fn Orrery.expect_planets_in_place(self, show: Screening) {
     }
 
     for frame in show.frames {
-      expect (@planets[i].points_at(frame.time)[0] - @spot(show, i, frame.day)).length() < rounding
+      expect (@planet_at(i, frame.time) - @spot(show, i, frame.day)).length() < rounding
     }
   }
 }
@@ -222,6 +227,33 @@ test "the overhead view agrees with the almanac, whatever the orbits" (film: Any
 test "a chosen loop's overhead view agrees with the almanac, whatever the orbits" (film: AnyFilm) {
   set_time_limit(120s)
   if film.loop_screening() is some(show) { expect_true_orrery(show) }
+}
+
+test "the orrery is to scale, and turns counterclockwise" {
+  // Nothing reverses in this quarter of a year, so it plays evenly for 18 of the 21 seconds.
+  orrery = Orrery(Screening(table_of([circle(1.0, 0.0), circle(4.0, 180.0)]), 0.0, 90.0))
+  (planet, seconds, place) = each(
+    (0, 0.0, vec2(1.0, 0.0)),
+    (1, 0.0, vec2(-4.0, 0.0)),
+    (0, 6.0, vec2(F64(0.75).sqrt(), -0.5)),
+    (0, 20.0, vec2(0.0, -1.0)),
+  )
+
+  expected = vec2(380.0, 475.0) + place.scale(72.025)
+  expect (orrery.planet_at(planet, seconds / 21.0) - expected).length() < rounding
+}
+
+test "between frames too, a sight line runs from home through its neighbor" {
+  orrery = Orrery(Screening(solar(["Earth", "Venus", "Mars"]), 0.0, 600.0))
+  neighbor = each(0..2)
+  line = Track(parts(orrery.svg, `<path id="sight-`)[neighbor])
+  for i in 0..20 {
+    time = F64(i) / 20.0
+    [from, to] = line.points_at(time) else panic("it has two ends")
+    (along, sight) = ((to - from).normalize_or_zero(), orrery.planet_at(neighbor + 1, time) - from)
+    expect (from - orrery.planet_at(0, time)).length() < rounding
+    expect along.cross(sight).abs() < 0.2 and along.dot(sight) > 0.0
+  }
 }
 
 test "a comet stays on its orbit, though almost all of that is out of view" {

@@ -1,177 +1,88 @@
-// These tests play the finished SVG, and look at what it shows.
-import math { pi, tau }
-import vectors { vec2 }
-import ./drawing { Point }
+// These tests play the finished SVG, and check that its views agree with each other. They read each
+// view as its own tests do.
+import ./almanac { east_of }
 import ./instants { last_tick }
 import ./kepler { Elements }
+import ./overhead { Orrery }
 import ./pace { Slowdown }
-import ./player {
-  Track, attribute, badges_in, is_covered, marks_in, numbers, parts, passes_in, rect, view,
-}
+import ./player { Track, attribute, badges_in, is_covered, marks_in, parts, passes_in, rect, view }
 import ./reversals
-import ./samples { AnyOrbit, bare_sky, circle, date, from_earth, pair, table_of }
-import ./scene { SceneError }
+import ./samples { bare_sky, circle, date, pair, table_of }
 import ./screening { AnyFilm, Sample, Screening, solar }
+import ./sky_charts { SkyChart, close_ups_in, shown_at }
 
-// Returns where a planet is in the overhead view. Home is planet 0.
-fn orbiting(svg: Str, planet: Size, time: F64) -> Point {
-  position = Track(parts(svg, `<g class="planet"`)[planet]).at(time)
-  vec2(position[0], position[1])
-}
+fn expect_same_instant(show: Screening, planet: Size, times: [F64]) {
+  (orrery, map) = (Orrery(show), SkyChart(show.view("sky-map")))
+  globes = map.globes(show, planet - 1, planet)
+  for time in times {
+    sight = orrery.planet_at(planet, time) - orrery.planet_at(0, time)
+    shown = shown_at(globes, time)
+    expect shown.any(point => map.area.left - 0.01 <= point.x <= map.area.right() + 0.01)
+    for point in shown {
+      error = east_of((-sight.y).atan2(sight.x).to_degrees(), map.read(point).longitude)
 
-test "the orrery is to scale, and turns counterclockwise" {
-  // Nothing reverses in this quarter of a year, so the pace is even.
-  svg = draw(Film(pair(circle(1.0, 0.0), circle(4.0, 180.0), 90.0), 5), bare_sky(), 27)
-  (sun, unit) = (vec2(380.0, 475.0), 72.025)
-  expect (orbiting(svg, 0, 0.0) - sun - vec2(unit, 0.0)).length() < 0.02
-  expect (orbiting(svg, 1, 0.0) - sun - vec2(-4.0 * unit, 0.0)).length() < 0.02
-  expect (orbiting(svg, 0, 0.3) - sun - vec2(F64(0.75).sqrt(), -0.5).scale(unit)).length() < 0.02
-  expect (orbiting(svg, 0, 0.95) - sun - vec2(0.0, -unit)).length() < 0.02
-}
-
-test "a sight line always runs from home through its neighbor" {
-  svg = draw(Film(from_earth(["Venus", "Mars"], 0.0, 600.0), 5), bare_sky(), none)
-  neighbor = each(0..2)
-  line = Track(parts(svg, `<path id="sight-`)[neighbor])
-  for i in 0..20 {
-    time = F64(i) / 20.0
-    ends = line.at(time)
-    (from, to) = (vec2(ends[0], ends[1]), vec2(ends[2], ends[3]))
-    (along, sight) = ((to - from).normalize_or_zero(), orbiting(svg, neighbor + 1, time) - from)
-    expect (from - orbiting(svg, 0, time)).length() < 0.02
-    expect along.cross(sight).abs() < 0.2 and along.dot(sight) > 0.0
-  }
-}
-
-// Returns each place in a chart where a neighbor's globe is shown, even if it's off the edge.
-fn globes(chart: Str, neighbor: Size, time: F64) -> List<Point> {
-  parts(parts(chart, `<g class="globes"`)[neighbor], `<g class="going`)
-    .filter(globe => Track(globe).is_shown(time))
-    .map(globe => {
-      position = Track(parts(globe, `class="traveler"`)[0]).at(time)
-      vec2(position[0], position[1])
-    })
-}
-
-// The map is 770 pixels wide, with longitude 0 at its right.
-fn map_radians(point: Point) -> F64 { (1560.0 - point.x) / 770.0 * tau }
-
-fn expect_same_instant(svg: Str, neighbor: Size, time: F64) {
-  sight = orbiting(svg, neighbor + 1, time) - orbiting(svg, 0, time)
-  shown = globes(view(svg, "sky-map"), neighbor, time)
-  expect shown.any(point => 789.99 <= point.x <= 1560.01)
-  for point in shown {
-    error = (map_radians(point) - (-sight.y).atan2(sight.x) + pi).floor_mod(tau) - pi
-
-    // Between frames, the overhead view cuts corners by up to a fifth of a pixel.
-    expect error.abs() <= 0.002 + 0.2 / sight.length()
+      // Between frames, the overhead view cuts corners by up to a fifth of a pixel.
+      expect error.to_radians().abs() <= 0.002 + 0.2 / sight.length()
+    }
   }
 }
 
 test "the sky shows each neighbor where the overhead view's sight line points" {
-  svg = draw(Film(from_earth(["Mercury", "Venus", "Mars"], 0.0, 500.0), 5), bare_sky(), none)
-  neighbor = each(0..3)
-  for i in 0..23 { expect_same_instant(svg, neighbor, F64(i) / 23.0) }
+  show = Screening(solar(["Earth", "Mercury", "Venus", "Mars"]), 0.0, 500.0)
+  expect_same_instant(show, each(1..=3), List.filled_by(23, i => F64(i) / 23.0))
 }
 
 type Thousandths = Int where 0 <= it < 1000
 
-test "both views show the same instant, whatever the orbits" (
-  home: AnyOrbit,
-  other: AnyOrbit,
-  time: Thousandths,
-) {
-  film = Film(pair(home.elements(), other.elements(), 200.0), 5) catch SceneError.collision(_, _) {
-    return
-  }
-
-  expect_same_instant(draw(film, bare_sky(), none), 0, F64(time) / 1000.0)
-}
-
-// Returns each of the map's trails, as its heading and the way it runs, which has to be one way.
-fn trails_on_map(svg: Str) -> List<Text> {
-  parts(view(svg, "sky-map"), `<path class="trail `).map(trail => {
-    xs = numbers(attribute(trail, "d")).chunks(2).map(point => point[0])
-    steps = List.filled_by(xs.size - 1, i => xs[i + 1] - xs[i])
-    expect steps.all(step => step.abs() < 5.0)
-    expect steps.all(step => step <= 0.0) or steps.all(step => step >= 0.0)
-    "{trail.cut('"').0} {if xs[0] > xs[xs.size - 1] { "left" } else { "right" }}"
-  })
-}
-
-test "a planet that only crosses the map's edge goes off one side and on at the other" {
-  film = Film(pair(circle(1.0, 0.0), circle(1.0, 60.0), 720.0), 5)
-  expect film.reversals.is_empty()
-  expect trails_on_map(draw(film, bare_sky(), none))
-    == ["forward left", "forward left", "forward left"]
-}
-
-test "a loop that straddles the edge crosses it three times, and reverses only twice" {
-  // The planets pass at longitude 0 on day 160.
-  film = Film(pair(circle(1.0, -160.0), circle(4.0, -20.0), 320.0), 5)
-  expect film.reversals.size == 2
-  expect trails_on_map(draw(film, bare_sky(), none)).join(", ")
-    == "forward left, forward left, backward right, backward right, forward left, forward left"
+test "both views show the same instant, whatever the orbits" (film: AnyFilm, time: Thousandths) {
+  if film.screening() is some(show) { expect_same_instant(show, 1, [F64(time) / 1000.0]) }
 }
 
 test "each reversal has one mark in each view, which appears under the planet as it turns" {
-  film = Film(from_earth(["Mercury", "Venus", "Mars"], 0.0, 600.0), 5)
-  svg = draw(film, bare_sky(), none)
-  map = view(svg, "sky-map")
-  (on_orbits, in_sky) = (marks_in(view(svg, "overhead")), marks_in(map))
-  expect film.reversals.size == 14 and on_orbits.size == 14 and in_sky.size == 14
-  for i, reversal in film.reversals {
-    (above, seen) = (on_orbits[i], in_sky[i])
+  show = Screening(solar(["Earth", "Mercury", "Venus", "Mars"]), 0.0, 600.0)
+  (orrery, map) = (Orrery(show), SkyChart(show.view("sky-map")))
+  (on_orbits, in_sky) = (marks_in(orrery.svg), marks_in(map.svg))
+  expect show.film.reversals.size == 14 and on_orbits.size == 14 and in_sky.size == 14
+  for i, reversal in show.film.reversals {
+    (above, seen, planet) = (on_orbits[i], in_sky[i], reversal.neighbor + 1)
     expect above.number == "{i + 1}" and seen.number == "{i + 1}" and above.time == seen.time
-    expect (orbiting(svg, reversal.neighbor + 1, above.time) - above.spot).length() < 0.02
-    expect globes(map, reversal.neighbor, seen.time).map(at => (at - seen.spot).length() < 0.02)
-      == [true]
+    expect (orrery.planet_at(planet, above.time) - above.spot).length() < 0.02
+    globes = shown_at(map.globes(show, reversal.neighbor, planet), seen.time)
+    expect globes.map(at => (at - seen.spot).length() < 0.02) == [true]
   }
 }
 
 // Home's orbit is round, so its speed on the screen is the speed of playback.
 test "the film plays as many times slower as was asked when a mark appears" {
   slowdown: Slowdown = each(2, 5, 20)
-  svg = draw(Film(pair(circle(1.0, -120.0), circle(1.5, -65.0), 600.0), slowdown), bare_sky(), none)
-  seen = marks_in(view(svg, "overhead"))
+  table = table_of([circle(1.0, -120.0), circle(1.5, -65.0)])
+  orrery = Orrery(Screening(table, 0.0, 600.0, slowdown))
+  seen = marks_in(orrery.svg)
   expect seen.size == 2
   for mark in seen {
-    expect (home_speed(svg, 0.01) / home_speed(svg, mark.time)).is_near(
+    expect (home_speed(orrery, 0.01) / home_speed(orrery, mark.time)).is_near(
       F64(slowdown),
       0.04 * F64(slowdown),
     )
   }
 }
 
-fn home_speed(svg: Str, time: F64) -> F64 {
-  (orbiting(svg, 0, time + 0.003) - orbiting(svg, 0, time - 0.003)).length()
+fn home_speed(orrery: Orrery, time: F64) -> F64 {
+  (orrery.planet_at(0, time + 0.003) - orrery.planet_at(0, time - 0.003)).length()
 }
 
 test "as a neighbor turns, the one close-up on show has it on its mark" {
-  film = Film(from_earth(["Mars", "Jupiter", "Saturn"], -30.0, 500.0), 5)
-  svg = draw(film, bare_sky(), none)
-  charts = parts(view(svg, "close-ups"), `<g class="close-up"`)
-  on_map = marks_in(view(svg, "sky-map"))
+  show = Screening(solar(["Earth", "Mars", "Jupiter", "Saturn"]), -30.0, 500.0)
+  (charts, on_map) = (close_ups_in(show.svg), marks_in(show.view("sky-map")))
   expect on_map.size == 8
   for mark in on_map {
-    shown = charts.filter(chart => Track(chart).is_shown(mark.time))
+    shown = charts.filter(chart => Track(chart.svg).is_shown(mark.time))
     expect shown.size == 1
-    twins = marks_in(shown[0]).filter(twin => twin.number == mark.number)
+    twins = marks_in(shown[0].svg).filter(twin => twin.number == mark.number)
     expect twins.map(twin => twin.time) == [mark.time]
-    expect globes(shown[0], 0, mark.time).map(at => (at - twins[0].spot).length() < 0.02) == [true]
+    globes = shown_at(shown[0].globes(show, 0, show.planet_of(mark)), mark.time)
+    expect globes.map(at => (at - twins[0].spot).length() < 0.02) == [true]
   }
-}
-
-test "as a mark appears, the caption names it and the needle is on its day" {
-  svg = draw(Film(from_earth(["Mars"], -50.0, 200.0), 5), bare_sky(), none)
-  strip = view(svg, "timeline")
-  (index, day, words) = each((0, 9.53, "backward"), (1, 90.51, "forward"))
-  time = marks_in(view(svg, "sky-map"))[index].time
-  shown = parts(strip, `<g class="caption"`).filter(caption => Track(caption).is_shown(time))
-  expect shown.size == 1 and shown[0].contains(">Day {day}: Mars stops and turns {words}<")
-  expect parts(strip, `<g class="caption"`).all(caption => not Track(caption).is_shown(0.99))
-  needle = Track(parts(strip, `<g class="today"`)[0]).at(time)[0]
-  expect ((needle - 150.0) / 1410.0 * 200.0 - 50.0).is_near(day, 0.01)
 }
 
 fn expect_twin_marks(show: Screening) {

@@ -5,6 +5,7 @@ import ./film { Film }
 import ./instants { last_tick }
 import ./kepler { Elements, Magnitude }
 import ./loops { Loop, NoLoop }
+import ./pace { Slowdown }
 import ./picture
 import ./planets { Planet }
 import ./player { SeenMark, Track, parts }
@@ -31,20 +32,25 @@ pub data Screening {
   frames: List<Instant>,
 }
 
-pub fn Screening.new(table: [Planet], first_day: F64, days: F64) -> Screening {
+pub fn Screening.new(
+  table: [Planet],
+  first_day: F64,
+  days: F64,
+  slowdown: Slowdown = 5,
+) -> Screening {
   magnitude = Magnitude.of(days) else panic("a test asks for some days")
-  screen(table, Choices { home: table[0].name, first_day, days: magnitude })
+  screen(table, Choices { home: table[0].name, first_day, days: magnitude }, slowdown)
 }
 
 // Shows the last planet's next loop, and watches the rest.
 pub fn Screening.of_loop(table: [Planet], first_day: F64) -> Screening {
   watched: List<Text> = table[1..].map(planet => planet.name)
   looping = table[table.size - 1].name
-  screen(table, Choices { home: table[0].name, watched, first_day, looping })
+  screen(table, Choices { home: table[0].name, watched, first_day, looping }, 5)
 }
 
-fn screen(table: [Planet], choices: Choices) -> Screening {
-  film = Film(stage(table, choices), 5)
+fn screen(table: [Planet], choices: Choices, slowdown: Slowdown) -> Screening {
+  film = Film(stage(table, choices), slowdown)
   (first_day, days, chosen) = (film.scene.first_day, film.scene.days, loops.chosen(film))
   svg = picture.draw(film, bare_sky(), none, chosen: chosen)
   times = Track(parts(svg, `<g class="today"`)[0]).times

@@ -20,8 +20,8 @@ import ./stars { StarField }
 // by.
 const rounding = 0.05
 
-data GridLine { pixel: F64, degrees: F64 }
-data Axis { first: GridLine, pixels_per_degree: F64 }
+pub data GridLine { pixel: F64, degrees: F64 }
+pub data Axis { first: GridLine, pixels_per_degree: F64 }
 
 // The lines have to be evenly spaced. East is to the left and north is up, so the pixels fall.
 fn Axis.new(lines: [GridLine]) -> Axis {
@@ -44,9 +44,9 @@ fn Axis.error(self, pixel: F64, degrees: F64) -> F64 {
 }
 
 // A chart as a viewer finds it.
-data SkyChart { svg: Text, area: Area, across: Axis, up: Axis }
+pub data SkyChart { svg: Text, area: Area, across: Axis, up: Axis }
 
-fn SkyChart.new(svg: Str) -> SkyChart {
+pub fn SkyChart.new(svg: Str) -> SkyChart {
   var meridians = List<GridLine>(), parallels = List<GridLine>()
   for line in parts(svg, `<path class="grid"`) {
     ends = path(line)
@@ -72,7 +72,7 @@ fn SkyChart.new(svg: Str) -> SkyChart {
   SkyChart { svg, area, across, up }
 }
 
-fn SkyChart.read(self, point: Point) -> Bearing {
+pub fn SkyChart.read(self, point: Point) -> Bearing {
   Bearing { longitude: @across.read(point.x), latitude: @up.read(point.y) }
 }
 
@@ -88,7 +88,7 @@ fn SkyChart.covers(self, bearing: Bearing) -> Bool {
 }
 
 // One copy of a planet or of the Sun, which travels one unbroken stroke.
-data Traveler { svg: Text, display: Track, motion: Track }
+pub data Traveler { svg: Text, display: Track, motion: Track }
 
 fn travelers(svg: Str, class: Str) -> List<Traveler> {
   parts(svg, "<g class=\"{class}").map(part => {
@@ -96,7 +96,8 @@ fn travelers(svg: Str, class: Str) -> List<Traveler> {
   })
 }
 
-fn shown_at(copies: [Traveler], time: F64) -> List<Point> {
+// Returns each place where a copy is shown, even if it's off the chart's edge.
+pub fn shown_at(copies: [Traveler], time: F64) -> List<Point> {
   copies.filter_map(it => if it.display.is_shown(time) {
     it.motion.points_at(time)[0]
   } else {
@@ -140,7 +141,7 @@ fn Traveler.points_left(self) -> Bool {
 }
 
 // `layer` is the neighbor's position among those that this chart shows.
-fn SkyChart.globes(self, show: Screening, layer: Size, planet: Size) -> List<Traveler> {
+pub fn SkyChart.globes(self, show: Screening, layer: Size, planet: Size) -> List<Traveler> {
   group = parts(@svg, `<g class="globes"`)[layer]
   expect attribute(group, "fill") == show.planets[planet].color
   travelers(group, "going ")
@@ -364,6 +365,31 @@ test "a chosen loop's sky agrees with the almanac, whatever the orbits" (film: A
   if film.loop_screening() is some(show) { expect_true_sky(show) }
 }
 
+// Returns each of a chart's trails, as its heading and the way it runs, which has to be one way.
+fn SkyChart.trails(self) -> List<Text> {
+  parts(@svg, `<path class="trail `).map(trail => {
+    xs = path(trail).map(point => point.x)
+    steps = List.filled_by(xs.size - 1, i => xs[i + 1] - xs[i])
+    expect steps.all(step => step.abs() < 5.0)
+    expect steps.all(step => step <= 0.0) or steps.all(step => step >= 0.0)
+    "{trail.cut('"').0} {if xs[0] > xs[xs.size - 1] { "left" } else { "right" }}"
+  })
+}
+
+test "a planet that only crosses the map's edge goes off one side and on at the other" {
+  show = Sample.no_reversal.screening()
+  expect show.film.reversals.is_empty()
+  expect SkyChart(show.view("sky-map")).trails() == ["forward left", "forward left", "forward left"]
+}
+
+test "a loop that straddles the edge crosses it three times, and reverses only twice" {
+  // The planets pass at longitude 0 on day 160.
+  show = Screening(table_of([circle(1.0, -160.0), circle(4.0, -20.0)]), 0.0, 320.0)
+  expect show.film.reversals.size == 2
+  expect SkyChart(show.view("sky-map")).trails().join(", ")
+    == "forward left, forward left, backward right, backward right, forward left, forward left"
+}
+
 // The quick planet calls for thousands of frames, in each of which the slow one moves about as far
 // as coordinates are rounded. So its path, as it's written, is a staircase.
 test "a slow neighbor's trail keeps up with it in a film of many frames" {
@@ -404,7 +430,7 @@ fn FarFilm.film(self) -> Film? {
   Film(pair(home, far, 1.5 * home.period), 5) catch SceneError.collision(_, _) { return none }
 }
 
-fn close_ups_in(svg: Str) -> List<SkyChart> {
+pub fn close_ups_in(svg: Str) -> List<SkyChart> {
   parts(svg.cut_text(`<g id="timeline"`).0, `<g class="close-up"`).map(it => SkyChart(it))
 }
 

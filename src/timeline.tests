@@ -3,7 +3,7 @@ import ./almanac
 import ./planets { Planet }
 import ./player { Track, attribute, hopped_to, marks_in, parts, path, words }
 import ./samples { AnyDays, circle, date, quiet_film, solar_system, table_of, twins }
-import ./screening { AnyFilm, Sample, Screening }
+import ./screening { AnyFilm, Sample, Screening, solar }
 import ./staging { Choices, stage }
 
 // In pixels. Coordinates are written to a hundredth of one, and so are the days' lines.
@@ -92,6 +92,18 @@ test "the needle, the bars and the captions are on their days" {
 
 test "the timeline agrees with the almanac, whatever the orbits" (film: AnyFilm) {
   if film.screening() is some(show) { expect_true_timeline(show) }
+}
+
+test "as a mark appears, the caption names it and the needle is on its day" {
+  show = Screening(solar(["Earth", "Mars"]), -50.0, 200.0)
+  strip = show.view("timeline")
+  (index, day, way) = each((0, 9.53, "backward"), (1, 90.51, "forward"))
+  time = marks_in(show.view("sky-map"))[index].time
+  shown = parts(strip, `<g class="caption"`).filter(caption => Track(caption).is_shown(time))
+  expect shown.size == 1 and shown[0].contains(">Day {day}: Mars stops and turns {way}<")
+  expect parts(strip, `<g class="caption"`).all(caption => not Track(caption).is_shown(0.99))
+  needle = Track(parts(strip, `<g class="today"`)[0]).at(time)[0]
+  expect needle.is_near(x_of(show, strip, day), 0.01 * width / show.days)
 }
 
 // Returns when each caption is on show, in a film that plays for this long.
