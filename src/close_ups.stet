@@ -125,7 +125,7 @@ fn plan_chosen(film: Film, chosen: Loop) -> CloseUp {
   }
 }
 
-pub fn plan(film: Film, chosen: Loop? = none) -> List<CloseUp> {
+pub fn plan(film: Film, chosen: Loop?) -> List<CloseUp> {
   if chosen is some(it) { return [plan_chosen(film, it)] }
   var close_ups = List<CloseUp>()
   for neighbor in 0..film.scene.neighbors.size { close_ups.append(plan_loops(film, neighbor)) }

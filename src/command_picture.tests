@@ -2,9 +2,9 @@
 import server/scenarios { CommandResult, read_file, run_command, write_file }
 import ./film { Film }
 import ./main { refusal, with_tool }
-import ./picture
 import ./player { attribute, parts, stars_in, view, without_stars }
 import ./samples { from_earth, invented, solar_system }
+import ./screening { plain_picture }
 import ./stars
 
 test "each option reaches the picture, and the defaults are those of --help" with scenarios {
@@ -12,11 +12,11 @@ test "each option reaches the picture, and the defaults are those of --help" wit
   with_tool(() => {
     command = "solar.csv --home Earth --watch Mars --from -20 --days 200"
     chosen = run_command("{command} --slow 9 --seconds 40 --seed 3").stdout
-    expect chosen == picture.draw(Film(scene, 9), stars.scatter(3), 40)
+    expect chosen == plain_picture(Film(scene, 9), stars.scatter(3), 40)
     expect attribute(chosen, "dur") == "43s"
 
     // That's 18 seconds, and 3 for each of the two reversals.
-    expect run_command(command).stdout == picture.draw(Film(scene, 5), stars.scatter(1), 24)
+    expect run_command(command).stdout == plain_picture(Film(scene, 5), stars.scatter(1), 24)
   })
 }
 

@@ -173,7 +173,7 @@ pub fn draw(
   badges: [Badge],
   view: Bounds,
   animator: Animator,
-  is_clipped: Bool = false,
+  is_clipped: Bool,
 ) -> List<Html> {
   arrange(names, badges, view, animator, is_clipped).map(tag => tag.draw(animator))
 }

@@ -44,14 +44,14 @@ pub fn draw(
   film: Film,
   field: StarField,
   seconds: Seconds?,
-  epoch: Date? = none,
-  chosen: Loop? = none,
-  fitted: Body? = none,
+  epoch: Date?,
+  chosen: Loop?,
+  fitted: Body?,
 ) -> Text {
   claim fails == (film.reversals.size > 200)
 
   if film.reversals.size > max_reversals {
-    fail TooManyReversals { count: film.reversals.size, is_loop: film.scene.looping is not none }
+    fail TooManyReversals { count: film.reversals.size, is_loop: chosen is not none }
   }
 
   animator = Animator(film, seconds else default_seconds(film))

@@ -8,7 +8,7 @@ import ./pace { Slowdown }
 import ./player { Track, attribute, badges_in, is_covered, marks_in, parts, passes_in, rect, view }
 import ./reversals
 import ./samples { bare_sky, circle, date, pair, table_of }
-import ./screening { AnyFilm, Sample, Screening, solar }
+import ./screening { AnyFilm, Sample, Screening, plain_picture, solar }
 import ./sky_charts { SkyChart, close_ups_in, shown_at }
 
 fn expect_same_instant(show: Screening, planet: Size, times: [F64]) {
@@ -223,7 +223,7 @@ test "passes are in all three views at once, and add no number, caption or slowi
     ["overhead", "sky-map", "close-ups"].map(id => passes_in(show.view(id)).map(it => it.time))
   expect times[0].size == count and times[1] == times[0] and times[2] == times[0]
 
-  without = draw(show.film, bare_sky(), none)
+  without = plain_picture(show.film, bare_sky(), none)
   expect marks_in(show.view("sky-map")) == marks_in(view(without, "sky-map"))
   for class in ["caption", "today"] {
     tracks = [show.svg, without].map(svg => parts(svg, "<g class=\"{class}\"").map(it => Track(it)))
@@ -233,7 +233,7 @@ test "passes are in all three views at once, and add no number, caption or slowi
 
 test "a pass's date moves no number" {
   show = each(Sample.venus_chosen, Sample.comet_chosen).screening()
-  dated = draw(show.film, bare_sky(), none, date("2027-01-01"), show.chosen)
+  dated = draw(show.film, bare_sky(), none, date("2027-01-01"), show.chosen, none)
   expect view(dated, "overhead").contains(" (day ")
   expect badges_in(dated) == badges_in(show.svg) and marks_in(dated) == marks_in(show.svg)
 }

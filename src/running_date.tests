@@ -54,7 +54,7 @@ fn is_true_on(words: Str, day: F64) -> Bool {
 
 // The needle is placed to a hundredth of a pixel, so it's read just inside each reading's ends.
 fn expect_true_readings(film: Film, epoch: Date?) {
-  strip = timeline.draw(film, Animator(film, 27)).xml()
+  strip = timeline.draw(film, Animator(film, 27), none, none).xml()
   panel = player.rect(parts(strip, `<rect class="panel"`)[0])
   needle = Track(parts(strip, `<g class="today"`)[0])
   for seen in play(film, epoch) {

@@ -1,6 +1,7 @@
 // A finished picture, beside what the almanac says that it should show at each instant.
 import vectors { Vec3 }
 import ./almanac { Bearing, east_of }
+import ./animation { Seconds }
 import ./film { Film }
 import ./instants { last_tick }
 import ./kepler { Elements, Magnitude }
@@ -12,6 +13,7 @@ import ./player { SeenMark, Track, parts }
 import ./samples { AnyOrbit, bare_sky, circle, comet, contrary, invented, solar_system, table_of }
 import ./scene { Scene, SceneError }
 import ./staging { Choices, stage }
+import ./stars { StarField }
 
 // `time` is a share of one showing.
 pub data Instant { time: F64, day: F64 }
@@ -52,7 +54,7 @@ pub fn Screening.of_loop(table: [Planet], first_day: F64) -> Screening {
 fn screen(table: [Planet], choices: Choices, slowdown: Slowdown) -> Screening {
   film = Film(stage(table, choices), slowdown)
   (first_day, days, chosen) = (film.scene.first_day, film.scene.days, loops.chosen(film))
-  svg = picture.draw(film, bare_sky(), none, chosen: chosen)
+  svg = picture.draw(film, bare_sky(), none, none, chosen, none)
   times = Track(parts(svg, `<g class="today"`)[0]).times
   expect times.size == film.frames.size + 2
   frames = List.filled_by(film.frames.size, i => {
@@ -64,8 +66,13 @@ fn screen(table: [Planet], choices: Choices, slowdown: Slowdown) -> Screening {
 
 // Returns the same film, with its overhead view fitted to a planet's orbit.
 pub fn Screening.fitted_to(self, planet: Size) -> Screening {
-  svg = picture.draw(@film, bare_sky(), none, chosen: @chosen, fitted: @film.scene.bodies()[planet])
+  svg = picture.draw(@film, bare_sky(), none, none, @chosen, @film.scene.bodies()[planet])
   Screening { ..self, fitted: planet, svg }
+}
+
+// Draws a film with no dates, no chosen loop and no zoom.
+pub fn plain_picture(film: Film, field: StarField, seconds: Seconds?) -> Text {
+  picture.draw(film, field, seconds, none, none, none)
 }
 
 pub fn solar(names: [Str]) -> List<Planet> {

@@ -5,14 +5,13 @@ import ./almanac { Bearing, east_of }
 import ./drawing { Area, Point }
 import ./film { Film }
 import ./kepler { Elements }
-import ./picture
 import ./player {
   SeenMark, Track, Trail, attribute, badges_in, center, marks_in, parts, passes_in, path, rect,
   stars_in, without_stars, words,
 }
 import ./samples { AnyOrbit, circle, pair, table_of }
 import ./scene { SceneError }
-import ./screening { AnyFilm, Sample, Screening }
+import ./screening { AnyFilm, Sample, Screening, plain_picture }
 import ./sky { Direction }
 import ./stars { StarField }
 
@@ -401,7 +400,7 @@ test "a slow neighbor's trail keeps up with it in a film of many frames" {
 test "a star is in the same part of the sky on the map and in a close-up" {
   film = Sample.edge_loop.screening().film
   field = StarField { seed: 1, stars: [Direction { longitude: 358 * sky.degree, latitude: 4.0 }] }
-  svg = picture.draw(film, field, none)
+  svg = plain_picture(film, field, none)
   chart = SkyChart(player.view(svg, each("sky-map", "close-ups")))
   star = center(parts(chart.svg, `<g class="stars">`)[0].cut_text("</g>").0)
   expect chart.is_at(star, Bearing { longitude: 358.0, latitude: 4.0 })
@@ -440,7 +439,7 @@ test "every close-up has 40 stars or more, and the seed changes only them" (
 ) {
   set_time_limit(120s)
   film = far.film() else return
-  [svg, reseeded] = [seed, seed +% 1].map(it => picture.draw(film, stars.scatter(it), none))
+  [svg, reseeded] = [seed, seed +% 1].map(it => plain_picture(film, stars.scatter(it), none))
     else panic("there are two")
   expect without_stars(svg) == without_stars(reseeded)
   others = close_ups_in(reseeded)

@@ -136,7 +136,7 @@ fn draw_foot(film: Film, rows: Area, chosen: Loop?) -> Html {
     """
 }
 
-pub fn draw(film: Film, animator: Animator, epoch: Date? = none, chosen: Loop? = none) -> Html {
+pub fn draw(film: Film, animator: Animator, epoch: Date?, chosen: Loop?) -> Html {
   rows = rows_area(film)
   needle = Area { left: -1.0, top: -5.0, width: 2.0, height: rows.height + 10.0 }.rect("needle")
   """

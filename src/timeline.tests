@@ -108,7 +108,8 @@ test "as a mark appears, the caption names it and the needle is on its day" {
 
 // Returns when each caption is on show, in a film that plays for this long.
 fn caption_displays(film: Film, seconds: Int) -> List<Track> {
-  parts(draw(film, Animator(film, seconds)).xml(), `<g class="caption"`).map(it => Track(it))
+  parts(draw(film, Animator(film, seconds), none, none).xml(), `<g class="caption"`)
+    .map(it => Track(it))
 }
 
 test "a caption that's soon followed by another is still up for three seconds" {
@@ -165,7 +166,7 @@ test "however turns crowd, a caption stays its time, and only a fourth pushes it
   table = List.filled_by(6, i => Planet { name: "P{i}", color: "#ffffff", elements: orbits[i] })
   film = Film(stage(table, Choices { home: "P0", days: F64(days) }), 5)
   seconds = if is_long { length.pow(4) } else { length }
-  strip = draw(film, Animator(film, seconds)).xml()
+  strip = draw(film, Animator(film, seconds), none, none).xml()
   frames = Track(parts(strip, `<g class="today"`)[0]).times[1..]
   marks = film.reversals.map(reversal => frames[film.frame_at(reversal.timing.tick)])
   displays = parts(strip, `<g class="caption"`).map(caption => Track(caption))
@@ -182,7 +183,7 @@ test "however turns crowd, a caption stays its time, and only a fourth pushes it
 
 // Returns each label, and the day that its line is on.
 fn dated_lines(film: Film) -> List<Notch> {
-  strip = draw(film, Animator(film, 10), date("2027-01-01")).xml()
+  strip = draw(film, Animator(film, 10), date("2027-01-01"), none).xml()
   panel = player.rect(parts(strip, `<rect class="panel"`)[0])
   parts(strip, `<path class="grid"`).map(line => {
     share = (path(line)[0].x - panel.left) / panel.width
