@@ -1,10 +1,10 @@
 import ./almanac { east_of }
 import ./kepler { Elements }
-import ./samples { AnyOrbit, circle, contrary, looping, pair, solar_system }
 import ./planets
+import ./samples { AnyOrbit, circle, contrary, looping, pair, solar_system }
 import ./staging { Choices, stage }
 
-fn from_earth(name: Str, first_day: F64) -> Scene {
+fn loop_from_earth(name: Str, first_day: F64) -> Scene {
   stage(planets.parse(solar_system), Choices { home: "Earth", first_day, looping: name })
 }
 
@@ -16,7 +16,7 @@ fn expect_middle_third(film: Film) {
 }
 
 test "the film runs for a loop's length before it and after it, even before --from" {
-  scene = from_earth("mars", each(-600.0, 0.0, 9.53))
+  scene = loop_from_earth("mars", each(-600.0, 0.0, 9.53))
   expect scene.neighbors.map(body => body.name).join(" ") == "Mars"
   expect scene.day(0).is_near(9.53 - 80.98, 0.01)
   expect scene.day(last_tick).is_near(90.51 + 80.98, 0.01)
@@ -24,7 +24,7 @@ test "the film runs for a loop's length before it and after it, even before --fr
 }
 
 test "a loop that's under way is skipped" {
-  expect from_earth("Mars", each(9.54, 50.0, 90.5)).day(last_tick / 3).is_near(775.0, 1.0)
+  expect loop_from_earth("Mars", each(9.54, 50.0, 90.5)).day(last_tick / 3).is_near(775.0, 1.0)
 }
 
 test "a loop has to end within eight orbits of the faster planet" {
@@ -56,7 +56,7 @@ test "a comet that's too fast to follow for eight orbits still gets its loop" {
 }
 
 test "a far-off first day loses none of the loop" {
-  expect_middle_third(Film(from_earth("Mars", each(1e15, -1e30)), 5))
+  expect_middle_third(Film(loop_from_earth("Mars", each(1e15, -1e30)), 5))
 }
 
 test "a neighbor that orbits the wrong way has other loops in the film, and covers over 180°" {
