@@ -8,7 +8,8 @@ import datetime
 import math
 import random
 
-from chromium import SOLAR_SYSTEM, overlap, play
+from chromium import overlap, play
+from program import SOLAR_SYSTEM
 
 ORBITS = """name,size,shape,tilt,period,node,start
 Home,1,0.02,0,365,0,-90

@@ -1,27 +1,12 @@
 #!/usr/bin/env python3
 """Times the built program, $PROGRAM, on large catalogs of which it shows only two planets."""
-import os
-import resource
-import subprocess
+from program import SOLAR_SYSTEM, run
 
-# This counts processor time, which other work on the machine doesn't add to.
-MOST_SECONDS = 5
-
-with open(os.path.join(os.path.dirname(__file__), "../examples/solar-system.csv"), encoding="utf-8") as file:
-    SOLAR_SYSTEM = file.read().splitlines()
+ROWS = SOLAR_SYSTEM.splitlines()
 
 
-def run(rows, *options):
-    with open("catalog.csv", "w", encoding="utf-8") as file:
-        file.write("\n".join(rows))
-    ran = subprocess.run(
-        [os.environ["PROGRAM"], "catalog.csv", "--home", "Earth", *options],
-        capture_output=True,
-        encoding="utf-8",
-        preexec_fn=lambda: resource.setrlimit(resource.RLIMIT_CPU, (MOST_SECONDS, MOST_SECONDS)),
-    )
-    assert ran.returncode >= 0, f"{len(rows)} rows such as {rows[-2]} took over {MOST_SECONDS} s"
-    return ran.returncode, ran.stdout, ran.stderr
+def run_in_time(rows, *options):
+    return run("\n".join(rows), "--home", "Earth", *options, most_seconds=5)
 
 
 def asteroids(count, name=lambda i: f"A{i}", color=lambda i: ""):
@@ -33,13 +18,13 @@ def without_colors(rows):
 
 
 def assert_no_difference(few, many, *options):
-    expected = run(few, *options)
-    assert expected[0] == 0 and run(many, *options) == expected
+    expected = run_in_time(few, *options)
+    assert expected[0] == 0 and run_in_time(many, *options) == expected
 
 
 for output in [["--list"], []]:
-    assert_no_difference(SOLAR_SYSTEM, SOLAR_SYSTEM + asteroids(30_000), "--loop", "Mars", *output)
-    plain = without_colors(SOLAR_SYSTEM + asteroids(100_000))
+    assert_no_difference(ROWS, ROWS + asteroids(30_000), "--loop", "Mars", *output)
+    plain = without_colors(ROWS + asteroids(100_000))
     assert_no_difference(plain[:7], plain, "--loop", "Mars", *output)
 
 # However the other rows are named, colored or placed, 200,000 of them take seconds at most. Work
@@ -54,14 +39,14 @@ COLORS = [
 
 for number, color in enumerate(COLORS):
     others = asteroids(200_000, NAMES[number % len(NAMES)], color)
-    header, *planets = SOLAR_SYSTEM
-    assert_no_difference(SOLAR_SYSTEM, [header, *others, *planets], "--watch", "Mars", "--fit", "Mars")
-    assert_no_difference(SOLAR_SYSTEM, [header, *planets, *others], "--loop", "Mars", "--list")
+    header, *planets = ROWS
+    assert_no_difference(ROWS, [header, *others, *planets], "--watch", "Mars", "--fit", "Mars")
+    assert_no_difference(ROWS, [header, *planets, *others], "--loop", "Mars", "--list")
 
 # So does refusing them for their very last row.
 for last, message in [
     ("a7,3,0.1,5,1898,0,0,0,", "two planets are called a7"),
     ("B,3,1,5,1898,0,0,0,", "shape: must be at least 0 and less than 1, on line 200008"),
 ]:
-    refusal = run([*SOLAR_SYSTEM, *asteroids(200_000), last], "--loop", "Mars")
+    refusal = run_in_time([*ROWS, *asteroids(200_000), last], "--loop", "Mars")
     assert refusal == (2, "", f"backward: {message}\n"), refusal

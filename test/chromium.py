@@ -8,8 +8,7 @@ import shutil
 import subprocess
 import sys
 
-with open(os.path.join(os.path.dirname(__file__), "../examples/solar-system.csv"), encoding="utf-8") as file:
-    SOLAR_SYSTEM = file.read()
+from program import output_of
 
 HELPERS = """
 const svg = document.querySelector("svg");
@@ -45,10 +44,7 @@ if not shutil.which("chromium") or open_page("ready") != "ready":
 
 def play(orbits, options, times, measure):
     """Returns what the script `measure` reports of a film."""
-    with open("orbits.csv", "w", encoding="utf-8") as file:
-        file.write(orbits)
-    command = [os.environ["PROGRAM"], "orbits.csv", *shlex.split(options)]
-    svg = subprocess.run(command, check=True, stdout=subprocess.PIPE, encoding="utf-8").stdout
+    svg = output_of(orbits, *shlex.split(options))
 
     # An SVG's clock only starts after the page has loaded.
     script = f"const TIMES = {times}; onload = () => setTimeout(() => {{ {HELPERS}{measure} }}, 100)"

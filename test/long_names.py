@@ -5,7 +5,8 @@ import re
 import shlex
 import string
 
-from chromium import SOLAR_SYSTEM, overlap, play
+from chromium import overlap, play
+from program import SOLAR_SYSTEM
 
 # Reports the words that are on show outside the views.
 WORDS = """

@@ -1,19 +1,16 @@
 #!/usr/bin/env python3
 """Reads what the built program, $PROGRAM, draws with a real XML parser."""
-import os
-import subprocess
 import xml.etree.ElementTree as xml
+
+from program import output_of
 
 SVG = "{http://www.w3.org/2000/svg}"
 HEADER = "name,size,shape,tilt,period,start\n"
 
 
 def draw(rows, *options):
-    with open("orbits.csv", "w", encoding="utf-8") as file:
-        file.write(HEADER + rows)
-    command = [os.environ["PROGRAM"], "orbits.csv", "--home", "Home", *options]
-    output = subprocess.run(command, check=True, stdout=subprocess.PIPE).stdout
-    assert b"NaN" not in output and b"Infinity" not in output
+    output = output_of(HEADER + rows, "--home", "Home", *options)
+    assert "NaN" not in output and "Infinity" not in output
     svg = xml.fromstring(output)
 
     # Every animation has to be on the one clock, and be one that a browser accepts.
