@@ -11,6 +11,22 @@ import random
 from chromium import overlap, play
 from program import SOLAR_SYSTEM
 
+# These are in seconds. The last is in the second showing.
+TIMES = [quarters / 4 for quarters in range(120)] + [30.25]
+
+
+def meets(box, badge):
+    """Whether a box reaches into a round badge."""
+    x, y = (badge[0] + badge[2]) / 2, (badge[1] + badge[3]) / 2
+    return math.hypot(max(box[0] - x, 0, x - box[2]), max(box[1] - y, 0, y - box[3])) < 10
+
+
+def letters(seen):
+    """A text's box has some space above and below its letters."""
+    left, top, right, bottom = seen["box"]
+    return [left, top + 3, right, bottom - 1]
+
+
 ORBITS = """name,size,shape,tilt,period,node,start
 Home,1,0.02,0,365,0,-90
 Red,1.52,0.09,6,687,40,-48
@@ -49,33 +65,44 @@ const widths = [
 document.body.textContent = JSON.stringify({ seen, widths });
 """
 
-# The last time is in the second showing.
-times = [quarters / 4 for quarters in range(120)] + [30.25]
-report = play(ORBITS, "--home Home --seconds 27", times, MEASURE)
 
-for seen in report["seen"]:
-    (home_x, home_y), (red_x, red_y) = seen["planets"]
-    sight = math.degrees(math.atan2(home_y - red_y, red_x - home_x))
-    assert any(789.9 <= x <= 1560.1 for x, _ in seen["globes"]), seen
-    for globe in seen["globes"]:
-        longitude = (1560 - globe[0]) / 770 * 360
-        assert abs((longitude - sight + 180) % 360 - 180) < 0.1, seen
-        assert any(math.dist(tip, globe) < 0.1 for tip in seen["tips"]), seen
+def check_views_agree(moments):
+    """The sky has the overhead view's direction and numbers, and each trail ends at its planet."""
+    for seen in moments:
+        (home_x, home_y), (red_x, red_y) = seen["planets"]
+        sight = math.degrees(math.atan2(home_y - red_y, red_x - home_x))
+        assert any(789.9 <= x <= 1560.1 for x, _ in seen["globes"]), seen
+        for globe in seen["globes"]:
+            longitude = (1560 - globe[0]) / 770 * 360
+            assert abs((longitude - sight + 180) % 360 - 180) < 0.1, seen
+            assert any(math.dist(tip, globe) < 0.1 for tip in seen["tips"]), seen
 
-    on_orbits, in_sky = seen["marks"]
-    assert on_orbits == in_sky == list(range(1, len(in_sky) + 1)), seen
-    assert seen["isBold"] == seen["isBackward"] == (len(in_sky) % 2 == 1), seen
-    assert seen["closeUps"] == 1, seen
-    if seen["isBackward"]:
-        assert seen["closeUpMarks"] == in_sky[-1:], seen
+        on_orbits, in_sky = seen["marks"]
+        assert on_orbits == in_sky == list(range(1, len(in_sky) + 1)), seen
+        assert seen["isBold"] == seen["isBackward"] == (len(in_sky) % 2 == 1), seen
+        assert seen["closeUps"] == 1, seen
+        if seen["isBackward"]:
+            assert seen["closeUpMarks"] == in_sky[-1:], seen
 
-# There are two loops, and then the film starts again.
-counts = [len(seen["marks"][0]) for seen in report["seen"]]
-assert counts[:-1] == sorted(counts[:-1]) and set(counts) == {0, 1, 2, 3, 4}, counts
-assert counts[-1] == 0, counts
 
-for forward, backward in report["widths"]:
-    assert backward >= 2 * forward, report["widths"]
+def check_film_plays_and_repeats(moments):
+    """There are two loops, and then the film starts again."""
+    counts = [len(seen["marks"][0]) for seen in moments]
+    assert counts[:-1] == sorted(counts[:-1]) and set(counts) == {0, 1, 2, 3, 4}, counts
+    assert counts[-1] == 0, counts
+
+
+def check_backward_lines_are_bolder(widths):
+    for forward, backward in widths:
+        assert backward >= 2 * forward, widths
+
+
+def check_plain_film():
+    report = play(ORBITS, "--home Home --seconds 27", TIMES, MEASURE)
+    check_views_agree(report["seen"])
+    check_film_plays_and_repeats(report["seen"])
+    check_backward_lines_are_bolder(report["widths"])
+
 
 # Three neighbors turn together, and one has a name that takes most of the picture's width.
 TRIPLETS = f"""name,size,shape,tilt,period,start
@@ -95,15 +122,18 @@ document.body.textContent = JSON.stringify(TIMES.map(time => {
 }));
 """
 
-stacks = []
-for seen in play(TRIPLETS, "--home Home --days 300 --seconds 27", times, CAPTIONS):
-    boxes = [box for _, box in seen["captions"]]
-    assert all(upper[3] <= lower[1] for upper, lower in zip(boxes, boxes[1:])), seen
-    assert not any(overlap(box, other) for box in boxes for other in seen["others"]), seen
-    stacks.append([number for number, _ in seen["captions"]])
 
-# They're sampled four times a second.
-assert stacks.count([1, 2, 3]) >= 12 and stacks.count([4, 5, 6]) >= 12, stacks
+def check_captions_stack_clear_of_the_rest():
+    stacks = []
+    for seen in play(TRIPLETS, "--home Home --days 300 --seconds 27", TIMES, CAPTIONS):
+        boxes = [box for _, box in seen["captions"]]
+        assert all(upper[3] <= lower[1] for upper, lower in zip(boxes, boxes[1:])), seen
+        assert not any(overlap(box, other) for box in boxes for other in seen["others"]), seen
+        stacks.append([number for number, _ in seen["captions"]])
+
+    # They're sampled four times a second.
+    assert stacks.count([1, 2, 3]) >= 12 and stacks.count([4, 5, 6]) >= 12, stacks
+
 
 # Reports each name that's on show, with its planet, its view and the numbers in that.
 NAMES = """
@@ -129,22 +159,11 @@ document.body.textContent = JSON.stringify(TIMES.flatMap(time => {
 """
 
 
-def meets(box, badge):
-    """Whether a box reaches into a round badge."""
-    x, y = (badge[0] + badge[2]) / 2, (badge[1] + badge[3]) / 2
-    return math.hypot(max(box[0] - x, 0, x - box[2]), max(box[1] - y, 0, y - box[3])) < 10
-
-
-def letters(seen):
-    """A text's box has some space above and below its letters."""
-    left, top, right, bottom = seen["box"]
-    return [left, top + 3, right, bottom - 1]
-
-
-jupiters = [seen for seen in play(SOLAR_SYSTEM, "--home Earth", [57], NAMES) if seen["name"] == "Jupiter"]
-assert len(jupiters) == 2
-for seen in jupiters:
-    assert not any(meets(letters(seen), badge) for badge in seen["badges"]), seen
+def check_jupiters_name_is_clear_of_its_numbers():
+    jupiters = [seen for seen in play(SOLAR_SYSTEM, "--home Earth", [57], NAMES) if seen["name"] == "Jupiter"]
+    assert len(jupiters) == 2
+    for seen in jupiters:
+        assert not any(meets(letters(seen), badge) for badge in seen["badges"]), seen
 
 
 def has_room(seen):
@@ -169,22 +188,27 @@ def any_orbits(seed):
     return "\n".join(rows)
 
 
-# In any film, no name is ever on top of a number, and it's only under one for lack of room.
-for orbits in [SOLAR_SYSTEM, *map(any_orbits, range(4))]:
-    for seen in play(orbits, "--home Earth --days 1200 --seconds 27", times, NAMES):
-        assert not any(meets(seen["box"], badge) for badge in seen["under"]), ("on a number", seen)
-        if any(meets(letters(seen), badge) for badge in seen["badges"]):
-            assert not has_room(seen), ("needlessly hidden", seen)
+def check_names_make_way_for_numbers():
+    """In any film, no name is ever on top of a number, and it's only under one for lack of room."""
+    for orbits in [SOLAR_SYSTEM, *map(any_orbits, range(4))]:
+        for seen in play(orbits, "--home Earth --days 1200 --seconds 27", TIMES, NAMES):
+            assert not any(meets(seen["box"], badge) for badge in seen["under"]), ("on a number", seen)
+            if any(meets(letters(seen), badge) for badge in seen["badges"]):
+                assert not has_room(seen), ("needlessly hidden", seen)
+
 
 # Neptune lingers at the map's side, and the others cross it. A name's box has its whole width.
 EDGE = f"""{SOLAR_SYSTEM}Neptune, 30.0699, 0.0086, 1.770, 60190.03, 131.78, 44.96, 3.86,
 {"Long" * 16}, 0.6, 0.1, 3, 170, 0, 0, 0,
 """
 
-for seen in play(EDGE, "--home Earth --days 1200 --seconds 27", times, NAMES):
-    left, _, right, _ = seen["view"]
-    if left > 700 and left <= seen["planet"][0] <= right:
-        assert left <= seen["box"][0] and seen["box"][2] <= right, ("cut off", seen)
+
+def check_names_are_whole_on_the_map():
+    for seen in play(EDGE, "--home Earth --days 1200 --seconds 27", TIMES, NAMES):
+        left, _, right, _ = seen["view"]
+        if left > 700 and left <= seen["planet"][0] <= right:
+            assert left <= seen["box"][0] and seen["box"][2] <= right, ("cut off", seen)
+
 
 LOOP = """
 document.body.textContent = JSON.stringify(TIMES.map(time => {
@@ -206,16 +230,11 @@ Earth,1,0,0,365,0,0,0
 Comet,3,0.8,10,1897,0,120,90
 """
 
-# The running date is the needle's, and each pass is in all three views from its own day on.
-for orbits, name, (first, last), passes in [
-    (SOLAR_SYSTEM, "Mars", (9.53, 90.51), {49.62: "19 Feb 2027 (day 49.62): Earth passes Mars"}),
-    (COMET, "Comet", (167.31, 254.59), {
-        184.31: "4 Jul 2027 (day 184.31): Comet passes Earth",
-        225.87: "14 Aug 2027 (day 225.87): Earth passes Comet",
-    }),
-]:
-    for seen in play(orbits, f"--home Earth --loop {name} --epoch 2027-01-01 --seconds 27", times, LOOP):
-        # The turns' days above are rounded, so this may be a little off.
+
+def check_loop(orbits, name, first, last, passes):
+    """The running date is the needle's, and each pass is in all three views from its own day on."""
+    for seen in play(orbits, f"--home Earth --loop {name} --epoch 2027-01-01 --seconds 27", TIMES, LOOP):
+        # The turns' days, `first` and `last`, are rounded, so this may be a little off.
         day = first + (3 * seen["share"] - 1) * (last - first)
         dates = [datetime.date(2027, 1, 1) + datetime.timedelta(math.floor(day + off)) for off in [-0.02, 0.02]]
         [(date, _)] = seen["dates"]
@@ -226,6 +245,15 @@ for orbits, name, (first, last), passes in [
         boxes = seen["headings"] + [box for _, box in seen["words"]]
         assert not any(overlap(box, other) for i, box in enumerate(boxes) for other in boxes[:i]), seen
         assert not any(meets(box, badge) for _, box in seen["words"] for badge in seen["badges"]), seen
+
+
+def check_dates_and_passes():
+    check_loop(SOLAR_SYSTEM, "Mars", 9.53, 90.51, {49.62: "19 Feb 2027 (day 49.62): Earth passes Mars"})
+    check_loop(COMET, "Comet", 167.31, 254.59, {
+        184.31: "4 Jul 2027 (day 184.31): Comet passes Earth",
+        225.87: "14 Aug 2027 (day 225.87): Earth passes Comet",
+    })
+
 
 # A planet is painted if a click on its middle would hit it.
 ZOOMED = """
@@ -247,21 +275,32 @@ document.body.textContent = JSON.stringify(TIMES.map(time => {
 }));
 """
 
-# Mars is just beyond the rim, and Jupiter and Saturn are far beyond it.
-WATCH_ALL = "--watch Mercury --watch Venus --watch Mars --watch Saturn"
-report = play(SOLAR_SYSTEM, f"--home Earth --loop Jupiter {WATCH_ALL} --fit Earth --seconds 27", times, ZOOMED)
-for seen in report:
-    left, top, right, bottom = seen["panel"]
-    sun = ((left + right) / 2, (top + bottom) / 2)
-    assert [is_painted for _, is_painted in seen["planets"]] == [True] * 3 + [False] * 3, seen
-    assert seen["names"] == ["Earth", "Mercury", "Venus"], seen
-    for left, top, right, bottom in map(letters, seen["words"]):
-        assert all(math.dist((x, y), sun) < 335 for x in [left, right] for y in [top, bottom]), seen
 
-    assert seen["numbers"][0] == seen["numbers"][1] and seen["signs"][0] == seen["signs"][1], seen
-    for left, top, right, bottom in seen["marks"]:
-        assert math.dist(((left + right) / 2, (top + bottom) / 2), sun) < 328.1, seen
+def check_zoomed_view_keeps_inside_its_rim():
+    """Mars is just beyond the rim, and Jupiter and Saturn are far beyond it."""
+    watch_all = "--watch Mercury --watch Venus --watch Mars --watch Saturn"
+    report = play(SOLAR_SYSTEM, f"--home Earth --loop Jupiter {watch_all} --fit Earth --seconds 27", TIMES, ZOOMED)
+    for seen in report:
+        left, top, right, bottom = seen["panel"]
+        sun = ((left + right) / 2, (top + bottom) / 2)
+        assert [is_painted for _, is_painted in seen["planets"]] == [True] * 3 + [False] * 3, seen
+        assert seen["names"] == ["Earth", "Mercury", "Venus"], seen
+        for left, top, right, bottom in map(letters, seen["words"]):
+            assert all(math.dist((x, y), sun) < 335 for x in [left, right] for y in [top, bottom]), seen
 
-# Uncut, Mars would have been over the sky's charts or the timeline.
-assert any(x > 760 or y > 850 for (x, y), _ in [seen["planets"][3] for seen in report])
-assert report[-2]["signs"] == [1, 1]
+        assert seen["numbers"][0] == seen["numbers"][1] and seen["signs"][0] == seen["signs"][1], seen
+        for left, top, right, bottom in seen["marks"]:
+            assert math.dist(((left + right) / 2, (top + bottom) / 2), sun) < 328.1, seen
+
+    # Uncut, Mars would have been over the sky's charts or the timeline.
+    assert any(x > 760 or y > 850 for (x, y), _ in [seen["planets"][3] for seen in report])
+    assert report[-2]["signs"] == [1, 1]
+
+
+check_plain_film()
+check_captions_stack_clear_of_the_rest()
+check_jupiters_name_is_clear_of_its_numbers()
+check_names_make_way_for_numbers()
+check_names_are_whole_on_the_map()
+check_dates_and_passes()
+check_zoomed_view_keeps_inside_its_rim()
