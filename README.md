@@ -69,7 +69,7 @@ and its day 0 is 1 January 2027. examples/invented.csv has some odder orbits.
 The film shows every other planet in the file, unless you name some with `--watch`. One to three
 neighbors make the clearest picture, since the orbits are drawn to scale. The film starts on the day
 that `--from` gives, or else on day 0, and covers `--days` days. Without `--days`, it's long enough
-for each neighbor to turn backward and then forward again.
+for each neighbor to turn backward and then forward again, unless that takes over eight orbits.
 
     tmp/backward examples/solar-system.csv --home Mars --watch Earth --watch Venus -o tmp/from-mars.svg
     tmp/backward examples/solar-system.csv --home Earth --watch Mars --from -150 --days 365 --list
